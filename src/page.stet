@@ -1,0 +1,26 @@
+// The page as its designer describes it, and the original that's printed from that.
+import ./shape { Shape }
+import ./sheet { Sheet, Side, ink_of }
+
+pub type Kind = line | box | dot | gray
+
+// `tone` is how dark the mark is, from 0 to 1. It's 1 for everything but a gray area.
+pub data Mark { name: Text, kind: Kind, shape: Shape, tone: F64 = 1.0 }
+
+// The width and height are in pixels.
+pub data Page { width: Side, height: Side, marks: List<Mark> }
+
+// Prints the original. Where marks overlap, the darker one shows.
+pub fn Page.print(self) -> Sheet {
+  var sheet = Sheet.blank(@width, @height)
+  for mark in @marks {
+    mark.shape.each_pixel((x, y, share) => {
+      ink = ink_of(share * mark.tone)
+      if 0 <= x < @width and 0 <= y < @height and ink > sheet.at(x, y) {
+        sheet.ink[y * @width + x] = ink
+      }
+    })
+  }
+
+  sheet
+}

@@ -22,6 +22,13 @@ pub fn Sheet.blank(width: Side, height: Side) -> Sheet {
   Sheet { width, height, ink: List.filled(width * height, white) }
 }
 
+// Makes a sheet by passing each row, still white, to `fill`. The rows are filled on all cores.
+pub fn Sheet.by_rows(width: Side, height: Side, fill: pure fn(Int, edit [u8])) -> Sheet {
+  var ink = List.filled(width * height, white)
+  ink.parallel_chunks(width, (start, edit row) => fill(start / width, edit row))
+  Sheet { width, height, ink }
+}
+
 pub fn Sheet.row(self, y: Int) -> [u8] { @ink[y * @width..(y + 1) * @width] }
 
 // Everything beyond the edge is white.

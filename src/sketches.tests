@@ -8,3 +8,16 @@ pub fn sketch(sheet: Sheet) -> List<Text> {
       .join("")
   })
 }
+
+// Reads a sketch, in which `+` is a light gray.
+pub fn drawn(rows: [Str]) -> Sheet {
+  ink = rows.flat_map(row => row.bytes.map(c => if c == '#' {
+    black
+  } else if c == '.' {
+    white
+  } else {
+    60
+  }))
+
+  Sheet { width: rows[0].size, height: rows.size, ink }
+}

@@ -1,5 +1,7 @@
-// Reads the file that describes a page. README.md gives its format.
+// Reads the file that describes a page and its machines. README.md gives its format.
+import ./machine { Device, Machine, Model }
 import ./page { Kind, Mark, Page }
+import ./scanner { Dpi }
 import ./shape { Point, Rect, Shape, pixel_mm }
 import ./sheet { Side, max_side_mm, pixels_per_mm }
 import ./words { Mistake, Words }
@@ -18,7 +20,10 @@ table Paper | width: F64 | height: F64 {
   letter    | 215.9      | 279.4
 }
 
-pub data Description { page: Page }
+type Setting = skew | blur | dpi | threshold | softness | grain | spread | times
+type Times = Int where 1 <= it <= 1000
+
+pub data Description { page: Page, machines: List<Machine> = [] }
 
 pub fn parse(text: Str) -> Description {
   var found: Description? = none, names = Set<Text>()
@@ -27,11 +32,14 @@ pub fn parse(text: Str) -> Description {
     if words.is_done() { continue }
 
     if edit found is some(description) {
-      kind = words.read("line, box, dot or gray", word => Kind.from_name(word))
-      mark = read_mark(edit words, kind, description.page)
-      if names.has(mark.name) { fail words.mistake("another mark is named \"{mark.name}\"") }
-      names.add(mark.name)
-      description.page.marks.push(mark)
+      if words.try_read(word => Device.from_name(word)) is some(device) {
+        description.machines.append(read_machines(edit words, device))
+      } else {
+        mark = read_mark(edit words, description.page)
+        if names.has(mark.name) { fail words.mistake("another mark is named \"{mark.name}\"") }
+        names.add(mark.name)
+        description.page.marks.push(mark)
+      }
     } else {
       found = Description { page: read_page(edit words) }
     }
@@ -59,7 +67,8 @@ fn side_in_pixels(mm: F64) -> Side {
   ((mm - rounding_mm) * F64(pixels_per_mm)).ceil().to_int() else panic("the side is in range")
 }
 
-fn read_mark(edit words: Words, kind: Kind, page: Page) -> Mark {
+fn read_mark(edit words: Words, page: Page) -> Mark {
+  kind = words.read("line, box, dot, gray, fax or copier", word => Kind.from_name(word))
   name = words.read("a name", word => if is_name(word) { copy word } else { none })
   corner = Point {
     x: F64(page.width) / F64(pixels_per_mm),
@@ -113,4 +122,46 @@ fn read_rect(edit words: Words, corner: Point) -> Rect {
 
 fn read_stroke_width(edit words: Words) -> F64 {
   if words.eat("width") { words.number("a width", pixel_mm, max_mm) } else { default_stroke_mm }
+}
+
+// Returns the machine once for each time that the page goes through it.
+fn read_machines(edit words: Words, device: Device) -> List<Machine> {
+  models = Model.all.filter(model => model.device == device)
+  model = words.read(
+    "a model of {device} ({models.map(each_model => each_model.name).join(", ")})",
+    word => if Model.from_name(word) is some(named) and named.device == device {
+      named
+    } else {
+      none
+    },
+  )
+
+  var machine = model.machine(), times: Times = 1, given = List<Setting>()
+  while not words.is_done() {
+    setting = words.read(
+      "a setting ({Setting.all.map(known => known.name).join(", ")})",
+      word => Setting.from_name(word),
+    )
+    if given.has(setting) { fail words.mistake("{setting} is given twice") }
+    given.push(setting)
+
+    match setting {
+      :skew => machine.skew = words.number("degrees", -45.0, 45.0)
+      :blur => machine.blur = words.number("millimeters", 0.0, 1.0)
+      :dpi => (machine.dpi_across, machine.dpi_down) =
+        words.read("a dpi from 25 to 2400, such as 300 or 204x98", word => parse_dpi(word))
+      :threshold => machine.threshold = words.number("a percentage", 1.0, 99.0)
+      :softness => machine.softness = words.number("a percentage", 0.0, 100.0)
+      :grain => machine.grain = words.number("a percentage", 0.0, 100.0)
+      :spread => machine.spread = words.number("millimeters", -0.5, 0.5)
+      :times => times = words.read("a count from 1 to 1000", word => Times.of(try word.to_int()))
+    }
+  }
+
+  List.filled(times, machine)
+}
+
+fn parse_dpi(word: Str) -> (Dpi, Dpi)? {
+  (across, down) = word.cut('x')
+  (try Dpi.of(try across.to_int()), try Dpi.of(try (down else across).to_int()))
 }

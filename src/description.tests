@@ -62,3 +62,61 @@ test "a mistake in a mark is named" {
     expect mistake_in("page 9 8\ndot a at 1 1 size 1\n{line}") == "3: {message}"
   }
 }
+
+test "reads machines in order, each with its own settings" {
+  machines = parse("""
+    page a6
+    fax fine times 2 dpi 100x50
+    copier worn skew -2 blur 0.2 dpi 75 threshold 60 softness 10 grain 0 spread -0.1
+    """).machines
+  fax = Machine { ..Model.fine.machine(), dpi_across: 100, dpi_down: 50 }
+  copier = Machine {
+    device: :copier,
+    model: "worn",
+    skew: -2.0,
+    blur: 0.2,
+    dpi_across: 75,
+    dpi_down: 75,
+    threshold: 60.0,
+    softness: 10.0,
+    grain: 0.0,
+    spread: -0.1,
+  }
+
+  expect machines == [fax, fax, copier]
+}
+
+test "a mistake in a machine is named" {
+  for (line, message) in [
+    ("printer", `expected line, box, dot, gray, fax or copier, but found "printer"`),
+    ("fax worn", `expected a model of fax (standard, fine, photo), but found "worn"`),
+    ("fax fine skew 1 skew 2", "skew is given twice"),
+    ("fax fine blur -1", `expected millimeters from 0 to 1, but found "-1"`),
+    (
+      "fax fine dpi 200x",
+      `expected a dpi from 25 to 2400, such as 300 or 204x98, but found "200x"`,
+    ),
+    ("fax fine times 0", `expected a count from 1 to 1000, but found "0"`),
+    (
+      "fax fine hue 3",
+      `expected a setting (skew, blur, dpi, threshold, softness, grain, spread, times), but found "hue"`,
+    ),
+  ] {
+    expect mistake_in("page a6\n{line}") == "2: {message}"
+  }
+}
+
+// Whatever is left has to be refused as a mistake, or be printed without a panic.
+test "a damaged description never panics" (position: u8, damage: u8) {
+  var text = copy """
+    page 3 2.5
+    line a from 0 1 to 3 1 width 0.1
+    box b at 1 1 size 1 1
+    dot c at 2 2 size 0.5
+    gray d at 0 0 size 1 1 tone 50
+    fax fine dpi 99x99 times 2
+    """.bytes
+  text[Int(position) % text.size] = damage
+  description = parse(text.utf8_lossy()) catch _ { return }
+  expect description.page.print().width == description.page.width
+}

@@ -1,20 +1,35 @@
-// The command: reads a description, and saves a picture of the page.
+// The command: reads a description, and saves a picture of every generation.
 import cli
 import io
 import system
 import ./description
+import ./generation { Generation }
 import ./ppm { ppm }
 
 // Passes the page that FILE describes through its faxes and copiers, saves a picture of every
 // generation in FOLDER, and lists the marks that broke, merged or disappeared.
-data Options { file: cli.File, folder: cli.File }
+data Options {
+  file: cli.File,
+  folder: cli.File,
+  seed: u64 = 1,  // try another pattern of grain, and other positions of the sensors
+}
 
 Options is cli.Cli { file as "FILE", folder as "FOLDER" }
+
+fn save(copied: Generation, folder: Path) {
+  name = "generation-{copied.number.zero_pad(2)}"
+  io.save("{folder}/{name}.ppm", ppm(copied.sheet), durable: false)
+}
 
 fn run(plan: description.Description, options: Options) {
   folder = options.folder.path()
   io.make_folders(folder)
-  io.save("{folder}/generation-00.ppm", ppm(plan.page.print()), durable: false)
+  var latest = Generation.original(plan.page)
+  save(latest, folder)
+  for machine in plan.machines {
+    latest = latest.through(machine, options.seed)
+    save(latest, folder)
+  }
 }
 
 fn main() -> u8 {

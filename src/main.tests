@@ -1,5 +1,6 @@
 // These tests run the real main on a simulated machine.
-import server/scenarios { CommandResult, read_file_bytes, run_command }
+import server/scenarios { CommandResult, read_file_bytes, run_command, write_file }
+import ./machine { Model }
 
 fn with_page(text: Str, scene: fn()) {
   scenarios.run(main, autostart: false, files: [("page.txt", text)], scene)
@@ -32,5 +33,39 @@ test "a file that can't be read or written has its own exit code" with scenarios
     }
 
     expect run_command("page.txt page.txt").exit_code == 3
+  })
+}
+
+const small_page = """
+  page 3 2
+  line a from 0.2 0.5 to 2.8 0.5 width 0.15
+  line b from 0.2 0.8 to 2.8 0.8
+  gray c at 0.5 1.2 size 2 0.6 tone 45
+
+  """
+
+fn saved(path: Str) -> List<u8> { read_file_bytes(path) else panic("{path} wasn't saved") }
+
+test "adding a machine never changes the earlier generations" (models: [Model; 3], seed: u8)
+    with scenarios {
+  lines = models.map(model => "{model.device} {model}\n")
+  with_page(small_page + lines[0] + lines[1], () => {
+    write_file("longer.txt", small_page + lines.join(""))
+    expect run_command("page.txt short --seed {seed}").exit_code == 0
+    expect run_command("longer.txt long --seed {seed}").exit_code == 0
+    for name in ["generation-00.ppm", "generation-01.ppm", "generation-02.ppm"] {
+      expect saved("short/{name}") == saved("long/{name}")
+    }
+
+    expect read_file_bytes("short/generation-03.ppm") is none
+    expect read_file_bytes("long/generation-03.ppm") is not none
+  })
+}
+
+test "another seed makes another copy" with scenarios {
+  with_page(small_page + "copier worn", () => {
+    expect run_command("page.txt one").exit_code == 0
+    expect run_command("page.txt two --seed 2").exit_code == 0
+    expect saved("one/generation-01.ppm") != saved("two/generation-01.ppm")
   })
 }

@@ -8,7 +8,8 @@ fn with_page(text: Str, scene: fn()) {
 
 test "saves the original" with scenarios {
   with_page("page 1 1\ngray all at 0 0 size 1 1 tone 20", () => {
-    expect run_command("page.txt out") == CommandResult {}
+    expect run_command("page.txt out --ppm") == CommandResult {}
+    expect read_file_bytes("out/generation-00.svg") is not none
     expect read_file_bytes("out/generation-00.ppm")
       == concat(["P6\n20 20\n255\n", List.filled(1200, u8(204))])
   })
@@ -21,7 +22,7 @@ test "a mistake is refused with its line number, and nothing is saved" with scen
       stderr: "copy-of-a-copy: line 3: another mark is named \"a\"\n",
     }
 
-    expect read_file_bytes("out/generation-00.ppm") is none
+    expect read_file_bytes("out/generation-00.svg") is none
   })
 }
 
@@ -51,14 +52,14 @@ test "adding a machine never changes the earlier generations" (models: [Model; 3
   lines = models.map(model => "{model.device} {model}\n")
   with_page(small_page + lines[0] + lines[1], () => {
     write_file("longer.txt", small_page + lines.join(""))
-    expect run_command("page.txt short --seed {seed}").exit_code == 0
-    expect run_command("longer.txt long --seed {seed}").exit_code == 0
-    for name in ["generation-00.ppm", "generation-01.ppm", "generation-02.ppm"] {
-      expect saved("short/{name}") == saved("long/{name}")
+    expect run_command("page.txt short --ppm --seed {seed}").exit_code == 0
+    expect run_command("longer.txt long --ppm --seed {seed}").exit_code == 0
+    for name in ["00.svg", "01.svg", "02.svg", "00.ppm", "01.ppm", "02.ppm"] {
+      expect saved("short/generation-{name}") == saved("long/generation-{name}")
     }
 
-    expect read_file_bytes("short/generation-03.ppm") is none
-    expect read_file_bytes("long/generation-03.ppm") is not none
+    expect read_file_bytes("short/generation-03.svg") is none
+    expect read_file_bytes("long/generation-03.svg") is not none
   })
 }
 
@@ -66,6 +67,6 @@ test "another seed makes another copy" with scenarios {
   with_page(small_page + "copier worn", () => {
     expect run_command("page.txt one").exit_code == 0
     expect run_command("page.txt two --seed 2").exit_code == 0
-    expect saved("one/generation-01.ppm") != saved("two/generation-01.ppm")
+    expect saved("one/generation-01.svg") != saved("two/generation-01.svg")
   })
 }

@@ -2,6 +2,7 @@
 import random
 import ./scanner
 import ./scanner { Cuts, Dpi, Sensor, sheet_dpi }
+import ./shape { pixel_mm }
 import ./sheet { Sheet, ink_of, white }
 import ./toner
 
@@ -46,6 +47,12 @@ pub fn Model.machine(self) -> Machine {
     grain: @grain,
     spread: @spread,
   }
+}
+
+// The farthest that a copy's ink can lie from the ink that caused it, in millimeters, skew aside.
+pub fn Machine.reach(self) -> F64 {
+  cell = 25.4 / F64(min(@dpi_across, @dpi_down))
+  3.0 * @blur + cell + @spread.abs() + 4.0 * pixel_mm  // Each stage may round up by a pixel.
 }
 
 // Makes a copy. `luck` decides the grain, and where the sensor's cells fall on the page.

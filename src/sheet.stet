@@ -14,6 +14,12 @@ pub data Sheet { width: Side, height: Side, ink: List<u8> } where ink.size == wi
 // A pixel counts as black when ink covers at least half of it.
 pub fn is_black(ink: u8) -> Bool { ink >= 128 }
 
+// Anything fainter is drawn as white in an SVG picture.
+pub fn is_visible(ink: u8) -> Bool { ink >= 9 }
+
+// The steps from a pixel to those that touch it, by a side or a corner.
+pub const neighbors = [(-1, 0), (1, 0), (0, -1), (0, 1), (-1, -1), (1, -1), (-1, 1), (1, 1)]
+
 // Converts the share of a pixel that's covered, from 0 to 1. The share is rounded a hair upward, so
 // that float error can't decide whether an exact half is black.
 pub fn ink_of(share: F64) -> u8 { u8((share * 255.0 + 0.500001).to_int_clamped(0, 255)) }

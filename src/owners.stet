@@ -1,0 +1,111 @@
+// Keeps track of which mark each visible pixel descends from, as the ink drifts and spreads.
+import ./page { Page }
+import ./shape { pixel_at, pixel_center }
+import ./sheet { Sheet, Side, ink_of, is_visible, neighbors }
+import ./turn { Turn }
+
+// A label is one of these two, or else `first_mark` plus a mark's index in the page.
+const unlabeled: u32 = 0
+const stray: u32 = 1  // Ink that descends from no mark that's left.
+const first_mark = 2
+
+pub type Owners { width: Side, height: Side, labels: List<u32> }
+
+// Each pixel of the original belongs to the darkest mark there, or the first of equals.
+pub fn Owners.original(page: Page, sheet: Sheet) -> Owners {
+  var labels = List.filled(sheet.ink.size, unlabeled)
+  for index, mark in page.marks {
+    mark.shape.each_pixel((x, y, share) => {
+      ink = sheet.at(x, y)
+      if is_visible(ink) and ink == ink_of(share * mark.tone) {
+        edit label = labels[y * sheet.width + x]
+        if label == unlabeled { label = u32(first_mark + index) }
+      }
+    })
+  }
+
+  Owners { width: sheet.width, height: sheet.height, labels }
+}
+
+// Returns the index of the pixel's mark.
+pub fn Owners.at(self, x: Int, y: Int) -> Int? {
+  if not (0 <= x < @width and 0 <= y < @height) { return none }
+  label = Int(@labels[y * @width + x])
+  if label >= first_mark { label - first_mark } else { none }
+}
+
+// Returns the owners on a copy, which was turned by `turn`, and whose ink moved at most `reach`
+// millimeters otherwise. Marks that are gone give up whatever stubs they had left.
+pub fn Owners.follow(self, copied: Sheet, turn: Turn, reach: F64, is_gone: [Bool]) -> Owners {
+  // A pixel that had an owner, and still has ink, keeps its owner.
+  var labels = List.filled(copied.ink.size, unlabeled)
+  labels.parallel_chunks(copied.width, (start, edit row) => {
+    y = start / copied.width
+    for x, ink in copied.row(y) {
+      if is_visible(ink) { row[x] = @label_near(source_of(x, y, turn), 0, is_gone) }
+    }
+  })
+
+  // New ink goes to the owner of the nearest ink that it's joined to.
+  var next = Owners { width: @width, height: @height, labels }, borders = Deque<(Int, Int)>()
+  next.each_unlabeled(copied, (x, y) => {
+    for (dx, dy) in neighbors {
+      if next.at(x + dx, y + dy) is not none { borders.push_back((x + dx, y + dy)) }
+    }
+  })
+
+  next.spread_labels(copied, borders)
+
+  // What's left is ink that has moved clear of its mark, as a small dot can on a coarse sensor.
+  for at, ink in copied.ink {
+    if next.labels[at] != unlabeled or not is_visible(ink) { continue }
+    (x, y) = (at % @width, at / @width)
+    label = @label_near(source_of(x, y, turn), pixel_at(reach) + 1, is_gone)
+    next.labels[at] = if label == unlabeled { stray } else { label }
+
+    var island = Deque<(Int, Int)>()
+    island.push_back((x, y))
+    next.spread_labels(copied, island)
+  }
+
+  next
+}
+
+fn source_of(x: Int, y: Int, turn: Turn) -> (Int, Int) {
+  source = turn.undo(pixel_center(x, y))
+  (pixel_at(source.x), pixel_at(source.y))
+}
+
+// Returns the label of the nearest mark that isn't gone, within `radius` pixels each way.
+fn Owners.label_near(self, center: (Int, Int), radius: Int, is_gone: [Bool]) -> u32 {
+  var label = unlabeled, least = Int.max_value()
+  for dy in -radius..=radius {
+    for dx in -radius..=radius {
+      mark = @at(center.0 + dx, center.1 + dy) else continue
+      if is_gone[mark] or dx * dx + dy * dy >= least { continue }
+      least = dx * dx + dy * dy
+      label = u32(first_mark + mark)
+    }
+  }
+
+  label
+}
+
+fn Owners.each_unlabeled(self, sheet: Sheet, visit: fn(Int, Int)) {
+  for at, ink in sheet.ink {
+    if is_visible(ink) and @labels[at] == unlabeled { visit(at % @width, at / @width) }
+  }
+}
+
+// Spreads the labels of the pixels in `queue` through the ink that has none, nearest first.
+fn Owners.spread_labels(edit self, sheet: Sheet, take queue: Deque<(Int, Int)>) {
+  while queue.pop_front() is some((x, y)) {
+    for (dx, dy) in neighbors {
+      if not is_visible(sheet.at(x + dx, y + dy)) { continue }
+      at = (y + dy) * @width + x + dx
+      if @labels[at] != unlabeled { continue }
+      @labels[at] = @labels[y * @width + x]
+      queue.push_back((x + dx, y + dy))
+    }
+  }
+}

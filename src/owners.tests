@@ -1,0 +1,74 @@
+import random
+import ./description
+import ./machine { Model }
+import ./sketches { drawn }
+
+// Marks are lettered from `a`.
+fn lettered(owners: Owners) -> List<Text> {
+  List.filled_by(owners.height, y => {
+    List
+      .filled_by(owners.width, x => if owners.at(x, y) is some(mark) {
+        "{Char(u8(97 + mark))}"
+      } else {
+        "."
+      })
+      .join("")
+  })
+}
+
+fn followed(
+  before: [Str],
+  after: [Str],
+  degrees: F64 = 0.0,
+  is_gone: [Bool] = [false, false],
+) -> List<Text> {
+  sheet = drawn(after)
+  labels = before.flat_map(row => row.bytes.map(c => if c == '.' {
+    unlabeled
+  } else {
+    u32(first_mark + Int(c) - 97)
+  }))
+
+  owners = Owners { width: sheet.width, height: sheet.height, labels }
+  lettered(owners.follow(sheet, Turn(sheet, degrees), 0.1, is_gone))
+}
+
+test "the darkest mark owns a pixel of the original, or the first of equals" {
+  page = description.parse("""
+    page 1 1
+    gray a at 0 0 size 0.5 0.05 tone 20
+    gray b at 0.1 0 size 0.2 0.05 tone 90
+    gray c at 0.2 0 size 0.2 0.05 tone 90
+    """).page
+  expect lettered(Owners.original(page, page.print()))[0] == "aabbbbccaa.........."
+}
+
+test "marks that grow together share the gap" {
+  expect followed(["a....b"], ["######"]) == ["aaabbb"]
+}
+
+test "new ink goes to the mark that it's joined to, though another was nearer" {
+  expect followed(["a...bb"], ["####.#"]) == ["aaaa.b"]
+}
+
+test "ink that moved clear of its mark still belongs to it, unless it's out of reach" {
+  expect followed(["a......b......."], [".##..#.......##"]) == [".aa..b........."]
+}
+
+test "owners turn with the page" {
+  expect followed(["aa.b", "....", "....", "...."], ["...#", "...#", "....", "...#"], 90.0)
+    == ["...a", "...a", "....", "...b"]
+}
+
+test "a mark that's gone gives up its stub" {
+  expect followed(["aabb"], ["###."], is_gone: [false, true]) == ["aaa."]
+}
+
+test "all of a lone mark's ink stays its own" (model: Model, seed: u8, size: u8) {
+  page = description.parse("page 2 2\ndot a at 1 1 size {0.1 + F64(size) / 500.0}").page
+  (original, machine) = (page.print(), model.machine())
+  copied = machine.reproduce(original, random.new(seed))
+  owners = Owners.original(page, original)
+    .follow(copied, Turn(copied, machine.skew), machine.reach(), [false])
+  for at, ink in copied.ink { expect (owners.at(at % 40, at / 40) == 0) == is_visible(ink) }
+}

@@ -38,6 +38,8 @@ pub fn Rect.grown(self, margin: F64) -> Rect {
   }
 }
 
+pub fn Rect.shorter_side(self) -> F64 { min(@right - @left, @bottom - @top) }
+
 pub fn Rect.distance(self, point: Point) -> F64 {
   max(max(@left - point.x, point.x - @right), max(@top - point.y, point.y - @bottom))
 }
@@ -50,8 +52,15 @@ pub fn Shape.bounds(self) -> Rect {
   }
 }
 
+pub fn Shape.thickness(self) -> F64 {
+  match self {
+    :stroke(_, _, width) | :frame(_, width) | :disc(_, width) => width
+    :area(rect) => rect.shorter_side()
+  }
+}
+
 // Returns how far a point is from the shape's edge, which is negative inside it. Near a corner the
-// answer may be too small, but it's never too large, which `each_pixel` relies on.
+// answer may be too small, but it's never too large, which the searches below rely on.
 pub fn Shape.distance(self, point: Point) -> F64 {
   match self {
     :stroke(from, to, width) => {
@@ -82,4 +91,29 @@ pub fn Shape.each_pixel(self, visit: fn(Int, Int, F64)) {
       x += max(pixel_at(gap), 1)
     }
   }
+}
+
+// Shapes that come this close to one point count as touching.
+const touch_mm = 0.01
+
+pub fn Shape.touches(self, other: Shape) -> Bool {
+  (a, b) = (@bounds().grown(touch_mm), other.bounds().grown(touch_mm))
+  (left, right) = (max(a.left, b.left), min(a.right, b.right))
+  (top, bottom) = (max(a.top, b.top), min(a.bottom, b.bottom))
+  if left > right or top > bottom { return false }
+
+  center = Point { x: (left + right) / 2.0, y: (top + bottom) / 2.0 }
+  @touches_in_square(other, center, max(right - left, bottom - top) / 2.0)
+}
+
+// Quarters the square until it's clear of either shape, or its center is on both.
+fn Shape.touches_in_square(self, other: Shape, center: Point, half_side: F64) -> Bool {
+  gap = max(@distance(center), other.distance(center))
+  if gap <= touch_mm { return true }
+  if gap > half_side * 1.5 { return false }
+
+  step = half_side / 2.0
+  [(-step, -step), (step, -step), (-step, step), (step, step)].any(((dx, dy)) => {
+    @touches_in_square(other, Point { x: center.x + dx, y: center.y + dy }, step)
+  })
 }

@@ -1,0 +1,46 @@
+import ./description
+import ./shape { Shape }
+
+fn laid_out(marks: Str) -> List<Placed> {
+  page = description.parse("page 10 10\n{marks}").page
+  sheet = page.print()
+  lay_out(page, sheet, Owners.original(page, sheet))
+}
+
+test "marks touch when they cross or abut, but not when one is inside a box" {
+  layout = laid_out("""
+    box frame at 1 1 size 8 8 width 0.5
+    line abuts from 1.5 3 to 6 3 width 0.1
+    line crosses from 3 2 to 7 6 width 0.2
+    line beside from 3 2.4 to 3.3 2.7 width 0.1
+    dot inside at 3 7 size 1
+    """)
+  expect layout.map(placed => placed.touching.keys()) == [[1], [0, 2], [1], [], []]
+}
+
+test "two dots touch just when their radii span the distance" (x: u8, y: u8, size: u8) {
+  center = Point { x: F64(x) / 50.0, y: F64(y) / 50.0 }
+  diameter = 0.1 + F64(size) / 25.0
+  gap = center.distance(Point { x: 1.0, y: 2.0 }) - 0.5 - diameter / 2.0
+  touches = Shape.disc(center, diameter).touches(:disc(Point { x: 1.0, y: 2.0 }, 1.0))
+  if gap <= 0.0 { expect touches }
+  if gap > 0.021 { expect not touches }
+}
+
+test "only the heavier of two marks has a fringe" {
+  layout = laid_out("line heavy from 1 1 to 1 9 width 0.6\nline thin from 1 5 to 9 5 width 0.1")
+  expect layout[1].is_in_fringe(Point { x: 1.6, y: 5.0 })
+  expect not layout[1].is_in_fringe(Point { x: 1.7, y: 5.0 })
+  expect not layout[0].is_in_fringe(Point { x: 1.0, y: 5.0 })
+}
+
+test "a mark that's solid as drawn has nothing to clog" {
+  layout = laid_out("""
+    box open at 1 1 size 2 2 width 0.5
+    box solid at 4 1 size 1 2 width 0.5
+    gray bar at 1 5 size 2 2 tone 100
+    """)
+  expect layout.map(placed => placed.opening())
+    == [Rect { left: 1.5, top: 1.5, right: 2.5, bottom: 2.5 }, none, none]
+  expect layout[2].original_ink == 40 * 40 * 255
+}

@@ -1,0 +1,42 @@
+// Finds the separate pieces that black pixels form. Pixels that touch at a corner are one piece.
+import ./sheet { Sheet, is_black, neighbors }
+
+// A sheet has many millions of these, so they're kept small.
+pub data Pixel { x: u16, y: u16 }
+
+// `is_reached` is all false between calls. It's kept so that a call costs only what it reaches.
+pub type PieceCounter { sheet: read Sheet, is_reached: List<Bool> }
+
+pub fn PieceCounter.new(sheet: Sheet) -> PieceCounter {
+  PieceCounter { sheet, is_reached: List.filled(sheet.ink.size, false) }
+}
+
+// Counts the pieces that the black pixels in `seeds` form. Two seeds are in one piece if a path of
+// black pixels joins them, and `may_cross` allows each pixel on it. It's asked about every other
+// black pixel that touches a piece.
+pub fn PieceCounter.count(edit self, seeds: [Pixel], may_cross: fn(Int, Int) -> Bool) -> Int {
+  var reached = List<Pixel>(), done = 0, count = 0
+  for seed in seeds {
+    if @is_reached[@index(seed.x, seed.y)] { continue }
+    count += 1
+    @is_reached[@index(seed.x, seed.y)] = true
+    reached.push(seed)
+
+    while done < reached.size {
+      pixel = reached[done]
+      done += 1
+      for (dx, dy) in neighbors {
+        (x, y) = (Int(pixel.x) + dx, Int(pixel.y) + dy)
+        if is_black(@sheet.at(x, y)) and not @is_reached[@index(x, y)] and may_cross(x, y) {
+          @is_reached[@index(x, y)] = true
+          reached.push(Pixel { x: u16(x), y: u16(y) })
+        }
+      }
+    }
+  }
+
+  for pixel in reached { @is_reached[@index(pixel.x, pixel.y)] = false }
+  count
+}
+
+fn PieceCounter.index(self, x: Int, y: Int) -> Int { y * @sheet.width + x }

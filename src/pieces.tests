@@ -1,0 +1,39 @@
+import splitmix
+import ./sketches { drawn }
+
+fn black_pixels(sheet: Sheet) -> List<Pixel> {
+  List
+    .filled_by(sheet.ink.size, at => Pixel { x: u16(at % sheet.width), y: u16(at / sheet.width) })
+    .filter(pixel => sheet.at(pixel.x, pixel.y) >= 128)
+}
+
+// Gives each pixel its own number, and renumbers one piece whenever two are found to touch.
+fn slow_count(pixels: [Pixel]) -> Int {
+  var numbers = List.filled_by(pixels.size, at => at)
+  for i, a in pixels {
+    for j, b in pixels {
+      if (Int(a.x) - b.x).abs() > 1 or (Int(a.y) - b.y).abs() > 1 { continue }
+      (kept, dropped) = (numbers[i], numbers[j])
+      numbers = numbers.map(number => if number == dropped { kept } else { number })
+    }
+  }
+
+  Set.of(numbers).size
+}
+
+test "counts as a slow model does, each time that it's asked" (a: u64, b: u64, is_sparse: Bool) {
+  bits = if is_sparse { splitmix.mix(a) & splitmix.mix(b) } else { splitmix.mix(a) }
+  sheet = Sheet { width: 9, height: 7, ink: List.filled_by(63, at => 127 + u8((bits >> at) & 1)) }
+  var counter = PieceCounter(sheet)
+  for _ in 0..2 {
+    expect counter.count(black_pixels(sheet), (_, _) => true) == slow_count(black_pixels(sheet))
+  }
+}
+
+test "a path only counts if it may be crossed" {
+  sheet = drawn(["#.#", ".#.", "+.#"])
+  seeds = [Pixel { x: 0, y: 0 }, Pixel { x: 2, y: 0 }]
+  var counter = PieceCounter(sheet)
+  expect counter.count(seeds, (_, _) => true) == 1
+  expect counter.count(seeds, (_, y) => y == 0) == 2
+}

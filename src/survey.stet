@@ -1,0 +1,140 @@
+// Measures what's left of each mark on one generation's sheet.
+import ./layout { Placed, solid_share }
+import ./owners { Owners }
+import ./pieces { PieceCounter, Pixel }
+import ./shape { Point, pixel_at, pixel_center, pixel_mm }
+import ./sheet { Sheet, black, ink_of, is_black }
+import ./turn { Turn }
+
+// Other marks' ink can hold a mark together, as at a crossing, if it's this close to the mark.
+const nearby_mm = 1.0
+
+pub data Condition {
+  pieces: Int,  // how many separate pieces its surviving black pixels form
+  is_visible: Bool,
+  is_clogged: Bool,
+}
+
+// Two marks whose black pixels touch, and a place on the original where they do. `first` is the
+// one that was described first.
+pub data Contact { first: Int, second: Int, place: Point }
+
+pub data Survey { conditions: List<Condition>, contacts: List<Contact> }
+
+// `turn` is all the skew since the original.
+type Scene { layout: [Placed], sheet: read Sheet, owners: read Owners, turn: Turn }
+
+pub fn survey(layout: [Placed], sheet: Sheet, owners: Owners, turn: Turn) -> Survey {
+  scene = Scene { layout, sheet, owners, turn }
+  var counter = PieceCounter(sheet), conditions = List<Condition>()
+  var meetings = Map<(Int, Int), Point>()
+  for index, pixels in scene.pixels_by_mark() {
+    placed = layout[index]
+    seeds = scene.surviving_black(placed, pixels)
+    is_visible = scene.amounts_to_mark(placed, pixels)
+    conditions.push(Condition {
+      pieces: counter.count(
+        seeds,
+        (x, y) => owners.at(x, y) == index or scene.is_nearby(placed, x, y),
+      ),
+      is_visible,
+      is_clogged: is_visible and scene.is_clogged(placed),
+    })
+
+    scene.find_meetings(index, seeds, edit counter, edit meetings)
+  }
+
+  var contacts = List<Contact>()
+  for (first, second), place in meetings {
+    if conditions[first].pieces == 0 or conditions[second].pieces == 0 { continue }
+
+    // Marks that were drawn touching have no gap to lose, but a gray area can swallow what's on it.
+    is_swallowed = [first, second].any(
+      index => layout[index].mark.kind == :gray and conditions[index].is_clogged
+    )
+    if is_swallowed or not layout[first].touching.has(second) {
+      contacts.push(Contact { first, second, place })
+    }
+  }
+
+  Survey { conditions, contacts }
+}
+
+fn Scene.pixels_by_mark(self) -> List<List<Pixel>> {
+  var pixels = List.filled(@layout.size, List<Pixel>())
+  for y in 0..@sheet.height {
+    for x in 0..@sheet.width {
+      if @owners.at(x, y) is some(owner) { pixels[owner].push(Pixel { x: u16(x), y: u16(y) }) }
+    }
+  }
+
+  pixels
+}
+
+fn Scene.on_original(self, x: Int, y: Int) -> Point { @turn.undo(pixel_center(x, y)) }
+
+fn Scene.is_nearby(self, placed: Placed, x: Int, y: Int) -> Bool {
+  placed.mark.shape.distance(@on_original(x, y)) <= nearby_mm
+}
+
+fn Scene.is_in_fringe(self, placed: Placed, pixel: Pixel) -> Bool {
+  placed.is_in_fringe(@on_original(pixel.x, pixel.y))
+}
+
+// Stubs on heavier marks aren't enough, unless they hold half of the ink that the mark began with.
+fn Scene.amounts_to_mark(self, placed: Placed, pixels: [Pixel]) -> Bool {
+  if pixels.is_empty() { return false }
+  2 * pixels.sum(pixel => Int(@sheet.at(pixel.x, pixel.y))) >= placed.original_ink
+    or pixels.any(pixel => not @is_in_fringe(placed, pixel))
+}
+
+fn Scene.surviving_black(self, placed: Placed, pixels: [Pixel]) -> List<Pixel> {
+  var blacks = pixels.filter(pixel => is_black(@sheet.at(pixel.x, pixel.y)))
+
+  // A line that thickens over a light gray blackens the gray's pixels, but that's the line's ink.
+  if placed.mark.kind == :gray and not is_black(ink_of(placed.mark.tone)) {
+    blacks.retain(pixel => not @is_in_fringe(placed, pixel))
+  }
+
+  if @amounts_to_mark(placed, blacks) { blacks } else { [] }
+}
+
+// Records the marks that touch this one. Ink that spreads over a gray area stays the gray's, so the
+// search goes on through a gray that the mark was drawn on.
+fn Scene.find_meetings(
+  self,
+  index: Int,
+  seeds: [Pixel],
+  edit counter: PieceCounter,
+  edit meetings: Map<(Int, Int), Point>,
+) {
+  placed = @layout[index]
+  _ = counter.count(seeds, (x, y) => {
+    other = @owners.at(x, y) else return false
+    if other == index { return true }
+    _ = meetings.get_or_insert((min(index, other), max(index, other)), @on_original(x, y))
+    @layout[other].mark.kind == :gray and placed.touching.has(other) and @is_nearby(placed, x, y)
+  })
+}
+
+fn Scene.is_clogged(self, placed: Placed) -> Bool {
+  opening = placed.opening() else return false
+  (left, right) =
+    (pixel_at(opening.left + pixel_mm / 2.0), pixel_at(opening.right - pixel_mm / 2.0))
+  (top, bottom) =
+    (pixel_at(opening.top + pixel_mm / 2.0), pixel_at(opening.bottom - pixel_mm / 2.0))
+  if left > right or top > bottom { return false }
+
+  // This is how much ink may be missing. Most openings use it up in their first few rows.
+  var allowance = (1.0 - solid_share) * 255.0 * F64((right - left + 1) * (bottom - top + 1))
+  for y in top..=bottom {
+    for x in left..=right {
+      point = @turn.apply(pixel_center(x, y))
+      allowance -= F64(black - @sheet.at(pixel_at(point.x), pixel_at(point.y)))
+    }
+
+    if allowance < 0.0 { return false }
+  }
+
+  true
+}

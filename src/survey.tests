@@ -1,0 +1,78 @@
+import ./description
+import ./layout { lay_out }
+
+// Surveys a made-up copy of `marks`, which looks like `copied` printed on a fresh page.
+fn surveyed(marks: Str, copied: Str) -> Survey {
+  page = description.parse("page 8 6\n{marks}").page
+  original = page.print()
+  owners = Owners.original(page, original)
+  sheet = description.parse("page 8 6\n{copied}").page.print()
+  turn = Turn(sheet, 0.0)
+  survey(
+    lay_out(page, original, owners),
+    sheet,
+    owners.follow(sheet, turn, 0.2, page.marks.map(_ => false)),
+    turn,
+  )
+}
+
+fn Survey.pieces(self) -> List<Int> { @conditions.map(condition => condition.pieces) }
+
+fn Survey.pairs(self) -> List<(Int, Int)> {
+  @contacts.map(contact => (contact.first, contact.second))
+}
+
+const frame = "box frame at 1 1 size 6 4 width 0.5\n"
+const row = "line row from 1 3 to 7 3 width 0.1\n"
+
+test "lines that cross are each in one piece, and have no contact to report" {
+  marks = frame + row + "line column from 4 1 to 4 5 width 0.3"
+  expect surveyed(marks, marks).pieces() == [1, 1, 1]
+  expect surveyed(marks, marks).contacts == []
+}
+
+test "a gap splits a line, though a frame still joins its ends" {
+  gapped = "line a from 1 3 to 3 3 width 0.1\nline b from 3.2 3 to 7 3 width 0.1"
+  expect surveyed(frame + row, frame + gapped).pieces() == [1, 2]
+}
+
+test "stubs on a frame don't keep a line alive" {
+  thicker_frame = "box frame at 0.9 0.9 size 6.2 4.2 width 0.7"
+  expect surveyed(frame + row, thicker_frame).conditions[1]
+    == Condition { pieces: 0, is_visible: false, is_clogged: false }
+}
+
+test "a dot on a heavier line is visible for as long as it keeps its ink" {
+  marks = frame + "dot bump at 1.55 3 size 0.3"
+  expect surveyed(marks, marks).pieces() == [1, 1]
+}
+
+test "a line that turns gray is visible, but has no pieces" {
+  expect surveyed(row, "gray a at 1 2.95 size 6 0.1 tone 30").conditions
+    == [Condition { pieces: 0, is_visible: true, is_clogged: false }]
+}
+
+const rules = "line a from 1 2 to 7 2 width 0.2\nline b from 1 2.5 to 7 2.5 width 0.2\n"
+const blot = "dot blot at 5 2.25 size 0.5\n"
+
+test "a blot across a gap is a contact, on white paper or on gray" {
+  ground = each("", "gray ground at 0 0 size 8 6 tone 20")
+  expect surveyed(rules + ground, rules + ground).contacts == []
+  found = surveyed(rules + ground, rules + blot + ground)
+  expect found.pairs() == [(0, 1)]
+  expect found.contacts[0].place.distance(Point { x: 5.0, y: 2.25 }) < 0.4
+  expect found.pieces().sum() == 2
+}
+
+test "a box is clogged when its inside is all but solid" {
+  box = "box a at 1 1 size 2 2 width 0.2"
+  expect not surveyed(box, "box a at 1 1 size 2 2 width 0.7").conditions[0].is_clogged
+  expect surveyed(box, "box a at 1 1 size 2 2 width 0.9").conditions[0].is_clogged
+}
+
+test "a gray area that goes solid swallows the line on it" {
+  found = surveyed(row + "gray a at 0 2 size 8 2 tone 60", "gray a at 0 2 size 8 2 tone 100")
+  expect found.conditions[1].is_clogged
+  expect found.pairs() == [(0, 1)]
+  expect found.pieces() == [1, 1]
+}

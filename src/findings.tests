@@ -1,0 +1,31 @@
+import ./survey { Contact }
+
+fn in_pieces(pieces: Int) -> Condition { Condition { pieces, is_visible: true, is_clogged: false } }
+
+const gone = Condition { pieces: 0, is_visible: false, is_clogged: false }
+
+expect damage(in_pieces(1), in_pieces(2)) == :broke(1, 2)
+expect damage(in_pieces(0), in_pieces(9)) == :broke(0, 9)
+expect damage(in_pieces(3), in_pieces(3)) is none
+expect damage(in_pieces(12), in_pieces(5)) is none
+expect damage(in_pieces(0), in_pieces(1)) is none
+expect damage(in_pieces(2), in_pieces(0)) == :faded
+expect damage(in_pieces(0), gone) == :disappeared
+expect damage(gone, gone) is none
+
+test "only what's new since the last generation is found" {
+  place = Point { x: 1.0, y: 2.0 }
+  before = Survey {
+    conditions: [in_pieces(1), in_pieces(1), in_pieces(1)],
+    contacts: [Contact { first: 0, second: 1, place }],
+  }
+
+  after = Survey {
+    conditions: [in_pieces(1), Condition { ..in_pieces(1), is_clogged: true }, in_pieces(1)],
+    contacts: [Contact { first: 0, second: 1, place }, Contact { first: 1, second: 2, place }],
+  }
+
+  expect compare(before, after)
+    == [Finding { mark: 1, event: :clogged }, Finding { mark: 1, event: :merged(2, place) }]
+  expect compare(after, after) == []
+}

@@ -1,0 +1,101 @@
+// These tests set the findings beside the pictures, which they read without the owners' help.
+import ./description
+import ./findings { Event }
+import ./machine { Model }
+import ./pieces { PieceCounter, Pixel }
+import ./sheet { is_black, is_visible }
+
+fn black_pieces(sheet: Sheet) -> Int {
+  var blacks = List<Pixel>(), counter = PieceCounter(sheet)
+  for at, ink in sheet.ink {
+    if is_black(ink) {
+      blacks.push(Pixel { x: u16(at % sheet.width), y: u16(at / sheet.width) })
+    }
+  }
+
+  counter.count(blacks, (_, _) => true)
+}
+
+fn Generation.events(self) -> List<Event> { @findings.map(finding => finding.event) }
+
+fn generations(text: Str, seed: u64 = 1) -> List<Generation> {
+  plan = description.parse(text)
+  var made: List<Generation> = [Generation.original(plan.page)]
+  for machine in plan.machines { made.push(made[made.size - 1].through(machine, seed)) }
+  made
+}
+
+fn machine_lines(models: [Model]) -> Text {
+  models.map(model => "{model.device} {model}\n").join("")
+}
+
+test "a lone line breaks or disappears just when the pictures show it" (
+  models: [Model; 3],
+  weight: u8,
+  slope: u8,
+  seed: u8,
+) {
+  set_time_limit(120s)
+  made = generations(
+    "page 4 1.5\nline a from 0.4 0.5 to 3.6 {0.5 + F64(slope) / 500.0} width {0.08 + F64(weight % 16) / 80.0}\n"
+      + machine_lines(models),
+    seed,
+  )
+  for number in 1..made.size {
+    (before, after) = (made[number - 1].sheet, made[number].sheet)
+    (was, now) = (black_pieces(before), black_pieces(after))
+    (had_ink, has_ink) =
+      (before.ink.any(ink => is_visible(ink)), after.ink.any(ink => is_visible(ink)))
+    var expected = List<Event>()
+    if now > max(was, 1) { expected.push(:broke(was, now)) }
+    if had_ink and not has_ink { expected.push(:disappeared) }
+    if was > 0 and now == 0 and has_ink { expected.push(:faded) }
+    expect made[number].events() == expected
+  }
+}
+
+test "two dots merge just when the picture shows one piece" (model: Model, gap: u8, seed: u8) {
+  set_time_limit(120s)
+  made = generations(
+    "page 2 3\ndot a at 1 0.8 size 1\ndot b at 1 {1.9 + F64(gap % 16) / 50.0} size 1\n"
+      + machine_lines([model, :dark]),
+    seed,
+  )
+  for number in 1..made.size {
+    (was, now) = (black_pieces(made[number - 1].sheet), black_pieces(made[number].sheet))
+    has_merged = made[number].events().any(event => event is :merged(1, _))
+    if was == 2 and now == 1 { expect has_merged }
+    if has_merged {
+      expect made[number].survey.conditions.sum(condition => condition.pieces) > now
+    }
+  }
+}
+
+test "a sturdy table takes no damage, however far it's turned" {
+  made = generations("""
+    page 12 12
+    box frame at 3 3 size 6 6 width 0.7
+    line row from 3 6 to 9 6 width 0.6
+    line column from 6 3 to 6 9 width 0.6
+    fax standard skew 7 times 3
+    copier office skew -30
+    """)
+  expect made.all(copied => copied.findings.is_empty())
+}
+
+test "a hairline in a frame disappears once, and stays gone while the frame thickens" {
+  made = generations("""
+    page 8 6
+    box frame at 1 1 size 6 4 width 0.6
+    line hair from 1 3 to 7 3 width 0.06
+    fax standard
+    copier dark times 3
+    """)
+  expect made.map(copied => copied.findings)
+    == [[], [Finding { mark: 1, event: :disappeared }], [], [], []]
+}
+
+test "a mark that's skewed off the sheet disappears" {
+  expect generations("page 6 6\ndot a at 0.5 0.5 size 0.6\nfax fine skew 45")[1].events()
+    == [:disappeared]
+}

@@ -1,10 +1,11 @@
-// The command: reads a description, and saves a picture of every generation.
+// The command: reads a description, saves a picture of every generation and prints the findings.
 import cli
 import io
 import system
 import ./description
 import ./generation { Generation }
 import ./ppm { ppm }
+import ./report { Entry, summary }
 import ./svg { svg }
 
 // Passes the page that FILE describes through its faxes and copiers, saves a picture of every
@@ -27,14 +28,25 @@ fn save(copied: Generation, options: Options) {
   }
 }
 
+// Only the latest generation is kept, since a page takes hundreds of megabytes.
 fn run(plan: description.Description, options: Options) {
+  marks = plan.page.marks
   io.make_folders(options.folder.path())
-  var latest = Generation.original(plan.page)
+
+  var latest = Generation.original(plan.page), entries: List<Entry> = [Entry.of(latest, none)]
+  is_hidden = latest.survey.conditions.map(condition => not condition.is_visible)
   save(latest, options)
+  io.write_stdout(entries[0].section(marks))
+
   for machine in plan.machines {
     latest = latest.through(machine, options.seed)
+    entry = Entry.of(latest, machine)
     save(latest, options)
+    io.write_stdout(entry.section(marks))
+    entries.push(entry)
   }
+
+  io.write_stdout(summary(marks, is_hidden, entries))
 }
 
 fn main() -> u8 {

@@ -8,7 +8,8 @@ fn with_page(text: Str, scene: fn()) {
 
 test "saves the original" with scenarios {
   with_page("page 1 1\ngray all at 0 0 size 1 1 tone 20", () => {
-    expect run_command("page.txt out --ppm") == CommandResult {}
+    expect run_command("page.txt out --ppm")
+      == CommandResult { stdout: "Generation 0: the original\n\nSummary\n  all  survived\n" }
     expect read_file_bytes("out/generation-00.svg") is not none
     expect read_file_bytes("out/generation-00.ppm")
       == concat(["P6\n20 20\n255\n", List.filled(1200, u8(204))])
@@ -52,8 +53,10 @@ test "adding a machine never changes the earlier generations" (models: [Model; 3
   lines = models.map(model => "{model.device} {model}\n")
   with_page(small_page + lines[0] + lines[1], () => {
     write_file("longer.txt", small_page + lines.join(""))
-    expect run_command("page.txt short --ppm --seed {seed}").exit_code == 0
-    expect run_command("longer.txt long --ppm --seed {seed}").exit_code == 0
+    short = run_command("page.txt short --ppm --seed {seed}")
+    long = run_command("longer.txt long --ppm --seed {seed}")
+    expect short.exit_code == 0 and long.exit_code == 0
+    expect short.stdout.cut_text("\nSummary").0 == long.stdout.cut_text("Generation 3").0
     for name in ["00.svg", "01.svg", "02.svg", "00.ppm", "01.ppm", "02.ppm"] {
       expect saved("short/generation-{name}") == saved("long/generation-{name}")
     }
@@ -68,5 +71,29 @@ test "another seed makes another copy" with scenarios {
     expect run_command("page.txt one").exit_code == 0
     expect run_command("page.txt two --seed 2").exit_code == 0
     expect saved("one/generation-01.svg") != saved("two/generation-01.svg")
+  })
+}
+
+test "prints what each machine did" with scenarios {
+  page = """
+    page 6 4
+    line hair from 1 1 to 5 1 width 0.05
+    box tick at 1 2 size 1 1 width 0.3
+    fax standard skew 0
+    copier dark skew 0 spread 0.3
+    """
+  with_page(page, () => {
+    expect run_command("page.txt out").stdout == """
+      Generation 0: the original
+      Generation 1: fax standard
+        hair disappeared
+      Generation 2: copier dark
+        tick clogged shut
+
+      Summary
+        hair  disappeared in 1
+        tick  clogged in 2
+
+      """
   })
 }

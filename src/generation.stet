@@ -24,7 +24,7 @@ pub fn Generation.original(page: Page) -> Generation {
   sheet = page.print()
   owners = Owners.original(page, sheet)
   layout = Frozen.of(lay_out(page, sheet, owners))
-  measured = survey(layout, sheet, owners, Turn(sheet, 0.0))
+  measured = survey(layout, sheet, owners, Turn(sheet.width, sheet.height, 0.0))
   Generation { number: 0, sheet, skew: 0.0, survey: measured, findings: [], layout, owners }
 }
 
@@ -32,10 +32,11 @@ pub fn Generation.through(self, machine: Machine, seed: u64) -> Generation {
   number = @number + 1
   sheet = machine.reproduce(@sheet, random.stream(seed, number))
   is_gone = @survey.conditions.map(condition => not condition.is_visible)
-  owners = @owners.follow(sheet, Turn(sheet, machine.skew), machine.reach(), is_gone)
+  owners =
+    @owners.follow(sheet, Turn(sheet.width, sheet.height, machine.skew), machine.reach(), is_gone)
 
   skew = @skew + machine.skew
-  measured = survey(@layout, sheet, owners, Turn(sheet, skew))
+  measured = survey(@layout, sheet, owners, Turn(sheet.width, sheet.height, skew))
   findings = compare(@survey, measured)
   Generation { number, sheet, skew, survey: measured, findings, layout: @layout, owners }
 }

@@ -4,6 +4,9 @@ import io
 import system
 import ./description
 import ./generation { Generation }
+import ./machine { Machine }
+import ./overview { overview }
+import ./page { Mark }
 import ./ppm { ppm }
 import ./report { Entry, summary }
 import ./svg { svg }
@@ -19,13 +22,17 @@ data Options {
 
 Options is cli.Cli { file as "FILE", folder as "FOLDER" }
 
-fn save(copied: Generation, options: Options) {
-  folder = options.folder.path()
-  name = "generation-{copied.number.zero_pad(2)}"
-  io.save("{folder}/{name}.svg", svg(copied.sheet), durable: false)
-  if options.ppm {
-    io.save("{folder}/{name}.ppm", ppm(copied.sheet), durable: false)
-  }
+// Saves a generation's pictures, prints its findings, and returns what the summary needs.
+fn publish(copied: Generation, machine: Machine?, marks: [Mark], options: Options) -> Entry {
+  entry = Entry.of(copied, machine)
+  save(options, "{entry.file_stem()}.svg", svg(copied.sheet))
+  if options.ppm { save(options, "{entry.file_stem()}.ppm", ppm(copied.sheet)) }
+  io.write_stdout(entry.section(marks))
+  entry
+}
+
+fn save(options: Options, name: Str, picture: [u8]) {
+  io.save("{options.folder.path()}/{name}", picture, durable: false)
 }
 
 // Only the latest generation is kept, since a page takes hundreds of megabytes.
@@ -33,19 +40,15 @@ fn run(plan: description.Description, options: Options) {
   marks = plan.page.marks
   io.make_folders(options.folder.path())
 
-  var latest = Generation.original(plan.page), entries: List<Entry> = [Entry.of(latest, none)]
+  var latest = Generation.original(plan.page)
   is_hidden = latest.survey.conditions.map(condition => not condition.is_visible)
-  save(latest, options)
-  io.write_stdout(entries[0].section(marks))
-
+  var entries: List<Entry> = [publish(latest, none, marks, options)]
   for machine in plan.machines {
     latest = latest.through(machine, options.seed)
-    entry = Entry.of(latest, machine)
-    save(latest, options)
-    io.write_stdout(entry.section(marks))
-    entries.push(entry)
+    entries.push(publish(latest, machine, marks, options))
   }
 
+  save(options, "overview.svg", overview(plan.page, entries))
   io.write_stdout(summary(marks, is_hidden, entries))
 }
 

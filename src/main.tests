@@ -11,6 +11,7 @@ test "saves the original" with scenarios {
     expect run_command("page.txt out --ppm")
       == CommandResult { stdout: "Generation 0: the original\n\nSummary\n  all  survived\n" }
     expect read_file_bytes("out/generation-00.svg") is not none
+    expect read_file_bytes("out/overview.svg") is not none
     expect read_file_bytes("out/generation-00.ppm")
       == concat(["P6\n20 20\n255\n", List.filled(1200, u8(204))])
   })

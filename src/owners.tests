@@ -30,7 +30,7 @@ fn followed(
   }))
 
   owners = Owners { width: sheet.width, height: sheet.height, labels }
-  lettered(owners.follow(sheet, Turn(sheet, degrees), 0.1, is_gone))
+  lettered(owners.follow(sheet, Turn(sheet.width, sheet.height, degrees), 0.1, is_gone))
 }
 
 test "the darkest mark owns a pixel of the original, or the first of equals" {
@@ -69,6 +69,6 @@ test "all of a lone mark's ink stays its own" (model: Model, seed: u8, size: u8)
   (original, machine) = (page.print(), model.machine())
   copied = machine.reproduce(original, random.new(seed))
   owners = Owners.original(page, original)
-    .follow(copied, Turn(copied, machine.skew), machine.reach(), [false])
+    .follow(copied, Turn(copied.width, copied.height, machine.skew), machine.reach(), [false])
   for at, ink in copied.ink { expect (owners.at(at % 40, at / 40) == 0) == is_visible(ink) }
 }

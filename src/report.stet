@@ -37,6 +37,9 @@ pub fn Entry.of(copied: Generation, machine: Machine?) -> Entry {
   Entry { number: copied.number, machine, skew: copied.skew, findings: copied.findings }
 }
 
+// The name of the generation's pictures. It doesn't depend on how many there are.
+pub fn Entry.file_stem(self) -> Text { "generation-{@number.zero_pad(2)}" }
+
 pub fn Entry.title(self) -> Text {
   name = if @machine is some(machine) { "{machine.device} {machine.model}" } else { "the original" }
   "Generation {@number}: {name}"

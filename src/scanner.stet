@@ -9,7 +9,7 @@ pub type Dpi = Int where 25 <= it <= 2400
 
 // Turns the picture on the sheet. Ink that leaves the sheet is lost.
 pub fn skew(sheet: Sheet, degrees: F64) -> Sheet {
-  turn = Turn(sheet, degrees)
+  turn = Turn(sheet.width, sheet.height, degrees)
   Sheet.by_rows(sheet.width, sheet.height, (y, edit row) => {
     for x in 0..row.size {
       source = turn.undo(pixel_center(x, y))

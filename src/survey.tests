@@ -7,7 +7,7 @@ fn surveyed(marks: Str, copied: Str) -> Survey {
   original = page.print()
   owners = Owners.original(page, original)
   sheet = description.parse("page 8 6\n{copied}").page.print()
-  turn = Turn(sheet, 0.0)
+  turn = Turn(sheet.width, sheet.height, 0.0)
   survey(
     lay_out(page, original, owners),
     sheet,

@@ -1,12 +1,12 @@
 // A rotation about the middle of the page, as when a sheet is fed in crooked.
 import ./shape { Point, pixel_mm }
-import ./sheet { Sheet }
+import ./sheet { Side }
 
 pub type Turn { center: Point, cos: F64, sin: F64 }
 
-// Positive degrees turn clockwise.
-pub fn Turn.new(sheet: Sheet, degrees: F64) -> Turn {
-  center = Point { x: F64(sheet.width) * pixel_mm / 2.0, y: F64(sheet.height) * pixel_mm / 2.0 }
+// The sides are in pixels. Positive degrees turn clockwise.
+pub fn Turn.new(width: Side, height: Side, degrees: F64) -> Turn {
+  center = Point { x: F64(width) * pixel_mm / 2.0, y: F64(height) * pixel_mm / 2.0 }
   Turn { center, cos: degrees.to_radians().cos(), sin: degrees.to_radians().sin() }
 }
 

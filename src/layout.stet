@@ -9,7 +9,7 @@ import ./sheet { Sheet }
 const fringe_mm = 0.35
 
 // The share of ink at which a box or a gray area counts as solid.
-pub const solid_share = 0.95
+pub const solid_share = 0.98
 
 pub type Placed {
   pub readonly mark: Mark,

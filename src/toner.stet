@@ -16,11 +16,12 @@ pub fn respond(seen: F64, threshold: F64, softness: F64) -> F64 {
   0.5 + 0.5 * (seen - threshold) / (high - threshold)
 }
 
-const bayer_order = [0, 8, 2, 10, 12, 4, 14, 6, 3, 11, 1, 9, 15, 7, 13, 5]
-
-// Makes a cell black or white, so that an even gray becomes an even pattern of dots.
+// Makes a cell black or white, so that an even gray becomes an even scatter of dots. The levels
+// follow the R2 sequence. A pattern that repeats would beat against the cells' uneven widths, and
+// print bands.
 pub fn dither(share: F64, column: Int, row: Int) -> u8 {
-  if share * 16.0 > F64(bayer_order[row % 4 * 4 + column % 4]) + 0.5 { black } else { white }
+  level = F64(column) * 0.7548776662 + F64(row) * 0.5698402910
+  if share > level - level.floor() { black } else { white }
 }
 
 // How unevenly a machine responds at a place, from -1 to 1. Fine grain roughens edges, and broad

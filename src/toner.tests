@@ -23,10 +23,12 @@ test "white stays white, black stays black, and darker never prints lighter" (
   expect printed.is_sorted() and printed[0] == white and printed[3] == black
 }
 
-test "dithering blackens its share of the cells" {
-  sixteenths = each(0..=16)
-  cells = List.filled_by(16, at => dither(F64(sixteenths) / 16.0, at % 4, at / 4))
-  expect cells.count(ink => ink == black) == sixteenths
+test "dithering blackens its share of the cells, to the nearest percent" {
+  percent = each(0..=100)
+  cells = List.filled_by(10_000, at => dither(share(percent), at % 100, at / 100))
+  blacks = cells.count(ink => ink == black)
+  expect (blacks + 50) / 100 == percent
+  if percent == 0 or percent == 100 { expect blacks == percent * 100 }
 }
 
 test "unevenness stays in its range" (seed: u64, x: u16, y: u16) {

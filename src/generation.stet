@@ -2,7 +2,7 @@
 // machine.
 import random
 import ./findings { Finding, compare }
-import ./layout { Placed, lay_out }
+import ./layout { Layout }
 import ./machine { Machine }
 import ./owners { Owners }
 import ./page { Page }
@@ -16,14 +16,14 @@ pub type Generation {
   pub readonly skew: F64,  // in degrees, since the original
   pub readonly survey: Survey,
   pub readonly findings: List<Finding>,  // what this generation's machine did
-  layout: Frozen<List<Placed>>,
+  layout: Frozen<Layout>,
   owners: Owners,
 }
 
 pub fn Generation.original(page: Page) -> Generation {
   sheet = page.print()
   owners = Owners.original(page, sheet)
-  layout = Frozen.of(lay_out(page, sheet, owners))
+  layout = Frozen.of(Layout(page, sheet, owners))
   measured = survey(layout, sheet, owners, Turn(sheet.width, sheet.height, 0.0))
   Generation { number: 0, sheet, skew: 0.0, survey: measured, findings: [], layout, owners }
 }

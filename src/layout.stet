@@ -2,7 +2,7 @@
 import parallel
 import ./owners { Owners }
 import ./page { Mark, Page }
-import ./shape { Point, Rect }
+import ./shape { Point, Rect, pixel_at, pixel_mm }
 import ./sheet { Sheet }
 
 // Ink this close to a heavier mark may be just that mark's ragged edge.
@@ -14,11 +14,15 @@ pub const solid_share = 0.98
 pub type Placed {
   pub readonly mark: Mark,
   pub readonly touching: Set<Int>,  // the marks that it was drawn touching
-  heavier: List<Mark>,              // those of them that should outlast it
   pub readonly original_ink: Int,
 }
 
-pub fn lay_out(page: Page, sheet: Sheet, owners: Owners) -> List<Placed> {
+const tile_pixels = 80
+
+// `tiles` cuts the page into squares, and lists the marks whose fringe may reach each one.
+pub type Layout { pub readonly marks: List<Placed>, tiles: Map<(Int, Int), List<Int>> }
+
+pub fn Layout.new(page: Page, sheet: Sheet, owners: Owners) -> Layout {
   var ink = List.filled(page.marks.size, 0)
   for y in 0..sheet.height {
     for x, pixel in sheet.row(y) {
@@ -26,17 +30,37 @@ pub fn lay_out(page: Page, sheet: Sheet, owners: Owners) -> List<Placed> {
     }
   }
 
-  parallel.filled_by(page.marks.size, index => {
+  marks = parallel.filled_by(page.marks.size, index => {
     mark = page.marks[index]
-    var touching = Set<Int>(), heavier = List<Mark>()
+    var touching = Set<Int>()
     for other_index, other in page.marks {
-      if other_index == index or not mark.shape.touches(other.shape) { continue }
-      touching.add(other_index)
-      if is_heavier(other, mark) { heavier.push(other) }
+      if other_index != index and mark.shape.touches(other.shape) { touching.add(other_index) }
     }
 
-    Placed { mark, touching, heavier, original_ink: ink[index] }
+    Placed { mark, touching, original_ink: ink[index] }
   })
+
+  Layout { marks, tiles: tiles_of(page.marks) }
+}
+
+fn tile_at(mm: F64) -> Int { pixel_at(mm).floor_div(tile_pixels) }
+
+fn tiles_of(marks: [Mark]) -> Map<(Int, Int), List<Int>> {
+  side = F64(tile_pixels) * pixel_mm
+  var tiles = Map<(Int, Int), List<Int>>()
+  for index, mark in marks {
+    bounds = mark.shape.bounds().grown(2.0 * fringe_mm)  // A slanted end's fringe has far corners.
+    for row in tile_at(bounds.top)..=tile_at(bounds.bottom) {
+      for column in tile_at(bounds.left)..=tile_at(bounds.right) {
+        center = Point { x: (F64(column) + 0.5) * side, y: (F64(row) + 0.5) * side }
+        if mark.shape.distance(center) <= side + fringe_mm {
+          tiles.get_or_insert((column, row), []).push(index)
+        }
+      }
+    }
+  }
+
+  tiles
 }
 
 fn is_heavier(a: Mark, b: Mark) -> Bool {
@@ -44,8 +68,14 @@ fn is_heavier(a: Mark, b: Mark) -> Bool {
 }
 
 // When a hairline vanishes, it leaves stubs where it met a frame. They lie in the frame's fringe.
-pub fn Placed.is_in_fringe(self, point: Point) -> Bool {
-  @heavier.any(other => other.shape.distance(point) <= fringe_mm)
+pub fn Layout.is_in_fringe(self, placed: Placed, point: Point) -> Bool {
+  nearby = @tiles.get((tile_at(point.x), tile_at(point.y))) else return false
+  nearby.any(index => {
+    other = @marks[index].mark
+    other.shape.distance(point) <= fringe_mm
+      and is_heavier(other, placed.mark)
+      and placed.touching.has(index)
+  })
 }
 
 // Returns the part of the mark that can clog: the inside of a box, or a gray area less its rim.

@@ -1,10 +1,10 @@
 import ./description
 import ./shape { Shape }
 
-fn laid_out(marks: Str) -> List<Placed> {
+fn laid_out(marks: Str) -> Layout {
   page = description.parse("page 10 10\n{marks}").page
   sheet = page.print()
-  lay_out(page, sheet, Owners.original(page, sheet))
+  Layout(page, sheet, Owners.original(page, sheet))
 }
 
 test "marks touch when they cross or abut, but not when one is inside a box" {
@@ -15,7 +15,7 @@ test "marks touch when they cross or abut, but not when one is inside a box" {
     line beside from 3 2.4 to 3.3 2.7 width 0.1
     dot inside at 3 7 size 1
     """)
-  expect layout.map(placed => placed.touching.keys()) == [[1], [0, 2], [1], [], []]
+  expect layout.marks.map(placed => placed.touching.keys()) == [[1], [0, 2], [1], [], []]
 }
 
 test "two dots touch just when their radii span the distance" (x: u8, y: u8, size: u8) {
@@ -29,9 +29,9 @@ test "two dots touch just when their radii span the distance" (x: u8, y: u8, siz
 
 test "only the heavier of two marks has a fringe" {
   layout = laid_out("line heavy from 1 1 to 1 9 width 0.6\nline thin from 1 5 to 9 5 width 0.1")
-  expect layout[1].is_in_fringe(Point { x: 1.6, y: 5.0 })
-  expect not layout[1].is_in_fringe(Point { x: 1.7, y: 5.0 })
-  expect not layout[0].is_in_fringe(Point { x: 1.0, y: 5.0 })
+  expect layout.is_in_fringe(layout.marks[1], Point { x: 1.6, y: 5.0 })
+  expect not layout.is_in_fringe(layout.marks[1], Point { x: 1.7, y: 5.0 })
+  expect not layout.is_in_fringe(layout.marks[0], Point { x: 1.0, y: 5.0 })
 }
 
 test "a mark that's solid as drawn has nothing to clog" {
@@ -40,7 +40,18 @@ test "a mark that's solid as drawn has nothing to clog" {
     box solid at 4 1 size 1 2 width 0.5
     gray bar at 1 5 size 2 2 tone 100
     """)
-  expect layout.map(placed => placed.opening())
+  expect layout.marks.map(placed => placed.opening())
     == [Rect { left: 1.5, top: 1.5, right: 2.5, bottom: 2.5 }, none, none]
-  expect layout[2].original_ink == 40 * 40 * 255
+  expect layout.marks[2].original_ink == 40 * 40 * 255
+}
+
+test "the tiles miss no part of a fringe" (x: u8, y: u8) {
+  layout = laid_out(
+    "gray ground at 0 0 size 10 10 tone 5\nline a from 3.5 3.55 to {F64(x) / 26.0} {4.0 + F64(y) / 50.0}"
+  )
+  for at in 0..10_000 {
+    point = Point { x: F64(at % 100) / 10.0, y: F64(at / 100) / 10.0 }
+    expect layout.is_in_fringe(layout.marks[0], point)
+      == (layout.marks[1].mark.shape.distance(point) <= 0.35)
+  }
 }

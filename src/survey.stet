@@ -1,5 +1,5 @@
 // Measures what's left of each mark on one generation's sheet.
-import ./layout { Placed, solid_share }
+import ./layout { Layout, Placed, solid_share }
 import ./owners { Owners }
 import ./pieces { PieceCounter, Pixel }
 import ./shape { Point, pixel_at, pixel_center, pixel_mm }
@@ -22,14 +22,14 @@ pub data Contact { first: Int, second: Int, place: Point }
 pub data Survey { conditions: List<Condition>, contacts: List<Contact> }
 
 // `turn` is all the skew since the original.
-type Scene { layout: [Placed], sheet: read Sheet, owners: read Owners, turn: Turn }
+type Scene { layout: read Layout, sheet: read Sheet, owners: read Owners, turn: Turn }
 
-pub fn survey(layout: [Placed], sheet: Sheet, owners: Owners, turn: Turn) -> Survey {
+pub fn survey(layout: Layout, sheet: Sheet, owners: Owners, turn: Turn) -> Survey {
   scene = Scene { layout, sheet, owners, turn }
   var counter = PieceCounter(sheet), conditions = List<Condition>()
   var meetings = Map<(Int, Int), Point>()
   for index, pixels in scene.pixels_by_mark() {
-    placed = layout[index]
+    placed = layout.marks[index]
     seeds = scene.surviving_black(placed, pixels)
     is_visible = scene.amounts_to_mark(placed, pixels)
     conditions.push(Condition {
@@ -50,9 +50,9 @@ pub fn survey(layout: [Placed], sheet: Sheet, owners: Owners, turn: Turn) -> Sur
 
     // Marks that were drawn touching have no gap to lose, but a gray area can swallow what's on it.
     is_swallowed = [first, second].any(
-      index => layout[index].mark.kind == :gray and conditions[index].is_clogged
+      index => layout.marks[index].mark.kind == :gray and conditions[index].is_clogged
     )
-    if is_swallowed or not layout[first].touching.has(second) {
+    if is_swallowed or not layout.marks[first].touching.has(second) {
       contacts.push(Contact { first, second, place })
     }
   }
@@ -61,7 +61,7 @@ pub fn survey(layout: [Placed], sheet: Sheet, owners: Owners, turn: Turn) -> Sur
 }
 
 fn Scene.pixels_by_mark(self) -> List<List<Pixel>> {
-  var pixels = List.filled(@layout.size, List<Pixel>())
+  var pixels = List.filled(@layout.marks.size, List<Pixel>())
   for y in 0..@sheet.height {
     for x in 0..@sheet.width {
       if @owners.at(x, y) is some(owner) { pixels[owner].push(Pixel { x: u16(x), y: u16(y) }) }
@@ -78,7 +78,7 @@ fn Scene.is_nearby(self, placed: Placed, x: Int, y: Int) -> Bool {
 }
 
 fn Scene.is_in_fringe(self, placed: Placed, pixel: Pixel) -> Bool {
-  placed.is_in_fringe(@on_original(pixel.x, pixel.y))
+  @layout.is_in_fringe(placed, @on_original(pixel.x, pixel.y))
 }
 
 // Stubs on heavier marks aren't enough, unless they hold half of the ink that the mark began with.
@@ -108,12 +108,14 @@ fn Scene.find_meetings(
   edit counter: PieceCounter,
   edit meetings: Map<(Int, Int), Point>,
 ) {
-  placed = @layout[index]
+  placed = @layout.marks[index]
   _ = counter.count(seeds, (x, y) => {
     other = @owners.at(x, y) else return false
     if other == index { return true }
     _ = meetings.get_or_insert((min(index, other), max(index, other)), @on_original(x, y))
-    @layout[other].mark.kind == :gray and placed.touching.has(other) and @is_nearby(placed, x, y)
+    @layout.marks[other].mark.kind == :gray
+      and placed.touching.has(other)
+      and @is_nearby(placed, x, y)
   })
 }
 

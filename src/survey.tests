@@ -1,5 +1,4 @@
 import ./description
-import ./layout { lay_out }
 
 // Surveys a made-up copy of `marks`, which looks like `copied` printed on a fresh page.
 fn surveyed(marks: Str, copied: Str) -> Survey {
@@ -9,7 +8,7 @@ fn surveyed(marks: Str, copied: Str) -> Survey {
   sheet = description.parse("page 8 6\n{copied}").page.print()
   turn = Turn(sheet.width, sheet.height, 0.0)
   survey(
-    lay_out(page, original, owners),
+    Layout(page, original, owners),
     sheet,
     owners.follow(sheet, turn, 0.2, page.marks.map(_ => false)),
     turn,

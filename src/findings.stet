@@ -12,6 +12,29 @@ pub type Event =
 // Marks are given by their index in the page.
 pub data Finding { mark: Int, event: Event }
 
+// A break is reported only if there are more pieces than before, and it gives the true counts. A
+// mark isn't said to have disappeared while it can be seen, or a second time.
+pub spec fn is_fair(finding: Finding, before: [Condition], after: [Condition]) -> Bool {
+  if finding.event is :merged(_, _) { return true }
+  if not (0 <= finding.mark < before.size and finding.mark < after.size) { return false }
+  (was, now) = (before[finding.mark], after[finding.mark])
+  match finding.event {
+    :broke(from, to) => now.pieces > was.pieces and from == was.pieces and to == now.pieces
+    :disappeared => was.is_visible and not now.is_visible
+    :faded => was.pieces > 0 and now.pieces == 0 and now.is_visible
+    :clogged => now.is_clogged and not was.is_clogged
+    :merged(_, _) => true
+  }
+}
+
+// The harm would be a designer who's told nothing of a mark that fell apart or vanished.
+pub spec fn is_told(findings: [Finding], mark: Int, was: Condition, now: Condition) -> Bool {
+  if not was.is_visible { return true }
+  if not now.is_visible { return findings.has(Finding { mark, event: :disappeared }) }
+  if now.pieces <= max(was.pieces, 1) { return true }
+  findings.has(Finding { mark, event: :broke(was.pieces, now.pieces) })
+}
+
 fn damage(before: Condition, after: Condition) -> Event? {
   if not before.is_visible { return none }
   if not after.is_visible { return :disappeared }
@@ -27,6 +50,8 @@ fn damage(before: Condition, after: Condition) -> Event? {
 
 pub fn compare(before: Survey, after: Survey) -> List<Finding> {
   require before.conditions.size == after.conditions.size
+  claim every finding in result { is_fair(finding, before.conditions, after.conditions) }
+  claim every mark, now in after.conditions { is_told(result, mark, before.conditions[mark], now) }
 
   var findings = List<Finding>()
   for mark, now in after.conditions {

@@ -1,12 +1,12 @@
 // The page after some number of copies. Each generation is made from the one before and one
 // machine.
 import random
-import ./findings { Finding, compare }
+import ./findings { Finding, compare, is_fair, is_told }
 import ./layout { Layout }
 import ./machine { Machine }
 import ./owners { Owners }
 import ./page { Page }
-import ./sheet { Sheet }
+import ./sheet { Sheet, is_pure }
 import ./survey { Survey, survey }
 import ./turn { Turn }
 
@@ -29,6 +29,17 @@ pub fn Generation.original(page: Page) -> Generation {
 }
 
 pub fn Generation.through(self, machine: Machine, seed: u64) -> Generation {
+  claim result.number == @number + 1
+  claim if machine.device == :fax { is_pure(result.sheet) }
+  claim every finding in result.findings {
+    is_fair(finding, @survey.conditions, result.survey.conditions)
+  }
+
+  claim result.survey.conditions.size == @survey.conditions.size
+  claim every mark, was in @survey.conditions {
+    is_told(result.findings, mark, was, result.survey.conditions[mark])
+  }
+
   number = @number + 1
   sheet = machine.reproduce(@sheet, random.stream(seed, number))
   is_gone = @survey.conditions.map(condition => not condition.is_visible)
@@ -39,4 +50,17 @@ pub fn Generation.through(self, machine: Machine, seed: u64) -> Generation {
   measured = survey(@layout, sheet, owners, Turn(sheet.width, sheet.height, skew))
   findings = compare(@survey, measured)
   Generation { number, sheet, skew, survey: measured, findings, layout: @layout, owners }
+}
+
+// The generation that these machines make. Nothing else goes into it. It's none only if a step
+// wouldn't return, which is how a proof reads the optional results of the two functions below.
+pub spec fn made_by(page: Page, machines: [Machine], seed: u64) -> Generation? {
+  last = machines.last() else return known_original(page)
+  known_copy(try made_by(page, machines[..machines.size - 1], seed), last, seed)
+}
+
+fn known_original(page: Page) -> Generation? { Generation.original(page) }
+
+fn known_copy(before: Generation, machine: Machine, seed: u64) -> Generation? {
+  before.through(machine, seed)
 }

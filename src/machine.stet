@@ -3,7 +3,7 @@ import random
 import ./scanner
 import ./scanner { Cuts, Dpi, Sensor, sheet_dpi }
 import ./shape { pixel_mm }
-import ./sheet { Sheet, ink_of, white }
+import ./sheet { Sheet, ink_of, is_pure, white }
 import ./toner
 
 pub type Device = fax | copier
@@ -57,6 +57,8 @@ pub fn Machine.reach(self) -> F64 {
 
 // Makes a copy. `luck` decides the grain, and where the sensor's cells fall on the page.
 pub fn Machine.reproduce(self, sheet: Sheet, luck: random.Rng) -> Sheet {
+  claim if @device == :fax { is_pure(result) }
+
   var rng = copy luck
   sensor = Sensor {
     columns: Cuts(sheet.width, @dpi_across, rng.below(sheet_dpi)),

@@ -3,7 +3,7 @@ import cli
 import io
 import system
 import ./description
-import ./generation { Generation }
+import ./generation { Generation, made_by }
 import ./machine { Machine }
 import ./overview { overview }
 import ./page { Mark }
@@ -37,13 +37,23 @@ fn save(options: Options, name: Str, picture: [u8]) {
 
 // Only the latest generation is kept, since a page takes hundreds of megabytes.
 fn run(plan: description.Description, options: Options) {
+  // Generation n is made from the page, the seed and the first n machines, so later ones can't
+  // change it.
+  claim before publish(copied, _, _, _) {
+    0 <= copied.number <= plan.machines.size
+      and identical(some(copied), made_by(plan.page, plan.machines[..copied.number], options.seed))
+  }
+
   marks = plan.page.marks
   io.make_folders(options.folder.path())
 
   var latest = Generation.original(plan.page)
   is_hidden = latest.survey.conditions.map(condition => not condition.is_visible)
   var entries: List<Entry> = [publish(latest, none, marks, options)]
-  for machine in plan.machines {
+  for done, machine in plan.machines {
+    invariant latest.number == done
+    invariant identical(some(latest), made_by(plan.page, plan.machines[..done], options.seed))
+
     latest = latest.through(machine, options.seed)
     entries.push(publish(latest, machine, marks, options))
   }

@@ -24,6 +24,10 @@ pub const neighbors = [(-1, 0), (1, 0), (0, -1), (0, 1), (-1, -1), (1, -1), (-1,
 // that float error can't decide whether an exact half is black.
 pub fn ink_of(share: F64) -> u8 { u8((share * 255.0 + 0.500001).to_int_clamped(0, 255)) }
 
+pub spec fn is_pure(sheet: Sheet) -> Bool {
+  every ink in sheet.ink { ink == 0 or ink == 255 }
+}
+
 pub fn Sheet.blank(width: Side, height: Side) -> Sheet {
   Sheet { width, height, ink: List.filled(width * height, white) }
 }

@@ -2,7 +2,7 @@
 import splitmix
 import ./scanner { mix }
 import ./shape { pixel_mm }
-import ./sheet { Sheet, black, ink_of, is_black, white }
+import ./sheet { Sheet, black, ink_of, is_black, is_pure, white }
 
 // Returns how much toner to lay down for a darkness that was seen. All are shares from 0 to 1. The
 // threshold prints as half black. With no softness the answer is a step there, and with full
@@ -75,5 +75,7 @@ fn spread_one_pixel(sheet: Sheet, share: F64, grows: Bool, has_corners: Bool) ->
 
 // Makes every pixel black or white, whichever it's nearer.
 pub fn harden(sheet: Sheet) -> Sheet {
+  claim is_pure(result)
+
   Sheet { ..sheet, ink: sheet.ink.map(ink => if is_black(ink) { black } else { white }) }
 }

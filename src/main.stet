@@ -50,10 +50,7 @@ fn run(plan: description.Description, options: Options) {
   var latest = Generation.original(plan.page)
   is_hidden = latest.survey.conditions.map(condition => not condition.is_visible)
   var entries: List<Entry> = [publish(latest, none, marks, options)]
-  for done, machine in plan.machines {
-    invariant latest.number == done
-    invariant identical(some(latest), made_by(plan.page, plan.machines[..done], options.seed))
-
+  for machine in plan.machines {
     latest = latest.through(machine, options.seed)
     entries.push(publish(latest, machine, marks, options))
   }

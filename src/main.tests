@@ -98,3 +98,34 @@ test "prints what each machine did" with scenarios {
       """
   })
 }
+
+table Extreme | setting: Str {
+  skewed      | "skew 45"
+  blurred     | "blur 1"
+  sharp       | "blur 0"
+  coarse      | "dpi 25x2400"
+  darkest     | "threshold 1 grain 100"
+  lightest    | "threshold 99 softness 100"
+  swollen     | "spread 0.5"
+  starved     | "spread -0.5"
+}
+
+test "marks on the edges get through the most extreme machines" (steps: [(Model, Extreme); 3])
+    with scenarios {
+  page = """
+    page 1.5 1
+    gray ground at 0 0 size 1.5 0.5 tone 5
+    gray sliver at 1.42 0.92 size 0.05 0.05 tone 5
+    line edge from 0 1 to 1.5 1 width 0.05
+    line stub from 1.45 0 to 1.5 0 width 0.6
+    box thin at 0.5 0.3 size 0.11 0.11 width 0.05
+    dot corner at 0 0 size 0.1
+
+    """
+  machines = steps.map(((model, extreme)) => "{model.device} {model} {extreme.setting}\n")
+  with_page(page + machines.join(""), () => {
+    ran = run_command("page.txt out")
+    expect ran.exit_code == 0
+    expect ran.stdout.contains("  sliver  not visible in the original\n")
+  })
+}

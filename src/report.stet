@@ -66,7 +66,7 @@ pub fn summary(marks: [Mark], is_hidden: [Bool], entries: [Entry]) -> Text {
 
   rows = List.filled_by(marks.size, index => {
     history = if is_hidden[index] {
-      "hidden under other marks in the original"
+      "not visible in the original"
     } else if firsts[index].is_empty() {
       "survived"
     } else {

@@ -51,6 +51,6 @@ expect summary(marks, [false, false, false, false, true], history()) == """
     tick box  merged in 1, clogged in 3
     shade     broke in 1, clogged in 3
     é         survived
-    twin      hidden under other marks in the original
+    twin      not visible in the original
 
   """

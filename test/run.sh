@@ -1,8 +1,39 @@
 #!/bin/sh
-# Runs the built program, $PROGRAM, in an empty folder.
+# Runs the built program, $PROGRAM, in an empty folder: on the examples, and on the largest page.
 set -eu
 
-printf 'page 10 5\ndot stop at 2 2 size 1\n' > page.txt
-"$PROGRAM" page.txt out --ppm
-[ "$(head -n 2 out/generation-00.ppm | tail -n 1)" = "200 100" ]
+examples=$(dirname "$0")/../examples
+
+expect_line() {
+  grep -qxF -- "$2" "$1" || { echo "expected '$2' in:"; cat "$1"; exit 1; }
+}
+
 "$PROGRAM" --help | grep -q usage
+
+"$PROGRAM" "$examples/form.txt" form --ppm > form.out
+expect_line form.out '  hairline row    broke in 2, disappeared in 4'
+expect_line form.out '  upper rule      merged in 4'
+expect_line form.out '  table           survived'
+[ "$(head -n 2 form/generation-00.ppm | tail -n 1)" = "2100 1480" ]
+
+# Counts the bytes of a picture, past its header, that are neither 0 nor 255.
+count_grays() { tail -n +4 "$1" | LC_ALL=C tr -d '\000\377' | wc -c; }
+[ "$(count_grays form/generation-02.ppm)" -eq 0 ]
+[ "$(count_grays form/generation-03.ppm)" -gt 0 ]
+[ "$(count_grays form/generation-04.ppm)" -eq 0 ]
+
+"$PROGRAM" "$examples/zine.txt" zine > zine.out
+expect_line zine.out '  sun       survived'
+[ -s zine/generation-10.svg ]
+
+cat > largest.txt <<'END'
+page 450 450
+box frame at 10 10 size 430 430 width 2
+line hair from 10 10 to 440 440 width 0.05
+gray shade at 20 300 size 120 120 tone 70
+fax standard
+END
+"$PROGRAM" largest.txt largest > largest.out
+expect_line largest.out '  frame  survived'
+expect_line largest.out '  hair   disappeared in 1'
+expect_line largest.out '  shade  clogged in 1'

@@ -99,3 +99,39 @@ test "a mark that's skewed off the sheet disappears" {
   expect generations("page 6 6\ndot a at 0.5 0.5 size 0.6\nfax fine skew 45")[1].events()
     == [:disappeared]
 }
+
+test "marks that touched, and part again, are still whole" {
+  made = generations("""
+    page 12 12
+    line a from 2.325 2 to 2.325 10 width 0.61
+    line b from 3.2 2 to 3.2 10 width 0.6
+    fax photo threshold 25
+    fax photo
+    copier dark threshold 80
+    """)
+  expect made.map(copied => black_pieces(copied.sheet)) == [2, 2, 1, 2]
+  expect made.map(copied => copied.findings.size) == [0, 0, 1, 0]
+  expect made[2].events() is [:merged(1, _)]
+}
+
+test "a line that comes away from a post, and leaves no stub, has only shortened" {
+  made = generations("""
+    page 5 4
+    line post from 1 0.5 to 1 3.5 width 0.6
+    line arm from 1 2 to 4.5 1.9 width 0.1
+    fax fine
+    """)
+  expect made.map(copied => black_pieces(copied.sheet)) == [1, 2]
+  expect made[1].findings == []
+}
+
+test "a line that swells over the edge of a pale gray doesn't merge with it" {
+  made = generations("""
+    page 5 4
+    line rule from 1 0.5 to 1 3.5 width 0.6
+    gray pale at 1.4 1 size 3 2 tone 20
+    copier dark times 3
+    """)
+  expect made.all(copied => black_pieces(copied.sheet) == 1)
+  expect made.flat_map(copied => copied.events()).all(event => event is :disappeared)
+}

@@ -3,6 +3,7 @@ import ./description
 import ./findings { Event }
 import ./machine { Model }
 import ./pieces { PieceCounter, Pixel }
+import ./shape { Point, pixel_at }
 import ./sheet { is_black, is_visible }
 
 fn black_pieces(sheet: Sheet) -> Int {
@@ -67,6 +68,90 @@ test "two dots merge just when the picture shows one piece" (model: Model, gap: 
     if was == 2 and now == 1 { expect has_merged }
     if has_merged {
       expect made[number].survey.conditions.sum(condition => condition.pieces) > now
+    }
+  }
+}
+
+// Each of these is too heavy for a few stock machines to break.
+type Sturdy = bar | box | dot
+
+// Some marks side by side, and for each a place that's deep in its black.
+data Row { text: Text, hearts: List<Point> }
+
+fn row_of(kinds: [Sturdy], gap: F64, runs_down: Bool) -> Row {
+  var text = "page {pair(6.0, 2.4, runs_down)}\n", hearts = List<Point>(), start = 0.4
+  for index, kind in kinds {
+    (size, heart) = match kind {
+      :bar => (0.7, 0.35)
+      :box => (1.5, 0.33)
+      :dot => (1.2, 0.6)
+    }
+
+    text.add(match kind {
+      :bar => "line m{index} from {pair(start + heart, 0.4, runs_down)} to {pair(start + heart, 2.0, runs_down)} width {size}\n"
+      :box => "box m{index} at {pair(start, 0.45, runs_down)} size {size} {size} width 0.65\n"
+      :dot => "dot m{index} at {pair(start + heart, 1.2, runs_down)} size {size}\n"
+    })
+
+    hearts.push(
+      if runs_down {
+        Point { x: 1.2, y: start + heart }
+      } else {
+        Point { x: start + heart, y: 1.2 }
+      }
+    )
+    start += size + gap
+  }
+
+  Row { text, hearts }
+}
+
+fn pair(along: F64, across: F64, runs_down: Bool) -> Text {
+  if runs_down { "{across} {along}" } else { "{along} {across}" }
+}
+
+// Counts the picture's pieces that hold these places of the original.
+fn Generation.pieces_at(self, places: [Point]) -> Int {
+  turn = Turn(@sheet.width, @sheet.height, @skew)
+  seeds = places.map(place => {
+    point = turn.apply(place)
+    Pixel { x: u16(pixel_at(point.x)), y: u16(pixel_at(point.y)) }
+  })
+
+  expect seeds.all(seed => is_black(@sheet.at(seed.x, seed.y)))
+  var counter = PieceCounter(@sheet)
+  counter.count(seeds, (_, _) => true)
+}
+
+test "neighbors merge just when the picture first joins them, and break only by shedding a speck" (
+  kinds: [Sturdy; 3],
+  runs_down: Bool,
+  models: [Model; 2],
+  seed: u8,
+) {
+  set_time_limit(120s)
+
+  // A dark copy closes about this much, so some gaps shut and others only just stay open.
+  for gap in [0.17, 0.24, 0.31] {
+    row = row_of(kinds, gap, runs_down)
+    made = generations(row.text + machine_lines([models[0], :dark, models[1]]), seed)
+    for number in 1..made.size {
+      (before, after) = (made[number - 1], made[number])
+      newly_joined = [(0, 1), (1, 2)].filter(((a, b)) => {
+        before.pieces_at(row.hearts[a..=b]) == 2 and after.pieces_at(row.hearts[a..=b]) == 1
+      })
+
+      var merged = List<(Int, Int)>()
+      for finding in after.findings {
+        if finding.event is :merged(other, _) { merged.push((finding.mark, other)) }
+      }
+
+      expect merged.sorted() == newly_joined
+      specks = black_pieces(after.sheet) - after.pieces_at(row.hearts)
+      expect after.survey.conditions.sum(condition => condition.pieces) <= kinds.size + specks
+      if specks == 0 {
+        expect not after.events().any(event => event is :broke(_, _))
+      }
     }
   }
 }

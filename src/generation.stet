@@ -1,6 +1,7 @@
 // The page after some number of copies. Each generation is made from the one before and one
 // machine.
 import random
+import ./edges { Copied, Source }
 import ./findings { Finding, compare, is_fair, is_told }
 import ./layout { Layout }
 import ./machine { Machine }
@@ -42,14 +43,24 @@ pub fn Generation.through(self, machine: Machine, seed: u64) -> Generation {
 
   number = @number + 1
   sheet = machine.reproduce(@sheet, random.stream(seed, number))
-  is_gone = @survey.conditions.map(condition => not condition.is_visible)
-  owners =
-    @owners.follow(sheet, Turn(sheet.width, sheet.height, machine.skew), machine.reach(), is_gone)
-
   skew = @skew + machine.skew
-  measured = survey(@layout, sheet, owners, Turn(sheet.width, sheet.height, skew))
+  turn = Turn(sheet.width, sheet.height, skew)
+  owners = @owners_on(sheet, machine, turn)
+  measured = survey(@layout, sheet, owners, turn)
   findings = compare(@survey, measured)
   Generation { number, sheet, skew, survey: measured, findings, layout: @layout, owners }
+}
+
+// Says whose each pixel is on the machine's copy. `turn` is all the skew since the original.
+fn Generation.owners_on(self, sheet: Sheet, machine: Machine, turn: Turn) -> Owners {
+  (feed, reach) = (Turn(sheet.width, sheet.height, machine.skew), machine.reach())
+  is_gone = @survey.conditions.map(condition => not condition.is_visible)
+  var owners = @owners.follow(sheet, feed, reach, is_gone)
+
+  source = Source { sheet: @sheet, owners: @owners, turn: feed }
+  edges = Copied { layout: @layout, source, sheet, owners, turn, reach }.swollen_edges()
+  owners.hand_over(sheet, edges)
+  owners
 }
 
 // The generation that these machines make. Nothing else goes into it. It's none only if a step

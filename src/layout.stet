@@ -6,7 +6,7 @@ import ./shape { Point, Rect, pixel_at, pixel_mm }
 import ./sheet { Sheet }
 
 // Ink this close to a heavier mark may be just that mark's ragged edge.
-const fringe_mm = 0.35
+pub const fringe_mm = 0.35
 
 // The share of ink at which a box or a gray area counts as solid.
 pub const solid_share = 0.98

@@ -1,7 +1,8 @@
 // Keeps track of which mark each visible pixel descends from, as the ink drifts and spreads.
 import ./page { Page }
+import ./pieces { Pixel }
 import ./shape { pixel_at, pixel_center }
-import ./sheet { Sheet, Side, ink_of, is_visible, neighbors }
+import ./sheet { Sheet, Side, ink_of, is_black, is_visible, neighbors }
 import ./turn { Turn }
 
 // A label is one of these two, or else `first_mark` plus a mark's index in the page.
@@ -61,17 +62,51 @@ pub fn Owners.follow(self, copied: Sheet, turn: Turn, reach: F64, is_gone: [Bool
     if next.labels[at] != unlabeled or not is_visible(ink) { continue }
     (x, y) = (at % @width, at / @width)
     label = @label_near(source_of(x, y, turn), pixel_at(reach) + 1, is_gone)
-    next.labels[at] = if label == unlabeled { stray } else { label }
-
-    var island = Deque<(Int, Int)>()
-    island.push_back((x, y))
-    next.spread_labels(copied, island)
+    next.label_island(copied, x, y, if label == unlabeled { stray } else { label })
   }
 
   next
 }
 
-fn source_of(x: Int, y: Int, turn: Turn) -> (Int, Int) {
+// Gives these patches of black to the nearest black that they're joined to. A speck that's made of
+// nothing else goes, whole, to the mark of its largest patch.
+pub fn Owners.hand_over(edit self, sheet: Sheet, patches: [List<Pixel>]) {
+  largest_first = patches.sorted_by(patch => -patch.size)
+  former = largest_first.map(patch => @labels[@index(patch[0])])
+  for patch in patches {
+    for pixel in patch { @labels[@index(pixel)] = unlabeled }
+  }
+
+  var borders = Deque<(Int, Int)>()
+  for patch in patches {
+    for pixel in patch {
+      for (dx, dy) in neighbors {
+        (x, y) = (Int(pixel.x) + dx, Int(pixel.y) + dy)
+        if is_black(sheet.at(x, y)) and @at(x, y) is not none { borders.push_back((x, y)) }
+      }
+    }
+  }
+
+  @spread_labels(sheet, borders)
+  for number, patch in largest_first {
+    if @labels[@index(patch[0])] == unlabeled {
+      @label_island(sheet, patch[0].x, patch[0].y, former[number])
+    }
+  }
+}
+
+fn Owners.index(self, pixel: Pixel) -> Int { Int(pixel.y) * @width + pixel.x }
+
+// Labels a pixel, and all the ink without a label that it's joined to.
+fn Owners.label_island(edit self, sheet: Sheet, x: Int, y: Int, label: u32) {
+  @labels[y * @width + x] = label
+  var island = Deque<(Int, Int)>()
+  island.push_back((x, y))
+  @spread_labels(sheet, island)
+}
+
+// Returns the pixel that this one was, before the turn.
+pub fn source_of(x: Int, y: Int, turn: Turn) -> (Int, Int) {
   source = turn.undo(pixel_center(x, y))
   (pixel_at(source.x), pixel_at(source.y))
 }

@@ -16,6 +16,16 @@ fn lettered(owners: Owners) -> List<Text> {
   })
 }
 
+fn of_letters(rows: [Str]) -> Owners {
+  labels = rows.flat_map(row => row.bytes.map(c => if c == '.' {
+    unlabeled
+  } else {
+    u32(first_mark + Int(c) - 97)
+  }))
+
+  Owners { width: rows[0].size, height: rows.size, labels }
+}
+
 fn followed(
   before: [Str],
   after: [Str],
@@ -23,14 +33,7 @@ fn followed(
   is_gone: [Bool] = [false, false],
 ) -> List<Text> {
   sheet = drawn(after)
-  labels = before.flat_map(row => row.bytes.map(c => if c == '.' {
-    unlabeled
-  } else {
-    u32(first_mark + Int(c) - 97)
-  }))
-
-  owners = Owners { width: sheet.width, height: sheet.height, labels }
-  lettered(owners.follow(sheet, Turn(sheet.width, sheet.height, degrees), 0.1, is_gone))
+  lettered(of_letters(before).follow(sheet, Turn(sheet.width, sheet.height, degrees), 0.1, is_gone))
 }
 
 test "the darkest mark owns a pixel of the original, or the first of equals" {
@@ -71,4 +74,21 @@ test "all of a lone mark's ink stays its own" (model: Model, seed: u8, size: u8)
   owners = Owners.original(page, original)
     .follow(copied, Turn(copied.width, copied.height, machine.skew), machine.reach(), [false])
   for at, ink in copied.ink { expect (owners.at(at % 40, at / 40) == 0) == is_visible(ink) }
+}
+
+// The sheet has one row, and each patch is given by its columns.
+fn handed_over(letters: Str, ink: Str, patches: [List<Int>]) -> Text {
+  var owners = of_letters([letters])
+  owners.hand_over(drawn([ink]), patches.map(patch => patch.map(x => Pixel { x: u16(x), y: 0 })))
+  lettered(owners)[0]
+}
+
+test "a patch goes to the nearest black that it's joined to, and never to gray" {
+  expect handed_over("abbbbb", "####+#", [[1, 2, 3]]) == "aaaabb"
+  expect handed_over("abbbbc", "######", [[1, 2, 3, 4]]) == "aaaccc"
+}
+
+test "a loose speck goes whole to the mark of its largest patch" {
+  expect handed_over("aaabbbb", "#+###+#", [[2], [3, 4]]) == "aabbbbb"
+  expect handed_over("aaaabbb", "#+###+#", [[2, 3], [4]]) == "aaaaabb"
 }

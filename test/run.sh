@@ -11,6 +11,7 @@ expect_line() {
 "$PROGRAM" --help | grep -q usage
 
 "$PROGRAM" "$examples/form.txt" form --ppm > form.out
+expect_line form.out '  hairline row broke into 20 pieces (it had 1)'
 expect_line form.out '  hairline row    broke in 2, disappeared in 4'
 expect_line form.out '  upper rule      merged in 4'
 expect_line form.out '  table           survived'

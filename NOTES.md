@@ -1,16 +1,13 @@
 # Notes
 
 ## Open questions about the spec
-- **"More separate pieces than before": before what?** It's taken to mean the previous generation. A line that goes from 1 piece to 12, and then to 5, is reported as broken once.
-- **Which pixels are black on a photocopy?** Only faxes are said to be pure black and white, so copiers keep grays. A pixel is black if it's at least half covered.
-- **Do pixels that touch only at a corner belong to one piece?** They're taken to, which gives fewer reports of broken marks.
-- **Should a box with one gap in its outline be reported?** It's still one piece, so by the spec's rule it isn't broken, and nothing is said. The same goes for a line that only gets shorter.
+None.
 
 ## Rules that must always hold
-1. A mark is reported as broken only when its surviving black pixels form more separate pieces than before.
+1. A mark is reported as broken only when its own surviving black forms more separate pieces than in the previous generation. A neighbor's swollen edge is never a piece of it, even if the two once touched.
 2. Every fax pixel is pure black or pure white.
 3. Adding a machine to the end never changes the earlier generations.
-4. The list agrees with the pictures: a mark that disappeared is gone from the picture, and black ink joins marks that merged.
+4. The list agrees with the pictures: a mark that disappeared is gone from the picture, and marks merge only when black joins one to the other, in the generation that first shows it. Marks that the picture shows whole and apart are reported neither as broken nor as merged.
 5. No machine puts ink on a blank page.
 6. A mistake in the description is refused with its line number, and nothing is saved.
 
@@ -18,6 +15,10 @@
 - Names have to differ. A line's ends, a dot's center and the whole of a box or a gray area have to be on the page. A dot is at least 0.1 mm across, and a gray at least 5%.
 - Where marks overlap, the darker one shows and owns the pixel, or the first of equals. A mark that's wholly covered is listed as not visible, and isn't followed.
 - On a copy, a pixel keeps its mark while it has ink, and new ink goes to the nearest mark that it's joined to. Ink under 3.5% doesn't count.
+- Black that lies on one mark's ink and touches another mark's black is that neighbor's swollen edge, unless it shows the mark itself. It does so if it lies on the mark's last black, or its drawn shape, farther from the neighbor than the machine can move ink. It also does so if, within 0.35 mm of some place, it covers more of the mark's last black than the mark's other pieces do, and either covers half of that black or sticks out from the neighbor. Where the mark had no black, it has to cover half of the drawn shape.
+- So a mark with nothing left but a neighbor's edge has faded or disappeared, and hasn't merged.
+- A gray area and a mark that was drawn touching it never take black from each other in that way.
+- Marks that merge, part and join again are reported as merged each time.
 - Other marks' black ink within 1 mm of a mark can hold its pieces together, as at a crossing.
 - Any piece counts, however small. So a heavy line that sheds one speck has broken, and so has a gray that turns into dots.
 - A stub is ink within 0.35 mm of a darker or thicker mark that this one was drawn touching. Stubs alone keep a mark alive only if they hold half of its original ink.

@@ -75,13 +75,15 @@ The fax resolutions are real ones. The other numbers were chosen by eye, so adju
 
 ## Findings
 
-Each compares a generation with the one before. NOTES.md has the finer points.
+Each compares a generation with the one before. A pixel is black if it's at least half covered, and pixels that touch at a corner are joined. NOTES.md has the finer points.
 
-- **broke:** its surviving black pixels form more separate pieces, and at least two.
-- **merged:** its black pixels now touch another mark's, so the gap between them has clogged.
+- **broke:** its own surviving black forms more separate pieces, and at least two. A neighbor's swollen edge isn't a piece. A box with one gap, or a line that only shortens, isn't broken.
+- **merged:** black now joins it to another mark, so the gap between them has clogged.
 - **clogged:** the inside of a box, or a gray area, is now at least 98% solid.
 - **faded:** it can still be seen, but none of it is black any more.
 - **disappeared:** nothing is left of it, apart from stubs on heavier marks.
+
+Where a picture can't settle whose a speck is, it goes whole to one mark: the one that it's stuck to, or if it's loose, the one whose ink lay under the largest part of it.
 
 ## What's proved and what's tested
 
@@ -90,4 +92,4 @@ Proved, for every run that doesn't crash:
 - Every pixel of a fax's generation is pure black or pure white, and a PPM of such pixels holds only 0 and 255. That the SVG shows the same pixels is only tested.
 - Each generation that's handed over to be saved and printed, with its findings, is made from just the page, the seed and the machines up to its own. So adding a machine to the end can't change it. Reading the description, and comparing the saved files of a short run and a longer one, are only tested.
 
-Only tested: skew, blur, sampling, thresholds and toner spread; that a blank page stays blank; merging and clogging; that the findings agree with the pictures; the report's words and the overview; and that a mistake is refused with its line number before anything is saved. Indexes and arithmetic are checked at run time.
+Only tested: skew, blur, sampling, thresholds and toner spread; that a blank page stays blank; merging and clogging; that the findings agree with the pictures, so that marks which are whole and apart are neither broken nor merged; the report's words and the overview; and that a mistake is refused with its line number before anything is saved. Indexes and arithmetic are checked at run time.

@@ -3,6 +3,7 @@ import ./description
 import ./findings { Event }
 import ./machine { Model }
 import ./pieces { PieceCounter, Pixel }
+import ./report { verdict_of }
 import ./shape { Point, pixel_at }
 import ./sheet { is_black, is_visible }
 
@@ -219,6 +220,105 @@ test "a line that swells over the edge of a pale gray doesn't merge with it" {
     """)
   expect made.all(copied => black_pieces(copied.sheet) == 1)
   expect made.flat_map(copied => copied.events()).all(event => event is :disappeared)
+}
+
+// Returns what happened to the page's last mark, as in "1 faded, 2 disappeared".
+fn history(text: Str) -> Text {
+  var told = List<Text>()
+  for copied in generations(text) {
+    mark = copied.survey.conditions.size - 1
+    for finding in copied.findings {
+      if finding.mark == mark or (finding.event is :merged(other, _) and other == mark) {
+        told.push("{copied.number} {verdict_of(finding.event)}")
+      }
+    }
+  }
+
+  told.join(", ")
+}
+
+const field = "page 7 5\nbox field at 1 1 size 5 3 width 0.35\n"
+const rule = "page 7 4\nline rule from 1 1 to 6 1 width 0.5\n"
+
+test "a tint has disappeared however far its box's edge swells or blurs" {
+  setting = each("spread 0.5", "blur 0.25", "dpi 60")
+  expect history(field + "gray tint at 1 1 size 5 3 tone 10\ncopier light {setting}")
+    == "1 disappeared"
+}
+
+test "a hairline whose ends its box swells over has disappeared, and hasn't broken" {
+  expect history(field + "line hair from 1 2.5 to 6 2.5 width 0.05\nfax standard spread 0.5")
+    == "1 disappeared"
+}
+
+test "a tint has disappeared when only the swollen edges of a line and a dot on it are left" {
+  expect history("""
+    page 6 5
+    line slant from 1 1 to 3 4 width 0.3
+    dot stop at 4.5 1.5 size 0.3
+    gray tint at 0 0 size 6 5 tone 25
+    copier dark spread 0.5
+    fax fine
+    """)
+    == "2 disappeared"
+}
+
+test "a pale strip that two rules swell over has disappeared, and they have merged" {
+  made = generations(
+    rule + """
+      line lower from 1 1.9 to 6 1.9 width 0.5
+      gray tint at 1 1.3 size 5 0.3 tone 5
+      copier dark spread 0.3
+      """
+  )
+  expect made[1].findings.map(finding => finding.mark) == [2, 0]
+  expect made[1].events() is [:disappeared, :merged(1, _)]
+}
+
+test "a dot on a rule has disappeared once the edge is straight, and not while it sticks out" {
+  expect history(rule + "dot bump at 3 1.3 size 0.1\nfax fine spread 0.2") == "1 disappeared"
+  expect history(rule + "dot bump at 3 1.38 size 0.3\ncopier office times 2") == ""
+}
+
+test "a hairline that ends on a dark gray doesn't live on as the gray's edge" {
+  expect history("""
+    page 5 5
+    gray band at 1 1 size 3 1.5 tone 70
+    line hair from 2.5 2.5 to 2.5 4.5 width 0.05
+    fax fine spread 0.1
+    """)
+    == "1 disappeared"
+}
+
+test "a narrow strip hasn't disappeared while it's faint, or dots" {
+  strip = rule + "line lower from 1 2.1 to 6 2.1 width 0.5\ngray tint at 1 1 size 5 1.1 "
+  expect history(strip + each("tone 35\ncopier light", "tone 15\nfax photo")) == ""
+}
+
+test "a hairline that runs close to its box hasn't disappeared while it shows" {
+  expect history(field + "line hair from 1 1.6 to 6 1.6 width 0.05\ncopier light") == "1 faded"
+}
+
+test "a line doesn't pass for the edge of the patchy tint that it's on" {
+  expect history("""
+    page 7 4
+    gray tint at 0 0 size 7 4 tone 18
+    line heavy from 1 2 to 6 2 width 0.8
+    line slant from 1 1.2 to 6 2.8 width 0.15
+    copier dark
+    copier office
+    """)
+    == ""
+}
+
+test "a tint that has clogged stays clogged, however much its box goes on swelling" {
+  expect history("""
+    page 6 6
+    box tick at 2.3 2.3 size 1.4 1.4 width 0.1
+    gray tint at 2.3 2.3 size 1.4 1.4 tone 45
+    copier dark threshold 10 softness 0 spread 0.2 times 6
+    """)
+    == "1 clogged, 1 merged"
 }
 
 // Takes `marks` through made-up copies, each of which looks like its text printed on a fresh page.

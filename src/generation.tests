@@ -321,6 +321,94 @@ test "a tint that has clogged stays clogged, however much its box goes on swelli
     == "1 clogged, 1 merged"
 }
 
+// Each of these puts a frail mark next to sturdy ones.
+type Setting = in_box | in_strip | under_rule | as_ground | beside_rule | across_box
+
+// Returns the sturdy marks, and the frail one. `weight` is from 0 to 7.
+fn marks_of(setting: Setting, weight: Int) -> (Text, Text) {
+  (tone, width) = (5 + 4 * weight, 0.05 + 0.005 * F64(weight))
+  (frame, top) =
+    ("box a at 0.5 0.5 size 3 2 width 0.35\n", "line a from 0.5 0.9 to 3.5 0.9 width 0.5\n")
+  match setting {
+    :in_box => (frame, "gray frail at 0.5 0.5 size 3 2 tone {tone}\n")
+    :in_strip => (
+      top + "line b from 0.5 2.1 to 3.5 2.1 width 0.5\n",
+      "gray frail at 0.5 0.9 size 3 1.2 tone {tone}\n",
+    )
+    :under_rule => (top, "gray frail at 0.5 1.25 size 3 1.2 tone {tone}\n")
+    :as_ground =>
+      (top + "dot b at 2 2.3 size 0.6\n", "gray frail at 0.2 0.2 size 3.6 2.6 tone {tone}\n")
+    :beside_rule => (top, "line frail from 0.5 1.45 to 3.5 1.45 width {width}\n")
+    :across_box => (frame, "line frail from 0.5 1.15 to 3.5 1.15 width {width}\n")
+  }
+}
+
+// Adds up the ink that's more than `margin` pixels from any ink on `clear`.
+fn ink_apart(sheet: Sheet, clear: Sheet, margin: Int) -> Int {
+  var total = 0
+  for at, ink in sheet.ink {
+    if not is_visible(ink) { continue }
+    var is_apart = true
+    for dy in -margin..=margin {
+      for dx in -margin..=margin {
+        if is_visible(clear.at(at % clear.width + dx, at / clear.width + dy)) { is_apart = false }
+      }
+    }
+
+    if is_apart { total += ink }
+  }
+
+  total
+}
+
+// Keeps just the gray that looks the same on `other`. Black does, whatever has run into it.
+fn where_alike(sheet: Sheet, other: Sheet) -> Sheet {
+  var alike = copy sheet
+  for at, ink in other.ink {
+    if is_black(ink) or is_visible(u8((Int(ink) - sheet.ink[at]).abs())) { alike.ink[at] = 0 }
+  }
+
+  alike
+}
+
+// A machine treats every page alike, so a copy of the page without the mark shows the others'
+// edges, and a copy of the mark alone shows what it has left. Between the two rules, either answer
+// will do.
+test "a mark disappears when the picture shows only its neighbors, and never while it shows apart" (
+  weight: u8,
+  models: [Model; 3],
+  seed: u8,
+) {
+  set_time_limit(120s)
+  for setting in Setting.all {
+    (sturdy, frail) = marks_of(setting, weight % 8)
+    [made, without, alone] = [sturdy + frail, sturdy, frail].map(
+      marks => generations("page 4 3\n{marks}{machine_lines(models)}", seed)
+    ) else panic("there are three pages")
+    mark = made[0].survey.conditions.size - 1
+    drawn = ink_apart(alone[0].sheet, without[0].sheet, 0)
+    var is_told = false
+    for number in 1..made.size {
+      (picture, edges, own) = (made[number].sheet, without[number].sheet, alone[number].sheet)
+      told =
+        made[number].findings.filter(finding => finding.mark == mark).map(finding => finding.event)
+      if told.has(:disappeared) {
+        expect told == [:disappeared] and not is_told
+        is_told = true
+      }
+
+      if not own.ink.any(ink => is_visible(ink)) and ink_apart(picture, edges, 1) == 0 {
+        expect is_told
+      }
+
+      // Close in, a smudge or a few dots that have run into an edge look just like its bumps.
+      apart = ink_apart(where_alike(own, picture), edges, 1)
+      is_mostly_apart = 2 * apart >= ink_apart(own, edges, 0) and 10 * apart >= drawn
+      if is_mostly_apart or ink_apart(own, edges, 12) > 0 { expect not is_told }
+    }
+  }
+}
+
 // Takes `marks` through made-up copies, each of which looks like its text printed on a fresh page.
 // Returns every mark's count of pieces on the last, and the pairs that are in contact there.
 fn after_copies(marks: Str, copies: [Text]) -> (List<Int>, List<(Int, Int)>) {

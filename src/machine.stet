@@ -3,7 +3,7 @@ import random
 import ./scanner
 import ./scanner { Cuts, Dpi, Sensor, sheet_dpi }
 import ./shape { pixel_mm }
-import ./sheet { Sheet, ink_of, is_pure, white }
+import ./sheet { Sheet, black, ink_of, is_pure, white }
 import ./toner
 
 pub type Device = fax | copier
@@ -51,9 +51,32 @@ pub fn Model.machine(self) -> Machine {
 
 // The farthest that a copy's ink can lie from the ink that caused it, in millimeters, skew aside.
 pub fn Machine.reach(self) -> F64 {
-  cell = 25.4 / F64(min(@dpi_across, @dpi_down))
-  3.0 * @blur + cell + @spread.abs() + 4.0 * pixel_mm  // Each stage may round up by a pixel.
+  3.0 * @blur + @cell() + @spread.abs() + 4.0 * pixel_mm  // Each stage may round up by a pixel.
 }
+
+// How far it moves a straight edge outward, on average, in millimeters.
+pub fn Machine.swell(self) -> F64 {
+  // A blurred edge is close to a logistic curve, on which the threshold picks a point.
+  @spread + @blur * ((100.0 - @threshold) / @threshold).ln() / 1.7
+}
+
+// About how blurred an edge comes out that went in with this blur. Both are standard deviations.
+pub fn Machine.blur_after(self, blur: F64) -> F64 {
+  half_cell = max(@cell(), pixel_mm) / 2.0
+  blurred = (blur.powi(2) + @blur.powi(2) + half_cell.powi(2)).sqrt() * @softness / 100.0
+
+  // A copier prints a cell that's partly covered as a block of gray.
+  if @device == :copier { max(blurred, half_cell) } else { blurred }
+}
+
+// The most ink that a copy of an even gray can have, where the grain is kindest to it.
+pub fn Machine.darkest_copy_of(self, ink: u8) -> u8 {
+  share = @respond(ink, -1.0)
+  if @device == :fax and share > 0.0 { black } else { ink_of(share) }
+}
+
+// The longer side of the sensor's cells, in millimeters.
+pub fn Machine.cell(self) -> F64 { 25.4 / F64(min(@dpi_across, @dpi_down)) }
 
 // Makes a copy. `luck` decides the grain, and where the sensor's cells fall on the page.
 pub fn Machine.reproduce(self, sheet: Sheet, luck: random.Rng) -> Sheet {
@@ -75,19 +98,24 @@ pub fn Machine.reproduce(self, sheet: Sheet, luck: random.Rng) -> Sheet {
 
 // Decides how much toner each of the sensor's cells gets.
 fn Machine.develop(self, scan: Sheet, sensor: Sensor, grain_seed: u64) -> Sheet {
-  threshold = @threshold / 100.0
-
-  // Grain moves the threshold, but never as far as white or black, so blank paper stays blank.
-  sway = @grain / 100.0 * min(threshold, 1.0 - threshold)
   Sheet.by_rows(scan.width, scan.height, (y, edit row) => {
     for x, seen in scan.row(y) {
       if seen == white { continue }
       unevenness = toner.unevenness(grain_seed, sensor.columns.middle(x), sensor.rows.middle(y))
-      share = toner.respond(F64(seen) / 255.0, threshold + sway * unevenness, @softness / 100.0)
+      share = @respond(seen, unevenness)
       row[x] = match @device {
         :fax => toner.dither(share, x, y)
         :copier => ink_of(share)
       }
     }
   })
+}
+
+// Returns the share of toner for the ink that was seen, at a place with this unevenness.
+fn Machine.respond(self, seen: u8, unevenness: F64) -> F64 {
+  threshold = @threshold / 100.0
+
+  // Grain moves the threshold, but never as far as white or black, so blank paper stays blank.
+  sway = @grain / 100.0 * min(threshold, 1.0 - threshold)
+  toner.respond(F64(seen) / 255.0, threshold + sway * unevenness, @softness / 100.0)
 }

@@ -10,6 +10,7 @@ import ./page { Page }
 import ./sheet { Sheet, is_pure }
 import ./survey { Survey, survey }
 import ./turn { Turn }
+import ./wear { Wear }
 
 pub type Generation {
   pub readonly number: Int,  // The original is 0.
@@ -19,14 +20,24 @@ pub type Generation {
   pub readonly findings: List<Finding>,  // what this generation's machine did
   layout: Frozen<Layout>,
   owners: Owners,
+  wear: Wear,
 }
 
 pub fn Generation.original(page: Page) -> Generation {
   sheet = page.print()
   owners = Owners.original(page, sheet)
   layout = Frozen.of(Layout(page, sheet, owners))
-  measured = survey(layout, sheet, owners, Turn(sheet.width, sheet.height, 0.0))
-  Generation { number: 0, sheet, skew: 0.0, survey: measured, findings: [], layout, owners }
+  measured = survey(layout, sheet, owners, Turn(sheet.width, sheet.height, 0.0), Wear {})
+  Generation {
+    number: 0,
+    sheet,
+    skew: 0.0,
+    survey: measured,
+    findings: [],
+    layout,
+    owners,
+    wear: Wear {},
+  }
 }
 
 pub fn Generation.through(self, machine: Machine, seed: u64) -> Generation {
@@ -46,9 +57,10 @@ pub fn Generation.through(self, machine: Machine, seed: u64) -> Generation {
   skew = @skew + machine.skew
   turn = Turn(sheet.width, sheet.height, skew)
   owners = @owners_on(sheet, machine, turn)
-  measured = survey(@layout, sheet, owners, turn)
+  wear = @wear.after(machine)
+  measured = survey(@layout, sheet, owners, turn, wear)
   findings = compare(@survey, measured)
-  Generation { number, sheet, skew, survey: measured, findings, layout: @layout, owners }
+  Generation { number, sheet, skew, survey: measured, findings, layout: @layout, owners, wear }
 }
 
 // Says whose each pixel is on the machine's copy. `turn` is all the skew since the original.

@@ -418,7 +418,7 @@ fn after_copies(marks: Str, copies: [Text]) -> (List<Int>, List<(Int, Int)>) {
     sheet = description.parse("page 6 4\n{text}").page.print()
     turn = Turn(sheet.width, sheet.height, 0.0)
     owners = latest.owners_on(sheet, machine, turn)
-    measured = survey(latest.layout, sheet, owners, turn)
+    measured = survey(latest.layout, sheet, owners, turn, latest.wear.after(machine))
     latest = Generation { ..latest, sheet, survey: measured, owners }
   }
 

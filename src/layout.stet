@@ -69,12 +69,15 @@ fn is_heavier(a: Mark, b: Mark) -> Bool {
 
 // When a hairline vanishes, it leaves stubs where it met a frame. They lie in the frame's fringe.
 pub fn Layout.is_in_fringe(self, placed: Placed, point: Point) -> Bool {
+  @is_in_fringe_of(placed, point, other => placed.touching.has(other))
+}
+
+// Says whether the point is in the fringe of any heavier mark that `counts`.
+pub fn Layout.is_in_fringe_of(self, placed: Placed, point: Point, counts: fn(Int) -> Bool) -> Bool {
   nearby = @tiles.get((tile_at(point.x), tile_at(point.y))) else return false
   nearby.any(index => {
     other = @marks[index].mark
-    other.shape.distance(point) <= fringe_mm
-      and is_heavier(other, placed.mark)
-      and placed.touching.has(index)
+    other.shape.distance(point) <= fringe_mm and is_heavier(other, placed.mark) and counts(index)
   })
 }
 

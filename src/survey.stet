@@ -4,7 +4,9 @@ import ./owners { Owners }
 import ./pieces { PieceCounter, Pixel }
 import ./shape { Point, pixel_at, pixel_center, pixel_mm }
 import ./sheet { Sheet, black, ink_of, is_black }
+import ./traces { Traces }
 import ./turn { Turn }
+import ./wear { Wear }
 
 // Other marks' ink can hold a mark together, as at a crossing, if it's this close to the mark.
 const nearby_mm = 1.0
@@ -24,14 +26,15 @@ pub data Survey { conditions: List<Condition>, contacts: List<Contact> }
 // `turn` is all the skew since the original.
 type Scene { layout: read Layout, sheet: read Sheet, owners: read Owners, turn: Turn }
 
-pub fn survey(layout: Layout, sheet: Sheet, owners: Owners, turn: Turn) -> Survey {
+pub fn survey(layout: Layout, sheet: Sheet, owners: Owners, turn: Turn, wear: Wear) -> Survey {
   scene = Scene { layout, sheet, owners, turn }
+  pixels_by_mark = scene.pixels_by_mark()
+  traces = Traces(layout, sheet, owners, turn, wear, pixels_by_mark)
   var counter = PieceCounter(sheet), conditions = List<Condition>()
   var meetings = Map<(Int, Int), Point>()
-  for index, pixels in scene.pixels_by_mark() {
-    placed = layout.marks[index]
-    seeds = scene.surviving_black(placed, pixels)
-    is_visible = scene.amounts_to_mark(placed, pixels)
+  for index, pixels in pixels_by_mark {
+    (placed, is_visible) = (layout.marks[index], traces.is_shown[index])
+    seeds: List<Pixel> = if is_visible { scene.surviving_black(index, pixels, traces) } else { [] }
     conditions.push(Condition {
       pieces: counter.count(
         seeds,
@@ -41,7 +44,7 @@ pub fn survey(layout: Layout, sheet: Sheet, owners: Owners, turn: Turn) -> Surve
       is_clogged: is_visible and scene.is_clogged(placed),
     })
 
-    scene.find_meetings(index, seeds, edit counter, edit meetings)
+    scene.find_meetings(index, seeds, traces.is_shown, edit counter, edit meetings)
   }
 
   var contacts = List<Contact>()
@@ -81,30 +84,30 @@ fn Scene.is_in_fringe(self, placed: Placed, pixel: Pixel) -> Bool {
   @layout.is_in_fringe(placed, @on_original(pixel.x, pixel.y))
 }
 
-// Stubs on heavier marks aren't enough, unless they hold half of the ink that the mark began with.
-fn Scene.amounts_to_mark(self, placed: Placed, pixels: [Pixel]) -> Bool {
-  if pixels.is_empty() { return false }
-  2 * pixels.sum(pixel => Int(@sheet.at(pixel.x, pixel.y))) >= placed.original_ink
-    or pixels.any(pixel => not @is_in_fringe(placed, pixel))
-}
-
-fn Scene.surviving_black(self, placed: Placed, pixels: [Pixel]) -> List<Pixel> {
+fn Scene.surviving_black(self, index: Int, pixels: [Pixel], traces: Traces) -> List<Pixel> {
+  placed = @layout.marks[index]
   var blacks = pixels.filter(pixel => is_black(@sheet.at(pixel.x, pixel.y)))
 
   // A line that thickens over a light gray blackens the gray's pixels, but that's the line's ink.
   if placed.mark.kind == :gray and not is_black(ink_of(placed.mark.tone)) {
+    is_still_gray = 2 * blacks.size < pixels.size
     blacks.retain(pixel => not @is_in_fringe(placed, pixel))
+    if is_still_gray and blacks.all(pixel => traces.may_be_edge(index, pixel)) { return [] }
   }
 
-  if @amounts_to_mark(placed, blacks) { blacks } else { [] }
+  // Stubs on heavier marks aren't pieces, unless they hold half of the mark's original ink.
+  has_pieces = 2 * blacks.sum(pixel => Int(@sheet.at(pixel.x, pixel.y))) >= placed.original_ink
+    or blacks.any(pixel => not @is_in_fringe(placed, pixel) or traces.is_clear(index, pixel))
+  if has_pieces { blacks } else { [] }
 }
 
 // Records the marks that touch this one. Ink that spreads over a gray area stays the gray's, so the
-// search goes on through a gray that the mark was drawn on.
+// search goes on through a gray that the mark was drawn on, or a mark that has just vanished.
 fn Scene.find_meetings(
   self,
   index: Int,
   seeds: [Pixel],
+  is_shown: [Bool],
   edit counter: PieceCounter,
   edit meetings: Map<(Int, Int), Point>,
 ) {
@@ -113,9 +116,8 @@ fn Scene.find_meetings(
     other = @owners.at(x, y) else return false
     if other == index { return true }
     _ = meetings.get_or_insert((min(index, other), max(index, other)), @on_original(x, y))
-    @layout.marks[other].mark.kind == :gray
-      and placed.touching.has(other)
-      and @is_nearby(placed, x, y)
+    is_ground = @layout.marks[other].mark.kind == :gray and placed.touching.has(other)
+    (is_ground or not is_shown[other]) and @is_nearby(placed, x, y)
   })
 }
 

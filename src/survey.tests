@@ -1,4 +1,5 @@
 import ./description
+import ./machine { Model }
 
 // Surveys a made-up copy of `marks`, which looks like `copied` printed on a fresh page.
 fn surveyed(marks: Str, copied: Str) -> Survey {
@@ -12,6 +13,7 @@ fn surveyed(marks: Str, copied: Str) -> Survey {
     sheet,
     owners.follow(sheet, turn, 0.2, page.marks.map(_ => false)),
     turn,
+    Wear {}.after(Model.office.machine()),
   )
 }
 

@@ -4,7 +4,7 @@ import parallel
 import ./shape { pixel_mm }
 import ./sheet { Sheet }
 
-const ink_per_shade = 17
+pub const ink_per_shade = 17
 
 // Rounds to the nearest shade, from 0 to 15. Black pixels stay on the dark side of the middle.
 fn shade_of(ink: u8) -> Int { (Int(ink) + ink_per_shade / 2) / ink_per_shade }

@@ -10,18 +10,24 @@ None.
 4. The list agrees with the pictures: a mark that disappeared is gone from the picture, and marks merge only when black joins one to the other, in the generation that first shows it. Marks that the picture shows whole and apart are reported neither as broken nor as merged.
 5. No machine puts ink on a blank page.
 6. A mistake in the description is refused with its line number, and nothing is saved.
+7. A mark of which the picture shows nothing but other marks' edges is reported as disappeared, in the first generation that shows that, and never as broken.
+8. A mark that can still be seen apart from those edges is never reported as disappeared. README.md gives the limit of both rules.
 
 ## Other rules
 - Names have to differ. A line's ends, a dot's center and the whole of a box or a gray area have to be on the page. A dot is at least 0.1 mm across, and a gray at least 5%.
 - Where marks overlap, the darker one shows and owns the pixel, or the first of equals. A mark that's wholly covered is listed as not visible, and isn't followed.
 - On a copy, a pixel keeps its mark while it has ink, and new ink goes to the nearest mark that it's joined to. Ink under 3.5% doesn't count.
 - Black that lies on one mark's ink and touches another mark's black is that neighbor's swollen edge, unless it shows the mark itself. It does so if it lies on the mark's last black, or its drawn shape, farther from the neighbor than the machine can move ink. It also does so if, within 0.35 mm of some place, it covers more of the mark's last black than the mark's other pieces do, and either covers half of that black or sticks out from the neighbor. Where the mark had no black, it has to cover half of the drawn shape.
-- So a mark with nothing left but a neighbor's edge has faded or disappeared, and hasn't merged.
+- So a mark with no black left but a neighbor's edge hasn't merged.
 - A gray area and a mark that was drawn touching it never take black from each other in that way.
 - Marks that merge, part and join again are reported as merged each time.
 - Other marks' black ink within 1 mm of a mark can hold its pieces together, as at a crossing.
 - Any piece counts, however small. So a heavy line that sheds one speck has broken, and so has a gray that turns into dots.
-- A stub is ink within 0.35 mm of a darker or thicker mark that this one was drawn touching. Stubs alone keep a mark alive only if they hold half of its original ink.
+- A stub is black that's stuck to a darker or thicker mark that this one was drawn touching, within 0.35 mm of it. Stubs alone are pieces only if they hold half of the mark's original ink. A light gray has no pieces while its only black lines the marks beside it.
+- Ink that's close enough to be an edge can still keep a mark alive: if it fills a gap, or is a black mark's and sticks out from the edge or thickens it. The mark has to have half of its original ink, and a third that the neighbor wouldn't have put there by itself. A black mark that has merged with one that it was drawn apart from needs only some of its own black.
+- Within 0.35 mm of a darker or thicker mark, a gray's loose black dots, and its gray that's joined to that mark, count only if they cover 1/200 of the gray.
+- A gray that's too pale for the machines to have printed, however the grain fell, has disappeared, whatever lies in its place.
+- Where two marks could each pass for the other's edge, the paler or thinner one has disappeared.
 - A mark that has disappeared never comes back. One that blurs into a gray area has only faded, until that gray goes too.
 - Marks that were drawn touching never merge, except that a gray area that clogs merges with what's on it.
 - A fax can't print part of a pixel, so its spread is rounded to 0.05 mm.

@@ -81,15 +81,17 @@ Each compares a generation with the one before. A pixel is black if it's at leas
 - **merged:** black now joins it to another mark, so the gap between them has clogged.
 - **clogged:** the inside of a box, or a gray area, is now at least 98% solid.
 - **faded:** it can still be seen, but none of it is black any more.
-- **disappeared:** nothing is left of it, apart from stubs on heavier marks.
+- **disappeared:** nothing is left in its place but other marks' edges, whether swollen black or gray blur.
 
 Where a picture can't settle whose a speck is, it goes whole to one mark: the one that it's stuck to, or if it's loose, the one whose ink lay under the largest part of it.
+
+Where a picture can't settle whether a trace beside an edge is the mark, it's the edge if it's stuck to it and only gets paler on the way out. The limit is 0.35 mm beyond where the machines have swollen that edge to, of which at most 0.2 mm is gray, or more after a machine that's blurrier or coarser than the stock ones. So a mark with just a bump, a smudge or a few specks left that close to another is listed as disappeared, as a strip under 0.3 mm wide between two rules may be while it still tints the gap. And a thin mark whose whole place a neighbor's black has covered may be listed as merged, clogged or still there.
 
 ## What's proved and what's tested
 
 Proved, for every run that doesn't crash:
-- A break is found only if the mark's count of pieces rose, and the finding holds both counts. Every rise to two or more is found while the mark is visible, and so is every mark that stops being visible. Telling which pixels are a mark's, and counting their pieces, are only tested.
+- A break is found only if the mark's count of pieces rose, and the finding holds both counts. Every rise to two or more is found while the mark is visible, and so is every mark that stops being visible. Telling which pixels are a mark's, whether it's still visible, and counting its pieces, are only tested.
 - Every pixel of a fax's generation is pure black or pure white, and a PPM of such pixels holds only 0 and 255. That the SVG shows the same pixels is only tested.
 - Each generation that's handed over to be saved and printed, with its findings, is made from just the page, the seed and the machines up to its own. So adding a machine to the end can't change it. Reading the description, and comparing the saved files of a short run and a longer one, are only tested.
 
-Only tested: skew, blur, sampling, thresholds and toner spread; that a blank page stays blank; merging and clogging; that the findings agree with the pictures, so that marks which are whole and apart are neither broken nor merged; the report's words and the overview; and that a mistake is refused with its line number before anything is saved. Indexes and arithmetic are checked at run time.
+Only tested: skew, blur, sampling, thresholds and toner spread; that a blank page stays blank; merging and clogging; that the findings agree with the pictures, so that marks which are whole and apart are neither broken nor merged, and a mark disappears just when only others' edges are left; the report's words and the overview; and that a mistake is refused with its line number before anything is saved. Indexes and arithmetic are checked at run time.

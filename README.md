@@ -85,7 +85,7 @@ Each compares a generation with the one before. A pixel is black if it's at leas
 
 Where a picture can't settle whose a speck is, it goes whole to one mark: the one that it's stuck to, or if it's loose, the one whose ink lay under the largest part of it.
 
-Where a picture can't settle whether a trace beside an edge is the mark, it's the edge if it's stuck to it and only gets paler on the way out. The limit is 0.35 mm beyond where the machines have swollen that edge to, of which at most 0.2 mm is gray, or more after a machine that's blurrier or coarser than the stock ones. So a mark with just a bump, a smudge or a few specks left that close to another is listed as disappeared, as a strip under 0.3 mm wide between two rules may be while it still tints the gap. And a thin mark whose whole place a neighbor's black has covered may be listed as merged, clogged or still there.
+Where a picture can't settle whether a trace beside an edge is the mark, it's the edge if it's stuck to it and only gets paler on the way out. The limit is 0.35 mm beyond where the machines have swollen that edge to, of which about 0.2 mm may be gray, or more after a machine that's blurrier or coarser than the stock ones. So a mark with just a bump, a smudge or a few specks left that close to another is listed as disappeared, as a strip up to 0.3 mm wide between two rules may be while it still tints the gap. And a thin mark whose whole place a neighbor's black has covered may be listed as merged, clogged or still there.
 
 ## What's proved and what's tested
 

@@ -2,21 +2,12 @@
 import ./description
 import ./findings { Event }
 import ./machine { Model }
-import ./pieces { PieceCounter, Pixel }
+import ./pictures { Pieces }
 import ./report { verdict_of }
 import ./shape { Point, pixel_at }
 import ./sheet { is_black, is_visible }
 
-fn black_pieces(sheet: Sheet) -> Int {
-  var blacks = List<Pixel>(), counter = PieceCounter(sheet)
-  for at, ink in sheet.ink {
-    if is_black(ink) {
-      blacks.push(Pixel { x: u16(at % sheet.width), y: u16(at / sheet.width) })
-    }
-  }
-
-  counter.count(blacks, (_, _) => true)
-}
+fn black_pieces(sheet: Sheet) -> Int { Pieces.of(sheet).count() }
 
 fn Generation.events(self) -> List<Event> { @findings.map(finding => finding.event) }
 
@@ -116,12 +107,11 @@ fn Generation.pieces_at(self, places: [Point]) -> Int {
   turn = Turn(@sheet.width, @sheet.height, @skew)
   seeds = places.map(place => {
     point = turn.apply(place)
-    Pixel { x: u16(pixel_at(point.x)), y: u16(pixel_at(point.y)) }
+    (pixel_at(point.x), pixel_at(point.y))
   })
 
-  expect seeds.all(seed => is_black(@sheet.at(seed.x, seed.y)))
-  var counter = PieceCounter(@sheet)
-  counter.count(seeds, (_, _) => true)
+  expect seeds.all(((x, y)) => is_black(@sheet.at(x, y)))
+  Pieces.of(@sheet).count_where((x, y) => seeds.has((x, y)))
 }
 
 test "neighbors merge just when the picture first joins them, and break only by shedding a speck" (

@@ -1,4 +1,6 @@
+import random
 import splitmix
+import ./pictures { Pieces }
 import ./sketches { drawn }
 
 fn black_pixels(sheet: Sheet) -> List<Pixel> {
@@ -27,6 +29,31 @@ test "counts as a slow model does, each time that it's asked" (a: u64, b: u64, i
   var counter = PieceCounter(sheet)
   for _ in 0..2 {
     expect counter.count(black_pixels(sheet), (_, _) => true) == slow_count(black_pixels(sheet))
+  }
+
+  expect Pieces.of(sheet).count() == slow_count(black_pixels(sheet))
+}
+
+// Near 41% black, pieces are at their longest and most tangled.
+test "counts as the tests' own reader does on large sheets, from any seeds and past any walls" (
+  seed: u64,
+) {
+  var rng = random.new(seed)
+  for (width, height) in [(280, 260), (9000, 3), (3, 9000)] {
+    percent = 30 + rng.below(40)
+    ink = List.filled_by(width * height, _ => if rng.below(100) < percent { u8(128) } else { 127 })
+    is_open = List.filled_by(width * height, _ => rng.below(8) > 0)
+    sheet = Sheet { width, height, ink }
+    pieces = Pieces.within(sheet, (x, y) => is_open[y * width + x])
+
+    var counter = PieceCounter(sheet)
+    for one_in in [50, 1] {
+      is_seed = is_open.map(open => open and rng.below(one_in) == 0)
+      var seeds = black_pixels(sheet).filter(pixel => is_seed[Int(pixel.y) * width + pixel.x])
+      rng.shuffle(edit seeds)
+      expect counter.count(seeds, (x, y) => is_open[y * width + x])
+        == pieces.count_where((x, y) => is_seed[y * width + x])
+    }
   }
 }
 

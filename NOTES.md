@@ -23,7 +23,7 @@ None.
 - Marks that merge, part and join again are reported as merged each time.
 - Other marks' black ink within 1 mm of a mark can hold its pieces together, as at a crossing.
 - Any piece counts, however small. So a heavy line that sheds one speck has broken, and so has a gray that turns into dots.
-- A stub is black that's stuck to a darker or thicker mark that this one was drawn touching, within 0.35 mm of it. Stubs alone are pieces only if they hold half of the mark's original ink. A light gray has no pieces while its only black lines the marks beside it.
+- A stub is black that's stuck to a darker or thicker mark that this one was drawn touching, within 0.35 mm of it. Stubs alone are pieces only if they hold half of the mark's original ink. A light gray has no pieces while its only black lines the marks beside it. Once it has pieces, each of its loose dots is one, however close to those marks, and black that's stuck to one of them is a piece if it reaches more than 0.35 mm out.
 - Ink that's close enough to be an edge can still keep a mark alive: if it fills a gap, or is a black mark's and sticks out from the edge or thickens it. The mark has to have half of its original ink, and a third that the neighbor wouldn't have put there by itself. A black mark that has merged with one that it was drawn apart from needs only some of its own black.
 - Within 0.35 mm of a darker or thicker mark, a gray's loose black dots, and its gray that's joined to that mark, count only if they cover 1/200 of the gray.
 - A gray that's too pale for the machines to have printed, however the grain fell, has disappeared, whatever lies in its place.

@@ -1,4 +1,5 @@
 // These tests set the findings beside the pictures, which they read without the owners' help.
+import ./copies { generations, machine_lines }
 import ./description
 import ./findings { Event }
 import ./machine { Model }
@@ -10,17 +11,6 @@ import ./sheet { is_black, is_visible }
 fn black_pieces(sheet: Sheet) -> Int { Pieces.of(sheet).count() }
 
 fn Generation.events(self) -> List<Event> { @findings.map(finding => finding.event) }
-
-fn generations(text: Str, seed: u64 = 1) -> List<Generation> {
-  plan = description.parse(text)
-  var made: List<Generation> = [Generation.original(plan.page)]
-  for machine in plan.machines { made.push(made[made.size - 1].through(machine, seed)) }
-  made
-}
-
-fn machine_lines(models: [Model]) -> Text {
-  models.map(model => "{model.device} {model}\n").join("")
-}
 
 test "a lone line breaks or disappears just when the pictures show it" (
   models: [Model; 3],

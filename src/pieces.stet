@@ -15,6 +15,29 @@ pub fn PieceCounter.new(sheet: Sheet) -> PieceCounter {
 // black pixels joins them, and `may_cross` allows each pixel on it. It's asked about every other
 // black pixel that touches a piece.
 pub fn PieceCounter.count(edit self, seeds: [Pixel], may_cross: fn(Int, Int) -> Bool) -> Int {
+  (count, reached) = @flood(seeds, may_cross)
+  @forget(reached)
+  count
+}
+
+// Removes the pixels that are in one piece with a seed, as `count` has it.
+pub fn PieceCounter.remove_joined(
+  edit self,
+  edit pixels: List<Pixel>,
+  seeds: [Pixel],
+  may_cross: fn(Int, Int) -> Bool,
+) {
+  (_, reached) = @flood(seeds, may_cross)
+  pixels.retain(pixel => not @is_reached[@index(pixel.x, pixel.y)])
+  @forget(reached)
+}
+
+// Returns the number of the seeds' pieces, and their pixels, which it leaves marked as reached.
+fn PieceCounter.flood(
+  edit self,
+  seeds: [Pixel],
+  may_cross: fn(Int, Int) -> Bool,
+) -> (Int, List<Pixel>) {
   var reached = List<Pixel>(), done = 0, count = 0
   for seed in seeds {
     if @is_reached[@index(seed.x, seed.y)] { continue }
@@ -35,8 +58,11 @@ pub fn PieceCounter.count(edit self, seeds: [Pixel], may_cross: fn(Int, Int) -> 
     }
   }
 
+  (count, reached)
+}
+
+fn PieceCounter.forget(edit self, reached: [Pixel]) {
   for pixel in reached { @is_reached[@index(pixel.x, pixel.y)] = false }
-  count
 }
 
 fn PieceCounter.index(self, x: Int, y: Int) -> Int { y * @sheet.width + x }

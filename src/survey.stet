@@ -3,7 +3,7 @@ import ./layout { Layout, Placed, solid_share }
 import ./owners { Owners }
 import ./pieces { PieceCounter, Pixel }
 import ./shape { Point, pixel_at, pixel_center, pixel_mm }
-import ./sheet { Sheet, black, ink_of, is_black }
+import ./sheet { Sheet, black, ink_of, is_black, neighbors }
 import ./traces { Traces }
 import ./turn { Turn }
 import ./wear { Wear }
@@ -34,7 +34,12 @@ pub fn survey(layout: Layout, sheet: Sheet, owners: Owners, turn: Turn, wear: We
   var meetings = Map<(Int, Int), Point>()
   for index, pixels in pixels_by_mark {
     (placed, is_visible) = (layout.marks[index], traces.is_shown[index])
-    seeds: List<Pixel> = if is_visible { scene.surviving_black(index, pixels, traces) } else { [] }
+    seeds: List<Pixel> = if is_visible {
+      scene.surviving_black(index, pixels, traces, edit counter)
+    } else {
+      []
+    }
+
     conditions.push(Condition {
       pieces: counter.count(
         seeds,
@@ -84,21 +89,51 @@ fn Scene.is_in_fringe(self, placed: Placed, pixel: Pixel) -> Bool {
   @layout.is_in_fringe(placed, @on_original(pixel.x, pixel.y))
 }
 
-fn Scene.surviving_black(self, index: Int, pixels: [Pixel], traces: Traces) -> List<Pixel> {
+fn Scene.surviving_black(
+  self,
+  index: Int,
+  pixels: [Pixel],
+  traces: Traces,
+  edit counter: PieceCounter,
+) -> List<Pixel> {
   placed = @layout.marks[index]
   var blacks = pixels.filter(pixel => is_black(@sheet.at(pixel.x, pixel.y)))
 
   // A line that thickens over a light gray blackens the gray's pixels, but that's the line's ink.
   if placed.mark.kind == :gray and not is_black(ink_of(placed.mark.tone)) {
     is_still_gray = 2 * blacks.size < pixels.size
-    blacks.retain(pixel => not @is_in_fringe(placed, pixel))
-    if is_still_gray and blacks.all(pixel => traces.may_be_edge(index, pixel)) { return [] }
+    has_black = blacks.any(pixel => {
+      not @is_in_fringe(placed, pixel) and not (is_still_gray and traces.may_be_edge(index, pixel))
+    })
+
+    if not has_black { return [] }
+    @drop_edges(index, edit blacks, edit counter)
   }
 
   // Stubs on heavier marks aren't pieces, unless they hold half of the mark's original ink.
   has_pieces = 2 * blacks.sum(pixel => Int(@sheet.at(pixel.x, pixel.y))) >= placed.original_ink
     or blacks.any(pixel => not @is_in_fringe(placed, pixel) or traces.is_clear(index, pixel))
   if has_pieces { blacks } else { [] }
+}
+
+// Leaves out the black that's stuck to another mark in a fringe. Loose dots stay, however close
+// they are, or one that drifted out of the fringe would pass for a new piece.
+fn Scene.drop_edges(self, index: Int, edit blacks: List<Pixel>, edit counter: PieceCounter) {
+  placed = @layout.marks[index]
+  joints = blacks.filter(pixel => @is_joint(index, pixel) and @is_in_fringe(placed, pixel))
+  counter.remove_joined(
+    edit blacks,
+    joints,
+    (x, y) => @owners.at(x, y) == index and @layout.is_in_fringe(placed, @on_original(x, y)),
+  )
+}
+
+// Says whether the pixel touches black that isn't this mark's.
+fn Scene.is_joint(self, index: Int, pixel: Pixel) -> Bool {
+  neighbors.any(((dx, dy)) => {
+    (x, y) = (Int(pixel.x) + dx, Int(pixel.y) + dy)
+    is_black(@sheet.at(x, y)) and @owners.at(x, y) != index
+  })
 }
 
 // Records the marks that touch this one. Ink that spreads over a gray area stays the gray's, so the

@@ -77,3 +77,10 @@ test "a gray area that goes solid swallows the line on it" {
   expect found.pairs() == [(0, 1)]
   expect found.pieces() == [1, 1]
 }
+
+test "a gray's loose dot is a piece however close it is to a frame, but the frame's edge isn't" {
+  tint = "gray tint at 1 1 size 6 4 tone 30\n"
+  dots = "dot far at 4 3 size 0.2\ndot near at 1.75 3 size 0.12\n"
+  thicker_frame = "box frame at 0.9 0.9 size 6.2 4.2 width 0.7\n"
+  expect surveyed(frame + tint, thicker_frame + dots + each("", tint)).pieces() == [1, 2]
+}

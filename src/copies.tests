@@ -1,0 +1,15 @@
+// Takes a described page through its machines, for tests.
+import ./description
+import ./generation { Generation }
+import ./machine { Model }
+
+pub fn generations(text: Str, seed: u64 = 1) -> List<Generation> {
+  plan = description.parse(text)
+  var made: List<Generation> = [Generation.original(plan.page)]
+  for machine in plan.machines { made.push(made[made.size - 1].through(machine, seed)) }
+  made
+}
+
+pub fn machine_lines(models: [Model]) -> Text {
+  models.map(model => "{model.device} {model}\n").join("")
+}

@@ -1,0 +1,134 @@
+// The claims on breaks trust each mark's count of pieces. These tests tie that count to the picture
+// where marks have neighbors, and read the picture without the owners' help.
+import ./copies { generations, machine_lines }
+import ./description
+import ./generation { Generation }
+import ./machine { Model }
+import ./pictures { Pieces }
+import ./shape { Shape, pixel_center }
+import ./turn { Turn }
+
+// How many millimeters each pixel of a generation is from a mark as it was drawn.
+type Distances { width: Int, mm: List<F64> }
+
+fn Distances.new(copied: Generation, shape: Shape) -> Distances {
+  (width, height) = (copied.sheet.width, copied.sheet.height)
+  turn = Turn(width, height, copied.skew)
+  mm = List.filled_by(width * height, at => {
+    shape.distance(turn.undo(pixel_center(at % width, at / width)))
+  })
+
+  Distances { width, mm }
+}
+
+fn Distances.at(self, x: Int, y: Int) -> F64 { @mm[y * @width + x] }
+
+fn shapes_in(text: Str) -> List<Shape> {
+  description.parse(text).page.marks.map(mark => mark.shape)
+}
+
+fn counts(copied: Generation) -> List<Int> {
+  copied.survey.conditions.map(condition => condition.pieces)
+}
+
+// A stock machine moves an edge by up to about 0.1 mm.
+fn most_swell(copied: Generation) -> F64 { 0.1 * F64(copied.number) }
+
+// Stock machines often break lines of these widths, and seldom wipe them out at once.
+fn frail_width(weight: u8) -> F64 { 0.09 + F64(weight % 12) / 100.0 }
+
+test "a hairline beside a rule has just the pieces on its side of the gap" (
+  models: [Model; 3],
+  weight: u8,
+  seed: u8,
+) {
+  set_time_limit(120s)
+  width = frail_width(weight)
+  for gap in [0.3, 0.55] {
+    level = 0.9 + gap + width / 2.0
+    page = """
+      page 4 2
+      line rule from 0.3 0.6 to 3.7 0.6 width 0.6
+      line hair from 0.3 {level} to 3.7 {level + 0.1} width {width}
+
+      """
+    for copied in generations(page + machine_lines(models), seed) {
+      [rule, hair] = shapes_in(page).map(shape => Distances(copied, shape)) else panic("two marks")
+      pieces = Pieces.of(copied.sheet)
+      above = pieces.count_where((x, y) => rule.at(x, y) < hair.at(x, y) + 0.1)
+      below = pieces.count_where((x, y) => hair.at(x, y) < rule.at(x, y) + 0.1)
+
+      // Once black has reached the middle of the gap, a side no longer says whose a piece is.
+      if above + below > pieces.count() { break }
+      expect counts(copied) == [above, below]
+      expect not copied.findings.any(finding => finding.event is :merged(_, _))
+    }
+  }
+}
+
+test "lines that cross each have the pieces along them, and never merge" (
+  models: [Model; 3],
+  weight: u8,
+  is_hair_first: Bool,
+  seed: u8,
+) {
+  set_time_limit(120s)
+  hair = "line hair from 0.3 1.4 to 3.7 1.6 width {frail_width(weight)}\n"
+  for width in [0.6, frail_width(weight / 12)] {
+    post = "line post from 1.8 0.3 to 2.2 2.7 width {width}\n"
+    page = "page 4 3\n" + if is_hair_first { hair + post } else { post + hair }
+    for copied in generations(page + machine_lines(models), seed) {
+      distances = shapes_in(page).map(shape => Distances(copied, shape))
+      for mark, count in counts(copied) {
+        (own, other) = (distances[mark], distances[1 - mark])
+        pieces = Pieces.within(copied.sheet, (x, y) => own.at(x, y) <= 1.0)
+
+        // A piece may be either's if it ends within README.md's limit of the other's swollen edge.
+        limit = 0.35 + most_swell(copied)
+        least = pieces.count_where((x, y) => other.at(x, y) > max(own.at(x, y), 0.0) + limit)
+        most = pieces.count_where((x, y) => own.at(x, y) <= max(other.at(x, y), 0.0) + limit)
+        expect least <= count <= most
+      }
+
+      expect not copied.findings.any(finding => finding.event is :merged(_, _))
+    }
+  }
+}
+
+fn line_on_gray(tone: Int, width: F64) -> Text {
+  "page 4 3\ngray ground at 0 0 size 4 3 tone {tone}\nline rule from 0.3 1.4 to 3.7 1.55 width {width}\n"
+}
+
+test "a gray that turns to dots has all that are loose, and a line on it only those in its place" (
+  model: Model,
+  tone: u8,
+  weight: u8,
+  seed: u8,
+) {
+  set_time_limit(120s)
+  for width in [0.6, frail_width(weight)] {
+    page = line_on_gray(15 + tone % 30, width)
+    for copied in generations(page + machine_lines([:photo, model]), seed) {
+      [dots, line] = counts(copied) else panic("two marks")
+      (rule, pieces) = (Distances(copied, shapes_in(page)[1]), Pieces.of(copied.sheet))
+      on_line = pieces.count_where((x, y) => rule.at(x, y) <= most_swell(copied))
+      expect line <= on_line and dots <= pieces.count()
+      if width == 0.6 { expect line >= 1 }
+
+      // Until it has black that's clear of the line, a light gray has no pieces.
+      if pieces.count_where((x, y) => rule.at(x, y) > 0.6) > 0 {
+        expect dots >= pieces.count() - on_line
+        expect dots + line >= pieces.count()
+      }
+    }
+  }
+}
+
+test "a gray hasn't broken again when one of its dots only drifts away from a line" {
+  page =
+    "page 4 2\ngray ground at 0 0 size 4 2 tone 22\nline rule from 0.3 0.9 to 3.7 1.05 width 0.6\n"
+  made = generations(page + machine_lines([:photo, :fine, :office]), 137)
+  expect made[2..].map(copied => Pieces.of(copied.sheet).count()) == [15, 15]
+  expect made[2..].map(copied => counts(copied)) == [[14, 1], [14, 1]]
+  expect made[3].findings == []
+}

@@ -1,6 +1,6 @@
 // Decides what happened to the marks, by comparing a generation's survey with the one before.
 import ./shape { Point }
-import ./survey { Condition, Survey }
+import ./survey { Condition, Contact, Survey, in_contact }
 
 pub type Event =
   | broke(was: Int, now: Int)  // These count its pieces.
@@ -13,26 +13,58 @@ pub type Event =
 pub data Finding { mark: Int, event: Event }
 
 // A break is reported only if there are more pieces than before, and it gives the true counts. A
-// mark isn't said to have disappeared while it can be seen, or a second time.
-pub spec fn is_fair(finding: Finding, before: [Condition], after: [Condition]) -> Bool {
-  if finding.event is :merged(_, _) { return true }
-  if not (0 <= finding.mark < before.size and finding.mark < after.size) { return false }
-  (was, now) = (before[finding.mark], after[finding.mark])
+// mark isn't said to have disappeared while it can be seen, or a second time. A merge is a contact
+// that wasn't there before.
+pub spec fn is_fair(finding: Finding, before: Survey, after: Survey) -> Bool {
+  if finding.event is :merged(other, place) {
+    is_found = any contact in after.contacts {
+      identical(contact, Contact { first: finding.mark, second: other, place })
+    }
+
+    return is_found and not in_contact(before, finding.mark, other)
+  }
+
+  was = before.conditions.get(finding.mark) else return false
+  now = after.conditions.get(finding.mark) else return false
   match finding.event {
-    :broke(from, to) => now.pieces > was.pieces and from == was.pieces and to == now.pieces
+    :broke(from, to) =>
+      now.is_visible and now.pieces > max(was.pieces, 1) and from == was.pieces and to == now.pieces
     :disappeared => was.is_visible and not now.is_visible
     :faded => was.pieces > 0 and now.pieces == 0 and now.is_visible
     :clogged => now.is_clogged and not was.is_clogged
-    :merged(_, _) => true
+    :merged(_, _) => false
   }
 }
 
-// The harm would be a designer who's told nothing of a mark that fell apart or vanished.
+// The harm would be a designer who's told nothing of a mark that fell apart, clogged, faded or
+// vanished.
 pub spec fn is_told(findings: [Finding], mark: Int, was: Condition, now: Condition) -> Bool {
+  has_clogged = now.is_clogged and not was.is_clogged
+  if has_clogged and not findings.has(Finding { mark, event: :clogged }) { return false }
   if not was.is_visible { return true }
   if not now.is_visible { return findings.has(Finding { mark, event: :disappeared }) }
+  if was.pieces > 0 and now.pieces == 0 { return findings.has(Finding { mark, event: :faded }) }
   if now.pieces <= max(was.pieces, 1) { return true }
   findings.has(Finding { mark, event: :broke(was.pieces, now.pieces) })
+}
+
+pub spec fn tells_merge(findings: [Finding], first: Int, second: Int) -> Bool {
+  any finding in findings {
+    finding.mark == first and finding.event is :merged(other, _) and other == second
+  }
+}
+
+// The findings say all that changed between two surveys, and nothing else.
+pub spec fn is_account(findings: [Finding], before: Survey, after: Survey) -> Bool {
+  before.conditions.size == after.conditions.size
+    and (every finding in findings { is_fair(finding, before, after) })
+    and (every mark, now in after.conditions {
+      is_told(findings, mark, before.conditions[mark], now)
+    })
+    and (every contact in after.contacts {
+      in_contact(before, contact.first, contact.second)
+        or tells_merge(findings, contact.first, contact.second)
+    })
 }
 
 fn damage(before: Condition, after: Condition) -> Event? {
@@ -50,8 +82,7 @@ fn damage(before: Condition, after: Condition) -> Event? {
 
 pub fn compare(before: Survey, after: Survey) -> List<Finding> {
   require before.conditions.size == after.conditions.size
-  claim every finding in result { is_fair(finding, before.conditions, after.conditions) }
-  claim every mark, now in after.conditions { is_told(result, mark, before.conditions[mark], now) }
+  claim is_account(result, before, after)
 
   var findings = List<Finding>()
   for mark, now in after.conditions {

@@ -2,7 +2,7 @@
 // machine.
 import random
 import ./edges { Copied, Source }
-import ./findings { Finding, compare, is_fair, is_told }
+import ./findings { Finding, compare, is_account }
 import ./layout { Layout }
 import ./machine { Machine }
 import ./owners { Owners }
@@ -43,14 +43,7 @@ pub fn Generation.original(page: Page) -> Generation {
 pub fn Generation.through(self, machine: Machine, seed: u64) -> Generation {
   claim result.number == @number + 1
   claim if machine.device == :fax { is_pure(result.sheet) }
-  claim every finding in result.findings {
-    is_fair(finding, @survey.conditions, result.survey.conditions)
-  }
-
-  claim result.survey.conditions.size == @survey.conditions.size
-  claim every mark, was in @survey.conditions {
-    is_told(result.findings, mark, was, result.survey.conditions[mark])
-  }
+  claim is_account(result.findings, @survey, result.survey)
 
   number = @number + 1
   sheet = machine.reproduce(@sheet, random.stream(seed, number))

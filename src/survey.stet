@@ -23,6 +23,10 @@ pub data Contact { first: Int, second: Int, place: Point }
 
 pub data Survey { conditions: List<Condition>, contacts: List<Contact> }
 
+pub spec fn in_contact(found: Survey, first: Int, second: Int) -> Bool {
+  any contact in found.contacts { contact.first == first and contact.second == second }
+}
+
 // `turn` is all the skew since the original.
 type Scene { layout: read Layout, sheet: read Sheet, owners: read Owners, turn: Turn }
 

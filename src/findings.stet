@@ -12,6 +12,10 @@ pub type Event =
 // Marks are given by their index in the page.
 pub data Finding { mark: Int, event: Event }
 
+pub spec fn Finding.is_about(self, mark: Int) -> Bool {
+  @mark == mark or (@event is :merged(other, _) and other == mark)
+}
+
 // A break is reported only if there are more pieces than before, and it gives the true counts. A
 // mark isn't said to have disappeared while it can be seen, or a second time. A merge is a contact
 // that wasn't there before.

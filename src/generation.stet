@@ -22,6 +22,7 @@ pub type Generation {
   owners: Owners,
   wear: Wear,
 }
+  claim @survey.is_consistent()
 
 pub fn Generation.original(page: Page) -> Generation {
   sheet = page.print()
@@ -44,6 +45,19 @@ pub fn Generation.through(self, machine: Machine, seed: u64) -> Generation {
   claim result.number == @number + 1
   claim if machine.device == :fax { is_pure(result.sheet) }
   claim is_account(result.findings, @survey, result.survey)
+
+  // A mark that has disappeared never comes back, and nothing more is said of it.
+  claim every mark, was in @survey.conditions {
+    if not was.is_visible { not result.survey.conditions[mark].is_visible }
+  }
+
+  claim every mark, now in result.survey.conditions {
+    every finding in result.findings {
+      if not now.is_visible and finding.is_about(mark) {
+        finding.event is :disappeared and @survey.conditions[mark].is_visible
+      }
+    }
+  }
 
   number = @number + 1
   sheet = machine.reproduce(@sheet, random.stream(seed, number))

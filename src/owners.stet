@@ -12,6 +12,10 @@ const first_mark = 2
 
 pub type Owners { width: Side, height: Side, labels: List<u32> }
 
+pub spec fn Owners.has_none_of(self, mark: Int) -> Bool {
+  every label in @labels { label != first_mark + mark }
+}
+
 // Each pixel of the original belongs to the darkest mark there, or the first of equals.
 pub fn Owners.original(page: Page, sheet: Sheet) -> Owners {
   var labels = List.filled(sheet.ink.size, unlabeled)
@@ -30,6 +34,8 @@ pub fn Owners.original(page: Page, sheet: Sheet) -> Owners {
 
 // Returns the index of the pixel's mark.
 pub fn Owners.at(self, x: Int, y: Int) -> Int? {
+  claim if result is some(mark) { mark >= 0 and not @has_none_of(mark) }
+
   if not (0 <= x < @width and 0 <= y < @height) { return none }
   label = Int(@labels[y * @width + x])
   if label >= first_mark { label - first_mark } else { none }
@@ -38,6 +44,10 @@ pub fn Owners.at(self, x: Int, y: Int) -> Int? {
 // Returns the owners on a copy, which was turned by `turn`, and whose ink moved at most `reach`
 // millimeters otherwise. Marks that are gone give up whatever stubs they had left.
 pub fn Owners.follow(self, copied: Sheet, turn: Turn, reach: F64, is_gone: [Bool]) -> Owners {
+  claim every mark, gone in is_gone {
+    if gone { result.has_none_of(mark) }
+  }
+
   // A pixel that had an owner, and still has ink, keeps its owner.
   var labels = List.filled(copied.ink.size, unlabeled)
   labels.parallel_chunks(copied.width, (start, edit row) => {
@@ -71,6 +81,10 @@ pub fn Owners.follow(self, copied: Sheet, turn: Turn, reach: F64, is_gone: [Bool
 // Gives these patches of black to the nearest black that they're joined to. A speck that's made of
 // nothing else goes, whole, to the mark of its largest patch.
 pub fn Owners.hand_over(edit self, sheet: Sheet, patches: [List<Pixel>]) {
+  claim every mark: Size {
+    if (old self).has_none_of(mark) { @has_none_of(mark) }
+  }
+
   largest_first = patches.sorted_by(patch => -patch.size)
   former = largest_first.map(patch => @labels[@index(patch[0])])
   for patch in patches {
@@ -99,6 +113,10 @@ fn Owners.index(self, pixel: Pixel) -> Int { Int(pixel.y) * @width + pixel.x }
 
 // Labels a pixel, and all the ink without a label that it's joined to.
 fn Owners.label_island(edit self, sheet: Sheet, x: Int, y: Int, label: u32) {
+  claim every mark: Size {
+    if (old self).has_none_of(mark) and label != first_mark + mark { @has_none_of(mark) }
+  }
+
   @labels[y * @width + x] = label
   var island = Deque<(Int, Int)>()
   island.push_back((x, y))
@@ -113,6 +131,10 @@ pub fn source_of(x: Int, y: Int, turn: Turn) -> (Int, Int) {
 
 // Returns the label of the nearest mark that isn't gone, within `radius` pixels each way.
 fn Owners.label_near(self, center: (Int, Int), radius: Int, is_gone: [Bool]) -> u32 {
+  claim every mark, gone in is_gone {
+    if gone { result != first_mark + mark }
+  }
+
   var label = unlabeled, least = Int.max_value()
   for dy in -radius..=radius {
     for dx in -radius..=radius {
@@ -134,6 +156,10 @@ fn Owners.each_unlabeled(self, sheet: Sheet, visit: fn(Int, Int)) {
 
 // Spreads the labels of the pixels in `queue` through the ink that has none, nearest first.
 fn Owners.spread_labels(edit self, sheet: Sheet, take queue: Deque<(Int, Int)>) {
+  claim every mark: Size {
+    if (old self).has_none_of(mark) { @has_none_of(mark) }
+  }
+
   while queue.pop_front() is some((x, y)) {
     for (dx, dy) in neighbors {
       if not is_visible(sheet.at(x + dx, y + dy)) { continue }

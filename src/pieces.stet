@@ -15,6 +15,8 @@ pub fn PieceCounter.new(sheet: Sheet) -> PieceCounter {
 // black pixels joins them, and `may_cross` allows each pixel on it. It's asked about every other
 // black pixel that touches a piece.
 pub fn PieceCounter.count(edit self, seeds: [Pixel], may_cross: fn(Int, Int) -> Bool) -> Int {
+  claim 0 <= result <= seeds.size
+
   (count, reached) = @flood(seeds, may_cross)
   @forget(reached)
   count

@@ -27,16 +27,40 @@ pub spec fn in_contact(found: Survey, first: Int, second: Int) -> Bool {
   any contact in found.contacts { contact.first == first and contact.second == second }
 }
 
+// Only a mark that can be seen has pieces or is clogged, and only marks with pieces are in contact.
+pub spec fn Survey.is_consistent(self) -> Bool {
+  (every condition in @conditions {
+    condition.is_visible or (condition.pieces == 0 and not condition.is_clogged)
+  })
+    and every contact in @contacts {
+      0 <= contact.first < contact.second < @conditions.size
+        and @conditions[contact.first].pieces != 0
+        and @conditions[contact.second].pieces != 0
+    }
+}
+
 // `turn` is all the skew since the original.
 type Scene { layout: read Layout, sheet: read Sheet, owners: read Owners, turn: Turn }
 
 pub fn survey(layout: Layout, sheet: Sheet, owners: Owners, turn: Turn, wear: Wear) -> Survey {
+  claim result.is_consistent()
+  claim every mark, condition in result.conditions {
+    if owners.has_none_of(mark) { not condition.is_visible }
+  }
+
   scene = Scene { layout, sheet, owners, turn }
   pixels_by_mark = scene.pixels_by_mark()
   traces = Traces(layout, sheet, owners, turn, wear, pixels_by_mark)
   var counter = PieceCounter(sheet), conditions = List<Condition>()
   var meetings = Map<(Int, Int), Point>()
   for index, pixels in pixels_by_mark {
+    invariant conditions.size == index
+    invariant every condition in conditions {
+      condition.is_visible or (condition.pieces == 0 and not condition.is_clogged)
+    }
+
+    invariant every pair, _ in meetings { pair.0 < pair.1 }
+
     (placed, is_visible) = (layout.marks[index], traces.is_shown[index])
     seeds: List<Pixel> = if is_visible {
       scene.surviving_black(index, pixels, traces, edit counter)
@@ -58,6 +82,12 @@ pub fn survey(layout: Layout, sheet: Sheet, owners: Owners, turn: Turn, wear: We
 
   var contacts = List<Contact>()
   for (first, second), place in meetings {
+    invariant every contact in contacts {
+      0 <= contact.first < contact.second < conditions.size
+        and conditions[contact.first].pieces != 0
+        and conditions[contact.second].pieces != 0
+    }
+
     if conditions[first].pieces == 0 or conditions[second].pieces == 0 { continue }
 
     // Marks that were drawn touching have no gap to lose, but a gray area can swallow what's on it.
@@ -73,6 +103,10 @@ pub fn survey(layout: Layout, sheet: Sheet, owners: Owners, turn: Turn, wear: We
 }
 
 fn Scene.pixels_by_mark(self) -> List<List<Pixel>> {
+  claim every mark, own in result {
+    if @owners.has_none_of(mark) { own.is_empty() }
+  }
+
   var pixels = List.filled(@layout.marks.size, List<Pixel>())
   for y in 0..@sheet.height {
     for x in 0..@sheet.width {
@@ -150,6 +184,8 @@ fn Scene.find_meetings(
   edit counter: PieceCounter,
   edit meetings: Map<(Int, Int), Point>,
 ) {
+  claim every pair, _ in meetings { (old meetings).has(pair) or pair.0 < pair.1 }
+
   placed = @layout.marks[index]
   _ = counter.count(seeds, (x, y) => {
     other = @owners.at(x, y) else return false

@@ -46,6 +46,11 @@ pub fn Traces.new(
   wear: Wear,
   pixels_by_mark: [List<Pixel>],
 ) -> Traces {
+  claim result.is_shown.size == pixels_by_mark.size
+  claim every mark, pixels in pixels_by_mark {
+    if pixels.is_empty() { not result.is_shown[mark] }
+  }
+
   is_shown = pixels_by_mark.map(pixels => not pixels.is_empty())
   var traces = Traces { layout, sheet, owners, turn, wear, is_shown }
   if wear.copies == 0 { return traces }

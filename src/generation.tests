@@ -380,6 +380,7 @@ data Sight {
   picture: Sheet,
   edges: Sheet,
   own: Sheet,
+  widest: Sheet,  // all the edges so far, laid over each other
   place: Sheet,   // the part that was drawn clear of the others, turned as the page has been
   drawn: Int,     // how much ink that part had
   is_told: Bool,  // whether it has been reported as disappeared by now
@@ -396,8 +397,9 @@ fn sights(setting: Setting, weight: u8, machines: Str, seed: u64) -> List<Sight>
     if is_visible(ink) { clear_part.ink[at] = 0 }
   }
 
-  var seen = List<Sight>(), is_told = false
+  var seen = List<Sight>(), is_told = false, widest = copy without[0].sheet
   for number in 1..made.size {
+    for at, ink in without[number].sheet.ink { widest.ink[at] = max(widest.ink[at], ink) }
     told =
       made[number].findings.filter(finding => finding.mark == mark).map(finding => finding.event)
     if is_told { expect told == [] }
@@ -410,6 +412,7 @@ fn sights(setting: Setting, weight: u8, machines: Str, seed: u64) -> List<Sight>
       picture: made[number].sheet,
       edges: without[number].sheet,
       own: alone[number].sheet,
+      widest,
       place: scanner.skew(clear_part, made[number].skew),
       drawn: ink_apart(alone[0].sheet, without[0].sheet, 0),
       is_told,
@@ -470,8 +473,9 @@ test "a dot or a tick on a rule disappears once its place is bare, and never whi
     for sight in sights(setting, weight, machine_lines(models), seed) {
       if sight.is_plainly_gone(setting) { expect sight.is_told }
 
-      // The rule keeps the tick's foot, which its blur had covered on an earlier copy.
-      if ink_apart(sight.own, sight.edges, limit_pixels + 1) > 0 { expect not sight.is_told }
+      // An edge that draws back keeps the tick's foot, so the limit is from the farthest it's been.
+      // Two pixels allow for the swelling that has only won that ground back.
+      if ink_apart(sight.own, sight.widest, limit_pixels + 2) > 0 { expect not sight.is_told }
     }
   }
 }

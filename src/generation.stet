@@ -7,7 +7,7 @@ import ./layout { Layout }
 import ./machine { Machine }
 import ./owners { Owners }
 import ./page { Page }
-import ./sheet { Sheet, is_pure }
+import ./sheet { Sheet, is_blank, is_pure }
 import ./survey { Survey, survey }
 import ./turn { Turn }
 import ./wear { Wear }
@@ -44,6 +44,7 @@ pub fn Generation.original(page: Page) -> Generation {
 pub fn Generation.through(self, machine: Machine, seed: u64) -> Generation {
   claim result.number == @number + 1
   claim if machine.device == :fax { is_pure(result.sheet) }
+  claim if is_blank(@sheet) { is_blank(result.sheet) }
   claim is_account(result.findings, @survey, result.survey)
 
   // A mark that has disappeared never comes back, and nothing more is said of it.

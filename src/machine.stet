@@ -3,7 +3,7 @@ import random
 import ./scanner
 import ./scanner { Cuts, Dpi, Sensor, sheet_dpi }
 import ./shape { pixel_mm }
-import ./sheet { Sheet, black, ink_of, is_pure, white }
+import ./sheet { Sheet, black, ink_of, is_blank, is_pure, white }
 import ./toner
 
 pub type Device = fax | copier
@@ -81,6 +81,7 @@ pub fn Machine.cell(self) -> F64 { 25.4 / F64(min(@dpi_across, @dpi_down)) }
 // Makes a copy. `luck` decides the grain, and where the sensor's cells fall on the page.
 pub fn Machine.reproduce(self, sheet: Sheet, luck: random.Rng) -> Sheet {
   claim if @device == :fax { is_pure(result) }
+  claim if is_blank(sheet) { is_blank(result) }
 
   var rng = copy luck
   sensor = Sensor {
@@ -98,6 +99,8 @@ pub fn Machine.reproduce(self, sheet: Sheet, luck: random.Rng) -> Sheet {
 
 // Decides how much toner each of the sensor's cells gets.
 fn Machine.develop(self, scan: Sheet, sensor: Sensor, grain_seed: u64) -> Sheet {
+  claim if is_blank(scan) { is_blank(result) }
+
   Sheet.by_rows(scan.width, scan.height, (y, edit row) => {
     for x, seen in scan.row(y) {
       if seen == white { continue }

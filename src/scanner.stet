@@ -1,6 +1,6 @@
 // What a machine sees of a sheet: it's fed in crooked, blurred by a lens and sampled on a grid.
 import ./shape { pixel_center, pixel_mm }
-import ./sheet { Sheet, Side, ink_of, pixels_per_mm }
+import ./sheet { Sheet, Side, ink_of, is_blank, pixels_per_mm }
 import ./turn { Turn }
 
 pub const sheet_dpi = pixels_per_mm * 254 / 10
@@ -9,6 +9,8 @@ pub type Dpi = Int where 25 <= it <= 2400
 
 // Turns the picture on the sheet. Ink that leaves the sheet is lost.
 pub fn skew(sheet: Sheet, degrees: F64) -> Sheet {
+  claim if is_blank(sheet) { is_blank(result) }
+
   turn = Turn(sheet.width, sheet.height, degrees)
   Sheet.by_rows(sheet.width, sheet.height, (y, edit row) => {
     for x in 0..row.size {
@@ -21,6 +23,8 @@ pub fn skew(sheet: Sheet, degrees: F64) -> Sheet {
 
 // Reads the sheet at a position in pixels, by mixing the four pixels around it.
 fn interpolate(sheet: Sheet, x: F64, y: F64) -> u8 {
+  claim if is_blank(sheet) { result == 0 }
+
   left = x.floor().to_int() else panic("the position is near the sheet")
   top = y.floor().to_int() else panic("the position is near the sheet")
   above = mix(F64(sheet.at(left, top)), F64(sheet.at(left + 1, top)), x - F64(left))
@@ -32,11 +36,15 @@ pub fn mix(a: F64, b: F64, share_of_b: F64) -> F64 { a + (b - a) * share_of_b }
 
 // A Gaussian blur, whose standard deviation is `mm`.
 pub fn blur(sheet: Sheet, mm: F64) -> Sheet {
+  claim if is_blank(sheet) { is_blank(result) }
+
   weights = bell_curve(mm / pixel_mm)
   radius = weights.size / 2
   Sheet.by_rows(sheet.width, sheet.height, (y, edit row) => {
     var down = List.filled(row.size + 2 * radius, F32(0))
     for tap, weight in weights {
+      invariant if is_blank(sheet) { are_nothing(down) }
+
       source = y + tap - radius
       if 0 <= source < sheet.height {
         add_ink(edit down[radius..radius + row.size], sheet.row(source), weight)
@@ -44,8 +52,16 @@ pub fn blur(sheet: Sheet, mm: F64) -> Sheet {
     }
 
     var across = List.filled(row.size, F32(0))
-    for tap, weight in weights { add_sums(edit across, down[tap..tap + row.size], weight) }
-    for x, sum in across { row[x] = ink_of(F64(sum) / 255.0) }
+    for tap, weight in weights {
+      invariant if is_blank(sheet) { are_nothing(across) }
+
+      add_sums(edit across, down[tap..tap + row.size], weight)
+    }
+
+    for x, sum in across {
+      prove if is_nothing(sum) { ink_of(F64(sum) / 255.0) == 0 }
+      row[x] = ink_of(F64(sum) / 255.0)
+    }
   })
 }
 
@@ -61,14 +77,23 @@ fn bell_curve(deviation: F64) -> List<F32> {
   heights.map(height => F32(height / total))
 }
 
+// A sum that prints as white. Allowing NaN, which does, spares a proof that the weights are finite.
+spec fn is_nothing(sum: F32) -> Bool { sum == 0.0 or sum.is_nan() }
+
+spec fn are_nothing(sums: [F32]) -> Bool {
+  every sum in sums { is_nothing(sum) }
+}
+
 simd fn add_ink(edit sums: [F32], ink: [u8], weight: F32) {
   require sums.size == ink.size
+  claim if are_nothing(old sums) and (every pixel in ink { pixel == 0 }) { are_nothing(sums) }
 
   for x in 0..sums.size { sums[x] += F32(ink[x]) * weight }
 }
 
 simd fn add_sums(edit sums: [F32], others: [F32], weight: F32) {
   require sums.size == others.size
+  claim if are_nothing(old sums) and are_nothing(others) { are_nothing(sums) }
 
   for x in 0..sums.size { sums[x] += others[x] * weight }
 }
@@ -103,19 +128,39 @@ pub data Sensor { columns: Cuts, rows: Cuts }
 
 // Returns a sheet with one pixel for each cell, which holds the average of the ink under it.
 pub fn Sensor.sample(self, sheet: Sheet) -> Sheet {
+  claim if is_blank(sheet) { is_blank(result) }
+
   Sheet.by_rows(@columns.edges.size - 1, @rows.edges.size - 1, (row_cell, edit row) => {
     (top, bottom) = (@rows.edges[row_cell], @rows.edges[row_cell + 1])
     var sums = List.filled(sheet.width, F32(0))
     for y in top..bottom { add_ink(edit sums, sheet.row(y), 1.0) }
+    prove if is_blank(sheet) { are_nothing(sums) }
     for cell in 0..row.size {
       (left, right) = (@columns.edges[cell], @columns.edges[cell + 1])
-      row[cell] = ink_of(F64(sums[left..right].sum()) / F64(255 * (right - left) * (bottom - top)))
+      row[cell] = average_ink(sums[left..right], bottom - top)
     }
   })
 }
 
+// Each of `sums` is the ink in a column of this many rows.
+inline fn average_ink(sums: [F32], rows: Int) -> u8 {
+  claim if are_nothing(sums) { result == 0 }
+
+  total = sums.sum()
+  prove if are_nothing(sums) { is_nothing(total) }
+  share = F64(total) / F64(255 * sums.size * rows)
+  prove if total.is_nan() { share.is_nan() }
+  prove if total == 0.0 { F64(total) == 0.0 }
+  prove if total == 0.0 and 255 * sums.size * rows >= 1 { share == 0.0 }
+  prove if total == 0.0 and 255 * sums.size * rows <= -1 { share == 0.0 }
+  prove if total == 0.0 and 255 * sums.size * rows == 0 { share.is_nan() }
+  ink_of(share)
+}
+
 // Returns a sheet of the full size, in which each cell is a flat block.
 pub fn Sensor.enlarge(self, scan: Sheet) -> Sheet {
+  claim if is_blank(scan) { is_blank(result) }
+
   (columns, rows) = (@columns.cells(), @rows.cells())
   Sheet.by_rows(columns.size, rows.size, (y, edit row) => {
     cells = scan.row(rows[y])

@@ -28,6 +28,10 @@ pub spec fn is_pure(sheet: Sheet) -> Bool {
   every ink in sheet.ink { ink == 0 or ink == 255 }
 }
 
+pub spec fn is_blank(sheet: Sheet) -> Bool {
+  every ink in sheet.ink { ink == 0 }
+}
+
 pub fn Sheet.blank(width: Side, height: Side) -> Sheet {
   Sheet { width, height, ink: List.filled(width * height, white) }
 }

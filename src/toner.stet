@@ -2,7 +2,7 @@
 import splitmix
 import ./scanner { mix }
 import ./shape { pixel_mm }
-import ./sheet { Sheet, black, ink_of, is_black, is_pure, white }
+import ./sheet { Sheet, black, ink_of, is_black, is_blank, is_pure, white }
 
 // Returns how much toner to lay down for a darkness that was seen. All are shares from 0 to 1. The
 // threshold prints as half black. With no softness the answer is a step there, and with full
@@ -45,6 +45,8 @@ fn height(seed: u64, x: Int, y: Int) -> F64 {
 
 // Moves every edge of the ink outward by `mm`, or inward if that's negative.
 pub fn spread(take sheet: Sheet, mm: F64) -> Sheet {
+  claim if is_blank(old sheet) { is_blank(result) }
+
   pixels = mm.abs() / pixel_mm
   var printed = sheet
   for step in 0..(pixels.ceil().to_int() else panic("toner doesn't spread far")) {
@@ -57,6 +59,8 @@ pub fn spread(take sheet: Sheet, mm: F64) -> Sheet {
 
 // Moves each pixel a `share` of the way to its darkest neighbor, or its lightest if not `grows`.
 fn spread_one_pixel(sheet: Sheet, share: F64, grows: Bool, has_corners: Bool) -> Sheet {
+  claim if is_blank(sheet) { is_blank(result) }
+
   Sheet.by_rows(sheet.width, sheet.height, (y, edit row) => {
     for x, ink in sheet.row(y) {
       var target = ink
@@ -76,6 +80,7 @@ fn spread_one_pixel(sheet: Sheet, share: F64, grows: Bool, has_corners: Bool) ->
 // Makes every pixel black or white, whichever it's nearer.
 pub fn harden(sheet: Sheet) -> Sheet {
   claim is_pure(result)
+  claim if is_blank(sheet) { is_blank(result) }
 
   Sheet { ..sheet, ink: sheet.ink.map(ink => if is_black(ink) { black } else { white }) }
 }

@@ -106,6 +106,22 @@ test "a mistake in a machine is named" {
   }
 }
 
+test "a mistake on any line is refused with that line's number, however lines end" {
+  var lines: List<Text> = [
+    "# A card",
+    "",
+    "page 9 8",
+    "dot a at 1 1 size 1",
+    "  ",
+    "fax fine times 3",
+    "# Next",
+    "copier dark",
+  ]
+  at = each(0..=lines.size)
+  lines.insert(at, each("dot b at 1", "fax fine 'open", "fax fine skew 46"))
+  expect mistake_in(lines.join(each("\n", "\r\n"))).starts_with("{at + 1}: ")
+}
+
 // Whatever is left has to be refused as a mistake, or be printed without a panic.
 test "a damaged description never panics" (position: u8, damage: u8) {
   var text = copy """

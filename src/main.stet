@@ -22,8 +22,37 @@ data Options {
 
 Options is cli.Cli { file as "FILE", folder as "FOLDER" }
 
+// Nothing is saved until the whole description has been read without a mistake.
+claim before run(plan, _) {
+  last description.parse returned parsed and identical(parsed, plan)
+}
+
+claim never uses files except [files.read, run]
+
 // Saves a generation's pictures, prints its findings, and returns what the summary needs.
 fn publish(copied: Generation, machine: Machine?, marks: [Mark], options: Options) -> Entry {
+  // It saves this generation's sheet under this generation's number, and nothing else.
+  claim before save(_, name, picture) {
+    (name == "generation-{copied.number.zero_pad(2)}.svg" and picture == svg(copied.sheet).bytes)
+      or (options.ppm
+        and name == "generation-{copied.number.zero_pad(2)}.ppm"
+        and picture == ppm(copied.sheet))
+  }
+
+  claim if succeeds {
+    any save(_, name, _) returned _ { name == "generation-{copied.number.zero_pad(2)}.svg" }
+  }
+
+  claim if succeeds and options.ppm {
+    any save(_, name, _) returned _ { name == "generation-{copied.number.zero_pad(2)}.ppm" }
+  }
+
+  claim if succeeds {
+    result.number == copied.number and identical(result.findings, copied.findings)
+  }
+
+  claim if succeeds { io.printed() == result.section(marks).bytes }
+
   entry = Entry.of(copied, machine)
   save(options, "{entry.file_stem()}.svg", svg(copied.sheet))
   if options.ppm { save(options, "{entry.file_stem()}.ppm", ppm(copied.sheet)) }
@@ -32,7 +61,19 @@ fn publish(copied: Generation, machine: Machine?, marks: [Mark], options: Option
 }
 
 fn save(options: Options, name: Str, picture: [u8]) {
+  claim before io.save(_, contents, _) { contents == picture }
+  claim if succeeds { io.save returned _ }
+
   io.save("{options.folder.path()}/{name}", picture, durable: false)
+}
+
+spec fn are_entries_of(plan: description.Description, seed: u64, entries: [Entry]) -> Bool {
+  every number, entry in entries {
+    entry.number == number
+      and number <= plan.machines.size
+      and made_by(plan.page, plan.machines[..number], seed) is some(made)
+      and identical(entry.findings, made.findings)
+  }
 }
 
 // Only the latest generation is kept, since a page takes hundreds of megabytes.
@@ -44,13 +85,46 @@ fn run(plan: description.Description, options: Options) {
       and identical(some(copied), made_by(plan.page, plan.machines[..copied.number], options.seed))
   }
 
+  claim never uses files except [io.make_folders, save]
+
+  // Every generation is published once, in order, with its own machine.
+  claim before publish(copied, machine, named, _) {
+    copied.number == publish.calls.size
+      and identical(machine, plan.machines.get(copied.number - 1))
+      and identical(named, plan.page.marks)
+  }
+
+  claim if succeeds { publish.calls.size == plan.machines.size + 1 }
+
+  // The summary is made from every generation's findings, and is printed last.
+  claim before summary(named, hidden, told) {
+    identical(named, plan.page.marks)
+      and told.size == plan.machines.size + 1
+      and are_entries_of(plan, options.seed, told)
+      and made_by(plan.page, [], options.seed) is some(original)
+      and hidden == original.survey.conditions.map(condition => not condition.is_visible)
+  }
+
+  claim if succeeds {
+    last summary returned text
+      and last io.write_stdout(printed) returned _
+      and printed == text.bytes
+  }
+
+  claim if succeeds { io.write_stdout.calls.size == plan.machines.size + 2 }
+
   marks = plan.page.marks
   io.make_folders(options.folder.path())
 
   var latest = Generation.original(plan.page)
   is_hidden = latest.survey.conditions.map(condition => not condition.is_visible)
   var entries: List<Entry> = [publish(latest, none, marks, options)]
-  for machine in plan.machines {
+  for done, machine in plan.machines {
+    invariant latest.number == done and entries.size == done + 1
+    invariant publish.calls.size == done + 1 and io.write_stdout.calls.size == done + 1
+    invariant identical(some(latest), made_by(plan.page, plan.machines[..done], options.seed))
+    invariant are_entries_of(plan, options.seed, entries)
+
     latest = latest.through(machine, options.seed)
     entries.push(publish(latest, machine, marks, options))
   }

@@ -1,5 +1,6 @@
 // These tests run the real main on a simulated machine.
 import server/scenarios { CommandResult, read_file_bytes, run_command, write_file }
+import ./copies { generations, machine_lines }
 import ./machine { Model }
 
 fn with_page(text: Str, scene: fn()) {
@@ -64,6 +65,19 @@ test "adding a machine never changes the earlier generations" (models: [Model; 3
 
     expect read_file_bytes("short/generation-03.svg") is none
     expect read_file_bytes("long/generation-03.svg") is not none
+  })
+}
+
+test "each file holds its own generation's sheet when the run ends" (models: [Model; 2], seed: u8)
+    with scenarios {
+  page = small_page + machine_lines(models)
+  made = generations(page, seed)
+  with_page(page, () => {
+    expect run_command("page.txt out --ppm --seed {seed}").exit_code == 0
+    for number, copied in made {
+      expect saved("out/generation-0{number}.svg") == svg(copied.sheet).bytes
+      expect saved("out/generation-0{number}.ppm") == ppm(copied.sheet)
+    }
   })
 }
 

@@ -2,12 +2,17 @@
 // Nothing that the user wrote goes into it, so it needs no escaping.
 import parallel
 import ./shape { pixel_mm }
-import ./sheet { Sheet }
+import ./sheet { Sheet, is_black, is_visible }
 
 pub const ink_per_shade = 17
 
-// Rounds to the nearest shade, from 0 to 15. Black pixels stay on the dark side of the middle.
-fn shade_of(ink: u8) -> Int { (Int(ink) + ink_per_shade / 2) / ink_per_shade }
+// Rounds to the nearest shade, from 0 to 15.
+fn shade_of(ink: u8) -> Int {
+  // The picture and the findings agree on what's black, and on what can be seen.
+  claim (result >= 8) == is_black(ink) and (result > 0) == is_visible(ink)
+
+  (Int(ink) + ink_per_shade / 2) / ink_per_shade
+}
 
 // Each shade is painted over the lighter ones. In a picture that's scaled down, their soft edges
 // would pile up and make thin lines look bold. So where a viewer can, it subtracts each path's

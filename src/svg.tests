@@ -1,3 +1,4 @@
+import random
 import scan
 import ./sketches { drawn }
 
@@ -39,21 +40,33 @@ fn windings(path: Str, width: Int, height: Int) -> List<Int> {
 
 fn lightness(color: Str) -> Int { color[1..2].parse_digits(16) else panic("expected a color") }
 
-test "a viewer shows each pixel in its nearest shade, whether it paints or subtracts" (
-  ink: [u8; 20],
-) {
-  var painted = List.filled(20, 15), subtracted = List.filled(20, 15)
-  for tag in svg(Sheet { width: 5, height: 4, ink: copy ink[..] }).lines() {
+fn expect_shown(sheet: Sheet) {
+  var painted = List.filled(sheet.ink.size, 15), subtracted = List.filled(sheet.ink.size, 15)
+  for tag in svg(sheet).lines() {
     if not tag.starts_with("<path") { continue }
-    for at, winding in windings(attribute(tag, "d"), 5, 4) {
+    for at, winding in windings(attribute(tag, "d"), sheet.width, sheet.height) {
       if winding == 0 { continue }
       painted[at] = lightness(attribute(tag, "fill"))
       subtracted[at] -= lightness(attribute(tag, "color"))
     }
   }
 
-  expect painted.map(shade => F64(shade)) == ink.map(pixel => (F64(255 - pixel) / 17.0).round())
+  expect painted.map(shade => F64(shade))
+    == sheet.ink.map(pixel => (F64(255 - pixel) / 17.0).round())
   expect subtracted == painted
+}
+
+test "a viewer shows each pixel in its nearest shade, whether it paints or subtracts" (
+  ink: [u8; 20],
+) {
+  expect_shown(Sheet { width: 5, height: 4, ink: copy ink[..] })
+}
+
+test "a viewer shows just a fax's pixels, however tangled they are" (seed: u64) {
+  var rng = random.new(seed)
+  percent = 20 + rng.below(60)
+  ink = List.filled_by(60 * 45, _ => if rng.below(100) < percent { u8(255) } else { 0 })
+  expect_shown(Sheet { width: 60, height: 45, ink })
 }
 
 test "a black and white sheet is one black path, at its true size" {

@@ -8,7 +8,7 @@ import ./machine { Machine }
 import ./owners { Owners }
 import ./page { Page }
 import ./sheet { Sheet, is_blank, is_pure }
-import ./survey { Survey, survey }
+import ./survey { Survey, black_joins, survey }
 import ./turn { Turn }
 import ./wear { Wear }
 
@@ -46,6 +46,13 @@ pub fn Generation.through(self, machine: Machine, seed: u64) -> Generation {
   claim if machine.device == :fax { is_pure(result.sheet) }
   claim if is_blank(@sheet) { is_blank(result.sheet) }
   claim is_account(result.findings, @survey, result.survey)
+
+  // Marks merge only if black joins them on this generation's sheet.
+  claim every finding in result.findings {
+    if finding.event is :merged(other, _) {
+      black_joins(result.sheet, result.owners, finding.mark, other)
+    }
+  }
 
   // A mark that has disappeared never comes back, and nothing more is said of it.
   claim every mark, was in @survey.conditions {

@@ -1,7 +1,7 @@
 // Measures what's left of each mark on one generation's sheet.
 import ./layout { Layout, Placed, solid_share }
 import ./owners { Owners }
-import ./pieces { PieceCounter, Pixel }
+import ./pieces { PieceCounter, Pixel, are_black, are_joined }
 import ./shape { Point, pixel_at, pixel_center, pixel_mm }
 import ./sheet { Sheet, black, ink_of, is_black, neighbors }
 import ./traces { Traces }
@@ -39,11 +39,32 @@ pub spec fn Survey.is_consistent(self) -> Bool {
     }
 }
 
+// A path of black pixels leads from a pixel of one mark to a pixel of the other.
+pub spec fn black_joins(sheet: Sheet, owners: Owners, first: Int, second: Int) -> Bool {
+  leads(sheet, owners, first, second) or leads(sheet, owners, second, first)
+}
+
+spec fn leads(sheet: Sheet, owners: Owners, from: Int, to: Int) -> Bool {
+  any start: Pixel {
+    any end: Pixel {
+      are_joined(sheet, start, end) and is_owned(owners, start, from) and is_owned(owners, end, to)
+    }
+  }
+}
+
+spec fn is_owned(owners: Owners, pixel: Pixel, mark: Int) -> Bool {
+  owners.at(pixel.x, pixel.y) is some(owner) and owner == mark
+}
+
 // `turn` is all the skew since the original.
 type Scene { layout: read Layout, sheet: read Sheet, owners: read Owners, turn: Turn }
 
 pub fn survey(layout: Layout, sheet: Sheet, owners: Owners, turn: Turn, wear: Wear) -> Survey {
   claim result.is_consistent()
+  claim every contact in result.contacts {
+    black_joins(sheet, owners, contact.first, contact.second)
+  }
+
   claim every mark, condition in result.conditions {
     if owners.has_none_of(mark) { not condition.is_visible }
   }
@@ -59,7 +80,11 @@ pub fn survey(layout: Layout, sheet: Sheet, owners: Owners, turn: Turn, wear: We
       condition.is_visible or (condition.pieces == 0 and not condition.is_clogged)
     }
 
-    invariant every pair, _ in meetings { pair.0 < pair.1 }
+    invariant every pair, _ in meetings {
+      pair.0 < pair.1 and black_joins(sheet, owners, pair.0, pair.1)
+    }
+
+    invariant counter.sheet == sheet
 
     (placed, is_visible) = (layout.marks[index], traces.is_shown[index])
     seeds: List<Pixel> = if is_visible {
@@ -86,6 +111,7 @@ pub fn survey(layout: Layout, sheet: Sheet, owners: Owners, turn: Turn, wear: We
       0 <= contact.first < contact.second < conditions.size
         and conditions[contact.first].pieces != 0
         and conditions[contact.second].pieces != 0
+        and black_joins(sheet, owners, contact.first, contact.second)
     }
 
     if conditions[first].pieces == 0 or conditions[second].pieces == 0 { continue }
@@ -103,6 +129,10 @@ pub fn survey(layout: Layout, sheet: Sheet, owners: Owners, turn: Turn, wear: We
 }
 
 fn Scene.pixels_by_mark(self) -> List<List<Pixel>> {
+  claim every mark, own in result {
+    every pixel in own { is_owned(@owners, pixel, mark) }
+  }
+
   claim every mark, own in result {
     if @owners.has_none_of(mark) { own.is_empty() }
   }
@@ -134,6 +164,9 @@ fn Scene.surviving_black(
   traces: Traces,
   edit counter: PieceCounter,
 ) -> List<Pixel> {
+  claim are_black(@sheet, result) and every pixel in result { pixels.has(pixel) }
+  claim counter.sheet == old counter.sheet
+
   placed = @layout.marks[index]
   var blacks = pixels.filter(pixel => is_black(@sheet.at(pixel.x, pixel.y)))
 
@@ -184,12 +217,24 @@ fn Scene.find_meetings(
   edit counter: PieceCounter,
   edit meetings: Map<(Int, Int), Point>,
 ) {
+  proved require counter.sheet == @sheet and are_black(@sheet, seeds)
+  proved require every seed in seeds { is_owned(@owners, seed, index) }
   claim every pair, _ in meetings { (old meetings).has(pair) or pair.0 < pair.1 }
+  claim every pair, _ in meetings {
+    (old meetings).has(pair) or black_joins(@sheet, @owners, pair.0, pair.1)
+  }
+
+  claim counter.sheet == @sheet
 
   placed = @layout.marks[index]
   _ = counter.count(seeds, (x, y) => {
+    invariant every pair, _ in meetings {
+      (old meetings).has(pair) or black_joins(@sheet, @owners, pair.0, pair.1)
+    }
+
     other = @owners.at(x, y) else return false
     if other == index { return true }
+    prove leads(@sheet, @owners, index, other)
     _ = meetings.get_or_insert((min(index, other), max(index, other)), @on_original(x, y))
     is_ground = @layout.marks[other].mark.kind == :gray and placed.touching.has(other)
     (is_ground or not is_shown[other]) and @is_nearby(placed, x, y)

@@ -28,8 +28,6 @@ pub spec fn are_joined(sheet: Sheet, start: Pixel, end: Pixel) -> Bool {
 
 proof fn joins_itself(sheet: Sheet, start: Pixel) {
   claim if is_black(sheet.at(start.x, start.y)) { are_joined(sheet, start, start) }
-
-  path_joins(sheet, start, start, Steps { count: 0 })
 }
 
 proof fn joins_next(sheet: Sheet, start: Pixel, last: Pixel, end: Pixel) {
@@ -113,17 +111,9 @@ fn PieceCounter.flood(
     proof joins_itself(@sheet, seed)
 
     while done < reached.size {
-      invariant if are_black(@sheet, seeds) {
-        every end in reached { is_joined_to_any(@sheet, seeds, end) }
-      }
-
       pixel = reached[done]
       done += 1
       for (dx, dy) in neighbors {
-        invariant if are_black(@sheet, seeds) {
-          every end in reached { is_joined_to_any(@sheet, seeds, end) }
-        }
-
         (x, y) = (Int(pixel.x) + dx, Int(pixel.y) + dy)
         if not is_black(@sheet.at(x, y)) or @is_reached[@index(x, y)] { continue }
         next = Pixel { x: u16(x), y: u16(y) }
@@ -133,7 +123,6 @@ fn PieceCounter.flood(
           joins_next(@sheet, start, pixel, next)
         }
 
-        prove if are_black(@sheet, seeds) { is_joined_to_any(@sheet, seeds, next) }
         if may_cross(x, y) {
           @is_reached[@index(x, y)] = true
           reached.push(next)

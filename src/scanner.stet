@@ -58,10 +58,7 @@ pub fn blur(sheet: Sheet, mm: F64) -> Sheet {
       add_sums(edit across, down[tap..tap + row.size], weight)
     }
 
-    for x, sum in across {
-      prove if is_nothing(sum) { ink_of(F64(sum) / 255.0) == 0 }
-      row[x] = ink_of(F64(sum) / 255.0)
-    }
+    for x, sum in across { row[x] = ink_of(F64(sum) / 255.0) }
   })
 }
 

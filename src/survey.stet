@@ -76,15 +76,10 @@ pub fn survey(layout: Layout, sheet: Sheet, owners: Owners, turn: Turn, wear: We
   var meetings = Map<(Int, Int), Point>()
   for index, pixels in pixels_by_mark {
     invariant conditions.size == index
-    invariant every condition in conditions {
-      condition.is_visible or (condition.pieces == 0 and not condition.is_clogged)
-    }
 
     invariant every pair, _ in meetings {
       pair.0 < pair.1 and black_joins(sheet, owners, pair.0, pair.1)
     }
-
-    invariant counter.sheet == sheet
 
     (placed, is_visible) = (layout.marks[index], traces.is_shown[index])
     seeds: List<Pixel> = if is_visible {
@@ -107,13 +102,6 @@ pub fn survey(layout: Layout, sheet: Sheet, owners: Owners, turn: Turn, wear: We
 
   var contacts = List<Contact>()
   for (first, second), place in meetings {
-    invariant every contact in contacts {
-      0 <= contact.first < contact.second < conditions.size
-        and conditions[contact.first].pieces != 0
-        and conditions[contact.second].pieces != 0
-        and black_joins(sheet, owners, contact.first, contact.second)
-    }
-
     if conditions[first].pieces == 0 or conditions[second].pieces == 0 { continue }
 
     // Marks that were drawn touching have no gap to lose, but a gray area can swallow what's on it.

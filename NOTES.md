@@ -12,6 +12,8 @@ None.
 6. A mistake in the description is refused with its line number, and nothing is saved.
 7. A mark of which the picture shows nothing but other marks' edges is reported as disappeared, in the first generation that shows that, and never as broken.
 8. A mark that can still be seen apart from those edges is never reported as disappeared. README.md gives the limit of both rules.
+9. A mark that has disappeared never comes back, and nothing more is reported of it.
+10. Each saved picture is its own generation's, and the report and the summary give just the findings.
 
 ## Other rules
 - Names have to differ. A line's ends, a dot's center and the whole of a box or a gray area have to be on the page. A dot is at least 0.1 mm across, and a gray at least 5%.
@@ -28,7 +30,7 @@ None.
 - Within 0.35 mm of a darker or thicker mark, a gray's loose black dots, and its gray that's joined to that mark, count only if they cover 1/200 of the gray.
 - A gray that's too pale for the machines to have printed, however the grain fell, has disappeared, whatever lies in its place.
 - Where two marks could each pass for the other's edge, the paler or thinner one has disappeared.
-- A mark that has disappeared never comes back. One that blurs into a gray area has only faded, until that gray goes too.
+- A mark that blurs into a gray area has only faded, until that gray goes too.
 - Marks that were drawn touching never merge, except that a gray area that clogs merges with what's on it.
 - A fax can't print part of a pixel, so its spread is rounded to 0.05 mm.
 - The output folder is made if it's missing. Files of the same names are replaced, and others are left alone, including later generations from an earlier, longer run.

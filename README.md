@@ -83,15 +83,23 @@ Each compares a generation with the one before. A pixel is black if it's at leas
 - **faded:** it can still be seen, but none of it is black any more.
 - **disappeared:** nothing is left in its place but other marks' edges, whether swollen black or gray blur.
 
-Where a picture can't settle whose a speck is, it goes whole to one mark: the one that it's stuck to, or if it's loose, the one whose ink lay under the largest part of it.
+Where a picture can't settle whose a speck is, it goes whole to one mark: the one that it's stuck to, or if it's loose, the one whose ink lay under the largest part of it. A gray area and a mark on it each keep their own pixels instead, which has three effects. A gray's loose dot that overlaps a line's outermost pixels is a speck of that line. The dots that are stuck to a line are a piece of the gray only while they reach more than 0.35 mm out, so its count can rise by one for each mark on it with nothing coming apart. And the last specks of a gray that has disappeared pass to the mark beside them, which may then be listed as broken in the next generation.
 
-Where a picture can't settle whether a trace beside an edge is the mark, it's the edge if it's stuck to it and only gets paler on the way out. The limit is 0.35 mm beyond where the machines have swollen that edge to, of which about 0.2 mm may be gray, or more after a machine that's blurrier or coarser than the stock ones. So a mark with just a bump, a smudge or a few specks left that close to another is listed as disappeared, as a strip up to 0.3 mm wide between two rules may be while it still tints the gap. And a thin mark whose whole place a neighbor's black has covered may be listed as merged, clogged or still there.
+Where a picture can't settle whether a trace beside an edge is the mark, it's the edge if it's stuck to it and only gets paler on the way out. The limit is 0.35 mm beyond where that edge was drawn or the machines have swollen it to, of which about 0.2 mm may be gray, or more after a machine that's blurrier or coarser than the stock ones. So a mark with just a bump, a smudge or a few specks left that close to another is listed as disappeared, as a strip up to 0.3 mm wide between two rules may be while it still tints the gap, or a tick while it sticks out by up to about half a millimeter. And a thin mark may be listed as merged, clogged or still there when a neighbor's edge covers half of its place or has scattered loose dots on it. So may a tiny dot or tick when one tooth of a ragged edge stands in its place.
 
 ## What's proved and what's tested
 
-Proved, for every run that doesn't crash:
-- A break is found only if the mark's count of pieces rose, and the finding holds both counts. Every rise to two or more is found while the mark is visible, and so is every mark that stops being visible. Telling which pixels are a mark's, whether it's still visible, and counting its pieces, are only tested.
-- Every pixel of a fax's generation is pure black or pure white, and a PPM of such pixels holds only 0 and 255. That the SVG shows the same pixels is only tested.
-- Each generation that's handed over to be saved and printed, with its findings, is made from just the page, the seed and the machines up to its own. So adding a machine to the end can't change it. Reading the description, and comparing the saved files of a short run and a longer one, are only tested.
+Proved, for every run that doesn't crash, with where each proof stops:
+- **Breaks, fades, clogs and disappearances.** Each is found just when a mark's measurements change that way: a break only if its count of pieces rose to two or more, with both counts. The measurements are only tested: which pixels are a mark's, how many pieces they form, and whether it's visible or clogged.
+- **Merges.** A merge is found only if a path of black pixels on that generation's sheet joins a pixel of one mark to a pixel of the other, and the two weren't found in contact in the generation before. Every new contact that's found is a merge. That no contact is missed, and the place that's given, are only tested.
+- **A mark that has disappeared** never comes back, and is in no other finding in that generation or a later one.
+- **A blank sheet** stays blank, through any machine with any settings.
+- **Every pixel of a fax's generation** is pure black or pure white, and a PPM holds just the sheet's pixels. The SVG's shades agree with the findings on what's black and what's visible, but that its outlines show the same pixels is only tested.
+- **Adding a machine to the end** can't change an earlier generation, since each, with its findings, is made from just the page, the seed and the machines up to its own. Reading the description, and comparing the saved files of a short run and a longer one, are only tested.
+- **What's saved.** A run that succeeds saves every generation once, in order, as the picture of its own sheet under its own number. That the files land in the right folder, and still hold those pictures when the run ends, is only tested.
+- **What's printed.** A generation's section has a line for each of its findings, and says "no new damage" only if it has none. The summary comes last, and is made from all the generations. A mark's row is made from just the verdicts that were found for it, each with its first generation. The wording of those lines and rows, and the table's layout, are only tested.
+- **Nothing is saved** unless the description was read without a mistake. Spotting a mistake, and giving its line number, are only tested.
 
-Only tested: skew, blur, sampling, thresholds and toner spread; that a blank page stays blank; merging and clogging; that the findings agree with the pictures, so that marks which are whole and apart are neither broken nor merged, and a mark disappears just when only others' edges are left; the report's words and the overview; and that a mistake is refused with its line number before anything is saved. Indexes and arithmetic are checked at run time.
+Only tested: skew, blur, sampling, thresholds and toner spread; the overview; and that the measurements agree with the pictures. For that, generated tests count a picture's pieces with a counter of their own, for lone lines, sturdy rows, a hairline beside a rule, lines that cross, and a line on a gray that turns to dots. Others set a frail mark's fate beside copies of the page without it, on stock and adjusted machines. Within the limits above, they accept either answer.
+
+Indexes and arithmetic are checked at run time.

@@ -302,6 +302,32 @@ test "a tint that has clogged stays clogged, however much its box goes on swelli
     == "1 clogged, 1 merged"
 }
 
+test "a tick through a rule doesn't live on as the rule's edge" {
+  bare = "page 4 3\nline rule from 0.5 1.5 to 3.5 1.5 width 0.5\n"
+  made = ["line tick from 2 1.2 to 2 1.8 width 0.08\n", ""].map(
+    tick => generations("{bare}{tick}fax fine")[1]
+  )
+  expect made[0].sheet == made[1].sheet
+  expect made[0].findings == [Finding { mark: 1, event: :disappeared }]
+}
+
+test "a gray that fills the gap between two thin rules doesn't pass for their edges" {
+  expect history("""
+    page 4 3
+    line upper from 0.5 1 to 3.5 1 width 0.15
+    line lower from 0.5 1.5 to 3.5 1.5 width 0.15
+    gray strip at 0.5 1 size 3 0.5 tone 45
+    copier dark
+    fax photo
+    """)
+    == ""
+}
+
+test "a tint has disappeared when only a very coarse sensor's blocks along its box are left" {
+  expect history(field + "gray tint at 1 1 size 5 3 tone 20\ncopier light dpi 30")
+    == "1 disappeared"
+}
+
 // Each of these puts a frail mark next to sturdy ones.
 type Setting =
   | in_box

@@ -84,3 +84,37 @@ test "a gray's loose dot is a piece however close it is to a frame, but the fram
   thicker_frame = "box frame at 0.9 0.9 size 6.2 4.2 width 0.7\n"
   expect surveyed(frame + tint, thicker_frame + dots + each("", tint)).pieces() == [1, 2]
 }
+
+// The tests from here on try both sides of a figure that README.md or NOTES.md gives.
+
+test "a box is clogged when 1% of its inside is open, and not when 3% is" {
+  for (width, is_clogged) in [(1.1, true), (1.025, false)] {
+    found =
+      surveyed("box a at 1 1 size 2.4 2.4 width 0.2", "box a at 1 1 size 2.4 2.4 width {width}")
+    expect found.conditions[0].is_clogged == is_clogged
+  }
+}
+
+test "a box that a line crosses holds its pieces together only within 1 mm of it" {
+  gapped = "line a from 1 3 to 3.8 3 width 0.1\nline b from 4.2 3 to 7 3 width 0.1"
+  for (distance, pieces) in [(0.9, 1), (1.1, 2)] {
+    box = "box around at 3 {2.75 - distance} size 2 {0.5 + 2.0 * distance} width 0.2\n"
+    expect surveyed(box + row, box + gapped).pieces() == [1, pieces]
+  }
+}
+
+test "a line's stub on a frame shows it at 0.5 mm long, and not at 0.3 mm" {
+  for (end, is_visible) in [(2.0, true), (1.8, false)] {
+    found = surveyed(frame + row, frame + "line stub from 1 3 to {end} 3 width 0.1")
+    expect found.conditions[1].is_visible == is_visible
+  }
+}
+
+test "loose black beside a frame shows a gray only if it covers 1/200 of it" {
+  // The gray shows on 15 square millimeters, so that takes a speck 0.75 mm long.
+  for (length, is_visible) in [(0.9, true), (0.6, false)] {
+    speck = "gray speck at 1.65 2.5 size 0.1 {length} tone 100"
+    found = surveyed(frame + "gray tint at 1 1 size 6 4 tone 30", frame + speck)
+    expect found.conditions[1].is_visible == is_visible
+  }
+}

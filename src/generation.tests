@@ -604,3 +604,28 @@ test "the dots of a gray stay its own when they touch a line that was drawn on i
   (touching, loose) = (block(1.5, 2.0, 1.8, 2.1), block(1.7, 2.0, 1.8, 2.1))
   expect after_copies(post + ground, [post + ground + touching, post + ground + loose]).0[0] == 1
 }
+
+test "a hairline doesn't live on inside a bar that was described after it" {
+  made = generations("""
+    page 8 4
+    line hair from 1 2 to 7 2 width 0.15
+    gray bar at 2 1 size 4 2 tone 100
+    copier light times 4
+    """)
+  expect made[3..].map(copied => copied.events()) == [[:faded], [:disappeared]]
+}
+
+test "a dot that a later bar wholly covers isn't visible" {
+  made = generations("page 4 3\ndot stop at 2 1.5 size 1\ngray bar at 1 0.5 size 2 2 tone 100")
+  expect made[0].survey.conditions.map(condition => condition.is_visible) == [false, true]
+}
+
+test "a dot doesn't pass for the edge of a thin box that was described before it" {
+  expect history("""
+    page 12 8
+    box thin at 3.6 2.42 size 5.16 1.17 width 0.12
+    dot stop at 8.47 3.39 size 0.5
+    copier worn
+    """)
+    == ""
+}

@@ -63,10 +63,6 @@ fn tiles_of(marks: [Mark]) -> Map<(Int, Int), List<Int>> {
   tiles
 }
 
-fn is_heavier(a: Mark, b: Mark) -> Bool {
-  if a.tone == b.tone { a.shape.thickness() > b.shape.thickness() } else { a.tone > b.tone }
-}
-
 // When a hairline vanishes, it leaves stubs where it met a frame. They lie in the frame's fringe.
 pub fn Layout.is_in_fringe(self, placed: Placed, point: Point) -> Bool {
   @is_in_fringe_of(placed, point, other => placed.touching.has(other))
@@ -77,7 +73,9 @@ pub fn Layout.is_in_fringe_of(self, placed: Placed, point: Point, counts: fn(Int
   nearby = @tiles.get((tile_at(point.x), tile_at(point.y))) else return false
   nearby.any(index => {
     other = @marks[index].mark
-    other.shape.distance(point) <= fringe_mm and is_heavier(other, placed.mark) and counts(index)
+    other.shape.distance(point) <= fringe_mm
+      and other.weight() > placed.mark.weight()
+      and counts(index)
   })
 }
 

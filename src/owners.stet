@@ -16,10 +16,16 @@ pub spec fn Owners.has_none_of(self, mark: Int) -> Bool {
   every label in @labels { label != first_mark + mark }
 }
 
-// Each pixel of the original belongs to the darkest mark there, or the first of equals.
+// Each pixel of the original belongs to the mark that puts the most ink there. A tie goes to the
+// heavier mark, or the first of equals, so that a line has no pixels where a bar hides it.
 pub fn Owners.original(page: Page, sheet: Sheet) -> Owners {
   var labels = List.filled(sheet.ink.size, unlabeled)
-  for index, mark in page.marks {
+  heaviest_first = List
+    .filled_by(page.marks.size, index => index)
+    .sorted_by(index => (page.marks[index].weight(), -index))
+    .reversed()
+  for index in heaviest_first {
+    mark = page.marks[index]
     mark.shape.each_pixel((x, y, share) => {
       ink = sheet.at(x, y)
       if is_visible(ink) and ink == ink_of(share * mark.tone) {

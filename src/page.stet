@@ -7,6 +7,9 @@ pub type Kind = line | box | dot | gray
 // `tone` is how dark the mark is, from 0 to 1. It's 1 for everything but a gray area.
 pub data Mark { name: Text, kind: Kind, shape: Shape, tone: F64 = 1.0 }
 
+// One mark is heavier than another if it's darker, or as dark and thicker.
+pub fn Mark.weight(self) -> (F64, F64) { (@tone, @shape.thickness()) }
+
 // The width and height are in pixels.
 pub data Page { width: Side, height: Side, marks: List<Mark> }
 

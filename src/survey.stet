@@ -73,12 +73,11 @@ pub fn survey(layout: Layout, sheet: Sheet, owners: Owners, turn: Turn, wear: We
   pixels_by_mark = scene.pixels_by_mark()
   traces = Traces(layout, sheet, owners, turn, wear, pixels_by_mark)
   var counter = PieceCounter(sheet), conditions = List<Condition>()
-  var meetings = Map<(Int, Int), Point>()
+  var seeds_by_mark = List<List<Pixel>>()
   for index, pixels in pixels_by_mark {
-    invariant conditions.size == index
-
-    invariant every pair, _ in meetings {
-      pair.0 < pair.1 and black_joins(sheet, owners, pair.0, pair.1)
+    invariant conditions.size == index and seeds_by_mark.size == index
+    invariant every mark, own in seeds_by_mark {
+      are_black(sheet, own) and every pixel in own { is_owned(owners, pixel, mark) }
     }
 
     (placed, is_visible) = (layout.marks[index], traces.is_shown[index])
@@ -97,7 +96,16 @@ pub fn survey(layout: Layout, sheet: Sheet, owners: Owners, turn: Turn, wear: We
       is_clogged: is_visible and scene.is_clogged(placed),
     })
 
-    scene.find_meetings(index, seeds, traces.is_shown, edit counter, edit meetings)
+    seeds_by_mark.push(seeds)
+  }
+
+  var meetings = Map<(Int, Int), Point>()
+  for index, seeds in seeds_by_mark {
+    invariant every pair, _ in meetings {
+      pair.0 < pair.1 and black_joins(sheet, owners, pair.0, pair.1)
+    }
+
+    scene.find_meetings(index, seeds, conditions, edit counter, edit meetings)
   }
 
   var contacts = List<Contact>()
@@ -196,12 +204,12 @@ fn Scene.is_joint(self, index: Int, pixel: Pixel) -> Bool {
 }
 
 // Records the marks that touch this one. Ink that spreads over a gray area stays the gray's, so the
-// search goes on through a gray that the mark was drawn on, or a mark that has just vanished.
+// search goes on through a gray that the mark was drawn on, or any mark that has no pieces.
 fn Scene.find_meetings(
   self,
   index: Int,
   seeds: [Pixel],
-  is_shown: [Bool],
+  conditions: [Condition],
   edit counter: PieceCounter,
   edit meetings: Map<(Int, Int), Point>,
 ) {
@@ -225,7 +233,7 @@ fn Scene.find_meetings(
     prove leads(@sheet, @owners, index, other)
     _ = meetings.get_or_insert((min(index, other), max(index, other)), @on_original(x, y))
     is_ground = @layout.marks[other].mark.kind == :gray and placed.touching.has(other)
-    (is_ground or not is_shown[other]) and @is_nearby(placed, x, y)
+    (is_ground or conditions[other].pieces == 0) and @is_nearby(placed, x, y)
   })
 }
 

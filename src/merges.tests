@@ -1,5 +1,5 @@
-// The claims on merges rule out a false one. These tests look for one that's missed, where two
-// rules share the page with a third mark, and read the picture without the owners' help.
+// The claims on merges allow one to be missed, and are met by any black path, even through a third
+// mark. These tests tie merges to the gap in the picture, which they read without the owners' help.
 import ./copies { generations, machine_lines }
 import ./findings { Finding }
 import ./generation { Generation }
@@ -50,4 +50,27 @@ test "rules that the picture joins are in contact, whatever pale gray lies betwe
       }
     }
   }
+}
+
+test "rules in a tinted box don't merge along the box's swollen edge" {
+  made = generations("""
+    page 10 7
+    box frame at 1 1 size 8 5 width 0.6
+    line a from 4 1 to 4 6 width 0.3
+    line b from 5 1 to 5 6 width 0.3
+    gray tint at 1 1 size 8 5 tone {each(10, 25)}
+    {each("copier dark", "fax standard")}
+    """)
+  expect made[1].findings.filter(finding => finding.event is :merged(_, _)) == []
+}
+
+test "rules that hang from a bar merge when the gap between them clogs" {
+  made = generations("""
+    page 7 6
+    line a from 3 1 to 3 5 width 0.5
+    line b from 3.7 1 to 3.7 5 width 0.5
+    gray bar at 1 0.5 size 5 1 tone 100
+    copier dark
+    """)
+  expect made[1].findings is [Finding { mark: 0, event: :merged(1, _) }]
 }

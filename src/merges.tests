@@ -64,6 +64,22 @@ test "rules in a tinted box don't merge along the box's swollen edge" {
   expect made[1].findings.filter(finding => finding.event is :merged(_, _)) == []
 }
 
+test "rules don't merge along the swollen edge of the line that they hang from" {
+  made = generations(
+    """
+      page 3 3
+      line a from 0.7 0.5 to 0.7 2.8 width 0.6
+      line b from 1.5 0.5 to 1.5 2.8 width 0.6
+      line top from 0.2 0.5 to 2.8 0.5 width 0.6
+      fax standard
+      copier dark
+      """,
+    0,
+  )
+  expect not made[2].bridges(14, 30, 21)
+  expect made[2].findings == []
+}
+
 test "rules that hang from a bar merge when the gap between them clogs" {
   made = generations("""
     page 7 6
@@ -73,4 +89,55 @@ test "rules that hang from a bar merge when the gap between them clogs" {
     copier dark
     """)
   expect made[1].findings is [Finding { mark: 0, event: :merged(1, _) }]
+}
+
+// Says whether one piece of the picture reaches both of these columns, below `top`, in pixels.
+fn Generation.bridges(self, left: Int, right: Int, top: Int) -> Bool {
+  pieces = Pieces.within(@sheet, (x, y) => left <= x <= right and y >= top)
+  pieces.count_where((x, _) => x == left) + pieces.count_where((x, _) => x == right)
+    > pieces.count_where((x, _) => x == left or x == right)
+}
+
+fn Generation.narrowest_gap(self, left: Int, right: Int, top: Int) -> Int {
+  widths = List.filled_by(@sheet.height - top, row => {
+    @sheet.row(top + row)[left..=right].count(ink => ink < 128)
+  })
+
+  widths.min() else panic("there are rows below the top")
+}
+
+test "rules that hang from a third mark are in contact when their gap clogs, and not before" (
+  models: [Model; 2],
+  width: u8,
+  tone: u8,
+  seed: u8,
+) {
+  set_time_limit(120s)
+  tint = "gray tint at 0.2 0.5 size 2.6 2.3 tone {10 + tone % 25}\n"
+  for top in [
+    "line top from 0.2 0.5 to 2.8 0.5 width 0.6\n",
+    "gray top at 0.2 0.2 size 2.6 0.6 tone {70 + tone % 4 * 10}\n",
+  ] {
+    for (gap, ground) in [(4, ""), (4, tint), (6 + Int(width % 12), tint)] {
+      right = 1.3 + F64(gap) / 20.0
+      page = """
+        page 3 3
+        line a from 0.7 0.5 to 0.7 2.8 width 0.6
+        line b from {right} 0.5 to {right} 2.8 width 0.6
+        {top}{ground}
+        """
+      var has_stayed_wide = true
+      for copied in generations(page + machine_lines([models[0], :dark, models[1]]), seed) {
+        // The third mark ends at row 16. Between a quarter and a whole millimeter from it, black
+        // may be its edge or a bridge.
+        if copied.bridges(14, 26 + gap, 37) { expect copied.has_contact(0, 1) }
+
+        // By README.md's limit, a gap that has been under 0.15 mm wide may count as shut.
+        if copied.narrowest_gap(14, 26 + gap, 21) < 3 { has_stayed_wide = false }
+        if has_stayed_wide and not copied.bridges(14, 26 + gap, 21) {
+          expect not copied.has_contact(0, 1)
+        }
+      }
+    }
+  }
 }

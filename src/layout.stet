@@ -8,6 +8,9 @@ import ./sheet { Sheet }
 // Ink this close to a heavier mark may be just that mark's ragged edge.
 pub const fringe_mm = 0.35
 
+// Other marks' ink can hold a mark together, as at a crossing, if it's this close to the mark.
+pub const nearby_mm = 1.0
+
 // The share of ink at which a box or a gray area counts as solid.
 pub const solid_share = 0.98
 
@@ -19,7 +22,7 @@ pub type Placed {
 
 const tile_pixels = 80
 
-// `tiles` cuts the page into squares, and lists the marks whose fringe may reach each one.
+// `tiles` cuts the page into squares, and lists the marks that may be nearby in each one.
 pub type Layout { pub readonly marks: List<Placed>, tiles: Map<(Int, Int), List<Int>> }
 
 pub fn Layout.new(page: Page, sheet: Sheet, owners: Owners) -> Layout {
@@ -49,11 +52,11 @@ fn tiles_of(marks: [Mark]) -> Map<(Int, Int), List<Int>> {
   side = F64(tile_pixels) * pixel_mm
   var tiles = Map<(Int, Int), List<Int>>()
   for index, mark in marks {
-    bounds = mark.shape.bounds().grown(2.0 * fringe_mm)  // A slanted end's fringe has far corners.
+    bounds = mark.shape.bounds().grown(2.0 * nearby_mm)  // A slanted end's margin has far corners.
     for row in tile_at(bounds.top)..=tile_at(bounds.bottom) {
       for column in tile_at(bounds.left)..=tile_at(bounds.right) {
         center = Point { x: (F64(column) + 0.5) * side, y: (F64(row) + 0.5) * side }
-        if mark.shape.distance(center) <= side + fringe_mm {
+        if mark.shape.distance(center) <= side + nearby_mm {
           tiles.get_or_insert((column, row), []).push(index)
         }
       }
@@ -70,13 +73,17 @@ pub fn Layout.is_in_fringe(self, placed: Placed, point: Point) -> Bool {
 
 // Says whether the point is in the fringe of any heavier mark that `counts`.
 pub fn Layout.is_in_fringe_of(self, placed: Placed, point: Point, counts: fn(Int) -> Bool) -> Bool {
-  nearby = @tiles.get((tile_at(point.x), tile_at(point.y))) else return false
-  nearby.any(index => {
-    other = @marks[index].mark
-    other.shape.distance(point) <= fringe_mm
-      and other.weight() > placed.mark.weight()
-      and counts(index)
+  @has_mark_within(fringe_mm, point, index => {
+    @marks[index].mark.weight() > placed.mark.weight() and counts(index)
   })
+}
+
+// Says whether any mark that `counts` was drawn within `mm` of the point.
+pub fn Layout.has_mark_within(self, mm: F64, point: Point, counts: fn(Int) -> Bool) -> Bool {
+  require mm <= nearby_mm
+
+  nearby = @tiles.get((tile_at(point.x), tile_at(point.y))) else return false
+  nearby.any(index => @marks[index].mark.shape.distance(point) <= mm and counts(index))
 }
 
 // Returns the part of the mark that can clog: the inside of a box, or a gray area less its rim.

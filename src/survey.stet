@@ -1,5 +1,5 @@
 // Measures what's left of each mark on one generation's sheet.
-import ./layout { Layout, Placed, solid_share }
+import ./layout { Layout, Placed, fringe_mm, nearby_mm, solid_share }
 import ./owners { Owners }
 import ./pieces { PieceCounter, Pixel, are_black, are_joined }
 import ./shape { Point, pixel_at, pixel_center, pixel_mm }
@@ -7,9 +7,6 @@ import ./sheet { Sheet, black, ink_of, is_black, neighbors }
 import ./traces { Traces }
 import ./turn { Turn }
 import ./wear { Wear }
-
-// Other marks' ink can hold a mark together, as at a crossing, if it's this close to the mark.
-const nearby_mm = 1.0
 
 pub data Condition {
   pieces: Int,  // how many separate pieces its surviving black pixels form
@@ -231,9 +228,35 @@ fn Scene.find_meetings(
     other = @owners.at(x, y) else return false
     if other == index { return true }
     prove leads(@sheet, @owners, index, other)
-    _ = meetings.get_or_insert((min(index, other), max(index, other)), @on_original(x, y))
-    is_ground = @layout.marks[other].mark.kind == :gray and placed.touching.has(other)
-    (is_ground or conditions[other].pieces == 0) and @is_nearby(placed, x, y)
+    (theirs, point) = (@layout.marks[other], @on_original(x, y))
+    is_touching = placed.touching.has(other)
+    if is_touching
+        or not @is_on_third_mark(placed, conditions, point, third => theirs.touching.has(third)) {
+      _ = meetings.get_or_insert((min(index, other), max(index, other)), point)
+    }
+
+    ((theirs.mark.kind == :gray and is_touching) or conditions[other].pieces == 0)
+      and @is_nearby(placed, x, y)
+      and not @is_on_third_mark(placed, conditions, point, _ => true)
+  })
+}
+
+// Says whether black here may be the body or the edge of a black mark that `placed` was drawn
+// touching, and that `counts`. Such black leads to all else on that mark, without closing any gap.
+fn Scene.is_on_third_mark(
+  self,
+  placed: Placed,
+  conditions: [Condition],
+  point: Point,
+  counts: fn(Int) -> Bool,
+) -> Bool {
+  // However far the edges have swollen, black that's nearer to the third mark is that mark's.
+  depth = placed.mark.shape.distance(point).clamp(fringe_mm, nearby_mm)
+  @layout.has_mark_within(depth, point, third => {
+    placed.touching.has(third)
+      and conditions[third].pieces > 0
+      and is_black(ink_of(@layout.marks[third].mark.tone))
+      and counts(third)
   })
 }
 

@@ -1,6 +1,8 @@
 // A mark that has disappeared can leave specks behind, which mustn't become another mark's pieces.
-import ./copies { generations }
+import ./copies { generations, machine_lines }
+import ./description
 import ./findings { Finding }
+import ./machine { Model }
 
 // This machine changes no pixel that can be seen.
 const perfect = "copier office skew 0 blur 0 threshold 50 softness 100 grain 0 spread 0\n"
@@ -16,4 +18,23 @@ test "the last specks of a gray that has disappeared don't break the rule beside
     """)
   expect made[1].findings == [Finding { mark: 2, event: :disappeared }]
   expect made[2].findings == []
+}
+
+test "a copy that changes nothing breaks nothing" (models: [Model; 2], weight: u8, seed: u8) {
+  set_time_limit(120s)
+  machine = description.parse("page 1 1\n{perfect}").machines[0]
+  rules = "page 4 2.5\nline a from 0.3 0.6 to 3.7 0.6 width 0.5\nline b from 0.3 1.6 to 3.7 1.6 width 0.5\n"
+  for frail in [
+    "gray strip at 0.3 0.6 size 3.4 1 tone {15 + weight % 16}\n",
+    "gray ground at 0.2 0.2 size 3.6 1.8 tone {10 + weight % 30}\n",
+    "line hair from 0.3 1 to 3.7 1.2 width {0.05 + F64(weight % 8) / 100.0}\n",
+  ] {
+    for rough in ["fax photo spread -0.05\n", "fax photo blur 0.12\n"] {
+      for copied in generations(rules + frail + rough + machine_lines(models), seed) {
+        again = copied.through(machine, seed)
+        expect again.sheet.ink.map(ink => ink >= 128) == copied.sheet.ink.map(ink => ink >= 128)
+        expect again.findings.filter(finding => finding.event is :broke(_, _)) == []
+      }
+    }
+  }
 }

@@ -21,6 +21,7 @@ None.
 - On a copy, a pixel keeps its mark while it has ink, and new ink goes to the nearest mark that it's joined to. Ink under 3.5% doesn't count.
 - Black that lies on one mark's ink and touches another mark's black is that neighbor's swollen edge, unless it shows the mark itself. It does so if it lies on the mark's last black, or its drawn shape, farther from the neighbor than the machine can move ink. It also does so if, within 0.35 mm of some place, it covers more of the mark's last black than the mark's other pieces do, and either covers half of that black or sticks out from the neighbor. Where the mark had no black, it has to cover half of the drawn shape.
 - So a mark with no black left but a neighbor's edge hasn't merged.
+- When a mark has disappeared, its black that's stuck to another mark passes to that mark. Its loose specks are no mark's pieces, until they stick to one.
 - A gray area and a mark that was drawn touching it never take black from each other in that way.
 - Marks also merge across black that lies on a gray which one of them was drawn on, or on a mark that has no pieces, within 1 mm of one of them.
 - Two marks that were drawn touching a third, whose tone is 50% or more, don't merge by black that's on it or within 0.35 mm of it. Farther out, up to 1 mm, black that's nearer to the third is still its edge. So marks that lie wholly on a dark gray merge only with the gray.

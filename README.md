@@ -83,7 +83,7 @@ Each compares a generation with the one before. A pixel is black if it's at leas
 - **faded:** it can still be seen, but none of it is black any more.
 - **disappeared:** nothing is left in its place but other marks' edges, whether swollen black or gray blur.
 
-Where a picture can't settle whose a speck is, it goes whole to one mark: the one that it's stuck to, or if it's loose, the one whose ink lay under the largest part of it. A gray area and a mark on it each keep their own pixels instead, which has three effects. A gray's loose dot that overlaps a line's outermost pixels is a speck of that line. The dots that are stuck to a line are a piece of the gray only while they reach more than 0.35 mm out, so its count can rise by one for each mark on it with nothing coming apart. And the last specks of a gray that has disappeared pass to the mark beside them, which may then be listed as broken in the next generation.
+Where a picture can't settle whose a speck is, it goes whole to one mark: the one that it's stuck to, or if it's loose, the one whose ink lay under the largest part of it. A gray area and a mark on it each keep their own pixels instead, which has two effects. A gray's loose dot that overlaps a line's outermost pixels is a speck of that line. The dots that are stuck to a line are a piece of the gray only while they reach more than 0.35 mm out, so its count can rise by one for each mark on it with nothing coming apart.
 
 Where a picture can't settle whether a trace beside an edge is the mark, it's the edge if it's stuck to it and only gets paler on the way out. The limit is 0.35 mm beyond where that edge was drawn or the machines have swollen it to, of which about 0.2 mm may be gray, or more after a machine that's blurrier or coarser than the stock ones. So a mark with just a bump, a smudge or a few specks left that close to another is listed as disappeared, as a strip up to 0.3 mm wide between two rules may be while it still tints the gap, or a tick while it sticks out by up to about half a millimeter. And a thin mark may be listed as merged, clogged or still there when a neighbor's edge covers half of its place or has scattered loose dots on it. So may a tiny dot or tick when one tooth of a ragged edge stands in its place.
 

@@ -1,5 +1,6 @@
 // Finds the black that lies where one mark's ink was, but is only a neighbor's swollen edge.
-// It's judged by the patch, which is a piece of black whose pixels all have the same owner.
+// It's judged by the patch, which is a piece of black whose pixels all have the same owner, or are
+// all strays. Strays that touch a mark's black are always given up.
 import ./layout { Layout, fringe_mm, solid_share }
 import ./owners { Owners, source_of }
 import ./pieces { Pixel }
@@ -38,12 +39,12 @@ pub fn Copied.swollen_edges(self) -> List<List<Pixel>> {
   for at in 0..is_joint.size {
     if not is_joint[at] or visits[at] != :unseen { continue }
     start = Pixel { x: u16(at % @sheet.width), y: u16(at / @sheet.width) }
-    mark = @owners.at(start.x, start.y) else panic("a joint has an owner")
+    owner = @owners.at(start.x, start.y)
 
-    patch = @flood(mark, [start], Int.max_value(), :deep, edit visits)
+    patch = @flood(owner, [start], Int.max_value(), :deep, edit visits)
     joints = patch.filter(pixel => is_joint[@index(pixel.x, pixel.y)])
-    _ = @flood(mark, joints, pixel_at(@reach), :shallow, edit visits)
-    is_own = patch.any(pixel => @shows_mark(mark, pixel.x, pixel.y, visits))
+    _ = @flood(owner, joints, pixel_at(@reach), :shallow, edit visits)
+    is_own = owner is some(mark) and patch.any(pixel => @shows_mark(mark, pixel.x, pixel.y, visits))
     for pixel in patch { visits[@index(pixel.x, pixel.y)] = :judged }
     if not is_own { edges.push(patch) }
   }
@@ -51,13 +52,13 @@ pub fn Copied.swollen_edges(self) -> List<List<Pixel>> {
   edges
 }
 
-// Says of each pixel whether it's a mark's black, and touches a neighbor's.
+// Says of each pixel whether it's black, and touches black that has another owner.
 fn Copied.find_joints(self) -> List<Bool> {
   var is_joint = List.filled(@sheet.ink.size, false)
   is_joint.parallel_chunks(@sheet.width, (start, edit row) => {
     y = start / @sheet.width
     for x, ink in @sheet.row(y) {
-      if is_black(ink) and @owners.at(x, y) is some(mark) { row[x] = @touches_neighbor(mark, x, y) }
+      if is_black(ink) { row[x] = @touches_neighbor(@owners.at(x, y), x, y) }
     }
   })
 
@@ -65,10 +66,11 @@ fn Copied.find_joints(self) -> List<Bool> {
 }
 
 // A gray area is no neighbor of what was drawn on it. The survey tells their ink apart.
-fn Copied.touches_neighbor(self, mark: Int, x: Int, y: Int) -> Bool {
+fn Copied.touches_neighbor(self, owner: Int?, x: Int, y: Int) -> Bool {
   neighbors.any(((dx, dy)) => {
-    other = @owners.at(x + dx, y + dy) else return false
-    if other == mark or not is_black(@sheet.at(x + dx, y + dy)) { return false }
+    neighbor = @owners.at(x + dx, y + dy)
+    if neighbor == owner or not is_black(@sheet.at(x + dx, y + dy)) { return false }
+    (some(mark), some(other)) = (owner, neighbor) else return true
     (own, theirs) = (@layout.marks[mark], @layout.marks[other])
     min(own.mark.tone, theirs.mark.tone) >= solid_share or not own.touching.has(other)
   })
@@ -77,7 +79,7 @@ fn Copied.touches_neighbor(self, mark: Int, x: Int, y: Int) -> Bool {
 // Returns the pixels of a patch that are within `steps` of `starts`, and gives them this visit.
 fn Copied.flood(
   self,
-  mark: Int,
+  owner: Int?,
   starts: [Pixel],
   steps: Int,
   visit: Visit,
@@ -94,7 +96,7 @@ fn Copied.flood(
         (x, y) = (Int(pixel.x) + dx, Int(pixel.y) + dy)
         if is_black(@sheet.at(x, y))
             and visits[@index(x, y)] != visit
-            and @owners.at(x, y) == mark {
+            and @owners.at(x, y) == owner {
           visits[@index(x, y)] = visit
           reached.push(Pixel { x: u16(x), y: u16(y) })
         }

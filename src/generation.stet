@@ -82,7 +82,13 @@ pub fn Generation.through(self, machine: Machine, seed: u64) -> Generation {
 fn Generation.owners_on(self, sheet: Sheet, machine: Machine, turn: Turn) -> Owners {
   (feed, reach) = (Turn(sheet.width, sheet.height, machine.skew), machine.reach())
   is_gone = @survey.conditions.map(condition => not condition.is_visible)
-  var owners = @owners.follow(sheet, feed, reach, is_gone)
+  var owners = if @findings.any(finding => finding.event is :disappeared) {
+    var kept = copy @owners
+    kept.disown_specks(@sheet, is_gone)
+    kept.follow(sheet, feed, reach, is_gone)
+  } else {
+    @owners.follow(sheet, feed, reach, is_gone)
+  }
 
   source = Source { sheet: @sheet, owners: @owners, turn: feed }
   edges = Copied { layout: @layout, source, sheet, owners, turn, reach }.swollen_edges()

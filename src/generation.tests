@@ -629,3 +629,11 @@ test "a dot doesn't pass for the edge of a thin box that was described before it
     """)
     == ""
 }
+
+test "a stray speck is no mark's piece, but joins the marks that come to touch it" {
+  far = block(4.5, 0.5, 5.5, 3.5)
+  speck = post + far + block(2.9, 2.0, 3.1, 2.2)
+  expect after_copies(post + far, [speck, speck]) == ([1, 1], [])
+  expect after_copies(post + far, [speck, post + far + block(1.5, 2.0, 4.5, 2.2)])
+    == ([1, 1], [(0, 1)])
+}

@@ -1,6 +1,6 @@
 // Keeps track of which mark each visible pixel descends from, as the ink drifts and spreads.
 import ./page { Page }
-import ./pieces { Pixel }
+import ./pieces { PieceCounter, Pixel }
 import ./shape { pixel_at, pixel_center }
 import ./sheet { Sheet, Side, ink_of, is_black, is_visible, neighbors }
 import ./turn { Turn }
@@ -42,9 +42,40 @@ pub fn Owners.original(page: Page, sheet: Sheet) -> Owners {
 pub fn Owners.at(self, x: Int, y: Int) -> Int? {
   claim if result is some(mark) { mark >= 0 and not @has_none_of(mark) }
 
-  if not (0 <= x < @width and 0 <= y < @height) { return none }
-  label = Int(@labels[y * @width + x])
+  label = Int(@label_at(x, y))
   if label >= first_mark { label - first_mark } else { none }
+}
+
+fn Owners.label_at(self, x: Int, y: Int) -> u32 {
+  if 0 <= x < @width and 0 <= y < @height { @labels[y * @width + x] } else { unlabeled }
+}
+
+// Makes strays of the loose specks of marks that are gone. A neighbor that took them over would
+// have more pieces, with nothing having come apart.
+pub fn Owners.disown_specks(edit self, sheet: Sheet, is_gone: [Bool]) {
+  var specks = List<Pixel>()
+  for y in 0..@height {
+    for x, ink in sheet.row(y) {
+      if is_black(ink) and @at(x, y) is some(mark) and is_gone[mark] {
+        specks.push(Pixel { x: u16(x), y: u16(y) })
+      }
+    }
+  }
+
+  joints = specks.filter(pixel => {
+    neighbors.any(((dx, dy)) => {
+      (x, y) = (Int(pixel.x) + dx, Int(pixel.y) + dy)
+      is_black(sheet.at(x, y)) and @is_kept(x, y, is_gone)
+    })
+  })
+
+  var counter = PieceCounter(sheet)
+  counter.remove_joined(edit specks, joints, (x, y) => not @is_kept(x, y, is_gone))
+  for pixel in specks { @labels[@index(pixel)] = stray }
+}
+
+fn Owners.is_kept(self, x: Int, y: Int, is_gone: [Bool]) -> Bool {
+  @at(x, y) is some(mark) and not is_gone[mark]
 }
 
 // Returns the owners on a copy, which was turned by `turn`, and whose ink moved at most `reach`
@@ -54,7 +85,7 @@ pub fn Owners.follow(self, copied: Sheet, turn: Turn, reach: F64, is_gone: [Bool
     if gone { result.has_none_of(mark) }
   }
 
-  // A pixel that had an owner, and still has ink, keeps its owner.
+  // A pixel that had an owner, and still has ink, keeps its owner, and a stray stays one.
   var labels = List.filled(copied.ink.size, unlabeled)
   labels.parallel_chunks(copied.width, (start, edit row) => {
     y = start / copied.width
@@ -67,7 +98,7 @@ pub fn Owners.follow(self, copied: Sheet, turn: Turn, reach: F64, is_gone: [Bool
   var next = Owners { width: @width, height: @height, labels }, borders = Deque<(Int, Int)>()
   next.each_unlabeled(copied, (x, y) => {
     for (dx, dy) in neighbors {
-      if next.at(x + dx, y + dy) is not none { borders.push_back((x + dx, y + dy)) }
+      if next.label_at(x + dx, y + dy) != unlabeled { borders.push_back((x + dx, y + dy)) }
     }
   })
 
@@ -135,7 +166,7 @@ pub fn source_of(x: Int, y: Int, turn: Turn) -> (Int, Int) {
   (pixel_at(source.x), pixel_at(source.y))
 }
 
-// Returns the label of the nearest mark that isn't gone, within `radius` pixels each way.
+// Returns the label of the nearest stray, or mark that isn't gone, within `radius` pixels each way.
 fn Owners.label_near(self, center: (Int, Int), radius: Int, is_gone: [Bool]) -> u32 {
   claim every mark, gone in is_gone {
     if gone { result != first_mark + mark }
@@ -144,10 +175,11 @@ fn Owners.label_near(self, center: (Int, Int), radius: Int, is_gone: [Bool]) -> 
   var label = unlabeled, least = Int.max_value()
   for dy in -radius..=radius {
     for dx in -radius..=radius {
-      mark = @at(center.0 + dx, center.1 + dy) else continue
-      if is_gone[mark] or dx * dx + dy * dy >= least { continue }
+      (x, y) = (center.0 + dx, center.1 + dy)
+      if @label_at(x, y) != stray and not @is_kept(x, y, is_gone) { continue }
+      if dx * dx + dy * dy >= least { continue }
       least = dx * dx + dy * dy
-      label = u32(first_mark + mark)
+      label = @label_at(x, y)
     }
   }
 

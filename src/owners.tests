@@ -67,6 +67,16 @@ test "a mark that's gone gives up its stub" {
   expect followed(["aabb"], ["###."], is_gone: [false, true]) == ["aaa."]
 }
 
+test "a mark that's gone leaves its loose specks to nobody, however near another is" {
+  var owners = of_letters(["aabb.bb."])
+  owners.disown_specks(drawn(["####.##."]), [false, true])
+  (sheet, turn) = (drawn(["####+###"]), Turn(8, 1, 0.0))
+  for _ in 0..2 {
+    owners = owners.follow(sheet, turn, 0.3, [false, true])
+    expect lettered(owners)[0].starts_with("aaaa") and lettered(owners)[0].ends_with("...")
+  }
+}
+
 test "all of a lone mark's ink stays its own" (model: Model, seed: u8, size: u8) {
   page = description.parse("page 2 2\ndot a at 1 1 size {0.1 + F64(size) / 500.0}").page
   (original, machine) = (page.print(), model.machine())

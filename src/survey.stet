@@ -2,7 +2,7 @@
 import ./layout { Layout, Placed, fringe_mm, nearby_mm, solid_share }
 import ./owners { Owners }
 import ./pieces { PieceCounter, Pixel, are_black, are_joined }
-import ./shape { Point, pixel_at, pixel_center, pixel_mm }
+import ./shape { Point, Rect, pixel_at, pixel_center, pixel_mm }
 import ./sheet { Sheet, black, ink_of, is_black, neighbors }
 import ./traces { Traces }
 import ./turn { Turn }
@@ -71,6 +71,7 @@ pub fn survey(layout: Layout, sheet: Sheet, owners: Owners, turn: Turn, wear: We
   traces = Traces(layout, sheet, owners, turn, wear, pixels_by_mark)
   var counter = PieceCounter(sheet), conditions = List<Condition>()
   var seeds_by_mark = List<List<Pixel>>()
+  turns = wear.skews.map(skew => Turn(sheet.width, sheet.height, skew))
   for index, pixels in pixels_by_mark {
     invariant conditions.size == index and seeds_by_mark.size == index
     invariant every mark, own in seeds_by_mark {
@@ -90,7 +91,7 @@ pub fn survey(layout: Layout, sheet: Sheet, owners: Owners, turn: Turn, wear: We
         (x, y) => owners.at(x, y) == index or scene.is_nearby(placed, x, y),
       ),
       is_visible,
-      is_clogged: is_visible and scene.is_clogged(placed),
+      is_clogged: is_visible and scene.is_clogged(placed, turns),
     })
 
     seeds_by_mark.push(seeds)
@@ -260,7 +261,8 @@ fn Scene.is_on_third_mark(
   })
 }
 
-fn Scene.is_clogged(self, placed: Placed) -> Bool {
+// `turns` are those of every copy so far.
+fn Scene.is_clogged(self, placed: Placed, turns: [Turn]) -> Bool {
   opening = placed.opening() else return false
   (left, right) =
     (pixel_at(opening.left + pixel_mm / 2.0), pixel_at(opening.right - pixel_mm / 2.0))
@@ -268,11 +270,21 @@ fn Scene.is_clogged(self, placed: Placed) -> Bool {
     (pixel_at(opening.top + pixel_mm / 2.0), pixel_at(opening.bottom - pixel_mm / 2.0))
   if left > right or top > bottom { return false }
 
+  // A gray is judged by what has stayed on the sheet, less the same rim along the cut.
+  rim = opening.left - placed.mark.shape.bounds().left
+  spans = List.filled_by(bottom - top + 1, row => {
+    if placed.mark.kind != :gray { return (left, right + 1) }
+    @kept_span(left, right + 1, top + row, turns, rim)
+  })
+
+  area = spans.sum(((start, end)) => end - start)
+  if area == 0 { return false }
+
   // This is how much ink may be missing. Most openings use it up in their first few rows.
-  var allowance = (1.0 - solid_share) * 255.0 * F64((right - left + 1) * (bottom - top + 1))
-  for y in top..=bottom {
-    for x in left..=right {
-      point = @turn.apply(pixel_center(x, y))
+  var allowance = (1.0 - solid_share) * 255.0 * F64(area)
+  for row, (start, end) in spans {
+    for x in start..end {
+      point = @turn.apply(pixel_center(x, top + row))
       allowance -= F64(black - @sheet.at(pixel_at(point.x), pixel_at(point.y)))
     }
 
@@ -280,4 +292,19 @@ fn Scene.is_clogged(self, placed: Placed) -> Bool {
   }
 
   true
+}
+
+// Trims a span of one of the original's rows to the pixels that stayed `margin` millimeters inside
+// the sheet at every turn. The sheet is convex, so they have no gaps between them.
+fn Scene.kept_span(self, from: Int, to: Int, y: Int, turns: [Turn], margin: F64) -> (Int, Int) {
+  (right, bottom) = (F64(@sheet.width) * pixel_mm, F64(@sheet.height) * pixel_mm)
+  inside = Rect { left: 0.0, top: 0.0, right, bottom }.grown(-margin)
+  var start = from, end = to
+  while start < end and is_lost(pixel_center(start, y), turns, inside) { start += 1 }
+  while start < end and is_lost(pixel_center(end - 1, y), turns, inside) { end -= 1 }
+  (start, end)
+}
+
+fn is_lost(point: Point, turns: [Turn], inside: Rect) -> Bool {
+  turns.any(turn => inside.distance(turn.apply(point)) > 0.0)
 }

@@ -53,7 +53,7 @@ pub fn Traces.new(
 
   is_shown = pixels_by_mark.map(pixels => not pixels.is_empty())
   var traces = Traces { layout, sheet, owners, turn, wear, is_shown }
-  if wear.copies == 0 { return traces }
+  if wear.skews.is_empty() { return traces }
 
   // Where two marks could each pass for the other's edge, this order keeps the heavier one.
   lightest_first = List

@@ -637,3 +637,14 @@ test "a stray speck is no mark's piece, but joins the marks that come to touch i
   expect after_copies(post + far, [speck, post + far + block(1.5, 2.0, 4.5, 2.2)])
     == ([1, 1], [(0, 1)])
 }
+
+test "a tint that has disappeared doesn't come back as dots on a fax that keeps every gray" {
+  made = generations("""
+    page 4 3
+    gray tint at 0.5 0.5 size 3 2 tone 12
+    copier office grain 0
+    fax photo softness 100
+    """)
+  expect made[1].events() == [:disappeared]
+  expect black_pieces(made[2].sheet) == 0
+}

@@ -30,3 +30,23 @@ test "a photo fax turns a gray into dots, and a copier keeps it gray" {
   copied = middle(Model.office.machine().reproduce(even_gray(100), random.new(1)))
   expect copied.all(ink => 80 < ink < 140)
 }
+
+test "no machine puts ink on a page that looks blank" (
+  model: Model,
+  inks: [u8; 7],
+  threshold: u8,
+  softness: u8,
+  grain: u8,
+  seed: u64,
+) {
+  machine = Machine {
+    ..model.machine(),
+    threshold: F64(1 + threshold % 99),
+    softness: F64(softness % 101),
+    grain: F64(grain % 101),
+  }
+
+  // An SVG shows ink up to 8 as white.
+  faint = Sheet { width: 30, height: 28, ink: List.filled_by(840, at => 8 - inks[at / 120] % 9) }
+  expect machine.reproduce(faint, random.new(seed)) == Sheet.blank(30, 28)
+}

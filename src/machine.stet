@@ -3,7 +3,7 @@ import random
 import ./scanner
 import ./scanner { Cuts, Dpi, Sensor, sheet_dpi }
 import ./shape { pixel_mm }
-import ./sheet { Sheet, black, ink_of, is_blank, is_pure, white }
+import ./sheet { Sheet, black, ink_of, is_blank, is_pure, is_visible, white }
 import ./toner
 
 pub type Device = fax | copier
@@ -116,6 +116,9 @@ fn Machine.develop(self, scan: Sheet, sensor: Sensor, grain_seed: u64) -> Sheet 
 
 // Returns the share of toner for the ink that was seen, at a place with this unevenness.
 fn Machine.respond(self, seen: u8, unevenness: F64) -> F64 {
+  // Ink that no picture shows isn't copied, or a mark that has disappeared could come back.
+  if not is_visible(seen) { return 0.0 }
+
   threshold = @threshold / 100.0
 
   // Grain moves the threshold, but never as far as white or black, so blank paper stays blank.

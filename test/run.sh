@@ -1,5 +1,5 @@
 #!/bin/sh
-# Runs the built program, $PROGRAM, in an empty folder: on the examples, and on the largest page.
+# Runs the built program, $PROGRAM, in an empty folder: on the examples, and on the largest pages.
 set -eu
 
 examples=$(dirname "$0")/../examples
@@ -38,3 +38,11 @@ END
 expect_line largest.out '  frame  survived'
 expect_line largest.out '  hair   disappeared in 1'
 expect_line largest.out '  shade  clogged in 1'
+
+# A halftone has many marks. This takes a few seconds, or minutes if every pair of them is compared.
+awk 'BEGIN {
+  print "page a4"
+  for (n = 0; n < 200000; n++) print "dot d" n " at " 5 + n % 400 / 2, 5 + int(n / 400) / 2, "size 0.2"
+}' > halftone.txt
+timeout 60 "$PROGRAM" halftone.txt halftone > halftone.out
+expect_line halftone.out '  d199999  survived'

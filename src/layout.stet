@@ -2,7 +2,7 @@
 import parallel
 import ./owners { Owners }
 import ./page { Mark, Page }
-import ./shape { Point, Rect, pixel_at, pixel_mm }
+import ./shape { Point, Rect, Shape, pixel_at, pixel_mm }
 import ./sheet { Sheet }
 
 // Ink this close to a heavier mark may be just that mark's ragged edge.
@@ -33,33 +33,39 @@ pub fn Layout.new(page: Page, sheet: Sheet, owners: Owners) -> Layout {
     }
   }
 
+  var tiles = Map<(Int, Int), List<Int>>()
+  for index, mark in page.marks {
+    for tile in tiles_near(mark.shape) { tiles.get_or_insert(tile, []).push(index) }
+  }
+
   marks = parallel.filled_by(page.marks.size, index => {
     mark = page.marks[index]
-    var touching = Set<Int>()
-    for other_index, other in page.marks {
-      if other_index != index and mark.shape.touches(other.shape) { touching.add(other_index) }
+
+    // Marks that touch share a tile, so the others needn't be tried.
+    var nearby = Set<Int>()
+    for tile in tiles_near(mark.shape) {
+      nearby.extend(tiles.get(tile) else panic("the mark is listed in its own tiles"))
     }
 
+    touching =
+      nearby.filter(other => other != index and mark.shape.touches(page.marks[other].shape))
     Placed { mark, touching, original_ink: ink[index] }
   })
 
-  Layout { marks, tiles: tiles_of(page.marks) }
+  Layout { marks, tiles }
 }
 
 fn tile_at(mm: F64) -> Int { pixel_at(mm).floor_div(tile_pixels) }
 
-fn tiles_of(marks: [Mark]) -> Map<(Int, Int), List<Int>> {
+// Returns the column and row of each tile that may have a point within `nearby_mm` of the shape.
+fn tiles_near(shape: Shape) -> List<(Int, Int)> {
   side = F64(tile_pixels) * pixel_mm
-  var tiles = Map<(Int, Int), List<Int>>()
-  for index, mark in marks {
-    bounds = mark.shape.bounds().grown(2.0 * nearby_mm)  // A slanted end's margin has far corners.
-    for row in tile_at(bounds.top)..=tile_at(bounds.bottom) {
-      for column in tile_at(bounds.left)..=tile_at(bounds.right) {
-        center = Point { x: (F64(column) + 0.5) * side, y: (F64(row) + 0.5) * side }
-        if mark.shape.distance(center) <= side + nearby_mm {
-          tiles.get_or_insert((column, row), []).push(index)
-        }
-      }
+  bounds = shape.bounds().grown(2.0 * nearby_mm)  // A slanted end's margin has far corners.
+  var tiles = List<(Int, Int)>()
+  for row in tile_at(bounds.top)..=tile_at(bounds.bottom) {
+    for column in tile_at(bounds.left)..=tile_at(bounds.right) {
+      center = Point { x: (F64(column) + 0.5) * side, y: (F64(row) + 0.5) * side }
+      if shape.distance(center) <= side + nearby_mm { tiles.push((column, row)) }
     }
   }
 

@@ -1,5 +1,4 @@
 import ./description
-import ./shape { Shape }
 
 fn laid_out(marks: Str) -> Layout {
   page = description.parse("page 10 10\n{marks}").page
@@ -53,5 +52,26 @@ test "the tiles miss no part of a fringe" (x: u8, y: u8) {
     point = Point { x: F64(at % 100) / 10.0, y: F64(at / 100) / 10.0 }
     expect layout.is_in_fringe(layout.marks[0], point)
       == (layout.marks[1].mark.shape.distance(point) <= 0.35)
+  }
+}
+
+test "the tiles miss no mark that touches, and none within a millimeter" (places: [u8; 10]) {
+  mm = places.map(place => F64(place) / 26.0)
+  layout = laid_out("""
+    line a from {mm[0]} 0 to {mm[1]} {0.1 + mm[2]} width {0.05 + mm[3]}
+    dot b at {mm[4]} {mm[5]} size {0.1 + mm[6]}
+    box c at {mm[7] / 2.0} {mm[8] / 2.0} size 5 {0.1 + mm[9] / 2.0}
+    """)
+  for index, placed in layout.marks {
+    for other_index, other in layout.marks {
+      expect placed.touching.has(other_index)
+        == (other_index != index and placed.mark.shape.touches(other.mark.shape))
+    }
+
+    for at in 0..2500 {
+      point = Point { x: F64(at % 50) / 5.0, y: F64(at / 50) / 5.0 }
+      expect layout.has_mark_within(1.0, point, other => other == index)
+        == (placed.mark.shape.distance(point) <= 1.0)
+    }
   }
 }

@@ -25,6 +25,8 @@ pub type Generation {
   claim @survey.is_consistent()
 
 pub fn Generation.original(page: Page) -> Generation {
+  claim result.findings.is_empty()
+
   sheet = page.print()
   owners = Owners.original(page, sheet)
   layout = Frozen.of(Layout(page, sheet, owners))

@@ -134,6 +134,9 @@ fn run(plan: description.Description, options: Options) {
 }
 
 fn main() -> u8 {
+  // Once the description has been read, an exit code of 0 means that the whole run succeeded.
+  claim result != 0 or io.read_text never called or run returned _
+
   options = cli.read<Options>("copy-of-a-copy") catch e { return cli.report(e) }
   text = io.read_text(options.file.path()) catch e { return io.report(2, "copy-of-a-copy: {e}") }
   plan = description.parse(text) catch e {

@@ -221,6 +221,10 @@ fn Scene.find_meetings(
   claim counter.sheet == @sheet
 
   placed = @layout.marks[index]
+  thirds = placed.touching.filter(third => {
+    conditions[third].pieces > 0 and is_black(ink_of(@layout.marks[third].mark.tone))
+  })
+
   _ = counter.count(seeds, (x, y) => {
     invariant every pair, _ in meetings {
       (old meetings).has(pair) or black_joins(@sheet, @owners, pair.0, pair.1)
@@ -232,33 +236,30 @@ fn Scene.find_meetings(
     (theirs, point) = (@layout.marks[other], @on_original(x, y))
     is_touching = placed.touching.has(other)
     if is_touching
-        or not @is_on_third_mark(placed, conditions, point, third => theirs.touching.has(third)) {
+        or not @is_on_third_mark(placed, thirds, point, third => theirs.touching.has(third)) {
       _ = meetings.get_or_insert((min(index, other), max(index, other)), point)
     }
 
     ((theirs.mark.kind == :gray and is_touching) or conditions[other].pieces == 0)
       and @is_nearby(placed, x, y)
-      and not @is_on_third_mark(placed, conditions, point, _ => true)
+      and not @is_on_third_mark(placed, thirds, point, _ => true)
   })
 }
 
-// Says whether black here may be the body or the edge of a black mark that `placed` was drawn
-// touching, and that `counts`. Such black leads to all else on that mark, without closing any gap.
+// Says whether black here may be the body or the edge of one of `thirds` that `counts`. Such black
+// leads to all else on that mark, without closing any gap.
 fn Scene.is_on_third_mark(
   self,
   placed: Placed,
-  conditions: [Condition],
+  thirds: Set<Int>,
   point: Point,
   counts: fn(Int) -> Bool,
 ) -> Bool {
+  if thirds.is_empty() { return false }
+
   // However far the edges have swollen, black that's nearer to the third mark is that mark's.
   depth = placed.mark.shape.distance(point).clamp(fringe_mm, nearby_mm)
-  @layout.has_mark_within(depth, point, third => {
-    placed.touching.has(third)
-      and conditions[third].pieces > 0
-      and is_black(ink_of(@layout.marks[third].mark.tone))
-      and counts(third)
-  })
+  @layout.has_mark_within(depth, point, third => thirds.has(third) and counts(third))
 }
 
 // `turns` are those of every copy so far.

@@ -141,3 +141,18 @@ test "rules that hang from a third mark are in contact when their gap clogs, and
     }
   }
 }
+
+test "the lines of a fine mesh merge when its cells clog, though all its black is near a crossing" {
+  spacing = each(0.5, 0.7)
+  var page = "page 4 4\n"
+  for line in 0..4 {
+    (at, end) = (1.0 + spacing * F64(line), 1.0 + 3.0 * spacing)
+    page.add("line row{line} from 1 {at} to {end} {at} width 0.2\n")
+    page.add("line column{line} from {at} 1 to {at} {end} width 0.2\n")
+  }
+
+  page.add(each("", "gray tint at 1 1 size {3.0 * spacing} {3.0 * spacing} tone 30\n"))
+  made = generations(page + "copier dark times 4")
+  expect made[0].survey.contacts == []
+  expect made.any(copied => copied.has_contact(2, 4) or copied.has_contact(3, 5))
+}

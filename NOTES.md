@@ -24,7 +24,8 @@ None.
 - When a mark has disappeared, its black that's stuck to another mark passes to that mark. Its loose specks are no mark's pieces, until they stick to one.
 - A gray area and a mark that was drawn touching it never take black from each other in that way.
 - Marks also merge across black that lies on a gray which one of them was drawn on, or on a mark that has no pieces, within 1 mm of one of them.
-- Two marks that were drawn touching a third, whose tone is 50% or more, don't merge by black that's on it or within 0.35 mm of it. Farther out, up to 1 mm, black that's nearer to the third is still its edge. So marks that lie wholly on a dark gray merge only with the gray.
+- Two marks that were drawn touching a third, whose tone is 50% or more, don't merge by black that's on it or within 0.35 mm of it. Farther out, up to 1 mm, black that's nearer to the third is still its edge. The exception is a space between black marks that has filled completely, such as a mesh's cell.
+- Marks that lie wholly on a gray of 50% or more merge only with that gray, while it has pieces.
 - Marks that merge, part and join again are reported as merged each time.
 - Other marks' black ink within 1 mm of a mark can hold its pieces together, as at a crossing.
 - Any piece counts, however small. So a heavy line that sheds one speck has broken, and so has a gray that turns into dots.

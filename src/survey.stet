@@ -1,4 +1,5 @@
 // Measures what's left of each mark on one generation's sheet.
+import ./cells { Cells }
 import ./layout { Layout, Placed, fringe_mm, nearby_mm, solid_share }
 import ./owners { Owners }
 import ./pieces { PieceCounter, Pixel, are_black, are_joined }
@@ -97,13 +98,17 @@ pub fn survey(layout: Layout, sheet: Sheet, owners: Owners, turn: Turn, wear: We
     seeds_by_mark.push(seeds)
   }
 
-  var meetings = Map<(Int, Int), Point>()
+  is_wall = List.filled_by(conditions.size, mark => {
+    conditions[mark].pieces > 0 and is_black(ink_of(layout.marks[mark].mark.tone))
+  })
+
+  var cells = Cells(layout, sheet, turn, is_wall), meetings = Map<(Int, Int), Point>()
   for index, seeds in seeds_by_mark {
     invariant every pair, _ in meetings {
       pair.0 < pair.1 and black_joins(sheet, owners, pair.0, pair.1)
     }
 
-    scene.find_meetings(index, seeds, conditions, edit counter, edit meetings)
+    scene.find_meetings(index, seeds, conditions, edit cells, edit counter, edit meetings)
   }
 
   var contacts = List<Contact>()
@@ -208,6 +213,7 @@ fn Scene.find_meetings(
   index: Int,
   seeds: [Pixel],
   conditions: [Condition],
+  edit cells: Cells,
   edit counter: PieceCounter,
   edit meetings: Map<(Int, Int), Point>,
 ) {
@@ -221,10 +227,7 @@ fn Scene.find_meetings(
   claim counter.sheet == @sheet
 
   placed = @layout.marks[index]
-  thirds = placed.touching.filter(third => {
-    conditions[third].pieces > 0 and is_black(ink_of(@layout.marks[third].mark.tone))
-  })
-
+  thirds = placed.touching.filter(third => cells.is_wall[third])
   _ = counter.count(seeds, (x, y) => {
     invariant every pair, _ in meetings {
       (old meetings).has(pair) or black_joins(@sheet, @owners, pair.0, pair.1)
@@ -233,31 +236,35 @@ fn Scene.find_meetings(
     other = @owners.at(x, y) else return false
     if other == index { return true }
     prove leads(@sheet, @owners, index, other)
-    (theirs, point) = (@layout.marks[other], @on_original(x, y))
-    is_touching = placed.touching.has(other)
+    (theirs, is_touching) = (@layout.marks[other], placed.touching.has(other))
+
+    // Black on a third mark leads to all else on that mark, without closing any gap. But all of a
+    // fine mesh is close to a third mark, so a cell that's shut always counts.
     if is_touching
-        or not @is_on_third_mark(placed, thirds, point, third => theirs.touching.has(third)) {
-      _ = meetings.get_or_insert((min(index, other), max(index, other)), point)
+        or not @is_on_third_mark(placed, thirds, x, y, third => theirs.touching.has(third))
+        or cells.is_shut_at(x, y) {
+      _ = meetings.get_or_insert((min(index, other), max(index, other)), @on_original(x, y))
     }
 
     ((theirs.mark.kind == :gray and is_touching) or conditions[other].pieces == 0)
       and @is_nearby(placed, x, y)
-      and not @is_on_third_mark(placed, thirds, point, _ => true)
+      and (not @is_on_third_mark(placed, thirds, x, y, _ => true) or cells.is_shut_at(x, y))
   })
 }
 
-// Says whether black here may be the body or the edge of one of `thirds` that `counts`. Such black
-// leads to all else on that mark, without closing any gap.
+// Says whether black here may be the body or the edge of one of `thirds` that `counts`.
 fn Scene.is_on_third_mark(
   self,
   placed: Placed,
   thirds: Set<Int>,
-  point: Point,
+  x: Int,
+  y: Int,
   counts: fn(Int) -> Bool,
 ) -> Bool {
   if thirds.is_empty() { return false }
 
   // However far the edges have swollen, black that's nearer to the third mark is that mark's.
+  point = @on_original(x, y)
   depth = placed.mark.shape.distance(point).clamp(fringe_mm, nearby_mm)
   @layout.has_mark_within(depth, point, third => thirds.has(third) and counts(third))
 }

@@ -1,7 +1,10 @@
 # Notes
 
 ## Open questions about the spec
-None.
+1. Should a gap between two marks that were drawn touching be reported when it clogs? Today a row that runs close under the top of its table can fuse with it unreported, since the two were joined from the start. The alternative is a new finding for any enclosed space that fills.
+2. Should a line count as broken when it only sheds a speck, or a gray's dot that had stuck to it? Today it does, as the spec's rule allows, so a whole rule beside a dotted gray can be listed as broken. The alternative is a least size for a piece. It would also cover a gray's dot that overlaps a line's edge (README.md).
+3. Should dots that are stuck to a line ever be a piece of their gray? Today they are while they reach 0.35 mm out, so the gray's count can rise by one with nothing coming apart, which bends the spec's rule. If they never were, a gray that's stuck to its box would be one piece short.
+4. Should a run remove an earlier run's pictures from its folder? Today it removes nothing, so later generations, and PPM files if `--ppm` is left off, can be from another page.
 
 ## Rules that must always hold
 1. A mark is reported as broken only when its own surviving black forms more separate pieces than in the previous generation. A neighbor's swollen edge is never a piece of it, even if the two once touched.

@@ -83,23 +83,23 @@ Each compares a generation with the one before. A pixel is black if it's at leas
 - **faded:** it can still be seen, but none of it is black any more.
 - **disappeared:** nothing is left in its place but other marks' edges, whether swollen black or gray blur.
 
-Where a picture can't settle whose a speck is, it goes whole to one mark: the one that it's stuck to, or if it's loose, the one whose ink lay under the largest part of it. A gray area and a mark on it each keep their own pixels instead, which has two effects. A gray's loose dot that overlaps a line's outermost pixels is a speck of that line. The dots that are stuck to a line are a piece of the gray only while they reach more than 0.35 mm out, so its count can rise by one for each mark on it with nothing coming apart.
+Where a picture can't settle whose a speck is, it goes whole to one mark: the one that it's stuck to, or if it's loose, the one whose ink lay under the largest part of it. A gray area and a mark on it each keep their own pixels instead, which has three effects. A gray's loose dot that overlaps a line's outermost pixels is a speck of that line. The dots that are stuck to a line are a piece of the gray only while they reach more than 0.35 mm out, so its count can rise by one for each mark on it with nothing coming apart. And a line of about 0.1 mm on a gray that's close to a fax's threshold can drift onto the gray's pixels, and be listed as faded or disappeared while some of it shows.
 
-Where a picture can't settle whether a trace beside an edge is the mark, it's the edge if it's stuck to it and only gets paler on the way out. The limit is 0.35 mm beyond where that edge was drawn or the machines have swollen it to, of which about 0.2 mm may be gray, or more after a machine that's blurrier or coarser than the stock ones. So a mark with just a bump, a smudge or a few specks left that close to another is listed as disappeared, as a strip up to 0.3 mm wide between two rules may be while it still tints the gap, or a tick while it sticks out by up to about half a millimeter. And a thin mark may be listed as merged, clogged or still there when a neighbor's edge covers half of its place or has scattered loose dots on it. So may a tiny dot or tick when one tooth of a ragged edge stands in its place.
+Where a picture can't settle whether a trace beside an edge is the mark, it's the edge if it's stuck to it and only gets paler on the way out. The limit is 0.35 mm beyond where that edge was drawn or the machines have swollen it to, of which about 0.2 mm may be gray, or more after a machine that's blurrier or coarser than the stock ones. So a mark with just a bump, a smudge or a few specks left that close to another is listed as disappeared, as a strip up to 0.3 mm wide between two rules may be while it still tints the gap, or a tick while it sticks out by up to about half a millimeter. And a thin mark may be listed as merged, clogged or still there when a neighbor's edge covers half of its place or has scattered loose dots on it. So may a tiny dot or tick when one tooth of a ragged edge stands in its place. A light gray whose only black is that close to another mark may be listed as faded, even on a fax.
 
 ## What's proved and what's tested
 
 Proved, for every run that doesn't crash, with where each proof stops:
 - **Breaks, fades, clogs and disappearances.** Each is found just when a mark's measurements change that way: a break only if its count of pieces rose to two or more, with both counts. The measurements are only tested: which pixels are a mark's, how many pieces they form, and whether it's visible or clogged.
-- **Merges.** A merge is found only if a path of black pixels on that generation's sheet joins a pixel of one mark to a pixel of the other, and the two weren't found in contact in the generation before. Every new contact that's found is a merge. That no contact is missed, and the place that's given, are only tested.
-- **A mark that has disappeared** never comes back, and is in no other finding in that generation or a later one.
-- **A blank sheet** stays blank, through any machine with any settings.
-- **Every pixel of a fax's generation** is pure black or pure white, and a PPM holds just the sheet's pixels. The SVG's shades agree with the findings on what's black and what's visible, but that its outlines show the same pixels is only tested.
+- **Merges.** A merge is found only if a path of black pixels on that generation's sheet joins a pixel of one mark to a pixel of the other, and the two weren't found in contact in the generation before. Every new contact that's found is a merge. That the path crosses the gap between them and doesn't just run along a third mark, that no contact is missed, and the place that's given, are only tested.
+- **A mark that has disappeared** is never counted as visible again, and is in no other finding in that generation or a later one. That it stays out of the pictures is only tested.
+- **A blank sheet** stays blank, through any machine with any settings. That ink too faint to see isn't copied is only tested.
+- **Every pixel of a fax's generation** is pure black or pure white, and a PPM ends with just the sheet's pixels. Its header is only tested. The SVG's shades agree with the findings on what's black and what's visible, but that its outlines show the same pixels is only tested.
 - **Adding a machine to the end** can't change an earlier generation, since each, with its findings, is made from just the page, the seed and the machines up to its own. Reading the description, and comparing the saved files of a short run and a longer one, are only tested.
-- **What's saved.** A run that succeeds saves every generation once, in order, as the picture of its own sheet under its own number. That the files land in the right folder, and still hold those pictures when the run ends, is only tested.
+- **What's saved.** A run that exits with 0, other than for help, saves every generation once, in order, as the picture of its own sheet under its own number. That the files land in the right folder, and still hold those pictures when the run ends, is only tested.
 - **What's printed.** A generation's section has a line for each of its findings, and says "no new damage" only if it has none. The summary comes last, and is made from all the generations. A mark's row is made from just the verdicts that were found for it, each with its first generation. The wording of those lines and rows, and the table's layout, are only tested.
 - **Nothing is saved** unless the description was read without a mistake. Spotting a mistake, and giving its line number, are only tested.
 
-Only tested: skew, blur, sampling, thresholds and toner spread; the overview; and that the measurements agree with the pictures. For that, generated tests count a picture's pieces with a counter of their own, for lone lines, sturdy rows, a hairline beside a rule, lines that cross, and a line on a gray that turns to dots. Others set a frail mark's fate beside copies of the page without it, on stock and adjusted machines. Within the limits above, they accept either answer.
+Only tested: skew, blur, sampling, thresholds and toner spread; the overview; and that the measurements agree with the pictures. For that, generated tests count a picture's pieces with a counter of their own, for lone lines, sturdy rows, a hairline beside a rule, lines that cross, a line on a gray that turns to dots, and pairs of rules with a gray between them or a third mark across them. Others set a frail mark's fate beside copies of the page without it, on stock and adjusted machines. Within the limits above, they accept either answer. Others check that marks of different thickness fare the same in either order, that a copy which changes nothing breaks nothing, and that a gray clogs however it's been turned.
 
 Indexes and arithmetic are checked at run time.

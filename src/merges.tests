@@ -156,3 +156,14 @@ test "the lines of a fine mesh merge when its cells clog, though all its black i
   expect made[0].survey.contacts == []
   expect made.any(copied => copied.has_contact(2, 4) or copied.has_contact(3, 5))
 }
+
+test "a row merges with its table once, in the generation that first shows them as one bar" {
+  made = generations("""
+    page 30 14
+    box table at 3 3 size 24 8 width 0.5
+    line row from 3 4 to 27 4 width 0.5
+    copier dark times 3
+    """)
+  expect made.map(copied => copied.findings.size) == [0, 0, 1, 0]
+  expect made[2].findings is [Finding { mark: 0, event: :merged(1, _) }]
+}

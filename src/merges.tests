@@ -5,6 +5,7 @@ import ./findings { Finding }
 import ./generation { Generation }
 import ./machine { Model }
 import ./pictures { Pieces }
+import ./sheet { Sheet }
 
 test "rules merge when black bridges the pale strip between them" {
   made = generations("""
@@ -76,7 +77,7 @@ test "rules don't merge along the swollen edge of the line that they hang from" 
       """,
     0,
   )
-  expect not made[2].bridges(14, 30, 21)
+  expect not bridges(made[2].sheet, 14, 30, 21)
   expect made[2].findings == []
 }
 
@@ -92,15 +93,15 @@ test "rules that hang from a bar merge when the gap between them clogs" {
 }
 
 // Says whether one piece of the picture reaches both of these columns, below `top`, in pixels.
-fn Generation.bridges(self, left: Int, right: Int, top: Int) -> Bool {
-  pieces = Pieces.within(@sheet, (x, y) => left <= x <= right and y >= top)
+fn bridges(sheet: Sheet, left: Int, right: Int, top: Int) -> Bool {
+  pieces = Pieces.within(sheet, (x, y) => left <= x <= right and y >= top)
   pieces.count_where((x, _) => x == left) + pieces.count_where((x, _) => x == right)
     > pieces.count_where((x, _) => x == left or x == right)
 }
 
-fn Generation.narrowest_gap(self, left: Int, right: Int, top: Int) -> Int {
-  widths = List.filled_by(@sheet.height - top, row => {
-    @sheet.row(top + row)[left..=right].count(ink => ink < 128)
+fn narrowest_gap(sheet: Sheet, left: Int, right: Int, top: Int) -> Int {
+  widths = List.filled_by(sheet.height - top, row => {
+    sheet.row(top + row)[left..=right].count(ink => ink < 128)
   })
 
   widths.min() else panic("there are rows below the top")
@@ -130,11 +131,11 @@ test "rules that hang from a third mark are in contact when their gap clogs, and
       for copied in generations(page + machine_lines([models[0], :dark, models[1]]), seed) {
         // The third mark ends at row 16. Between a quarter and a whole millimeter from it, black
         // may be its edge or a bridge.
-        if copied.bridges(14, 26 + gap, 37) { expect copied.has_contact(0, 1) }
+        if bridges(copied.sheet, 14, 26 + gap, 37) { expect copied.has_contact(0, 1) }
 
         // By README.md's limit, a gap that has been under 0.15 mm wide may count as shut.
-        if copied.narrowest_gap(14, 26 + gap, 21) < 3 { has_stayed_wide = false }
-        if has_stayed_wide and not copied.bridges(14, 26 + gap, 21) {
+        if narrowest_gap(copied.sheet, 14, 26 + gap, 21) < 3 { has_stayed_wide = false }
+        if has_stayed_wide and not bridges(copied.sheet, 14, 26 + gap, 21) {
           expect not copied.has_contact(0, 1)
         }
       }
@@ -166,4 +167,129 @@ test "a row merges with its table once, in the generation that first shows them 
     """)
   expect made.map(copied => copied.findings.size) == [0, 0, 1, 0]
   expect made[2].findings is [Finding { mark: 0, event: :merged(1, _) }]
+}
+
+// The tables below are described with a gap at their left side. A Facing turns or mirrors the page,
+// so that the gap is at this side instead.
+type Facing = left | right | top | bottom
+
+// Returns a rectangle's "at" and "size", on a page that's 4.4 by 5.6 mm when it faces left.
+fn Facing.rect(self, left: F64, top: F64, right: F64, bottom: F64) -> Text {
+  near = if self is :left | :top { left } else { 4.4 - right }
+  "at {@pair(near, top)} size {@pair(right - left, bottom - top)}"
+}
+
+fn Facing.point(self, x: F64, y: F64) -> Text {
+  @pair(if self is :left | :top { x } else { 4.4 - x }, y)
+}
+
+fn Facing.pair(self, x: F64, y: F64) -> Text {
+  if self is :left | :right { "{x} {y}" } else { "{y} {x}" }
+}
+
+// Returns the rows that are more than `margin` pixels inside the table, as they'd be if it faced
+// left.
+fn Facing.view(self, sheet: Sheet, margin: Int) -> Sheet {
+  (width, height) = (88, 72 - 2 * margin)
+  ink = List.filled_by(width * height, at => {
+    (x, y) =
+      (if self is :left | :top { at % width } else { 87 - at % width }, 20 + margin + at / width)
+    if self is :left | :right { sheet.at(x, y) } else { sheet.at(y, x) }
+  })
+
+  Sheet { width, height, ink }
+}
+
+// The frame is 0.6 mm thick, and its inside begins at (1, 1).
+fn Facing.box(self) -> Text { "box table {@rect(0.4, 0.4, 4.0, 5.2)} width 0.6\n" }
+
+fn Facing.four_lines(self) -> Text {
+  """
+    line near from {@point(0.7, 0.4)} to {@point(0.7, 5.2)} width 0.6
+    line far from {@point(3.7, 0.4)} to {@point(3.7, 5.2)} width 0.6
+    line head from {@point(0.4, 0.7)} to {@point(4.0, 0.7)} width 0.6
+    line foot from {@point(0.4, 4.9)} to {@point(4.0, 4.9)} width 0.6
+
+    """
+}
+
+// Each of these touches the frame and reaches inside it.
+type Inmate = row | stub | bar | cell
+
+// Describes a page whose first mark stops `gap` pixels short of one side of the frame.
+fn Inmate.page(self, facing: Facing, gap: Int) -> Text {
+  edge = 1.0 + F64(gap) / 20.0
+  "page {facing.pair(4.4, 5.6)}\n" + match self {
+    :row =>
+      "line a from {facing.point(edge + 0.3, 0.4)} to {facing.point(edge + 0.3, 5.2)} width 0.6\n"
+    :stub => "line a from {facing.point(edge, 2.8)} to {facing.point(4.0, 2.8)} width 0.6\n"
+    :bar => "gray a {facing.rect(edge, 0.4, edge + 0.8, 5.2)} tone 100\n"
+    :cell => "box a {facing.rect(edge, 0.4, 4.0, 3.4)} width 0.55\n"
+  }
+}
+
+test "a mark in a table is in contact with it when their gap clogs, and not before" (
+  facing: Facing,
+  models: [Model; 2],
+  width: u8,
+  tone: u8,
+  seed: u8,
+) {
+  set_time_limit(120s)
+  machines = machine_lines([models[0], :dark, models[1]])
+  tint = "gray tint {facing.rect(0.4, 0.4, 4.0, 5.2)} tone {10 + tone % 25}\n"
+  for inmate in Inmate.all {
+    for (gap, ground) in [(4, ""), (6 + Int(width % 8), if tone % 2 == 0 { tint } else { "" })] {
+      var has_stayed_wide = true
+      for copied in generations(inmate.page(facing, gap) + facing.box() + ground + machines, seed) {
+        // The limits are those for a pair on a third mark, which here is the side at the gap's end.
+        if bridges(facing.view(copied.sheet, 21), 14, 26 + gap, 0) {
+          expect copied.has_contact(0, 1)
+        }
+
+        view = facing.view(copied.sheet, 5)
+        if narrowest_gap(view, 14, 26 + gap, 0) < 3 { has_stayed_wide = false }
+        if has_stayed_wide and not bridges(view, 14, 26 + gap, 0) {
+          expect not copied.has_contact(0, 1)
+        }
+      }
+    }
+  }
+}
+
+test "a mark merges with a side of its table just as with a line in that side's place" {
+  (facing, inmate) = (each(Facing.all), each(Inmate.all))
+  (gap, machines) =
+    each((6, "copier dark times 3"), (5, "fax fine\nfax standard\ncopier dark times 2"))
+  [boxed, lined] = [facing.box(), facing.four_lines()].map(frame => {
+    generations(inmate.page(facing, gap) + frame + machines).map(copied => {
+      copied.findings.filter(finding => finding is Finding { mark: 0, event: :merged(1, _) })
+    })
+  }) else panic("there are two pages")
+
+  expect boxed.any(merges => not merges.is_empty())
+  expect boxed == lined
+}
+
+test "marks that meet a box only where they were drawn touching never merge with it" (
+  facing: Facing,
+  models: [Model; 2],
+  seed: u8,
+) {
+  set_time_limit(120s)
+  machines = machine_lines([:dark, models[0], :dark, models[1]])
+  for mark in [
+    "line across from {facing.point(0.1, 2.8)} to {facing.point(4.3, 2.8)} width 0.3",
+    "line wedge from {facing.point(0.7, 2.3)} to {facing.point(1.25, 3.3)} width 0.3",
+    "line brace from {facing.point(0.7, 1.9)} to {facing.point(1.9, 0.7)} width 0.3",
+    "dot corner at {facing.point(1.5, 1.5)} size 1",
+    "gray band {facing.rect(0.4, 2.3, 4.0, 3.3)} tone 100",
+  ] {
+    for copied in generations(
+      "page {facing.pair(4.4, 5.6)}\n{facing.box()}{mark}\n{machines}",
+      seed,
+    ) {
+      expect copied.survey.contacts == []
+    }
+  }
 }

@@ -1,10 +1,9 @@
 # Notes
 
 ## Open questions about the spec
-1. Should a gap between two marks that were drawn touching be reported when it clogs? Today a row that runs close under the top of its table can fuse with it unreported, since the two were joined from the start. The alternative is a new finding for any enclosed space that fills.
-2. Should a line count as broken when it only sheds a speck, or a gray's dot that had stuck to it? Today it does, as the spec's rule allows, so a whole rule beside a dotted gray can be listed as broken. The alternative is a least size for a piece. It would also cover a gray's dot that overlaps a line's edge (README.md).
-3. Should dots that are stuck to a line ever be a piece of their gray? Today they are while they reach 0.35 mm out, so the gray's count can rise by one with nothing coming apart, which bends the spec's rule. If they never were, a gray that's stuck to its box would be one piece short.
-4. Should a run remove an earlier run's pictures from its folder? Today it removes nothing, so later generations, and PPM files if `--ppm` is left off, can be from another page.
+1. Should a line count as broken when it only sheds a speck, or a gray's dot that had stuck to it? Today it does, as the spec's rule allows, so a whole rule beside a dotted gray can be listed as broken. The alternative is a least size for a piece. It would also cover a gray's dot that overlaps a line's edge (README.md).
+2. Should dots that are stuck to a line ever be a piece of their gray? Today they are while they reach 0.35 mm out, so the gray's count can rise by one with nothing coming apart, which bends the spec's rule. If they never were, a gray that's stuck to its box would be one piece short.
+3. Should a run remove an earlier run's pictures from its folder? Today it removes nothing, so later generations, and PPM files if `--ppm` is left off, can be from another page.
 
 ## Rules that must always hold
 1. A mark is reported as broken only when its own surviving black forms more separate pieces than in the previous generation. A neighbor's swollen edge is never a piece of it, even if the two once touched.
@@ -17,6 +16,8 @@
 8. A mark that can still be seen apart from those edges is never reported as disappeared. README.md gives the limit of both rules.
 9. A mark that has disappeared never comes back, and nothing more is reported of it.
 10. Each saved picture is its own generation's, and the report and the summary give just the findings.
+11. A row that fuses with a side of its table is reported, whether the frame is one box or four lines.
+12. Marks that meet only where they were drawn touching are never reported as merged, unless a gray clogs over what's on it.
 
 ## Other rules
 - Names have to differ. A line's ends, a dot's center and the whole of a box or a gray area have to be on the page. A dot is at least 0.1 mm across, and a gray at least 5%.
@@ -38,7 +39,10 @@
 - A gray that's too pale for the machines to have printed, however the grain fell, has disappeared, whatever lies in its place.
 - Where two marks could each pass for the other's edge, the paler or thinner one has disappeared.
 - A mark that blurs into a gray area has only faded, until that gray goes too.
-- Marks that were drawn touching never merge, except that a gray area that clogs merges with what's on it.
+- Marks that were drawn touching merge in just two ways: a gray area that clogs merges with what's on it, and a mark that reaches inside a box merges with a side that it misses.
+- A mark reaches inside a box if it was drawn 0.025 mm or more into its opening. It can be of any kind, even another box, and each of two boxes can reach inside the other.
+- The rules on merges treat each side of such a box as a line, so the side at a gap's end is a third mark. The box's black belongs to the side that was drawn nearest to it.
+- A light gray merges with a side of its box only by black that's one of its pieces.
 - A fax can't print part of a pixel, so its spread is rounded to 0.05 mm.
 - The output folder is made if it's missing. Files of the same names are replaced, and others are left alone, including later generations from an earlier, longer run.
 - overview.svg links to the generations' SVG files, so it has to stay beside them.

@@ -78,7 +78,7 @@ The fax resolutions are real ones. The other numbers were chosen by eye, so adju
 Each compares a generation with the one before. A pixel is black if it's at least half covered, and pixels that touch at a corner are joined. NOTES.md has the finer points.
 
 - **broke:** its own surviving black forms more separate pieces, and at least two. A neighbor's swollen edge isn't a piece. A box with one gap, or a line that only shortens, isn't broken.
-- **merged:** black now joins it to another mark, so the gap between them has clogged. Being joined along a third mark that both were drawn touching isn't a merge, though such marks may be listed early, once their gap is under 0.15 mm.
+- **merged:** black now joins it to another mark, so the gap between them has clogged. Being joined along a third mark that both were drawn touching isn't a merge, though such marks may be listed early, once their gap is under 0.15 mm. A mark that touches a box and reaches inside it, like a row in a table, merges with the box when black joins it to a side that it wasn't drawn touching. That's one merge however many sides join, and it has the same limit. A corner that fills in isn't a merge.
 - **clogged:** the inside of a box, or a gray area, is now at least 98% solid. A gray is judged by the part that has stayed on the sheet.
 - **faded:** it can still be seen, but none of it is black any more.
 - **disappeared:** nothing is left in its place but other marks' edges, whether swollen black or gray blur.

@@ -9,6 +9,7 @@ import ./owners { Owners }
 import ./page { Page }
 import ./sheet { Sheet, is_blank, is_pure }
 import ./survey { Survey, black_joins, survey }
+import ./tables { Tables }
 import ./turn { Turn }
 import ./wear { Wear }
 
@@ -19,6 +20,7 @@ pub type Generation {
   pub readonly survey: Survey,
   pub readonly findings: List<Finding>,  // what this generation's machine did
   layout: Frozen<Layout>,
+  tables: Frozen<Tables?>,
   owners: Owners,
   wear: Wear,
 }
@@ -30,7 +32,8 @@ pub fn Generation.original(page: Page) -> Generation {
   sheet = page.print()
   owners = Owners.original(page, sheet)
   layout = Frozen.of(Layout(page, sheet, owners))
-  measured = survey(layout, sheet, owners, Turn(sheet.width, sheet.height, 0.0), Wear {})
+  tables = Frozen.of(Tables.find(layout))
+  measured = survey(layout, tables, sheet, owners, Turn(sheet.width, sheet.height, 0.0), Wear {})
   Generation {
     number: 0,
     sheet,
@@ -38,6 +41,7 @@ pub fn Generation.original(page: Page) -> Generation {
     survey: measured,
     findings: [],
     layout,
+    tables,
     owners,
     wear: Wear {},
   }
@@ -75,9 +79,19 @@ pub fn Generation.through(self, machine: Machine, seed: u64) -> Generation {
   turn = Turn(sheet.width, sheet.height, skew)
   owners = @owners_on(sheet, machine, turn)
   wear = @wear.after(machine)
-  measured = survey(@layout, sheet, owners, turn, wear)
+  measured = survey(@layout, @tables, sheet, owners, turn, wear)
   findings = compare(@survey, measured)
-  Generation { number, sheet, skew, survey: measured, findings, layout: @layout, owners, wear }
+  Generation {
+    number,
+    sheet,
+    skew,
+    survey: measured,
+    findings,
+    layout: @layout,
+    tables: @tables,
+    owners,
+    wear,
+  }
 }
 
 // Says whose each pixel is on the machine's copy. `turn` is all the skew since the original.

@@ -540,7 +540,7 @@ fn after_copies(marks: Str, copies: [Text]) -> (List<Int>, List<(Int, Int)>) {
     sheet = description.parse("page 6 4\n{text}").page.print()
     turn = Turn(sheet.width, sheet.height, 0.0)
     owners = latest.owners_on(sheet, machine, turn)
-    measured = survey(latest.layout, sheet, owners, turn, latest.wear.after(machine))
+    measured = survey(latest.layout, latest.tables, sheet, owners, turn, latest.wear.after(machine))
     latest = Generation { ..latest, sheet, survey: measured, owners }
   }
 
@@ -570,6 +570,15 @@ test "a bridge that stays behind on one mark is that mark's" {
   expect after_copies(post + near, [post + near + bridge]) == ([1, 1], [(0, 1)])
   expect after_copies(post + near, [post + near + bridge, post + near + left_behind])
     == ([1, 1], [])
+}
+
+test "a row stays in contact with its table until it has parted from every side" {
+  page = "box table at 0.5 0.5 size 5 2.1 width 0.5\nline row from 0.5 1.55 to 5.5 1.55 width 0.5\n"
+  (above, below) = (page + block(2.0, 1.0, 2.3, 1.3), page + block(3.5, 1.8, 3.8, 2.1))
+  expect after_copies(page, [above]) == ([1, 1], [(0, 1)])
+  expect after_copies(page, [above, below]) == ([1, 1], [(0, 1)])
+  expect after_copies(page, [above, below, page]) == ([1, 1], [])
+  expect after_copies(page, [above, below, page, above]) == ([1, 1], [(0, 1)])
 }
 
 test "a loose speck between two marks is one mark's, and doesn't merge them" {

@@ -33,13 +33,18 @@ pub fn Layout.new(page: Page, sheet: Sheet, owners: Owners) -> Layout {
     }
   }
 
+  Layout.of(page.marks, ink)
+}
+
+// `ink` is how much of it each mark has in the original.
+pub fn Layout.of(drawn: [Mark], ink: [Int]) -> Layout {
   var tiles = Map<(Int, Int), List<Int>>()
-  for index, mark in page.marks {
+  for index, mark in drawn {
     for tile in tiles_near(mark.shape) { tiles.get_or_insert(tile, []).push(index) }
   }
 
-  marks = parallel.filled_by(page.marks.size, index => {
-    mark = page.marks[index]
+  marks = parallel.filled_by(drawn.size, index => {
+    mark = drawn[index]
 
     // Marks that touch share a tile, so the others needn't be tried.
     var nearby = Set<Int>()
@@ -47,8 +52,7 @@ pub fn Layout.new(page: Page, sheet: Sheet, owners: Owners) -> Layout {
       nearby.extend(tiles.get(tile) else panic("the mark is listed in its own tiles"))
     }
 
-    touching =
-      nearby.filter(other => other != index and mark.shape.touches(page.marks[other].shape))
+    touching = nearby.filter(other => other != index and mark.shape.touches(drawn[other].shape))
     Placed { mark, touching, original_ink: ink[index] }
   })
 

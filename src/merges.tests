@@ -293,3 +293,50 @@ test "marks that meet a box only where they were drawn touching never merge with
     }
   }
 }
+
+fn merges_in(text: Str) -> List<Int> {
+  generations(text).map(copied => copied.findings.count(finding => finding.event is :merged(_, _)))
+}
+
+// This machine only moves each edge, by its `spread`.
+const exact = "copier office skew 0 blur 0 threshold 50 grain 0 softness 0 spread"
+
+test "a mark merges with its table once, however many sides join" {
+  // The row's gaps are 0.2 mm above it, and 0.4 mm below.
+  page =
+    "page 7 4\nbox table at 1 1 size 5 2.1 width 0.5\nline row from 1 1.95 to 6 1.95 width 0.5\n"
+  expect merges_in(page + "{exact} 0.1 times 2") == [0, 1, 0]
+  expect merges_in(page + "{exact} 0.25") == [0, 1]
+}
+
+test "a mark that doesn't reach inside a box doesn't merge with it, even when the box clogs" {
+  beside = each(
+    "box next at 2.4 1 size 1.9 1.9 width 0.5",
+    "box next at 2.9 1 size 1.9 1.9 width 0.5",
+    "line lead from 2.4 1.95 to 5 1.95 width 0.3",
+  )
+  made =
+    generations("page 6 4\nbox tick at 1 1 size 1.9 1.9 width 0.5\n{beside}\n{exact} 0.25 times 2")
+  expect made[2].survey.conditions[0].is_clogged
+  expect made.all(copied => copied.survey.contacts == [])
+}
+
+test "a side that swells over the edge of a light gray in its table doesn't merge with it" {
+  expect merges_in("""
+    page 8.4 8.6
+    box table at 1.5 1.5 size 5.44 5.61 width 0.35
+    gray tint at 1.5 1.95 size 5.44 5.16 tone 10
+    fax photo
+    """)
+    == [0, 0]
+}
+
+test "a light gray in a table merges when their gap closes, and not again when it clogs" {
+  expect merges_in("""
+    page 8 7
+    box table at 1 1 size 6 5 width 0.5
+    gray tint at 1 1.75 size 6 3 tone 40
+    copier dark times 3
+    """)
+    == [0, 0, 1, 0]
+}

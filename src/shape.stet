@@ -59,6 +59,17 @@ pub fn Shape.thickness(self) -> F64 {
   }
 }
 
+// Returns a frame's four sides, which overlap at its corners. Other shapes have none.
+pub fn Shape.sides(self) -> List<Shape> {
+  :frame(outside, width) = self else return []
+  [
+    :area(Rect { ..outside, bottom: outside.top + width }),
+    :area(Rect { ..outside, top: outside.bottom - width }),
+    :area(Rect { ..outside, right: outside.left + width }),
+    :area(Rect { ..outside, left: outside.right - width }),
+  ]
+}
+
 // Returns how far a point is from the shape's edge, which is negative inside it. Near a corner the
 // answer may be too small, but it's never too large, which the searches below rely on.
 pub fn Shape.distance(self, point: Point) -> F64 {

@@ -5,6 +5,7 @@ import ./owners { Owners }
 import ./pieces { PieceCounter, Pixel, are_black, are_joined }
 import ./shape { Point, Rect, pixel_at, pixel_center, pixel_mm }
 import ./sheet { Sheet, black, ink_of, is_black, neighbors }
+import ./tables { Tables }
 import ./traces { Traces }
 import ./turn { Turn }
 import ./wear { Wear }
@@ -54,10 +55,24 @@ spec fn is_owned(owners: Owners, pixel: Pixel, mark: Int) -> Bool {
   owners.at(pixel.x, pixel.y) is some(owner) and owner == mark
 }
 
-// `turn` is all the skew since the original.
-type Scene { layout: read Layout, sheet: read Sheet, owners: read Owners, turn: Turn }
+// `turn` is all the skew since the original. A scene that has `tables` is only for finding the gaps
+// in them that have closed, and its layout has their parts. Otherwise a part is a whole mark.
+type Scene {
+  layout: read Layout,
+  sheet: read Sheet,
+  owners: read Owners,
+  turn: Turn,
+  tables: read Tables? = none,
+}
 
-pub fn survey(layout: Layout, sheet: Sheet, owners: Owners, turn: Turn, wear: Wear) -> Survey {
+pub fn survey(
+  layout: Layout,
+  tables: Tables?,
+  sheet: Sheet,
+  owners: Owners,
+  turn: Turn,
+  wear: Wear,
+) -> Survey {
   claim result.is_consistent()
   claim every contact in result.contacts {
     black_joins(sheet, owners, contact.first, contact.second)
@@ -108,20 +123,20 @@ pub fn survey(layout: Layout, sheet: Sheet, owners: Owners, turn: Turn, wear: We
       pair.0 < pair.1 and black_joins(sheet, owners, pair.0, pair.1)
     }
 
-    scene.find_meetings(index, seeds, conditions, edit cells, edit counter, edit meetings)
+    scene.find_meetings(index, index, seeds, conditions, edit cells, edit counter, edit meetings)
+    if tables is some(found) {
+      lined = Scene { layout: found.lined, sheet, owners, turn, tables: found }
+      for part in found.parts_with_gaps(index) {
+        own = seeds.filter(seed => lined.part_at(index, seed.x, seed.y) == part)
+        lined.find_meetings(index, part, own, conditions, edit cells, edit counter, edit meetings)
+      }
+    }
   }
 
   var contacts = List<Contact>()
   for (first, second), place in meetings {
     if conditions[first].pieces == 0 or conditions[second].pieces == 0 { continue }
-
-    // Marks that were drawn touching have no gap to lose, but a gray area can swallow what's on it.
-    is_swallowed = [first, second].any(
-      index => layout.marks[index].mark.kind == :gray and conditions[index].is_clogged
-    )
-    if is_swallowed or not layout.marks[first].touching.has(second) {
-      contacts.push(Contact { first, second, place })
-    }
+    contacts.push(Contact { first, second, place })
   }
 
   Survey { conditions, contacts }
@@ -206,11 +221,36 @@ fn Scene.is_joint(self, index: Int, pixel: Pixel) -> Bool {
   })
 }
 
-// Records the marks that touch this one. Ink that spreads over a gray area stays the gray's, so the
-// search goes on through a gray that the mark was drawn on, or any mark that has no pieces.
+fn Scene.part_at(self, mark: Int, x: Int, y: Int) -> Int {
+  if @tables is some(tables) { tables.part_at(mark, @on_original(x, y)) } else { mark }
+}
+
+fn Scene.mark_of(self, part: Int) -> Int {
+  if @tables is some(tables) { tables.marks[part] } else { part }
+}
+
+// Says whether it's a merge when the black of `part` comes to touch black that lies on `other`.
+fn Scene.may_merge(self, part: Int, other: Int, conditions: [Condition]) -> Bool {
+  // Black on a light gray may be just the table's swollen edge. So a gray has to find the table,
+  // from its own surviving black, and not the other way round.
+  if @tables is some(tables) {
+    return tables.has_gap(part, other) and is_black(ink_of(@layout.marks[other].mark.tone))
+  }
+
+  // Marks that were drawn touching have no gap to lose, but a gray area can swallow what's on it.
+  not @layout.marks[part].touching.has(other)
+    or [part, other].any(
+      mark => @layout.marks[mark].mark.kind == :gray and conditions[mark].is_clogged
+    )
+}
+
+// Records the marks that this part of a mark is in contact with. Ink that spreads over a gray area
+// stays the gray's, so the search goes on through a gray that the part was drawn on, or any mark
+// that has no pieces.
 fn Scene.find_meetings(
   self,
   index: Int,
+  part: Int,
   seeds: [Pixel],
   conditions: [Condition],
   edit cells: Cells,
@@ -226,23 +266,25 @@ fn Scene.find_meetings(
 
   claim counter.sheet == @sheet
 
-  placed = @layout.marks[index]
-  thirds = placed.touching.filter(third => cells.is_wall[third])
+  placed = @layout.marks[part]
+  thirds = placed.touching.filter(third => cells.is_wall[@mark_of(third)])
   _ = counter.count(seeds, (x, y) => {
     invariant every pair, _ in meetings {
       (old meetings).has(pair) or black_joins(@sheet, @owners, pair.0, pair.1)
     }
 
     other = @owners.at(x, y) else return false
-    if other == index { return true }
+    their_part = @part_at(other, x, y)
+    if other == index { return their_part == part }
     prove leads(@sheet, @owners, index, other)
-    (theirs, is_touching) = (@layout.marks[other], placed.touching.has(other))
+    (theirs, is_touching) = (@layout.marks[their_part], placed.touching.has(their_part))
 
     // Black on a third mark leads to all else on that mark, without closing any gap. But all of a
     // fine mesh is close to a third mark, so a cell that's shut always counts.
-    if is_touching
-        or not @is_on_third_mark(placed, thirds, x, y, third => theirs.touching.has(third))
-        or cells.is_shut_at(x, y) {
+    if @may_merge(part, their_part, conditions)
+        and (is_touching
+          or not @is_on_third_mark(placed, thirds, x, y, third => theirs.touching.has(third))
+          or cells.is_shut_at(x, y)) {
       _ = meetings.get_or_insert((min(index, other), max(index, other)), @on_original(x, y))
     }
 

@@ -8,8 +8,10 @@ fn surveyed(marks: Str, copied: Str) -> Survey {
   owners = Owners.original(page, original)
   sheet = description.parse("page 8 6\n{copied}").page.print()
   turn = Turn(sheet.width, sheet.height, 0.0)
+  layout = Layout(page, original, owners)
   survey(
-    Layout(page, original, owners),
+    layout,
+    Tables.find(layout),
     sheet,
     owners.follow(sheet, turn, 0.2, page.marks.map(_ => false)),
     turn,

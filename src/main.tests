@@ -593,6 +593,74 @@ test "a row that keeps clear of the top of its table has survived" with scenario
     """
 }
 
+test "a gray hasn't broken when only the black along a rule has grown" with scenarios {
+  page = """
+    page 24 14
+    line rule from 4 7 to 20 7 width 0.75
+    gray tint at 4 4 size 16 6 tone 30
+    copier worn times 2
+    copier dark times 2
+    """
+  expect printed(page) == """
+    Generation 0: the original
+    Generation 1: copier worn
+      no new damage
+    Generation 2: copier worn
+      tint broke into 2 pieces
+    Generation 3: copier dark
+      tint broke into 3 pieces (it had 2)
+    Generation 4: copier dark
+      no new damage
+
+    Summary
+      rule  survived
+      tint  broke in 2
+
+    """
+}
+
+test "a dotted tint doesn't break again as the black along its box comes and goes" with scenarios {
+  page = """
+    page 24 14
+    box field at 4 4 size 16 6 width 1
+    gray tint at 4 4 size 16 6 tone 10
+    fax photo times 3
+    """
+  expect printed(page) == """
+    Generation 0: the original
+    Generation 1: fax photo
+      tint broke into 91 pieces
+    Generation 2: fax photo
+      no new damage
+    Generation 3: fax photo
+      no new damage
+
+    Summary
+      field  survived
+      tint   broke in 1
+
+    """
+}
+
+test "a gray that's stuck to its box breaks when pieces come loose" with scenarios {
+  page = """
+    page 24 14
+    box field at 4 4 size 16 6 width 0.5
+    gray tint at 4 4 size 16 6 tone 50
+    fax fine
+    """
+  expect printed(page) == """
+    Generation 0: the original
+    Generation 1: fax fine
+      tint broke into 5 pieces (it had 1)
+
+    Summary
+      field  survived
+      tint   broke in 1
+
+    """
+}
+
 table Extreme | setting: Str {
   skewed      | "skew 45"
   blurred     | "blur 1"

@@ -2,6 +2,7 @@
 // where marks have neighbors, and read the picture without the owners' help.
 import ./copies { generations, machine_lines }
 import ./description
+import ./findings { Finding }
 import ./generation { Generation }
 import ./machine { Model }
 import ./pictures { Pieces }
@@ -131,4 +132,32 @@ test "a gray hasn't broken again when one of its dots only drifts away from a li
   expect made[2..].map(copied => Pieces.of(copied.sheet).count()) == [15, 15]
   expect made[2..].map(copied => counts(copied)) == [[14, 1], [14, 1]]
   expect made[3].findings == []
+}
+
+// Marks that are too sturdy to break, for a gray that covers a page of 6 by 4 mm.
+const sturdy_marks = [
+  "line rule from 0.3 1.9 to 5.7 2.05 width 0.75",
+  "box field at 0.3 1 size 5.4 2 width 0.6",
+  "dot stop at 3 2 size 1.5",
+]
+
+test "a gray never breaks on a copy that only makes its black grow" (
+  models: [Model; 2],
+  tone: u8,
+  seed: u8,
+) {
+  set_time_limit(120s)
+  swelling = "copier office skew 0 blur 0 threshold 50 softness 100 grain 0 spread 0.05 times 3"
+  for mark in sturdy_marks {
+    for gray in ["0.3 0.3 size 5.4 3.4", "0.3 1.25 size 5.4 1.5"] {
+      page = "page 6 4\ngray tint at {gray} tone {10 + tone % 36}\n{mark}\n"
+      made = generations(page + machine_lines(models) + swelling, seed)
+      for number in 3..made.size {
+        expect Pieces.of(made[number].sheet).count() <= Pieces.of(made[number - 1].sheet).count()
+        expect not made[number].findings.any(
+          finding => finding is Finding { mark: 0, event: :broke(_, _) }
+        )
+      }
+    }
+  }
 }

@@ -2,8 +2,7 @@
 
 ## Open questions about the spec
 1. Should a line count as broken when it only sheds a speck, or a gray's dot that had stuck to it? Today it does, as the spec's rule allows, so a whole rule beside a dotted gray can be listed as broken. The alternative is a least size for a piece. It would also cover a gray's dot that overlaps a line's edge (README.md).
-2. Should dots that are stuck to a line ever be a piece of their gray? Today they are while they reach 0.35 mm out, so the gray's count can rise by one with nothing coming apart, which bends the spec's rule. If they never were, a gray that's stuck to its box would be one piece short.
-3. Should a run remove an earlier run's pictures from its folder? Today it removes nothing, so later generations, and PPM files if `--ppm` is left off, can be from another page.
+2. Should a run remove an earlier run's pictures from its folder? Today it removes nothing, so later generations, and PPM files if `--ppm` is left off, can be from another page.
 
 ## Rules that must always hold
 1. A mark is reported as broken only when its own surviving black forms more separate pieces than in the previous generation. A neighbor's swollen edge is never a piece of it, even if the two once touched.
@@ -18,6 +17,7 @@
 10. Each saved picture is its own generation's, and the report and the summary give just the findings.
 11. A row that fuses with a side of its table is reported, whether the frame is one box or four lines.
 12. Marks that meet only where they were drawn touching are never reported as merged, unless a gray clogs over what's on it.
+13. A gray is never reported as broken because black that's stuck to another mark has grown.
 
 ## Other rules
 - Names have to differ. A line's ends, a dot's center and the whole of a box or a gray area have to be on the page. A dot is at least 0.1 mm across, and a gray at least 5%.
@@ -34,6 +34,7 @@
 - Other marks' black ink within 1 mm of a mark can hold its pieces together, as at a crossing.
 - Any piece counts, however small. So a heavy line that sheds one speck has broken, and so has a gray that turns into dots.
 - A stub is black that's stuck to a darker or thicker mark that this one was drawn touching, within 0.35 mm of it. Stubs alone are pieces only if they hold half of the mark's original ink. A light gray has no pieces while its only black lines the marks beside it. Once it has pieces, each of its loose dots is one, however close to those marks, and black that's stuck to one of them is a piece if it reaches more than 0.35 mm out.
+- A gray's dots that are too close to another mark to be pieces still count as loose, so it hasn't broken when they only begin to count as pieces. Black that lies on a mark with no pieces isn't that mark's black, so a gray's piece that touches it is still loose.
 - Ink that's close enough to be an edge can still keep a mark alive: if it fills a gap, or is a black mark's and sticks out from the edge or thickens it. The mark has to have half of its original ink, and a third that the neighbor wouldn't have put there by itself. A black mark that has merged with one that it was drawn apart from needs only some of its own black.
 - Within 0.35 mm of a darker or thicker mark, a gray's loose black dots, and its gray that's joined to that mark, count only if they cover 1/200 of the gray.
 - A gray that's too pale for the machines to have printed, however the grain fell, has disappeared, whatever lies in its place.

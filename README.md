@@ -77,20 +77,20 @@ The fax resolutions are real ones. The other numbers were chosen by eye, so adju
 
 Each compares a generation with the one before. A pixel is black if it's at least half covered, and pixels that touch at a corner are joined. NOTES.md has the finer points.
 
-- **broke:** its own surviving black forms more separate pieces, and at least two. A neighbor's swollen edge isn't a piece. A box with one gap, or a line that only shortens, isn't broken.
+- **broke:** its own surviving black forms more separate pieces, and at least two. A neighbor's swollen edge isn't a piece. A box with one gap, or a line that only shortens, isn't broken. A gray also has to have more loose pieces, which touch no other mark's black. So a gray that splits into parts which all stay stuck to other marks isn't listed.
 - **merged:** black now joins it to another mark, so the gap between them has clogged. Being joined along a third mark that both were drawn touching isn't a merge, though such marks may be listed early, once their gap is under 0.15 mm. A mark that touches a box and reaches inside it, like a row in a table, merges with the box when black joins it to a side that it wasn't drawn touching. That's one merge however many sides join, and it has the same limit. A corner that fills in isn't a merge.
 - **clogged:** the inside of a box, or a gray area, is now at least 98% solid. A gray is judged by the part that has stayed on the sheet.
 - **faded:** it can still be seen, but none of it is black any more.
 - **disappeared:** nothing is left in its place but other marks' edges, whether swollen black or gray blur.
 
-Where a picture can't settle whose a speck is, it goes whole to one mark: the one that it's stuck to, or if it's loose, the one whose ink lay under the largest part of it. A gray area and a mark on it each keep their own pixels instead, which has three effects. A gray's loose dot that overlaps a line's outermost pixels is a speck of that line. The dots that are stuck to a line are a piece of the gray only while they reach more than 0.35 mm out, so its count can rise by one for each mark on it with nothing coming apart. And a line of about 0.1 mm on a gray that's close to a fax's threshold can drift onto the gray's pixels, and be listed as faded or disappeared while some of it shows.
+Where a picture can't settle whose a speck is, it goes whole to one mark: the one that it's stuck to, or if it's loose, the one whose ink lay under the largest part of it. A gray area and a mark on it each keep their own pixels instead, which has three effects. A gray's loose dot that overlaps a line's outermost pixels is a speck of that line. The dots that are stuck to a line are a piece of the gray only while they reach more than 0.35 mm out, so its count can change by one for each mark on it, though that alone is never listed as a break. And a line of about 0.1 mm on a gray that's close to a fax's threshold can drift onto the gray's pixels, and be listed as faded or disappeared while some of it shows.
 
 Where a picture can't settle whether a trace beside an edge is the mark, it's the edge if it's stuck to it and only gets paler on the way out. The limit is 0.35 mm beyond where that edge was drawn or the machines have swollen it to, of which about 0.2 mm may be gray, or more after a machine that's blurrier or coarser than the stock ones. So a mark with just a bump, a smudge or a few specks left that close to another is listed as disappeared, as a strip up to 0.3 mm wide between two rules may be while it still tints the gap, or a tick while it sticks out by up to about half a millimeter. And a thin mark may be listed as merged, clogged or still there when a neighbor's edge covers half of its place or has scattered loose dots on it. So may a tiny dot or tick when one tooth of a ragged edge stands in its place. A light gray whose only black is that close to another mark may be listed as faded, even on a fax.
 
 ## What's proved and what's tested
 
 Proved, for every run that doesn't crash, with where each proof stops:
-- **Breaks, fades, clogs and disappearances.** Each is found just when a mark's measurements change that way: a break only if its count of pieces rose to two or more, with both counts. The measurements are only tested: which pixels are a mark's, how many pieces they form, and whether it's visible or clogged.
+- **Breaks, fades, clogs and disappearances.** Each is found just when a mark's measurements change that way: a break only if its count of pieces rose to two or more, and for a gray its count of loose pieces rose too. A break gives the counts of pieces before and after. The measurements are only tested: which pixels are a mark's, how many pieces they form, which of those are loose, and whether it's visible or clogged.
 - **Merges.** A merge is found only if a path of black pixels on that generation's sheet joins a pixel of one mark to a pixel of the other, and the two weren't found in contact in the generation before. Every new contact that's found is a merge. That the path crosses the gap between them and doesn't just run along a third mark, that no contact is missed, and the place that's given, are only tested.
 - **A mark that has disappeared** is never counted as visible again, and is in no other finding in that generation or a later one. That it stays out of the pictures is only tested.
 - **A blank sheet** stays blank, through any machine with any settings. That ink too faint to see isn't copied is only tested.

@@ -16,9 +16,16 @@ pub spec fn Finding.is_about(self, mark: Int) -> Bool {
   @mark == mark or (@event is :merged(other, _) and other == mark)
 }
 
-// A break is reported only if there are more pieces than before, and it gives the true counts. A
-// mark isn't said to have disappeared while it can be seen, or a second time. A merge is a contact
-// that wasn't there before.
+// A mark has come apart if it has more pieces than before, and at least two. A gray has to have
+// more loose ones as well.
+spec fn has_come_apart(was: Condition, now: Condition) -> Bool {
+  now.pieces > max(was.pieces, 1)
+    and if was.loose_pieces is some(had) and now.loose_pieces is some(has) { has > had }
+}
+
+// A break is reported only if the mark has come apart, and it gives the true counts. A mark isn't
+// said to have disappeared while it can be seen, or a second time. A merge is a contact that wasn't
+// there before.
 pub spec fn is_fair(finding: Finding, before: Survey, after: Survey) -> Bool {
   if finding.event is :merged(other, place) {
     is_found = any contact in after.contacts {
@@ -32,7 +39,7 @@ pub spec fn is_fair(finding: Finding, before: Survey, after: Survey) -> Bool {
   now = after.conditions.get(finding.mark) else return false
   match finding.event {
     :broke(from, to) =>
-      now.is_visible and now.pieces > max(was.pieces, 1) and from == was.pieces and to == now.pieces
+      now.is_visible and has_come_apart(was, now) and from == was.pieces and to == now.pieces
     :disappeared => was.is_visible and not now.is_visible
     :faded => was.pieces > 0 and now.pieces == 0 and now.is_visible
     :clogged => now.is_clogged and not was.is_clogged
@@ -48,7 +55,7 @@ pub spec fn is_told(findings: [Finding], mark: Int, was: Condition, now: Conditi
   if not was.is_visible { return true }
   if not now.is_visible { return findings.has(Finding { mark, event: :disappeared }) }
   if was.pieces > 0 and now.pieces == 0 { return findings.has(Finding { mark, event: :faded }) }
-  if now.pieces <= max(was.pieces, 1) { return true }
+  if not has_come_apart(was, now) { return true }
   findings.has(Finding { mark, event: :broke(was.pieces, now.pieces) })
 }
 
@@ -77,11 +84,14 @@ fn damage(before: Condition, after: Condition) -> Event? {
   if before.pieces > 0 and after.pieces == 0 { return :faded }
 
   // A gray that turns black goes from no pieces to one, and that isn't a break.
-  if after.pieces > before.pieces and after.pieces > 1 {
-    return :broke(before.pieces, after.pieces)
+  if after.pieces <= before.pieces or after.pieces <= 1 { return none }
+
+  // A gray also gains a piece when the black that's stuck to another mark only grows.
+  if (before.loose_pieces, after.loose_pieces) is (some(had), some(has)) and has <= had {
+    return none
   }
 
-  none
+  :broke(before.pieces, after.pieces)
 }
 
 pub fn compare(before: Survey, after: Survey) -> List<Finding> {

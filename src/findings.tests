@@ -13,6 +13,15 @@ expect damage(in_pieces(2), in_pieces(0)) == :faded
 expect damage(in_pieces(0), gone) == :disappeared
 expect damage(gone, gone) is none
 
+fn gray_in(pieces: Int, loose: Int) -> Condition {
+  Condition { ..in_pieces(pieces), loose_pieces: loose }
+}
+
+expect damage(gray_in(3, 3), gray_in(4, 4)) == :broke(3, 4)
+expect damage(gray_in(3, 3), gray_in(4, 3)) is none
+expect damage(gray_in(4, 3), gray_in(4, 4)) is none
+expect damage(gray_in(1, 0), gray_in(2, 0)) is none
+
 test "only what's new since the last generation is found" {
   place = Point { x: 1.0, y: 2.0 }
   before = Survey {

@@ -161,3 +161,49 @@ test "a gray never breaks on a copy that only makes its black grow" (
     }
   }
 }
+
+test "a gray's loose pieces are those that the picture shows clear of the mark on it" (
+  model: Model,
+  tone: u8,
+  seed: u8,
+) {
+  set_time_limit(120s)
+  for mark in sturdy_marks {
+    page = "page 6 4\ngray tint at 0.3 0.3 size 5.4 3.4 tone {15 + tone % 40}\n{mark}\n"
+    for copied in generations(page + machine_lines([:photo, model]), seed) {
+      tint = copied.survey.conditions[0]
+      if not tint.is_visible { break }
+
+      // A speck that's loose, but overlaps the mark's swollen edge, may be either's.
+      (sturdy, pieces) = (Distances(copied, shapes_in(page)[1]), Pieces.of(copied.sheet))
+      on_mark = pieces.count_where((x, y) => sturdy.at(x, y) <= most_swell(copied))
+      expect tint.loose_pieces is some(loose) and pieces.count() - on_mark <= loose < pieces.count()
+    }
+  }
+}
+
+test "a gray's dots beside its box haven't come loose when the box's edge grows into a piece" {
+  made = generations("""
+    page 11.2 5.2
+    gray tint at 1.5 1.5 size 8.2 2.23 tone 30
+    box field at 1.5 1.5 size 8.2 2.23 width 0.75
+    fax photo
+    copier light
+    copier dark
+    copier office
+    """)
+  expect made[3..].map(copied => counts(copied)) == [[0, 1], [2, 1]]
+  expect Pieces.of(made[4].sheet).count() <= Pieces.of(made[3].sheet).count()
+  expect made[4].findings == []
+}
+
+test "a gray bar's pieces are loose though their edges lie on a tint that has no black" {
+  made = generations("""
+    page 10.3 4.7
+    gray bar at 1.5 2 size 7.33 0.37 tone 60
+    gray tint at 1.5 1.5 size 7.33 1.65 tone 25
+    fax photo
+    fax standard
+    """)
+  expect made[2].findings.map(finding => finding.event) == [:broke(1, 9), :disappeared]
+}

@@ -71,9 +71,26 @@ pub fn PieceCounter.new(sheet: Sheet) -> PieceCounter {
 pub fn PieceCounter.count(edit self, seeds: [Pixel], may_cross: fn(Int, Int) -> Bool) -> Int {
   claim 0 <= result <= seeds.size
 
-  (count, reached) = @flood(seeds, may_cross)
+  (count, reached) = @flood(seeds, (x, y, _) => may_cross(x, y))
   @forget(reached)
   count
+}
+
+// Returns the same count, and how many of those pieces touch no black pixel that `is_foreign`.
+pub fn PieceCounter.count_with_loose(
+  edit self,
+  seeds: [Pixel],
+  may_cross: fn(Int, Int) -> Bool,
+  is_foreign: fn(Int, Int) -> Bool,
+) -> (Int, Int) {
+  var stuck = Set<Int>()
+  (count, reached) = @flood(seeds, (x, y, piece) => {
+    if is_foreign(x, y) { stuck.add(piece) }
+    may_cross(x, y)
+  })
+
+  @forget(reached)
+  (count, count - stuck.size)
 }
 
 // Removes the pixels that are in one piece with a seed, as `count` has it.
@@ -83,16 +100,17 @@ pub fn PieceCounter.remove_joined(
   seeds: [Pixel],
   may_cross: fn(Int, Int) -> Bool,
 ) {
-  (_, reached) = @flood(seeds, may_cross)
+  (_, reached) = @flood(seeds, (x, y, _) => may_cross(x, y))
   pixels.retain(pixel => not @is_reached[@index(pixel.x, pixel.y)])
   @forget(reached)
 }
 
 // Returns the number of the seeds' pieces, and their pixels, which it leaves marked as reached.
+// `may_cross` is also told the number of the piece that's being flooded.
 fn PieceCounter.flood(
   edit self,
   seeds: [Pixel],
-  may_cross: fn(Int, Int) -> Bool,
+  may_cross: fn(Int, Int, Int) -> Bool,
 ) -> (Int, List<Pixel>) {
   claim if are_black(@sheet, seeds) {
     every end in result.1 { is_joined_to_any(@sheet, seeds, end) }
@@ -123,7 +141,7 @@ fn PieceCounter.flood(
           joins_next(@sheet, start, pixel, next)
         }
 
-        if may_cross(x, y) {
+        if may_cross(x, y, count) {
           @is_reached[@index(x, y)] = true
           reached.push(next)
         }

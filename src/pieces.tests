@@ -64,3 +64,12 @@ test "a path only counts if it may be crossed" {
   expect counter.count(seeds, (_, _) => true) == 1
   expect counter.count(seeds, (_, y) => y == 0) == 2
 }
+
+test "a piece is loose unless it touches foreign black, whether or not that may be crossed" {
+  sheet = drawn(["#.#.#.#", "..#..#.", "..#...."])
+  seeds = black_pixels(sheet).filter(pixel => pixel.y == 0)
+  var counter = PieceCounter(sheet)
+  expect counter.count_with_loose(seeds, (_, _) => true, (_, y) => y > 0) == (3, 1)
+  expect counter.count_with_loose(seeds, (_, y) => y == 0, (_, y) => y > 0) == (4, 1)
+  expect counter.count_with_loose(seeds, (_, _) => true, (_, y) => y == 2) == (3, 2)
+}

@@ -11,7 +11,8 @@ import ./turn { Turn }
 import ./wear { Wear }
 
 pub data Condition {
-  pieces: Int,  // how many separate pieces its surviving black pixels form
+  pieces: Int,                // how many separate pieces its surviving black pixels form
+  loose_pieces: Int? = none,  // for a gray, how many pieces touch no other mark's black
   is_visible: Bool,
   is_clogged: Bool,
 }
@@ -82,35 +83,40 @@ pub fn survey(
     if owners.has_none_of(mark) { not condition.is_visible }
   }
 
+  claim every mark, condition in result.conditions {
+    (condition.loose_pieces is not none) == (layout.marks[mark].mark.kind == :gray)
+  }
+
   scene = Scene { layout, sheet, owners, turn }
   pixels_by_mark = scene.pixels_by_mark()
   traces = Traces(layout, sheet, owners, turn, wear, pixels_by_mark)
-  var counter = PieceCounter(sheet), conditions = List<Condition>()
-  var seeds_by_mark = List<List<Pixel>>()
-  turns = wear.skews.map(skew => Turn(sheet.width, sheet.height, skew))
+  var counter = PieceCounter(sheet), seeds_by_mark = List<List<Pixel>>()
   for index, pixels in pixels_by_mark {
-    invariant conditions.size == index and seeds_by_mark.size == index
+    invariant seeds_by_mark.size == index
     invariant every mark, own in seeds_by_mark {
       are_black(sheet, own) and every pixel in own { is_owned(owners, pixel, mark) }
     }
 
-    (placed, is_visible) = (layout.marks[index], traces.is_shown[index])
-    seeds: List<Pixel> = if is_visible {
-      scene.surviving_black(index, pixels, traces, edit counter)
-    } else {
-      []
-    }
+    seeds_by_mark.push(
+      if traces.is_shown[index] {
+        scene.surviving_black(index, pixels, traces, edit counter)
+      } else {
+        []
+      }
+    )
+  }
 
+  turns = wear.skews.map(skew => Turn(sheet.width, sheet.height, skew))
+  var conditions = List<Condition>()
+  for index, pixels in pixels_by_mark {
+    (placed, is_visible) = (layout.marks[index], traces.is_shown[index])
+    (pieces, loose_pieces) = scene.count_pieces(index, pixels, seeds_by_mark, edit counter)
     conditions.push(Condition {
-      pieces: counter.count(
-        seeds,
-        (x, y) => owners.at(x, y) == index or scene.is_nearby(placed, x, y),
-      ),
+      pieces,
+      loose_pieces,
       is_visible,
       is_clogged: is_visible and scene.is_clogged(placed, turns),
     })
-
-    seeds_by_mark.push(seeds)
   }
 
   is_wall = List.filled_by(conditions.size, mark => {
@@ -182,7 +188,7 @@ fn Scene.surviving_black(
   claim counter.sheet == old counter.sheet
 
   placed = @layout.marks[index]
-  var blacks = pixels.filter(pixel => is_black(@sheet.at(pixel.x, pixel.y)))
+  var blacks = @black_among(pixels)
 
   // A line that thickens over a light gray blackens the gray's pixels, but that's the line's ink.
   if placed.mark.kind == :gray and not is_black(ink_of(placed.mark.tone)) {
@@ -199,6 +205,43 @@ fn Scene.surviving_black(
   has_pieces = 2 * blacks.sum(pixel => Int(@sheet.at(pixel.x, pixel.y))) >= placed.original_ink
     or blacks.any(pixel => not @is_in_fringe(placed, pixel) or traces.is_clear(index, pixel))
   if has_pieces { blacks } else { [] }
+}
+
+// Returns the number of the mark's pieces, and for a gray, the number that are loose.
+fn Scene.count_pieces(
+  self,
+  index: Int,
+  pixels: [Pixel],
+  seeds_by_mark: [List<Pixel>],
+  edit counter: PieceCounter,
+) -> (Int, Int?) {
+  (placed, seeds) = (@layout.marks[index], seeds_by_mark[index])
+  if placed.mark.kind != :gray {
+    return (counter.count(seeds, (x, y) => @holds_together(index, x, y)), none)
+  }
+
+  // Dots beside another mark aren't pieces by themselves, but they're loose all the same. Otherwise
+  // they'd seem to have come loose when the black that's stuck to that mark grew into a piece.
+  has_pieces = not seeds.is_empty()
+  (count, loose) = counter.count_with_loose(
+    if has_pieces { seeds[..] } else { @black_among(pixels)[..] },
+    (x, y) => @holds_together(index, x, y),
+
+    // A mark without pieces has no black of its own, so what lies on it is only an edge.
+    (x, y) => @owners.at(x, y) is some(other)
+      and other != index
+      and not seeds_by_mark[other].is_empty(),
+  )
+  (if has_pieces { count } else { 0 }, loose)
+}
+
+// Says whether black here can join two parts of the mark.
+fn Scene.holds_together(self, index: Int, x: Int, y: Int) -> Bool {
+  @owners.at(x, y) == index or @is_nearby(@layout.marks[index], x, y)
+}
+
+fn Scene.black_among(self, pixels: [Pixel]) -> List<Pixel> {
+  pixels.filter(pixel => is_black(@sheet.at(pixel.x, pixel.y)))
 }
 
 // Leaves out the black that's stuck to another mark in a fringe. Loose dots stay, however close

@@ -87,6 +87,16 @@ test "a gray's loose dot is a piece however close it is to a frame, but the fram
   expect surveyed(frame + tint, thicker_frame + dots + each("", tint)).pieces() == [1, 2]
 }
 
+test "a gray that splits has no loose pieces while its parts stay stuck to other marks" {
+  posts = "line a from 1 1 to 1 5 width 0.5\nline b from 7 1 to 7 5 width 0.5\n"
+  halves = "gray left at 1 2.5 size 2 1 tone 100\ngray right at 5 2.5 size 2 1 tone 100\n"
+  for (middle, pieces, loose) in [("", 2, 0), ("dot middle at 4 3 size 0.5", 3, 1)] {
+    found = surveyed(posts + "gray band at 1 2.5 size 6 1 tone 70", posts + halves + middle)
+    expect found.pieces() == [1, 1, pieces]
+    expect found.conditions.map(condition => condition.loose_pieces) == [none, none, loose]
+  }
+}
+
 // The tests from here on try both sides of a figure that README.md or NOTES.md gives.
 
 test "a box is clogged when 1% of its inside is open, and not when 3% is" {

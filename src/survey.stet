@@ -97,18 +97,27 @@ pub fn survey(
       are_black(sheet, own) and every pixel in own { is_owned(owners, pixel, mark) }
     }
 
-    seeds_by_mark.push(
-      if traces.is_shown[index] {
-        scene.surviving_black(index, pixels, traces, edit counter)
-      } else {
-        []
-      }
-    )
+    invariant every mark, own in seeds_by_mark { traces.is_shown[mark] or own.is_empty() }
+
+    seeds: List<Pixel> = if traces.is_shown[index] {
+      scene.surviving_black(index, pixels, traces, edit counter)
+    } else {
+      []
+    }
+
+    seeds_by_mark.push(seeds)
   }
 
   turns = wear.skews.map(skew => Turn(sheet.width, sheet.height, skew))
   var conditions = List<Condition>()
   for index, pixels in pixels_by_mark {
+    invariant conditions.size == index
+    invariant every mark, condition in conditions {
+      condition.is_visible == traces.is_shown[mark]
+        and (condition.is_visible or (condition.pieces == 0 and not condition.is_clogged))
+        and (condition.loose_pieces is not none) == (layout.marks[mark].mark.kind == :gray)
+    }
+
     (placed, is_visible) = (layout.marks[index], traces.is_shown[index])
     (pieces, loose_pieces) = scene.count_pieces(index, pixels, seeds_by_mark, edit counter)
     conditions.push(Condition {
@@ -215,6 +224,10 @@ fn Scene.count_pieces(
   seeds_by_mark: [List<Pixel>],
   edit counter: PieceCounter,
 ) -> (Int, Int?) {
+  claim if seeds_by_mark[index].is_empty() { result.0 == 0 }
+  claim (result.1 is not none) == (@layout.marks[index].mark.kind == :gray)
+  claim counter.sheet == old counter.sheet
+
   (placed, seeds) = (@layout.marks[index], seeds_by_mark[index])
   if placed.mark.kind != :gray {
     return (counter.count(seeds, (x, y) => @holds_together(index, x, y)), none)
@@ -241,6 +254,8 @@ fn Scene.holds_together(self, index: Int, x: Int, y: Int) -> Bool {
 }
 
 fn Scene.black_among(self, pixels: [Pixel]) -> List<Pixel> {
+  claim are_black(@sheet, result) and every pixel in result { pixels.has(pixel) }
+
   pixels.filter(pixel => is_black(@sheet.at(pixel.x, pixel.y)))
 }
 

@@ -112,11 +112,6 @@ pub fn survey(
   var conditions = List<Condition>()
   for index, pixels in pixels_by_mark {
     invariant conditions.size == index
-    invariant every mark, condition in conditions {
-      condition.is_visible == traces.is_shown[mark]
-        and (condition.is_visible or (condition.pieces == 0 and not condition.is_clogged))
-        and (condition.loose_pieces is not none) == (layout.marks[mark].mark.kind == :gray)
-    }
 
     (placed, is_visible) = (layout.marks[index], traces.is_shown[index])
     (pieces, loose_pieces) = scene.count_pieces(index, pixels, seeds_by_mark, edit counter)

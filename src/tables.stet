@@ -11,7 +11,8 @@ pub type Tables {
   pub readonly marks: List<Int>,  // the mark that each part belongs to
   parts: List<List<Int>>,         // each mark's parts
   gaps: Set<(Int, Int)>,          // a mark, and a side that it misses
-  with_gaps: Set<Int>,            // the marks on either hand of those gaps
+  inner_marks: Set<Int>,          // the marks in `gaps`
+  missed_sides: Set<Int>,         // the sides in `gaps`
 }
 
 // Returns none if the page has no tables.
@@ -20,11 +21,12 @@ pub fn Tables.find(layout: Layout) -> Tables? {
   if gaps_by_mark.all(found => found.is_empty()) { return none }
 
   var lined = List<Mark>(), marks = List<Int>(), parts = List<List<Int>>()
-  var gaps = Set<(Int, Int)>(), with_gaps = Set<Int>()
+  var gaps = Set<(Int, Int)>(), inner_marks = Set<Int>(), missed_sides = Set<Int>()
   for index, placed in layout.marks {
     for (other, side) in gaps_by_mark[index] {
       gaps.add((other, lined.size + side))
-      with_gaps.extend([index, other])
+      inner_marks.add(other)
+      missed_sides.add(lined.size + side)
     }
 
     whole = placed.mark.shape
@@ -37,7 +39,7 @@ pub fn Tables.find(layout: Layout) -> Tables? {
   }
 
   ink = marks.map(mark => layout.marks[mark].original_ink)
-  Tables { lined: Layout.of(lined, ink), marks, parts, gaps, with_gaps }
+  Tables { lined: Layout.of(lined, ink), marks, parts, gaps, inner_marks, missed_sides }
 }
 
 // Returns each mark that touches a box and reaches inside it, with the index of each side it
@@ -60,9 +62,9 @@ fn gaps_in(box: Placed, layout: Layout) -> List<(Int, Int)> {
   gaps
 }
 
-// Returns the mark's parts, or nothing if there's no gap between it and a table or a mark in one.
+// Returns the mark's parts that border one of the gaps. No others need to be searched from.
 pub fn Tables.parts_with_gaps(self, mark: Int) -> List<Int> {
-  if @with_gaps.has(mark) { @parts[mark] } else { [] }
+  @parts[mark].filter(part => @inner_marks.has(mark) or @missed_sides.has(part))
 }
 
 // Returns the mark's part that was drawn nearest to a point of the original.

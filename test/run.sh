@@ -32,12 +32,15 @@ page 450 450
 box frame at 10 10 size 430 430 width 2
 line hair from 10 10 to 440 440 width 0.05
 gray shade at 20 300 size 120 120 tone 70
+box table at 250 20 size 180 120 width 1
+line row from 250 21.6 to 430 21.6 width 1
 fax standard
 END
 "$PROGRAM" largest.txt largest > largest.out
 expect_line largest.out '  frame  survived'
 expect_line largest.out '  hair   disappeared in 1'
 expect_line largest.out '  shade  clogged in 1'
+expect_line largest.out '  row    merged in 1'
 
 # A halftone has many marks. This takes a few seconds, or minutes if every pair of them is compared.
 awk 'BEGIN {

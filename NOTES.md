@@ -1,8 +1,7 @@
 # Notes
 
 ## Open questions about the spec
-1. Should a line count as broken when it only sheds a speck, or a gray's dot that had stuck to it? Today it does, as the spec's rule allows, so a whole rule beside a dotted gray can be listed as broken. The alternative is a least size for a piece. It would also cover a gray's dot that overlaps a line's edge (README.md).
-2. Should a run remove an earlier run's pictures from its folder? Today it removes nothing, so later generations, and PPM files if `--ppm` is left off, can be from another page.
+1. Should a hairline row that leaves only a few bumps on its table's side be listed as merged? Today it can be listed as faded or disappeared instead, since it passes for the edge of a box that it touches, where a frame of four lines would give a merge. Either way it's reported. Changing it would change those other findings, and a mark that has disappeared can't also merge.
 
 ## Rules that must always hold
 1. A mark is reported as broken only when its own surviving black forms more separate pieces than in the previous generation. A neighbor's swollen edge is never a piece of it, even if the two once touched.
@@ -32,7 +31,7 @@
 - Marks that lie wholly on a gray of 50% or more merge only with that gray, while it has pieces.
 - Marks that merge, part and join again are reported as merged each time.
 - Other marks' black ink within 1 mm of a mark can hold its pieces together, as at a crossing.
-- Any piece counts, however small. So a heavy line that sheds one speck has broken, and so has a gray that turns into dots.
+- Any piece counts, however small. So a heavy line that sheds one speck has broken, even if the speck was once a gray's dot, and so has a gray that turns into dots.
 - A stub is black that's stuck to a darker or thicker mark that this one was drawn touching, within 0.35 mm of it. Stubs alone are pieces only if they hold half of the mark's original ink. A light gray has no pieces while its only black lines the marks beside it. Once it has pieces, each of its loose dots is one, however close to those marks, and black that's stuck to one of them is a piece if it reaches more than 0.35 mm out.
 - A gray's dots that are too close to another mark to be pieces still count as loose, so it hasn't broken when they only begin to count as pieces. Black that lies on a mark with no pieces isn't that mark's black, so a gray's piece that touches it is still loose.
 - Ink that's close enough to be an edge can still keep a mark alive: if it fills a gap, or is a black mark's and sticks out from the edge or thickens it. The mark has to have half of its original ink, and a third that the neighbor wouldn't have put there by itself. A black mark that has merged with one that it was drawn apart from needs only some of its own black.
@@ -45,5 +44,5 @@
 - The rules on merges treat each side of such a box as a line, so the side at a gap's end is a third mark. The box's black belongs to the side that was drawn nearest to it.
 - A light gray merges with a side of its box only by black that's one of its pieces.
 - A fax can't print part of a pixel, so its spread is rounded to 0.05 mm.
-- The output folder is made if it's missing. Files of the same names are replaced, and others are left alone, including later generations from an earlier, longer run.
+- The output folder is made if it's missing.
 - overview.svg links to the generations' SVG files, so it has to stay beside them.

@@ -7,6 +7,8 @@ Passes a page that you describe through simulated faxes and photocopiers. It sav
 
 Then open tmp/form/overview.svg in a browser, to see all the generations side by side with the damage marked. Beside it are generation-00.svg (the original), generation-01.svg and so on, unmarked and at true size. examples/zine.txt is a rougher ride.
 
+A run replaces files of the same names, and removes nothing. So pictures from an earlier run may remain in the folder: its later generations, or its PPM files.
+
 - `--ppm` also saves each generation as a PPM picture, with 256 shades where the SVG has 16.
 - `--seed 7` tries another pattern of grain, which shows whether a mark survived by luck. The same file and seed always give the same result.
 
@@ -78,7 +80,7 @@ The fax resolutions are real ones. The other numbers were chosen by eye, so adju
 Each compares a generation with the one before. A pixel is black if it's at least half covered, and pixels that touch at a corner are joined. NOTES.md has the finer points.
 
 - **broke:** its own surviving black forms more separate pieces, and at least two. A neighbor's swollen edge isn't a piece. A box with one gap, or a line that only shortens, isn't broken. A gray also has to have more loose pieces, which touch no other mark's black. So a gray that splits into parts which all stay stuck to other marks isn't listed.
-- **merged:** black now joins it to another mark, so the gap between them has clogged. Being joined along a third mark that both were drawn touching isn't a merge, though such marks may be listed early, once their gap is under 0.15 mm. A mark that touches a box and reaches inside it, like a row in a table, merges with the box when black joins it to a side that it wasn't drawn touching. That's one merge however many sides join, and it has the same limit. A corner that fills in isn't a merge.
+- **merged:** black now joins it to another mark, so the gap between them has clogged. Being joined along a third mark that both were drawn touching isn't a merge, though such marks may be listed early, once their gap is under 0.15 mm. A mark that touches a box and reaches inside it, like a row in a table, merges with the box when black joins it to a side that it wasn't drawn touching. That's one merge however many sides join, and it has the same limit. A corner that fills in isn't a merge. A hairline that leaves only bumps on the side may be listed as faded or disappeared instead.
 - **clogged:** the inside of a box, or a gray area, is now at least 98% solid. A gray is judged by the part that has stayed on the sheet.
 - **faded:** it can still be seen, but none of it is black any more.
 - **disappeared:** nothing is left in its place but other marks' edges, whether swollen black or gray blur.
@@ -91,7 +93,7 @@ Where a picture can't settle whether a trace beside an edge is the mark, it's th
 
 Proved, for every run that doesn't crash, with where each proof stops:
 - **Breaks, fades, clogs and disappearances.** Each is found just when a mark's measurements change that way: a break only if its count of pieces rose to two or more, and for a gray its count of loose pieces rose too. A break gives the counts of pieces before and after. The measurements are only tested: which pixels are a mark's, how many pieces they form, which of those are loose, and whether it's visible or clogged.
-- **Merges.** A merge is found only if a path of black pixels on that generation's sheet joins a pixel of one mark to a pixel of the other, and the two weren't found in contact in the generation before. Every new contact that's found is a merge. That the path crosses the gap between them and doesn't just run along a third mark, that no contact is missed, and the place that's given, are only tested.
+- **Merges.** A merge is found only if a path of black pixels on that generation's sheet joins a pixel of one mark to a pixel of the other, and the two weren't found in contact in the generation before. Every new contact that's found is a merge. That the path crosses the gap between them and doesn't just run along a third mark or through a table's corner, that no contact is missed, and the place that's given, are only tested.
 - **A mark that has disappeared** is never counted as visible again, and is in no other finding in that generation or a later one. That it stays out of the pictures is only tested.
 - **A blank sheet** stays blank, through any machine with any settings. That ink too faint to see isn't copied is only tested.
 - **Every pixel of a fax's generation** is pure black or pure white, and a PPM ends with just the sheet's pixels. Its header is only tested. The SVG's shades agree with the findings on what's black and what's visible, but that its outlines show the same pixels is only tested.
@@ -100,6 +102,6 @@ Proved, for every run that doesn't crash, with where each proof stops:
 - **What's printed.** A generation's section has a line for each of its findings, and says "no new damage" only if it has none. The summary comes last, and is made from all the generations. A mark's row is made from just the verdicts that were found for it, each with its first generation. The wording of those lines and rows, and the table's layout, are only tested.
 - **Nothing is saved** unless the description was read without a mistake. Spotting a mistake, and giving its line number, are only tested.
 
-Only tested: skew, blur, sampling, thresholds and toner spread; the overview; and that the measurements agree with the pictures. For that, generated tests count a picture's pieces with a counter of their own, for lone lines, sturdy rows, a hairline beside a rule, lines that cross, a line on a gray that turns to dots, and pairs of rules with a gray between them or a third mark across them. Others set a frail mark's fate beside copies of the page without it, on stock and adjusted machines. Within the limits above, they accept either answer. Others check that marks of different thickness fare the same in either order, that a copy which changes nothing breaks nothing, and that a gray clogs however it's been turned.
+Only tested: skew, blur, sampling, thresholds and toner spread; the overview; and that the measurements agree with the pictures. For that, generated tests count a picture's pieces with a counter of their own, for lone lines, sturdy rows, a hairline beside a rule, lines that cross, a line on a gray that turns to dots, pairs of rules with a gray between them or a third mark across them, marks that stop short of a table's side, and a gray's loose pieces. Others set a frail mark's fate beside copies of the page without it, on stock and adjusted machines. Within the limits above, they accept either answer. Others check that marks of different thickness fare the same in either order, that a copy which changes nothing breaks nothing, that no gray breaks when its black only grows, that a box's corners fill in without a merge, and that a gray clogs however it's been turned.
 
 Indexes and arithmetic are checked at run time.

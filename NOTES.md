@@ -1,7 +1,7 @@
 # Notes
 
 ## Open questions about the spec
-1. Should a hairline row that leaves only a few bumps on its table's side be listed as merged? Today it can be listed as faded or disappeared instead, since it passes for the edge of a box that it touches, where a frame of four lines would give a merge. Either way it's reported. Changing it would change those other findings, and a mark that has disappeared can't also merge.
+1. Should a gray whose black fades be mended by a tone under 50%? It then survives because it has no black to lose. The ticket's list of what hides damage doesn't rule that out, so today it's allowed.
 
 ## Rules that must always hold
 1. A mark is reported as broken only when its own surviving black forms more separate pieces than in the previous generation. A neighbor's swollen edge is never a piece of it, even if the two once touched.
@@ -17,6 +17,9 @@
 11. A row that fuses with a side of its table is reported, whether the frame is one box or four lines.
 12. Marks that meet only where they were drawn touching are never reported as merged, unless a gray clogs over what's on it.
 13. A gray is never reported as broken because black that's stuck to another mark has grown.
+14. The advice is true: when mended.txt is run with any of the seeds tried, every mark that was changed or called mended survives.
+15. A mend does no harm: no mark survives fewer tries than before, and no damage is hidden by drawing it.
+16. Asking for mends never changes the pictures, findings or summary of the page as drawn.
 
 ## Other rules
 - Names have to differ. A line's ends, a dot's center and the whole of a box or a gray area have to be on the page. A dot is at least 0.1 mm across, and a gray at least 5%.
@@ -42,7 +45,14 @@
 - Marks that were drawn touching merge in just two ways: a gray area that clogs merges with what's on it, and a mark that reaches inside a box merges with a side that it misses.
 - A mark reaches inside a box if it was drawn 0.025 mm or more into its opening. It can be of any kind, even another box, and each of two boxes can reach inside the other.
 - The rules on merges treat each side of such a box as a line, so the side at a gap's end is a third mark. The box's black belongs to the side that was drawn nearest to it.
+- A hairline row that leaves only bumps on its table's side may be listed as faded or disappeared, where a frame of four lines would give a merge.
 - A light gray merges with a side of its box only by black that's one of its pieces.
 - A fax can't print part of a pixel, so its spread is rounded to 0.05 mm.
 - The output folder is made if it's missing.
 - overview.svg links to the generations' SVG files, so it has to stay beside them.
+- The seeds of the tries go on from 0 after the largest seed.
+- A mark may move if it merged with an earlier one in any try of the page as drawn. A merge that only a new weight would cause doesn't let it move.
+- A new tone's average ink is measured on copies of the gray alone, over the part that clogging is judged by: what has stayed on the sheet, less a rim of up to 0.35 mm.
+- A mend also leaves each mark in a table missing the same sides of it, and doesn't take a gray that touches two or more marks across 50%, since its black joins them.
+- An open box stays open if a pixel of its inside is still less than half covered by its sides, and it isn't clogged in the original.
+- A moved coordinate is written with up to 12 decimal places.

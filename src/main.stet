@@ -2,32 +2,39 @@
 import cli
 import io
 import system
+import ./advice { listing }
 import ./description
 import ./generation { Generation, made_by }
 import ./machine { Machine }
+import ./mend { mend }
 import ./overview { overview }
 import ./page { Mark }
 import ./ppm { ppm }
 import ./report { Entry, summary }
 import ./svg { svg }
+import ./tries { TryCount, seeds_from }
 
 // Passes the page that FILE describes through its faxes and copiers, saves a picture of every
 // generation in FOLDER, and lists the marks that broke, merged or disappeared.
 data Options {
   file: cli.File,
   folder: cli.File,
-  ppm: Bool,      // also save each generation as a PPM picture
-  seed: u64 = 1,  // try another pattern of grain, and other positions of the sensors
+  ppm: Bool,        // also save each generation as a PPM picture
+  seed: u64 = 1,    // try another pattern of grain, and other positions of the sensors
+  mend: TryCount?,  // try N seeds, and save the page with its weak marks mended as mended.txt
 }
 
-Options is cli.Cli { file as "FILE", folder as "FOLDER" }
+Options is cli.Cli { file as "FILE", folder as "FOLDER", mend as "--mend N" }
 
 // Nothing is saved until the whole description has been read without a mistake.
 claim before run(plan, _) {
   last description.parse returned parsed and identical(parsed, plan)
 }
 
-claim never uses files except [files.read, run]
+// Mends are only sought once the page's own pictures and summary are out.
+claim before advise(_, _, _) { run returned _ }
+
+claim never uses files except [files.read, run, advise]
 
 // Saves a generation's pictures, prints its findings, and returns what the summary needs.
 fn publish(copied: Generation, machine: Machine?, marks: [Mark], options: Options) -> Entry {
@@ -133,6 +140,13 @@ fn run(plan: description.Description, options: Options) {
   io.write_stdout(summary(marks, is_hidden, entries))
 }
 
+// Saves the mended page, and prints what was done for each weak mark.
+fn advise(text: Str, count: TryCount, options: Options) {
+  mended = mend(text, seeds_from(options.seed, count))
+  save(options, "mended.txt", mended.text)
+  io.write_stdout(listing(mended.advice, count))
+}
+
 fn main() -> u8 {
   // Once the description has been read, an exit code of 0 means that the whole run succeeded.
   claim result != 0 or io.read_text never called or run returned _
@@ -144,5 +158,9 @@ fn main() -> u8 {
   }
 
   run(plan, options) catch e { return io.report(3, "copy-of-a-copy: {e}") }
+  if options.mend is some(count) {
+    advise(text, count, options) catch e { return io.report(3, "copy-of-a-copy: {e}") }
+  }
+
   0
 }

@@ -691,3 +691,77 @@ test "marks on the edges get through the most extreme machines" (steps: [(Model,
     expect ran.stdout.contains("  sliver  not visible in the original\n")
   })
 }
+
+test "--mend takes a count from 1 to 100" with scenarios {
+  with_page(small_page, () => {
+    ran = run_command("page.txt out --mend {each("0", "101", "-1", "2.5", "many", "")}")
+    expect ran.exit_code == 2 and ran.stdout == "" and ran.stderr.contains("mend")
+    expect read_file_bytes("out/generation-00.svg") is none
+  })
+}
+
+test "a page with nothing to mend is saved as it was" with scenarios {
+  page = "\u{feff}page 2 2  # small\r\n\r\ndot a at 1 1 size 1.0\r\ncopier office"
+  with_page(page, () => {
+    ran = run_command("page.txt out --mend {each(1, 100)} --seed {u64.max_value()}")
+    expect ran.exit_code == 0
+    expect ran.stdout.ends_with("Summary\n  a  survived\n\nMends\n  nothing to mend\n")
+    expect saved("out/mended.txt") == page.bytes
+  })
+}
+
+test "asking for mends changes nothing else that's printed or saved" (models: [Model; 2], seed: u8)
+    with scenarios {
+  with_page(small_page + machine_lines(models), () => {
+    plain = run_command("page.txt plain --ppm --seed {seed}")
+    asked = run_command("page.txt asked --ppm --seed {seed} --mend 2")
+    expect plain.exit_code == 0 and asked.exit_code == 0
+    expect asked.stdout.starts_with(plain.stdout + "\nMends\n")
+    expect saved("plain/overview.svg") == saved("asked/overview.svg")
+    for name in ["00.svg", "01.svg", "02.svg", "00.ppm", "01.ppm", "02.ppm"] {
+      expect saved("plain/generation-{name}") == saved("asked/generation-{name}")
+    }
+
+    expect read_file_bytes("plain/mended.txt") is none
+  })
+}
+
+test "marks that can't be mended are listed, and a hidden one isn't" with scenarios {
+  page = """
+    page 34 10
+    box tick at 3 3 size 0.6 0.6 width 0.2
+    gray tint at 10 3 size 9 4 tone 10
+    gray bar at 25 3 size 6 4 tone 100
+    dot under at 28 5 size 0.5
+    fax standard
+    copier dark times 2
+
+    """
+  with_page(page, () => {
+    expect run_command("page.txt out --mend 3") == CommandResult {
+      stdout: """
+        Generation 0: the original
+        Generation 1: fax standard
+          tick clogged shut
+          tint disappeared
+        Generation 2: copier dark
+          no new damage
+        Generation 3: copier dark
+          no new damage
+
+        Summary
+          tick   clogged in 1
+          tint   disappeared in 1
+          bar    survived
+          under  not visible in the original
+
+        Mends
+          tick  survived 0 of 3, no mend found
+          tint  survived 0 of 3, no mend found
+
+        """,
+    }
+
+    expect saved("out/mended.txt") == page.bytes
+  })
+}

@@ -7,7 +7,7 @@ import ./sheet { Side, max_side_mm, pixels_per_mm }
 import ./words { Mistake, Words }
 
 const max_mm = F64(max_side_mm)
-const default_stroke_mm = 0.25
+pub const default_stroke_mm = 0.25
 
 // Lengths are rounded on their way to binary, so a sum or a difference may be off by this much.
 const rounding_mm = 1e-9

@@ -2,15 +2,12 @@
 import ./machine { Device, Machine, Model }
 import ./page { Kind, Mark, Page }
 import ./scanner { Dpi }
-import ./shape { Point, Rect, Shape, pixel_mm }
+import ./shape { Point, Rect, Shape, pixel_mm, rounding_mm }
 import ./sheet { Side, max_side_mm, pixels_per_mm }
 import ./words { Mistake, Words }
 
 const max_mm = F64(max_side_mm)
 pub const default_stroke_mm = 0.25
-
-// Lengths are rounded on their way to binary, so a sum or a difference may be off by this much.
-const rounding_mm = 1e-9
 
 table Paper | width: F64 | height: F64 {
   a3        | 297.0      | 420.0

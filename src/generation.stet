@@ -19,7 +19,7 @@ pub type Generation {
   pub readonly skew: F64,  // in degrees, since the original
   pub readonly survey: Survey,
   pub readonly findings: List<Finding>,  // what this generation's machine did
-  layout: Frozen<Layout>,
+  pub readonly layout: Frozen<Layout>,
   tables: Frozen<Tables?>,
   owners: Owners,
   wear: Wear,

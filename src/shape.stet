@@ -3,6 +3,9 @@ import ./sheet { pixels_per_mm }
 
 pub const pixel_mm = 1.0 / F64(pixels_per_mm)
 
+// Lengths are rounded on their way to binary, so a sum or a difference may be off by this much.
+pub const rounding_mm = 1e-9
+
 pub data Point { x: F64, y: F64 }
 pub data Rect { left: F64, top: F64, right: F64, bottom: F64 }
 

@@ -44,7 +44,7 @@ pub fn Tables.find(layout: Layout) -> Tables? {
 
 // Returns each mark that touches a box and reaches inside it, with the index of each side it
 // misses.
-fn gaps_in(box: Placed, layout: Layout) -> List<(Int, Int)> {
+pub fn gaps_in(box: Placed, layout: Layout) -> List<(Int, Int)> {
   if box.mark.kind != :box { return [] }
   opening = box.opening() else return []
 

@@ -1,0 +1,58 @@
+// What a mend has to leave as it was in the original, so that it can't hide damage by drawing it.
+import ./generation { Generation }
+import ./layout { Placed }
+import ./shape { Point, Rect, pixel_at, pixel_center, rounding_mm }
+import ./tables { gaps_in }
+
+type Tie =
+  | touches(Int)
+  | joined(Int)                                 // Black joins it to that mark, touching or not.
+  | gap(table_box: Int, inner: Int, side: Int)  // It's one of these two, and they have this gap.
+  | bridges                                     // It's a gray whose black joins the marks on it.
+
+// One mark in the original. `opening` is the part that can still clog.
+pub type Drawn { is_visible: Bool, ties: Set<Tie>, opening: Rect? }
+
+pub fn drawing_of(original: Generation) -> List<Drawn> {
+  var drawing = List.filled_by(original.layout.marks.size, index => {
+    (placed, condition) = (original.layout.marks[index], original.survey.conditions[index])
+    var ties = Set.of(placed.touching.map(other => Tie.touches(other)))
+    if placed.mark.kind == :gray and condition.pieces > 0 and ties.size > 1 { ties.add(:bridges) }
+    opening = if condition.is_clogged { none } else { true_opening(placed) }
+    Drawn { is_visible: condition.is_visible, ties, opening }
+  })
+
+  for contact in original.survey.contacts {
+    drawing[contact.first].ties.add(:joined(contact.second))
+    drawing[contact.second].ties.add(:joined(contact.first))
+  }
+
+  for index, placed in original.layout.marks {
+    for (inner, side) in gaps_in(placed, original.layout) {
+      for mark in [index, inner] { drawing[mark].ties.add(:gap(index, inner, side)) }
+    }
+  }
+
+  drawing
+}
+
+fn true_opening(placed: Placed) -> Rect? {
+  opening = try placed.opening()
+  if opening.shorter_side() > rounding_mm { opening } else { none }
+}
+
+pub fn Drawn.is_true_to(self, before: Drawn) -> Bool {
+  @is_visible == before.is_visible and @ties == before.ties and @is_as_open_as(before)
+}
+
+// An opening that's narrower than a pixel can print solid, and would then never be said to clog.
+fn Drawn.is_as_open_as(self, before: Drawn) -> Bool {
+  if before.opening is none or @opening == before.opening { return true }
+  opening = @opening else return false
+  middle = Point {
+    x: (opening.left + opening.right) / 2.0,
+    y: (opening.top + opening.bottom) / 2.0,
+  }
+
+  opening.distance(pixel_center(pixel_at(middle.x), pixel_at(middle.y))) < -rounding_mm
+}

@@ -366,12 +366,55 @@ fn Scene.is_on_third_mark(
 
 // `turns` are those of every copy so far.
 fn Scene.is_clogged(self, placed: Placed, turns: [Turn]) -> Bool {
-  opening = placed.opening() else return false
+  (top, spans) = @judged_rows(placed, turns) else return false
+
+  // This is how much ink may be missing. Most openings use it up in their first few rows.
+  var allowance = (1.0 - solid_share) * 255.0 * F64(area_of(spans))
+  for row, (start, end) in spans {
+    for x in start..end { allowance -= F64(black - @ink_from(x, top + row)) }
+    if allowance < 0.0 { return false }
+  }
+
+  true
+}
+
+// Returns the share of ink on the part of a mark that can clog, if it has one.
+pub fn ink_share(
+  layout: Layout,
+  sheet: Sheet,
+  owners: Owners,
+  turn: Turn,
+  wear: Wear,
+  mark: Int,
+) -> F64? {
+  scene = Scene { layout, sheet, owners, turn }
+  turns = wear.skews.map(skew => Turn(sheet.width, sheet.height, skew))
+  (top, spans) = try scene.judged_rows(layout.marks[mark], turns)
+  var ink = 0
+  for row, (start, end) in spans {
+    for x in start..end { ink += scene.ink_from(x, top + row) }
+  }
+
+  F64(ink) / F64(255 * area_of(spans))
+}
+
+// Returns the ink at the place that a pixel of the original has been turned to.
+fn Scene.ink_from(self, x: Int, y: Int) -> u8 {
+  point = @turn.apply(pixel_center(x, y))
+  @sheet.at(pixel_at(point.x), pixel_at(point.y))
+}
+
+fn area_of(spans: [(Int, Int)]) -> Int { spans.sum(((start, end)) => end - start) }
+
+// Returns the original's pixels in the mark's opening, if there are any: their top row, and the
+// start and end of each row.
+fn Scene.judged_rows(self, placed: Placed, turns: [Turn]) -> (Int, List<(Int, Int)>)? {
+  opening = try placed.opening()
   (left, right) =
     (pixel_at(opening.left + pixel_mm / 2.0), pixel_at(opening.right - pixel_mm / 2.0))
   (top, bottom) =
     (pixel_at(opening.top + pixel_mm / 2.0), pixel_at(opening.bottom - pixel_mm / 2.0))
-  if left > right or top > bottom { return false }
+  if left > right or top > bottom { return none }
 
   // A gray is judged by what has stayed on the sheet, less the same rim along the cut.
   rim = opening.left - placed.mark.shape.bounds().left
@@ -380,21 +423,7 @@ fn Scene.is_clogged(self, placed: Placed, turns: [Turn]) -> Bool {
     @kept_span(left, right + 1, top + row, turns, rim)
   })
 
-  area = spans.sum(((start, end)) => end - start)
-  if area == 0 { return false }
-
-  // This is how much ink may be missing. Most openings use it up in their first few rows.
-  var allowance = (1.0 - solid_share) * 255.0 * F64(area)
-  for row, (start, end) in spans {
-    for x in start..end {
-      point = @turn.apply(pixel_center(x, top + row))
-      allowance -= F64(black - @sheet.at(pixel_at(point.x), pixel_at(point.y)))
-    }
-
-    if allowance < 0.0 { return false }
-  }
-
-  true
+  if area_of(spans) == 0 { none } else { (top, spans) }
 }
 
 // Trims a span of one of the original's rows to the pixels that stayed `margin` millimeters inside

@@ -55,6 +55,22 @@ pub fn Shape.bounds(self) -> Rect {
   }
 }
 
+// Moves every edge outward. A frame's inner edges move too.
+pub fn Shape.grown(self, margin: F64) -> Shape {
+  match self {
+    :stroke(from, to, width) => {
+      share = margin / from.distance(to)
+      (dx, dy) = ((to.x - from.x) * share, (to.y - from.y) * share)
+      (start, end) =
+        (Point { x: from.x - dx, y: from.y - dy }, Point { x: to.x + dx, y: to.y + dy })
+      :stroke(start, end, width + 2.0 * margin)
+    }
+    :frame(outside, width) => :frame(outside.grown(margin), width + 2.0 * margin)
+    :disc(center, diameter) => :disc(center, diameter + 2.0 * margin)
+    :area(rect) => :area(rect.grown(margin))
+  }
+}
+
 pub fn Shape.thickness(self) -> F64 {
   match self {
     :stroke(_, _, width) | :frame(_, width) | :disc(_, width) => width

@@ -30,6 +30,9 @@ pub fn Wear.after(self, machine: Machine) -> Wear {
 // and toner spreads it by a pixel.
 pub fn Wear.blur_pixels(self) -> Int { pixel_at(1.8 * @blur + pixel_mm) }
 
+// How far from where it was drawn an edge's ink can lie, ragged and blurred, in millimeters.
+pub fn Wear.reach(self) -> F64 { @swell + fringe_mm + F64(@blur_pixels()) * pixel_mm }
+
 // Says whether the edge alone would leave this share of its ink, so many pixels out. `swollen` of
 // them hold at least half of its ink, and `blurred` hold less.
 pub fn Wear.accounts_for(self, swollen: Int, blurred: Int, share: F64) -> Bool {

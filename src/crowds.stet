@@ -1,0 +1,22 @@
+// Finds the marks that are close enough for a change in one to matter to another.
+import ./description { Description }
+import ./layout { Layout }
+import ./page { Mark }
+import ./wear { Wear }
+
+// Returns the marks that crowd each mark. `leeways` says how far a change can take each mark's
+// edges, in millimeters.
+pub fn crowds(plan: Description, leeways: [F64]) -> List<Set<Int>> {
+  var wear = Wear {}, reach = 0.0
+  for machine in plan.machines {
+    wear = wear.after(machine)
+    reach = max(reach, wear.reach())
+  }
+
+  grown = List.filled_by(leeways.size, index => {
+    mark = plan.page.marks[index]
+    Mark { ..mark, shape: mark.shape.grown(reach + leeways[index]) }
+  })
+
+  Layout.of(grown, List.filled(grown.size, 0)).marks.map(placed => placed.touching)
+}

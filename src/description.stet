@@ -20,7 +20,8 @@ table Paper | width: F64 | height: F64 {
 type Setting = skew | blur | dpi | threshold | softness | grain | spread | times
 type Times = Int where 1 <= it <= 1000
 
-pub data Description { page: Page, machines: List<Machine> = [] }
+// `mark_lines` says which line each mark is on, counting from 0.
+pub data Description { page: Page, machines: List<Machine> = [], mark_lines: List<Int> = [] }
 
 pub fn parse(text: Str) -> Description {
   var found: Description? = none, names = Set<Text>()
@@ -36,6 +37,7 @@ pub fn parse(text: Str) -> Description {
         if names.has(mark.name) { fail words.mistake("another mark is named \"{mark.name}\"") }
         names.add(mark.name)
         description.page.marks.push(mark)
+        description.mark_lines.push(index)
       }
     } else {
       found = Description { page: read_page(edit words) }
@@ -45,6 +47,18 @@ pub fn parse(text: Str) -> Description {
   }
 
   found else fail Mistake { line_number: 1, message: "expected \"page\", but the file is empty" }
+}
+
+// Reads one mark's line for this page. Returns none if it has a mistake.
+pub fn parse_mark(line: Str, page: Page) -> Mark? {
+  {
+    var words = Words(line, 1)
+    mark = read_mark(edit words, page)
+    words.finish()
+    mark
+  } catch _ {
+    none
+  }
 }
 
 fn read_page(edit words: Words) -> Page {

@@ -11,7 +11,7 @@ type Tie =
   | bridges                                     // It's a gray whose black joins the marks on it.
 
 // One mark in the original. `opening` is the part that can still clog.
-pub type Drawn { is_visible: Bool, ties: Set<Tie>, opening: Rect? }
+pub type Drawn { pub readonly is_visible: Bool, ties: Set<Tie>, opening: Rect? }
 
 pub fn drawing_of(original: Generation) -> List<Drawn> {
   var drawing = List.filled_by(original.layout.marks.size, index => {

@@ -1,0 +1,90 @@
+// The page as it was drawn and as it has been mended so far. A change is only adopted after every
+// try has been run on the description that has it, so a search can propose anything.
+import ./change { Change }
+import ./description { Description }
+import ./drawing { Drawn, drawing_of }
+import ./generation { Generation }
+import ./page { Mark }
+import ./tries { scores }
+import ./wording { reworded }
+
+// A description, and how its marks fare.
+pub type Draft {
+  pub readonly text: Text,
+  pub readonly plan: Description,
+  pub readonly drawing: List<Drawn>,
+  pub readonly scores: List<Int>,
+}
+
+fn Draft.of(text: Str, seeds: [u64]) -> Draft {
+  plan = description.parse(text) catch _ { panic("each of its lines has been read before") }
+  original = Generation.original(plan.page)
+  Draft {
+    text,
+    plan,
+    drawing: drawing_of(original),
+    scores: scores(original, plan.machines, seeds),
+  }
+}
+
+pub type Drafts {
+  pub readonly seeds: List<u64>,
+  pub readonly first: Draft,
+  pub readonly latest: Draft,
+  pub readonly changes: Map<Int, Change>,
+  lines: List<Text>,  // the first draft's
+}
+
+pub fn Drafts.new(text: Str, seeds: [u64]) -> Drafts {
+  first = Draft.of(text, seeds)
+  Drafts {
+    seeds,
+    first,
+    latest: first,
+    changes: Map(),
+    lines: text.split('\n').map(line => copy line),
+  }
+}
+
+// Returns the line that describes a mark, as it was drawn.
+pub fn Drafts.line_of(self, mark: Int) -> Str { @lines[@first.plan.mark_lines[mark]] }
+
+// Returns the mark that a change makes, unless a description would refuse it.
+pub fn Drafts.changed(self, mark: Int, change: Change) -> Mark? {
+  description.parse_mark(@changed_line(mark, change), @first.plan.page)
+}
+
+fn Drafts.changed_line(self, mark: Int, change: Change) -> Text {
+  reworded(@line_of(mark), @first.plan.page.marks[mark].kind, change)
+}
+
+pub fn Drafts.is_weak(self, mark: Int) -> Bool {
+  @first.drawing[mark].is_visible and @first.scores[mark] < @seeds.size
+}
+
+pub fn Drafts.now_survives(self, mark: Int) -> Bool { @latest.scores[mark] == @seeds.size }
+
+// Makes these changes as well, or else returns the marks that they would wrong.
+pub fn Drafts.adopt(edit self, proposed: [(Int, Change)]) -> List<Int> {
+  var changes = copy @changes, lines = copy @lines
+  for (mark, change) in proposed { changes[mark] = change }
+  for mark, change in changes {
+    lines[@first.plan.mark_lines[mark]] = @changed_line(mark, change)
+  }
+
+  next = Draft.of(lines.join("\n"), @seeds)
+  wronged = List.filled_by(next.scores.size, mark => mark).filter(mark => not @is_fair(next, mark))
+  if wronged.is_empty() {
+    @latest = next
+    @changes = changes
+  }
+
+  wronged
+}
+
+fn Drafts.is_fair(self, next: Draft, mark: Int) -> Bool {
+  is_same = next.plan.page.marks[mark] == @first.plan.page.marks[mark]
+  (is_same or (@is_weak(mark) and next.scores[mark] == @seeds.size))
+    and next.scores[mark] >= @latest.scores[mark]
+    and next.drawing[mark].is_true_to(@first.drawing[mark])
+}

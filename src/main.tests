@@ -765,3 +765,147 @@ test "marks that can't be mended are listed, and a hidden one isn't" with scenar
     expect saved("out/mended.txt") == page.bytes
   })
 }
+
+test "each weak mark gets the nearest weight that works, and the mended page survives"
+    with scenarios {
+  page = """
+    page 40 14
+    line "sign here" from 3 10 to 37 10 width 0.12  # too fine?
+    box tick at 3 3 size 1.2 1.2 width 0.35
+    dot stop at 12 4 size 0.2
+    dot bullet at 20 4 size 1.5
+    copier office
+    fax standard
+    copier dark times 4
+
+    """
+  with_page(page, () => {
+    expect run_command("page.txt out --mend 5") == CommandResult {
+      stdout: """
+        Generation 0: the original
+        Generation 1: copier office
+          no new damage
+        Generation 2: fax standard
+          sign here disappeared
+          stop disappeared
+        Generation 3: copier dark
+          no new damage
+        Generation 4: copier dark
+          no new damage
+        Generation 5: copier dark
+          tick clogged shut
+        Generation 6: copier dark
+          no new damage
+
+        Summary
+          sign here  disappeared in 2
+          tick       clogged in 5
+          stop       disappeared in 2
+          bullet     survived
+
+        Mends
+          sign here  survived 2 of 5, width 0.12 to 0.3
+          tick       survived 0 of 5, width 0.35 to 0.2
+          stop       survived 0 of 5, size 0.2 to 0.3
+
+        """,
+    }
+
+    expect saved("out/mended.txt")
+      == page.replace("0.12", "0.3").replace("0.35", "0.2").replace("size 0.2", "size 0.3").bytes
+    expect run_command("out/mended.txt again --mend 5") == CommandResult {
+      stdout: """
+        Generation 0: the original
+        Generation 1: copier office
+          no new damage
+        Generation 2: fax standard
+          no new damage
+        Generation 3: copier dark
+          no new damage
+        Generation 4: copier dark
+          no new damage
+        Generation 5: copier dark
+          no new damage
+        Generation 6: copier dark
+          no new damage
+
+        Summary
+          sign here  survived
+          tick       survived
+          stop       survived
+          bullet     survived
+
+        Mends
+          nothing to mend
+
+        """,
+    }
+  })
+}
+
+test "a line that survived by luck is mended, and gains the width that it left out" with scenarios {
+  page = """
+    page 40 8
+    line rule from 3 4 to 37 4  # the usual width
+    copier worn
+    fax standard
+    copier light
+
+    """
+  with_page(page, () => {
+    expect run_command("page.txt out --mend 6 --seed 11") == CommandResult {
+      stdout: """
+        Generation 0: the original
+        Generation 1: copier worn
+          no new damage
+        Generation 2: fax standard
+          no new damage
+        Generation 3: copier light
+          no new damage
+
+        Summary
+          rule  survived
+
+        Mends
+          rule  survived 4 of 6, width 0.25 to 0.3
+
+        """,
+    }
+
+    expect saved("out/mended.txt") == page.replace("37 4 ", "37 4 width 0.3 ").bytes
+  })
+}
+
+test "a gray gets the nearest tone that leaves it shaded" with scenarios {
+  page = """
+    page 30 12
+    gray pale at 3 3 size 9 6 tone 10
+    gray deep at 18 3 size 9 6 tone 90
+    copier office times 2
+
+    """
+  with_page(page, () => {
+    expect run_command("page.txt out --mend 3") == CommandResult {
+      stdout: """
+        Generation 0: the original
+        Generation 1: copier office
+          pale disappeared
+          deep clogged to solid black
+        Generation 2: copier office
+          no new damage
+
+        Summary
+          pale  disappeared in 1
+          deep  clogged in 1
+
+        Mends
+          pale  survived 0 of 3, tone 10 to 25
+          deep  survived 0 of 3, tone 90 to 70
+
+        """,
+    }
+
+    expect saved("out/mended.txt")
+      == page.replace("tone 10", "tone 25").replace("tone 90", "tone 70").bytes
+  })
+}

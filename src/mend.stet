@@ -1,18 +1,120 @@
-// Finds the weak marks of a page.
-import ./advice { Advice }
+// Searches for the least changes with which a page's weak marks survive. The marks take turns, from
+// the end of the file, and those that don't crowd each other share a turn.
+import ./advice { Advice, Remedy }
+import ./change { Change, weights_near }
+import ./crowds { crowds }
 import ./drafts { Drafts }
+import ./page { Kind }
+import ./race { Choice, Runner, race }
+import ./wording { weight_in }
 
 // The mended description, and a piece of advice for each weak mark, in file order.
 pub data Mended { text: Text, advice: List<Advice> }
 
 pub fn mend(text: Str, seeds: [u64]) -> Mended {
-  drafts = Drafts(text, seeds)
+  var drafts = Drafts(text, seeds)
+  search(edit drafts)
+
   var advice = List<Advice>()
   for index, mark in drafts.first.plan.page.marks {
-    if drafts.is_weak(index) {
-      advice.push(Advice { mark, survived: drafts.first.scores[index] })
-    }
+    if not drafts.is_weak(index) { continue }
+    advice.push(Advice {
+      mark,
+      weight: own_weight(drafts, index),
+      survived: drafts.first.scores[index],
+      remedy: remedy(drafts, index),
+    })
   }
 
   Mended { text: drafts.latest.text, advice }
+}
+
+fn remedy(drafts: Drafts, mark: Int) -> Remedy {
+  if not drafts.now_survives(mark) { return :not_found }
+  if drafts.changes.get(mark) is some(change) { :changed(change) } else { :other_changes }
+}
+
+fn kind_of(drafts: Drafts, mark: Int) -> Kind { drafts.first.plan.page.marks[mark].kind }
+
+fn own_weight(drafts: Drafts, mark: Int) -> F64 {
+  weight_in(drafts.line_of(mark), kind_of(drafts, mark))
+}
+
+fn search(edit drafts: Drafts) {
+  marks = List.filled_by(drafts.first.scores.size, mark => mark)
+  var waiting = marks.filter(mark => drafts.is_weak(mark)).reversed()
+  if waiting.is_empty() { return }
+
+  crowding = crowds(drafts.first.plan, marks.map(mark => leeway(drafts, mark)))
+  while not waiting.is_empty() {
+    turn = next_turn(waiting, crowding)
+    var runners = turn.map(mark => Runner { index: mark, choices: choices(drafts, mark) })
+    while not runners.is_empty() {
+      race(drafts.latest.plan, drafts.seeds, edit runners)
+      settle(edit drafts, crowding, edit runners)
+    }
+
+    waiting.retain(mark => not turn.has(mark) and not drafts.now_survives(mark))
+  }
+}
+
+// How far a change can take the mark's edges, in millimeters.
+fn leeway(drafts: Drafts, mark: Int) -> F64 {
+  if drafts.is_weak(mark) { weight_leeway(kind_of(drafts, mark)) } else { 0.0 }
+}
+
+// A box grows only inward, and a line or a dot by half as much on each side.
+table weight_leeway(kind: Kind) -> F64 {
+  :box          => 0.5
+  :line or :dot => 0.25
+  :gray         => 0.0
+}
+
+fn next_turn(waiting: [Int], crowding: [Set<Int>]) -> Set<Int> {
+  var turn = Set<Int>()
+  for mark in waiting {
+    if not crowding[mark].any(other => turn.has(other)) { turn.add(mark) }
+  }
+
+  turn
+}
+
+fn choices(drafts: Drafts, mark: Int) -> List<Choice> {
+  weights_near(kind_of(drafts, mark), own_weight(drafts, mark))
+    .map(weight => Change { weight })
+    .filter_map(change => Choice { change, mark: try drafts.changed(mark, change) })
+}
+
+// Adopts the runners' first choices, apart from those that wrong another mark. It leaves the
+// runners that have to race again.
+fn settle(edit drafts: Drafts, crowding: [Set<Int>], edit runners: List<Runner>) {
+  var proposed = Map.of(runners, runner => (runner.index, runner.choices[0].change))
+  var refused = Set<Int>()
+  while not proposed.is_empty() {
+    wronged = drafts.adopt(proposed.map((mark, change) => (mark, change)))
+    if wronged.is_empty() { break }
+
+    // Where several could be to blame, half of them wait. The first in the file never does, so
+    // some choice is always adopted or refused.
+    var withdrawn = Set<Int>()
+    for mark in wronged {
+      suspects = suspects_in(proposed, mark, crowding[mark]).sorted()
+      if suspects is [only] { refused.add(only) }
+      withdrawn.extend(suspects[suspects.size / 2..])
+    }
+
+    proposed.retain((mark, _) => not withdrawn.has(mark))
+  }
+
+  runners.retain(runner => not drafts.now_survives(runner.index))
+  for edit runner in runners {
+    if refused.has(runner.index) { _ = runner.choices.remove(0) }
+  }
+}
+
+// Returns the marks whose changes may have wronged this one.
+fn suspects_in(proposed: Map<Int, Change>, wronged: Int, crowd: Set<Int>) -> List<Int> {
+  if proposed.has(wronged) { return [wronged] }
+  near = crowd.keys().filter(other => proposed.has(other))
+  if near.is_empty() { proposed.keys() } else { near }
 }

@@ -18,6 +18,7 @@ fn Advice.remedy_text(self) -> Text {
         parts.push("{weight_name(@mark.kind)} {@weight} to {weight}")
       }
 
+      if change.move is some(move) { parts.push("moved {move.direction} {move.mm}") }
       parts.join(", ")
     }
   }

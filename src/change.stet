@@ -3,6 +3,9 @@ import ./page { Kind }
 
 // Lengths change in steps of 0.05 mm.
 const steps_per_mm = 20
+const max_move_steps = 20
+
+pub const max_move_mm = F64(max_move_steps) / F64(steps_per_mm)
 
 pub table Direction | dx: Int | dy: Int {
   down              | 0       | 1
@@ -39,9 +42,9 @@ pub fn weights_near(kind: Kind, own: F64) -> List<F64> {
   weights.map(weight => F64(weight) / F64(unit))
 }
 
-// Returns the moves of up to 1 mm, shortest first.
+// Returns every move, shortest first.
 pub fn moves() -> List<Move> {
-  lengths = List.filled_by(steps_per_mm, index => F64(index + 1) / F64(steps_per_mm))
+  lengths = List.filled_by(max_move_steps, index => F64(index + 1) / F64(steps_per_mm))
   lengths.flat_map(mm => Direction.all.map(direction => Move { direction, mm }))
 }
 

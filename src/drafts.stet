@@ -5,7 +5,7 @@ import ./description { Description }
 import ./drawing { Drawn, drawing_of }
 import ./generation { Generation }
 import ./page { Mark }
-import ./tries { scores }
+import ./tries { Score, scores }
 import ./wording { reworded }
 
 // A description, and how its marks fare.
@@ -13,7 +13,7 @@ pub type Draft {
   pub readonly text: Text,
   pub readonly plan: Description,
   pub readonly drawing: List<Drawn>,
-  pub readonly scores: List<Int>,
+  pub readonly scores: List<Score>,
 }
 
 fn Draft.of(text: Str, seeds: [u64]) -> Draft {
@@ -59,10 +59,15 @@ fn Drafts.changed_line(self, mark: Int, change: Change) -> Text {
 }
 
 pub fn Drafts.is_weak(self, mark: Int) -> Bool {
-  @first.drawing[mark].is_visible and @first.scores[mark] < @seeds.size
+  @first.drawing[mark].is_visible and @first.scores[mark].survived < @seeds.size
 }
 
-pub fn Drafts.now_survives(self, mark: Int) -> Bool { @latest.scores[mark] == @seeds.size }
+// Of two marks that merged as they were drawn, the later may move.
+pub fn Drafts.may_move(self, mark: Int) -> Bool {
+  @first.scores[mark].merged_with.any(other => other < mark)
+}
+
+pub fn Drafts.now_survives(self, mark: Int) -> Bool { @latest.scores[mark].survived == @seeds.size }
 
 // Makes these changes as well, or else returns the marks that they would wrong.
 pub fn Drafts.adopt(edit self, proposed: [(Int, Change)]) -> List<Int> {
@@ -84,7 +89,7 @@ pub fn Drafts.adopt(edit self, proposed: [(Int, Change)]) -> List<Int> {
 
 fn Drafts.is_fair(self, next: Draft, mark: Int) -> Bool {
   is_same = next.plan.page.marks[mark] == @first.plan.page.marks[mark]
-  (is_same or (@is_weak(mark) and next.scores[mark] == @seeds.size))
-    and next.scores[mark] >= @latest.scores[mark]
+  (is_same or (@is_weak(mark) and next.scores[mark].survived == @seeds.size))
+    and next.scores[mark].survived >= @latest.scores[mark].survived
     and next.drawing[mark].is_true_to(@first.drawing[mark])
 }

@@ -12,9 +12,9 @@ fn width(mark: Int, mm: F64) -> (Int, Change) { (mark, Change { weight: mm }) }
 
 test "changes that work are adopted, and add up" {
   var drafts = Drafts(card, [1, 2])
-  expect drafts.first.scores == [0, 2, 0]
+  expect drafts.first.scores.map(score => score.survived) == [0, 2, 0]
   expect drafts.adopt([width(0, 0.2)]) == [] and drafts.adopt([width(2, 0.15)]) == []
-  expect drafts.latest.scores == [2, 2, 2]
+  expect drafts.latest.scores.map(score => score.survived) == [2, 2, 2]
   expect drafts.latest.text == card.replace("0.05", "0.2").replace("0.3", "0.15")
 }
 

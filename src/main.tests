@@ -909,3 +909,72 @@ test "a gray gets the nearest tone that leaves it shaded" with scenarios {
       == page.replace("tone 10", "tone 25").replace("tone 90", "tone 70").bytes
   })
 }
+
+test "the later of two rules that merge moves away" with scenarios {
+  page = """
+    page 24 10
+    line upper from 3 4 to 21 4 width 0.5
+    line lower from 3 4.75 to 21 4.75 width 0.5
+    copier dark times 3
+
+    """
+  with_page(page, () => {
+    expect run_command("page.txt out --mend 5") == CommandResult {
+      stdout: """
+        Generation 0: the original
+        Generation 1: copier dark
+          no new damage
+        Generation 2: copier dark
+          upper merged with lower, near (3.1, 4.4)
+        Generation 3: copier dark
+          no new damage
+
+        Summary
+          upper  merged in 2
+          lower  merged in 2
+
+        Mends
+          upper  survived 0 of 5, mended by other changes
+          lower  survived 0 of 5, moved down 0.25
+
+        """,
+    }
+
+    expect saved("out/mended.txt") == page.replace("4.75", "5").bytes
+  })
+}
+
+test "the later of two boxes that merge moves, whichever side it's on" with scenarios {
+  page = """
+    page 20 10
+    box month at 9.2 3 size 4 4 width 0.5
+    box day at 5 3 size 4 4 width 0.5
+    fax fine
+    copier dark times 2
+
+    """
+  with_page(page, () => {
+    expect run_command("page.txt out --mend 3") == CommandResult {
+      stdout: """
+        Generation 0: the original
+        Generation 1: fax fine
+          no new damage
+        Generation 2: copier dark
+          no new damage
+        Generation 3: copier dark
+          month merged with day, near (9.1, 3.1)
+
+        Summary
+          month  merged in 3
+          day    merged in 3
+
+        Mends
+          month  survived 0 of 3, mended by other changes
+          day    survived 0 of 3, moved left 0.3
+
+        """,
+    }
+
+    expect saved("out/mended.txt") == page.replace("at 5 3", "at 4.7 3").bytes
+  })
+}

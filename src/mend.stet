@@ -1,7 +1,7 @@
 // Searches for the least changes with which a page's weak marks survive. The marks take turns, from
 // the end of the file, and those that don't crowd each other share a turn.
 import ./advice { Advice, Remedy }
-import ./change { Change, weights_near }
+import ./change { Change, max_move_mm, moves, weights_near }
 import ./crowds { crowds }
 import ./drafts { Drafts }
 import ./page { Kind }
@@ -21,7 +21,7 @@ pub fn mend(text: Str, seeds: [u64]) -> Mended {
     advice.push(Advice {
       mark,
       weight: own_weight(drafts, index),
-      survived: drafts.first.scores[index],
+      survived: drafts.first.scores[index].survived,
       remedy: remedy(drafts, index),
     })
   }
@@ -47,8 +47,8 @@ fn search(edit drafts: Drafts) {
 
   crowding = crowds(drafts.first.plan, marks.map(mark => leeway(drafts, mark)))
   while not waiting.is_empty() {
-    turn = next_turn(waiting, crowding)
-    var runners = turn.map(mark => Runner { index: mark, choices: choices(drafts, mark) })
+    turn = next_turn(drafts, waiting, crowding)
+    var runners = turn.map(mark => runner_for(drafts, mark, changes_for(drafts, mark)))
     while not runners.is_empty() {
       race(drafts.latest.plan, drafts.seeds, edit runners)
       settle(edit drafts, crowding, edit runners)
@@ -60,7 +60,8 @@ fn search(edit drafts: Drafts) {
 
 // How far a change can take the mark's edges, in millimeters.
 fn leeway(drafts: Drafts, mark: Int) -> F64 {
-  if drafts.is_weak(mark) { weight_leeway(kind_of(drafts, mark)) } else { 0.0 }
+  if not drafts.is_weak(mark) { return 0.0 }
+  weight_leeway(kind_of(drafts, mark)) + if drafts.may_move(mark) { max_move_mm } else { 0.0 }
 }
 
 // A box grows only inward, and a line or a dot by half as much on each side.
@@ -70,19 +71,30 @@ table weight_leeway(kind: Kind) -> F64 {
   :gray         => 0.0
 }
 
-fn next_turn(waiting: [Int], crowding: [Set<Int>]) -> Set<Int> {
+fn next_turn(drafts: Drafts, waiting: [Int], crowding: [Set<Int>]) -> Set<Int> {
   var turn = Set<Int>()
+  is_waiting = Set.of(waiting)
   for mark in waiting {
-    if not crowding[mark].any(other => turn.has(other)) { turn.add(mark) }
+    // A mark that can't move keeps its weight until those that it merged with have tried moving.
+    defers = not drafts.may_move(mark)
+      and drafts.first.scores[mark].merged_with.any(other => is_waiting.has(other))
+    if not defers and not crowding[mark].any(other => turn.has(other)) { turn.add(mark) }
   }
 
   turn
 }
 
-fn choices(drafts: Drafts, mark: Int) -> List<Choice> {
-  weights_near(kind_of(drafts, mark), own_weight(drafts, mark))
-    .map(weight => Change { weight })
-    .filter_map(change => Choice { change, mark: try drafts.changed(mark, change) })
+// Returns the changes to try on a mark, best first.
+fn changes_for(drafts: Drafts, mark: Int) -> List<Change> {
+  weights =
+    weights_near(kind_of(drafts, mark), own_weight(drafts, mark)).map(weight => Change { weight })
+  if not drafts.may_move(mark) or drafts.latest.scores[mark].has_own_damage { return weights }
+  moves().map(move => Change { move }) + weights
+}
+
+fn runner_for(drafts: Drafts, mark: Int, changes: [Change]) -> Runner {
+  choices = changes.filter_map(change => Choice { change, mark: try drafts.changed(mark, change) })
+  Runner { index: mark, choices }
 }
 
 // Adopts the runners' first choices, apart from those that wrong another mark. It leaves the

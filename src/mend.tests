@@ -41,3 +41,43 @@ test "only the choice that wrongs another mark is refused, whoever else is suspe
   expect widths
     == if drafts.first.text.contains("at 3 1") { [0.1, 0.5, 0.4] } else { [0.5, 0.1, 0.4] }
 }
+
+test "a mark that no move on the page would help is thinned" {
+  expect rows("""
+    page 2 1.15
+    line upper from 0 0.25 to 2 0.25 width 0.5
+    line lower from 0 1.15 to 2 1.15 width 1
+    copier office skew 0 spread 0.12
+    """)
+    == ["upper survived 0 of 2, mended by other changes", "lower survived 0 of 2, width 1 to 0.8"]
+}
+
+test "the earlier mark is thinned if the later can do nothing" {
+  expect rows("""
+    page 4 4
+    box outer at 0.5 0.5 size 3 3 width 0.5
+    box inner at 1.15 1.15 size 1.7 1.7
+    copier office spread 0.12
+    """)
+    == [
+      "outer survived 0 of 2, width 0.5 to 0.35",
+      "inner survived 0 of 2, mended by other changes",
+    ]
+}
+
+test "pairs that are near enough to take turns still get moves, and not weights" {
+  expect rows("""
+    page 9 4
+    dot a at 1 2 size 1
+    dot b at 2.15 2 size 1
+    dot c at 7.15 2 size 1
+    dot d at 6 2 size 1
+    copier office spread 0.12
+    """)
+    == [
+      "a survived 0 of 2, mended by other changes",
+      "b survived 0 of 2, moved right 0.1",
+      "c survived 0 of 2, mended by other changes",
+      "d survived 0 of 2, moved left 0.1",
+    ]
+}

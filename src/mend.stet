@@ -3,8 +3,9 @@
 import ./advice { Advice, Remedy }
 import ./change { Change, max_move_mm, moves, weights_near }
 import ./crowds { crowds }
+import ./description { Description }
 import ./drafts { Drafts }
-import ./page { Kind }
+import ./page { Kind, Page }
 import ./race { Choice, Runner, race }
 import ./wording { weight_in }
 
@@ -48,7 +49,7 @@ fn search(edit drafts: Drafts) {
   crowding = crowds(drafts.first.plan, marks.map(mark => leeway(drafts, mark)))
   while not waiting.is_empty() {
     turn = next_turn(drafts, waiting, crowding)
-    var runners = turn.map(mark => runner_for(drafts, mark, changes_for(drafts, mark)))
+    var runners = runners_for(drafts, turn.keys())
     while not runners.is_empty() {
       race(drafts.latest.plan, drafts.seeds, edit runners)
       settle(edit drafts, crowding, edit runners)
@@ -84,12 +85,47 @@ fn next_turn(drafts: Drafts, waiting: [Int], crowding: [Set<Int>]) -> Set<Int> {
   turn
 }
 
-// Returns the changes to try on a mark, best first.
-fn changes_for(drafts: Drafts, mark: Int) -> List<Change> {
-  weights =
-    weights_near(kind_of(drafts, mark), own_weight(drafts, mark)).map(weight => Change { weight })
-  if not drafts.may_move(mark) or drafts.latest.scores[mark].has_own_damage { return weights }
-  moves().map(move => Change { move }) + weights
+// Gives each mark of a turn the changes to try, best first.
+fn runners_for(drafts: Drafts, turn: [Int]) -> List<Runner> {
+  alone = weights_alone(
+    drafts,
+    turn.filter(mark => drafts.may_move(mark) and drafts.latest.scores[mark].has_own_damage),
+  )
+
+  turn.map(mark => {
+    weights = weight_changes(drafts, mark)
+    changes = if alone.get(mark) is some(weight) {
+      weights + with_each_move(weight)
+    } else if drafts.may_move(mark) and not drafts.latest.scores[mark].has_own_damage {
+      with_each_move(Change {}) + weights
+    } else {
+      weights
+    }
+
+    runner_for(drafts, mark, changes)
+  })
+}
+
+fn weight_changes(drafts: Drafts, mark: Int) -> List<Change> {
+  weights_near(kind_of(drafts, mark), own_weight(drafts, mark)).map(weight => Change { weight })
+}
+
+fn with_each_move(change: Change) -> List<Change> { moves().map(move => Change { ..change, move }) }
+
+// Finds the least change of weight, or none at all, with which each mark would survive if it stood
+// alone. Only that is tried with the moves, since every weight with every move would take hours.
+fn weights_alone(drafts: Drafts, marks: [Int]) -> Map<Int, Change> {
+  if marks.is_empty() { return Map() }
+
+  plan = drafts.first.plan
+  page = Page { ..plan.page, marks: marks.map(mark => plan.page.marks[mark]) }
+  var runners = List.filled_by(marks.size, index => {
+    changes = [Change {}] + weight_changes(drafts, marks[index])
+    Runner { ..runner_for(drafts, marks[index], changes), index }
+  })
+
+  race(Description { page, machines: plan.machines }, drafts.seeds, edit runners)
+  Map.of(runners, runner => (marks[runner.index], runner.choices[0].change))
 }
 
 fn runner_for(drafts: Drafts, mark: Int, changes: [Change]) -> Runner {

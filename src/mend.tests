@@ -81,3 +81,17 @@ test "pairs that are near enough to take turns still get moves, and not weights"
       "d survived 0 of 2, moved left 0.1",
     ]
 }
+
+test "a hairline that breaks and merges gets a weight and a move" {
+  page = """
+    page 8 4
+    line rule from 1 1 to 7 1 width 0.8
+    line hair from 1 1.8 to 7 1.8 width 0.12
+    fax fine
+    copier dark spread 0.15
+    """
+  expect rows(page, 3) == [
+    "rule survived 0 of 3, mended by other changes",
+    "hair survived 0 of 3, width 0.12 to 0.15, moved down 0.25",
+  ]
+}

@@ -43,19 +43,28 @@ fn own_weight(drafts: Drafts, mark: Int) -> F64 {
 
 fn search(edit drafts: Drafts) {
   marks = List.filled_by(drafts.first.scores.size, mark => mark)
-  var waiting = marks.filter(mark => drafts.is_weak(mark)).reversed()
-  if waiting.is_empty() { return }
+  weak = marks.filter(mark => drafts.is_weak(mark)).reversed()
+  if weak.is_empty() { return }
 
   crowding = crowds(drafts.first.plan, marks.map(mark => leeway(drafts, mark)))
-  while not waiting.is_empty() {
+  var tried = Set<Int>()
+  loop {
+    waiting = weak.filter(mark => not tried.has(mark) and not drafts.now_survives(mark))
+    if waiting.is_empty() { return }
+
     turn = next_turn(drafts, waiting, crowding)
-    var runners = runners_for(drafts, turn.keys())
+    var runners = runners_for(drafts, turn)
     while not runners.is_empty() {
       race(drafts.latest.plan, drafts.seeds, edit runners)
       settle(edit drafts, crowding, edit runners)
     }
 
-    waiting.retain(mark => not turn.has(mark) and not drafts.now_survives(mark))
+    // A change may be what the marks around it needed. No mark changes twice, so this ends.
+    tried.extend(turn)
+    for mark in turn {
+      if not drafts.changes.has(mark) { continue }
+      for other in crowding[mark] { _ = tried.swap_remove(other) }
+    }
   }
 }
 
@@ -72,7 +81,7 @@ table weight_leeway(kind: Kind) -> F64 {
   :gray         => 0.0
 }
 
-fn next_turn(drafts: Drafts, waiting: [Int], crowding: [Set<Int>]) -> Set<Int> {
+fn next_turn(drafts: Drafts, waiting: [Int], crowding: [Set<Int>]) -> List<Int> {
   var turn = Set<Int>()
   is_waiting = Set.of(waiting)
   for mark in waiting {
@@ -82,7 +91,7 @@ fn next_turn(drafts: Drafts, waiting: [Int], crowding: [Set<Int>]) -> Set<Int> {
     if not defers and not crowding[mark].any(other => turn.has(other)) { turn.add(mark) }
   }
 
-  turn
+  turn.keys()
 }
 
 // Gives each mark of a turn the changes to try, best first.

@@ -95,3 +95,14 @@ test "a hairline that breaks and merges gets a weight and a move" {
     "hair survived 0 of 3, width 0.12 to 0.15, moved down 0.25",
   ]
 }
+
+test "a mark has another turn once the gray that swallowed it is mended" {
+  page = """
+    page 6 4
+    gray deep at 1 1 size 2 2 tone 90
+    line hair from 2 2 to 5 2 width 0.05
+    copier office blur 0.06 times 2
+    """
+  expect rows(page)
+    == ["deep survived 0 of 2, tone 90 to 70", "hair survived 0 of 2, width 0.05 to 0.15"]
+}

@@ -71,7 +71,11 @@ fn search(edit drafts: Drafts) {
 // How far a change can take the mark's edges, in millimeters.
 fn leeway(drafts: Drafts, mark: Int) -> F64 {
   if not drafts.is_weak(mark) { return 0.0 }
-  weight_leeway(kind_of(drafts, mark)) + if drafts.may_move(mark) { max_move_mm } else { 0.0 }
+  by_weight = weight_leeway(kind_of(drafts, mark))
+  if not drafts.may_move(mark) { return by_weight }
+
+  // Only a mark with damage of its own is given both changes at once.
+  max_move_mm + if drafts.first.scores[mark].has_own_damage { by_weight } else { 0.0 }
 }
 
 // A box grows only inward, and a line or a dot by half as much on each side.

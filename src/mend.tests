@@ -106,3 +106,19 @@ test "a mark has another turn once the gray that swallowed it is mended" {
   expect rows(page)
     == ["deep survived 0 of 2, tone 90 to 70", "hair survived 0 of 2, width 0.05 to 0.15"]
 }
+
+test "pairs that are 3.5 mm apart share a turn" {
+  drafts = Drafts(
+    """
+      page 9 4
+      dot a at 1 2 size 1
+      dot b at 2.15 2 size 1
+      dot c at 7.8 2 size 1
+      dot d at 6.65 2 size 1
+      copier office spread 0.12
+      """,
+    [1],
+  )
+  crowding = crowds(drafts.first.plan, [0, 1, 2, 3].map(mark => leeway(drafts, mark)))
+  expect next_turn(drafts, [3, 2, 1, 0], crowding) == [3, 1]
+}

@@ -18,12 +18,11 @@ pub type Draft {
 
 fn Draft.of(text: Str, seeds: [u64]) -> Draft {
   plan = description.parse(text) catch _ { panic("each of its lines has been read before") }
-  original = Generation.original(plan.page)
   Draft {
     text,
     plan,
-    drawing: drawing_of(original),
-    scores: scores(original, plan.machines, seeds),
+    drawing: drawing_of(Generation.original(plan.page)),
+    scores: scores(plan.page, plan.machines, seeds),
   }
 }
 

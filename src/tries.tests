@@ -22,9 +22,8 @@ test "a mark survives a try just when that seed's summary says so" (models: [Mod
     summary(plan.page.marks, [false, false, true, false], entries)
   })
 
-  expect scores(Generation.original(plan.page), plan.machines, seeds).map(score => score.survived)
-    == List.filled_by(
-      4,
-      mark => summaries.count(told => told.lines()[2 + mark].ends_with("survived")),
-    )
+  expect scores(plan.page, plan.machines, seeds).map(score => score.survived) == List.filled_by(
+    4,
+    mark => summaries.count(told => told.lines()[2 + mark].ends_with("survived")),
+  )
 }

@@ -5,8 +5,15 @@ import ./description { Description }
 import ./drawing { Drawn, drawing_of }
 import ./generation { Generation }
 import ./page { Mark }
-import ./tries { Score, scores }
+import ./tries { Score, scores, survivals }
 import ./wording { reworded }
+
+// What a run reads from this text. It's none if the text has a mistake.
+pub spec fn plan_in(text: Str) -> Description? { known_plan(text) }
+
+fn known_plan(text: Str) -> Description? {
+  description.parse(text) catch _ { none }
+}
 
 // A description, and how its marks fare.
 pub type Draft {
@@ -16,8 +23,18 @@ pub type Draft {
   pub readonly scores: List<Score>,
 }
 
+pub spec fn Draft.is_scored(self, seeds: [u64]) -> Bool {
+  identical(plan_in(@text), some(@plan))
+    and @scores.size == @plan.page.marks.size
+    and every mark, score in @scores {
+      score.survived == survivals(@plan.page, @plan.machines, seeds, mark)
+    }
+}
+
 fn Draft.of(text: Str, seeds: [u64]) -> Draft {
-  plan = description.parse(text) catch _ { panic("each of its lines has been read before") }
+  claim result.text == text and result.is_scored(seeds)
+
+  plan = known_plan(text) else panic("each of its lines has been read before")
   Draft {
     text,
     plan,
@@ -33,8 +50,22 @@ pub type Drafts {
   pub readonly changes: Map<Int, Change>,
   lines: List<Text>,  // the first draft's
 }
+  claim @first.is_scored(@seeds) and @latest.is_scored(@seeds)
+  claim @latest.scores.size == @first.scores.size
+
+  // No mark survives fewer tries than it did as drawn.
+  claim every mark, score in @latest.scores { score.survived >= @first.scores[mark].survived }
+
+  // A mark is only changed if it failed some try, and now survives them all.
+  claim every mark, score in @latest.scores {
+    identical(@latest.plan.page.marks[mark], @first.plan.page.marks[mark])
+      or @latest.plan.page.marks[mark] == @first.plan.page.marks[mark]
+      or @first.scores[mark].survived < score.survived == @seeds.size
+  }
 
 pub fn Drafts.new(text: Str, seeds: [u64]) -> Drafts {
+  claim result.first.text == text and result.seeds == seeds
+
   first = Draft.of(text, seeds)
   Drafts {
     seeds,
@@ -77,7 +108,13 @@ pub fn Drafts.adopt(edit self, proposed: [(Int, Change)]) -> List<Int> {
   }
 
   next = Draft.of(lines.join("\n"), @seeds)
-  wronged = List.filled_by(next.scores.size, mark => mark).filter(mark => not @is_fair(next, mark))
+  if next.scores.size != @first.scores.size { panic("only numbers were changed") }
+
+  var wronged = List<Int>()
+  for mark in 0..next.scores.size {
+    if not @is_fair(next, mark) { wronged.push(mark) }
+  }
+
   if wronged.is_empty() {
     @latest = next
     @changes = changes

@@ -32,7 +32,9 @@ claim before run(plan, _) {
 }
 
 // Mends are only sought once the page's own pictures and summary are out.
-claim before advise(_, _, _) { run returned _ }
+claim before advise(text, _, _) {
+  run returned _ and last io.read_text returned read_text and read_text == text
+}
 
 claim never uses files except [files.read, run, advise]
 
@@ -103,7 +105,7 @@ fn run(plan: description.Description, options: Options) {
 
   claim if succeeds { publish.calls.size == plan.machines.size + 1 }
 
-  // The summary is made from every generation's findings, and is printed last.
+  // The summary is made from every generation's findings, and is printed after them.
   claim before summary(named, hidden, told) {
     identical(named, plan.page.marks)
       and told.size == plan.machines.size + 1
@@ -142,6 +144,21 @@ fn run(plan: description.Description, options: Options) {
 
 // Saves the mended page, and prints what was done for each weak mark.
 fn advise(text: Str, count: TryCount, options: Options) {
+  claim before mend(described, seeds) {
+    described == text and seeds == seeds_from(options.seed, count)
+  }
+
+  // It saves the mended description and nothing else, and prints the advice that came with it.
+  claim before save(_, name, contents) {
+    name == "mended.txt" and last mend returned found and contents == found.text.bytes
+  }
+
+  claim never uses files except [save]
+  claim if succeeds { save returned _ }
+  claim if succeeds {
+    last mend returned found and io.printed() == listing(found.advice, count).bytes
+  }
+
   mended = mend(text, seeds_from(options.seed, count))
   save(options, "mended.txt", mended.text)
   io.write_stdout(listing(mended.advice, count))
@@ -150,6 +167,7 @@ fn advise(text: Str, count: TryCount, options: Options) {
 fn main() -> u8 {
   // Once the description has been read, an exit code of 0 means that the whole run succeeded.
   claim result != 0 or io.read_text never called or run returned _
+  claim result != 0 or advise never called or advise returned _
 
   options = cli.read<Options>("copy-of-a-copy") catch e { return cli.report(e) }
   text = io.read_text(options.file.path()) catch e { return io.report(2, "copy-of-a-copy: {e}") }

@@ -4,22 +4,55 @@ import ./advice { Advice, Remedy }
 import ./change { Change, max_move_mm, moves, weights_near }
 import ./crowds { crowds }
 import ./description { Description }
-import ./drafts { Drafts }
+import ./drafts { Drafts, plan_in }
 import ./page { Kind, Page }
 import ./race { Choice, Runner, race }
+import ./tries { survivals, survives }
 import ./wording { weight_in }
 
 // The mended description, and a piece of advice for each weak mark, in file order.
 pub data Mended { text: Text, advice: List<Advice> }
 
+spec fn always_survives(plan: Description, seeds: [u64], mark: Int) -> Bool {
+  every seed in seeds { survives(plan.page, plan.machines, seed, mark) }
+}
+
+// The advice names its own mark, gives its count as drawn, and calls it mended just if it is.
+spec fn is_true(given: Advice, drawn: Description, mended: Description, seeds: [u64]) -> Bool {
+  identical(drawn.page.marks.get(given.index), some(given.mark))
+    and given.survived == survivals(drawn.page, drawn.machines, seeds, given.index)
+    and given.survived < seeds.size
+    and (given.remedy is not :not_found) == always_survives(mended, seeds, given.index)
+}
+
+// The mark survives no fewer tries, and if it was changed, it failed one before and fails none now.
+spec fn is_unharmed(mark: Int, drawn: Description, mended: Description, seeds: [u64]) -> Bool {
+  (some(was), some(now)) =
+    (drawn.page.marks.get(mark), mended.page.marks.get(mark)) else return false
+  is_same = identical(now, was) or now == was
+  survivals(mended.page, mended.machines, seeds, mark)
+      >= survivals(drawn.page, drawn.machines, seeds, mark)
+    and (is_same
+      or (always_survives(mended, seeds, mark) and not always_survives(drawn, seeds, mark)))
+}
+
 pub fn mend(text: Str, seeds: [u64]) -> Mended {
+  claim plan_in(text) is some(drawn)
+    and plan_in(result.text) is some(mended)
+    and mended.page.marks.size == drawn.page.marks.size
+    and (every given in result.advice { is_true(given, drawn, mended, seeds) })
+    and (every mark, _ in drawn.page.marks { is_unharmed(mark, drawn, mended, seeds) })
+
   var drafts = Drafts(text, seeds)
   search(edit drafts)
 
   var advice = List<Advice>()
   for index, mark in drafts.first.plan.page.marks {
+    invariant every given in advice { is_true(given, drafts.first.plan, drafts.latest.plan, seeds) }
+
     if not drafts.is_weak(index) { continue }
     advice.push(Advice {
+      index,
       mark,
       weight: own_weight(drafts, index),
       survived: drafts.first.scores[index].survived,
@@ -42,6 +75,8 @@ fn own_weight(drafts: Drafts, mark: Int) -> F64 {
 }
 
 fn search(edit drafts: Drafts) {
+  claim identical(drafts.first, old drafts.first) and drafts.seeds == old drafts.seeds
+
   marks = List.filled_by(drafts.first.scores.size, mark => mark)
   weak = marks.filter(mark => drafts.is_weak(mark)).reversed()
   if weak.is_empty() { return }

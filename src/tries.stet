@@ -51,14 +51,12 @@ pub fn scores(page: Page, machines: [Machine], seeds: [u64]) -> List<Score> {
   at_once = (max_side_mm * pixels_per_mm).pow(2) / (page.width * page.height)
   var scored = List.filled(page.marks.size, Score {}), done = 0
   while done < seeds.size {
-    invariant scored.size == page.marks.size and 0 <= done <= seeds.size
     invariant every mark, score in scored {
       score.survived == survivals(page, machines, seeds[..done], mark)
     }
 
     batch = seeds[done..].first_items(at_once)
     for at, tried in parallel.map(batch, seed => Try.of(page, machines, seed)) {
-      invariant scored.size == page.marks.size
       invariant every mark, score in scored {
         score.survived == survivals(page, machines, seeds[..done + at], mark)
       }

@@ -49,3 +49,14 @@ awk 'BEGIN {
 }' > halftone.txt
 timeout 60 "$PROGRAM" halftone.txt halftone > halftone.out
 expect_line halftone.out '  d199999  survived'
+
+# Weak marks that stand apart share their tries. This takes seconds, or an hour if they don't.
+awk 'BEGIN {
+  print "page a6"
+  for (n = 0; n < 1500; n++) print "dot d" n " at " 5 + n % 32 * 3, 5 + int(n / 32) * 3, "size 0.1"
+  print "fax standard"
+}' > specks.txt
+timeout 120 "$PROGRAM" specks.txt specks --mend 3 > specks.out
+[ "$(grep -c 'of 3, size 0.1 to ' specks.out)" -eq 1500 ]
+"$PROGRAM" specks/mended.txt again --mend 3 > again.out
+expect_line again.out '  nothing to mend'

@@ -53,6 +53,6 @@
 - The seeds of the tries go on from 0 after the largest seed.
 - A mark may move if it merged with an earlier one in any try of the page as drawn. A merge that only a new weight would cause doesn't let it move.
 - A new tone's average ink is measured on copies of the gray alone, over the part that clogging is judged by: what has stayed on the sheet, less a rim of up to 0.35 mm.
-- A mend also leaves each mark in a table missing the same sides of it, and doesn't take a gray that touches two or more marks across 50%, since its black joins them.
+- A mend also leaves each mark in a table missing the same sides of it, and never takes a gray that touches two or more marks across 50%, since its black would join them.
 - An open box stays open if a pixel of its inside is still less than half covered by its sides, and it isn't clogged in the original.
 - A moved coordinate is written with up to 12 decimal places.

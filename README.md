@@ -7,10 +7,11 @@ Passes a page that you describe through simulated faxes and photocopiers. It sav
 
 Then open tmp/form/overview.svg in a browser, to see all the generations side by side with the damage marked. Beside it are generation-00.svg (the original), generation-01.svg and so on, unmarked and at true size. examples/zine.txt is a rougher ride.
 
-A run replaces files of the same names, and removes nothing. So pictures from an earlier run may remain in the folder: its later generations, or its PPM files.
+A run replaces files of the same names, and removes nothing. So pictures from an earlier run may remain in the folder: its later generations, or its PPM files. So may its mended.txt.
 
 - `--ppm` also saves each generation as a PPM picture, with 256 shades where the SVG has 16.
 - `--seed 7` tries another pattern of grain, which shows whether a mark survived by luck. The same file and seed always give the same result.
+- `--mend 10` also tries ten seeds, and saves a page with its weak marks mended. See [Mends](#mends).
 
 The exit code is 1 for a mistake in the description, 2 for a wrong option or a file that can't be read, and 3 for output that can't be written.
 
@@ -89,6 +90,45 @@ Where a picture can't settle whose a speck is, it goes whole to one mark: the on
 
 Where a picture can't settle whether a trace beside an edge is the mark, it's the edge if it's stuck to it and only gets paler on the way out. The limit is 0.35 mm beyond where that edge was drawn or the machines have swollen it to, of which about 0.2 mm may be gray, or more after a machine that's blurrier or coarser than the stock ones. So a mark with just a bump, a smudge or a few specks left that close to another is listed as disappeared, as a strip up to 0.3 mm wide between two rules may be while it still tints the gap, or a tick while it sticks out by up to about half a millimeter. And a thin mark may be listed as merged, clogged or still there when a neighbor's edge covers half of its place or has scattered loose dots on it. So may a tiny dot or tick when one tooth of a ragged edge stands in its place. A light gray whose only black is that close to another mark may be listed as faded, even on a fax.
 
+## Mends
+
+`--mend N`, for N from 1 to 100, makes N tries, with seeds counting up from the run's own. A mark is weak if it's visible in the original, and any try's summary wouldn't say that it survived. The run prints and saves what it always does, and then lists the weak marks. For examples/form.txt with 10 tries, some of the rows are:
+
+    Mends
+      pale band      survived 0 of 10, no mend found
+      tiny tick box  survived 2 of 10, width 0.35 to 0.25
+      signature      survived 0 of 10, width 0.14 to 0.35
+      upper rule     survived 0 of 10, mended by other changes
+      lower rule     survived 0 of 10, moved down 0.3
+
+The counts are for the page as you drew it. The folder gains mended.txt, which is your description with only those numbers changed. Unmended marks don't change the exit code.
+
+**A mend is only known to hold for the seeds that were tried.** It's the least change that got through them, so it has no margin, and another seed or a real machine may still damage the mark. More tries give a sturdier mend.
+
+Two things may change:
+- **Weight.** A width or a dot's size may become a multiple of 0.05 mm within 0.5 mm of yours. A gray's tone may become a multiple of 5 within 20 of yours, if the gray by itself then averages 5% to 95% ink in every try's last generation.
+- **Place.** Of two marks that merged, the later in the file may move down, right, up or left, by a multiple of 0.05 mm up to 1 mm.
+
+Only a weak mark changes, and only if it then survives every try, and no other mark survives fewer. In the original, the same marks have to touch or be joined, the same ones be visible, and an open box stay open.
+
+A mark that stands alone gets the nearest weight that works, the heavier on a tie. A lone pair whose only damage is their merge gets the shortest move that works, with ties in the order above.
+
+### Marks that crowd each other
+
+They're mended one at a time, from the end of the file, and each keeps the first change that works while the others stay as they are:
+- A mark that can't move tries each weight, nearest first. It waits until the marks that it merged with have had their turn.
+- One that can move, and only merged, tries each move, shortest first, and then each weight.
+- One that can move, and has other damage too, tries each weight. Then it tries each move, with the nearest weight that would work if it stood alone.
+
+An unmended mark has another turn when one that crowds it has changed. The rule has limits, so "no mend found" doesn't mean that there's none:
+- A mark that has changed never changes again, and leaves no room to spare. So in a stack of close rules, the last may move while the rest stay unmended.
+- A mend that only works if two marks change together isn't found, and nor is one that needs a move with any other weight.
+- Each change is the least at its turn, but the page's total may not be.
+
+### How long it takes
+
+Marks that don't crowd each other are tried together, so many take about as long as the hardest alone. With a few stock machines, that needs about 2 mm between weak marks, or 3.5 mm between two that may move, and more if the machines swell or blur them a lot. Closer ones take turns, and a dense pattern of them can take very long. On four cores, examples/form.txt takes about a minute with 10 tries, and examples/zine.txt about two with 5.
+
 ## What's proved and what's tested
 
 Proved, for every run that doesn't crash, with where each proof stops:
@@ -99,9 +139,13 @@ Proved, for every run that doesn't crash, with where each proof stops:
 - **Every pixel of a fax's generation** is pure black or pure white, and a PPM ends with just the sheet's pixels. Its header is only tested. The SVG's shades agree with the findings on what's black and what's visible, but that its outlines show the same pixels is only tested.
 - **Adding a machine to the end** can't change an earlier generation, since each, with its findings, is made from just the page, the seed and the machines up to its own. Reading the description, and comparing the saved files of a short run and a longer one, are only tested.
 - **What's saved.** A run that exits with 0, other than for help, saves every generation once, in order, as the picture of its own sheet under its own number. That the files land in the right folder, and still hold those pictures when the run ends, is only tested.
-- **What's printed.** A generation's section has a line for each of its findings, and says "no new damage" only if it has none. The summary comes last, and is made from all the generations. A mark's row is made from just the verdicts that were found for it, each with its first generation. The wording of those lines and rows, and the table's layout, are only tested.
+- **What's printed.** A generation's section has a line for each of its findings, and says "no new damage" only if it has none. The summary follows the sections, and is made from all the generations. A mark's row is made from just the verdicts that were found for it, each with its first generation. The wording of those lines and rows, and the table's layout, are only tested.
+- **Mends.** Each row gives the true count for the page as drawn, and calls its mark changed or mended just when it survives every try of the text that's saved as mended.txt. No mark survives fewer tries there, and one that differs failed a try before and fails none now. These hold because every try is run again on that text, on every call, and changes that break them are dropped. That no damage is hidden by drawing it is checked in the same way, but that check is only tested. So are that every weak mark has a row, that a mend is found and is the least, the limits on changes and on a gray's ink, that the rest of the text is kept, and the rows' wording.
+- **Asking for mends** can't change the page's own generations, findings or summary. Mends are sought after those are out, and save nothing but mended.txt.
 - **Nothing is saved** unless the description was read without a mistake. Spotting a mistake, and giving its line number, are only tested.
 
 Only tested: skew, blur, sampling, thresholds and toner spread; the overview; and that the measurements agree with the pictures. For that, generated tests count a picture's pieces with a counter of their own, for lone lines, sturdy rows, a hairline beside a rule, lines that cross, a line on a gray that turns to dots, pairs of rules with a gray between them or a third mark across them, marks that stop short of a table's side, and a gray's loose pieces. Others set a frail mark's fate beside copies of the page without it, on stock and adjusted machines. Within the limits above, they accept either answer. Others check that marks of different thickness fare the same in either order, that a copy which changes nothing breaks nothing, that no gray breaks when its black only grows, that a box's corners fill in without a merge, and that a gray clogs however it's been turned.
+
+Generated tests also set the mends beside plain runs: of each weight for a lone line, dot or box, of each move for a pair of dots, and of the mended page for a crowd. slow/mend.sh, which is run by hand, mends the sign-up card and the largest page.
 
 Indexes and arithmetic are checked at run time.

@@ -712,6 +712,7 @@ test "a page with nothing to mend is saved as it was" with scenarios {
 
 test "asking for mends changes nothing else that's printed or saved" (models: [Model; 2], seed: u8)
     with scenarios {
+  set_time_limit(120s)
   with_page(small_page + machine_lines(models), () => {
     plain = run_command("page.txt plain --ppm --seed {seed}")
     asked = run_command("page.txt asked --ppm --seed {seed} --mend 2")

@@ -1,7 +1,7 @@
 # Notes
 
 ## Open questions about the spec
-1. Should a gray whose black fades be mended by a tone under 50%? It then survives because it has no black to lose. The ticket's list of what hides damage doesn't rule that out, so today it's allowed.
+1. What should `--even` do when a mark can't take the evened weight without breaking rule 14 or 15? The ticket doesn't say. Today that mark stays as the mends left it, with nothing printed about that, and the others that are alike still get the weight. So such a set stays uneven. The alternatives are to leave the whole set as it was found, or to look for another weight that suits them all.
 
 ## Rules that must always hold
 1. A mark is reported as broken only when its own surviving black forms more separate pieces than in the previous generation. A neighbor's swollen edge is never a piece of it, even if the two once touched.
@@ -20,6 +20,8 @@
 14. The advice is true: when mended.txt is run with any of the seeds tried, every mark that was changed or called mended survives.
 15. A mend does no harm: no mark survives fewer tries than before, and no damage is hidden by drawing it.
 16. Asking for mends never changes the pictures, findings or summary of the page as drawn.
+17. `--even` is all that evens weights: without it, the mends are printed and saved just as they were found.
+18. mended.txt has just the changes that the Mends list gives, and keeps the description's comments and spacing.
 
 ## Other rules
 - Names have to differ. A line's ends, a dot's center and the whole of a box or a gray area have to be on the page. A dot is at least 0.1 mm across, and a gray at least 5%.
@@ -56,3 +58,7 @@
 - A mend also leaves each mark in a table missing the same sides of it, and never takes a gray that touches two or more marks across 50%, since its black would join them.
 - An open box stays open if a pixel of its inside is still less than half covered by its sides, and it isn't clogged in the original.
 - A moved coordinate is written with up to 12 decimal places.
+- A gray whose black fades may be mended by a tone under 50%, where it has no black to lose, since it still has to be shading.
+- `--even` gives marks that were drawn alike the farthest of their new weights, the heavier on a tie, and keeps their moves. A mark that wasn't weak gets a row if it changes.
+- Alike means the same numbers, however they're written. A box of 3 by 4 isn't like one of 4 by 3, and marks of different kinds are never alike.
+- Rules 14 and 15 outrank evening. So a mark that's hidden, or would still fail a try, isn't evened. "Before" in rule 15 includes the mends as they were found, so evening never undoes one.

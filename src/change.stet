@@ -28,11 +28,15 @@ pub table weight_name(kind: Kind) -> Str {
 // Weights are compared in whole billionths, so that ties and the ends of the range are exact.
 const unit = 1_000_000_000
 
+pub fn billionths(number: F64) -> Int {
+  (number * F64(unit)).round().to_int() else panic("a weight or a size is at most 450")
+}
+
 // Returns the other weights that a mark may have, nearest first, and the heavier on a tie. A
 // description may refuse some of them.
 pub fn weights_near(kind: Kind, own: F64) -> List<F64> {
   (step, most) = if kind == :gray { (5 * unit, 20 * unit) } else { (unit / steps_per_mm, unit / 2) }
-  from = (own * F64(unit)).round().to_int() else panic("a weight is at most 450")
+  from = billionths(own)
   var weights = List<Int>()
   for count in (from - most).ceil_div(step)..=(from + most) / step {
     if count * step != from { weights.push(count * step) }

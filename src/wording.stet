@@ -41,6 +41,12 @@ pub fn weight_in(line: Str, kind: Kind) -> F64 {
   words_of(line).get(weight_word(kind))?.number() else default_stroke_mm
 }
 
+// Returns the outer size, across and down, of the box that this line describes.
+pub fn box_size_in(line: Str) -> (F64, F64) {
+  words = words_of(line)
+  (words[6].number(), words[7].number())
+}
+
 pub fn reworded(line: Str, kind: Kind, change: Change) -> Text {
   words = words_of(line)
   var numbers = List<(Int, F64)>()

@@ -184,8 +184,22 @@ fn runner_for(drafts: Drafts, mark: Int, changes: [Change]) -> Runner {
 // Adopts the runners' first choices, apart from those that wrong another mark. It leaves the
 // runners that have to race again.
 fn settle(edit drafts: Drafts, crowding: [Set<Int>], edit runners: List<Runner>) {
-  var proposed = Map.of(runners, runner => (runner.index, runner.choices[0].change))
-  var refused = Set<Int>()
+  proposed = Map.of(runners, runner => (runner.index, runner.choices[0].change))
+  refused = adopt_what_works(edit drafts, crowding, proposed)
+  runners.retain(runner => not drafts.now_survives(runner.index))
+  for edit runner in runners {
+    if refused.has(runner.index) { _ = runner.choices.remove(0) }
+  }
+}
+
+// Withdraws changes until the rest can be adopted. Returns the marks that were found to blame,
+// which may not be all that were withdrawn.
+fn adopt_what_works(
+  edit drafts: Drafts,
+  crowding: [Set<Int>],
+  changes: Map<Int, Change>,
+) -> Set<Int> {
+  var proposed = copy changes, refused = Set<Int>()
   while not proposed.is_empty() {
     wronged = drafts.adopt(proposed.map((mark, change) => (mark, change)))
     if wronged.is_empty() { break }
@@ -202,10 +216,7 @@ fn settle(edit drafts: Drafts, crowding: [Set<Int>], edit runners: List<Runner>)
     proposed.retain((mark, _) => not withdrawn.has(mark))
   }
 
-  runners.retain(runner => not drafts.now_survives(runner.index))
-  for edit runner in runners {
-    if refused.has(runner.index) { _ = runner.choices.remove(0) }
-  }
+  refused
 }
 
 // Returns the marks whose changes may have wronged this one.

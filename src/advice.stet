@@ -5,7 +5,8 @@ import ./page { Mark }
 
 pub type Remedy = changed(Change) | other_changes | not_found
 
-// What's said of a weak mark. The mark, its weight and the tries that it survived are as drawn.
+// What's said of a weak or an evened mark. The mark, its weight and the tries that it survived are
+// as drawn.
 pub data Advice { index: Int, mark: Mark, weight: F64, survived: Int, remedy: Remedy }
 
 fn Advice.remedy_text(self) -> Text {

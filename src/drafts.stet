@@ -45,6 +45,7 @@ fn Draft.of(text: Str, seeds: [u64]) -> Draft {
 
 pub type Drafts {
   pub readonly seeds: List<u64>,
+  pub readonly may_change_sturdy: Bool,
   pub readonly first: Draft,
   pub readonly latest: Draft,
   pub readonly changes: Map<Int, Change>,
@@ -56,19 +57,23 @@ pub type Drafts {
   // No mark survives fewer tries than it did as drawn.
   claim every mark, score in @latest.scores { score.survived >= @first.scores[mark].survived }
 
-  // A mark is only changed if it failed some try, and now survives them all.
+  // A mark is only changed if it now survives every try. Unless sturdy marks may change, it also
+  // failed one as drawn.
   claim every mark, score in @latest.scores {
     identical(@latest.plan.page.marks[mark], @first.plan.page.marks[mark])
       or @latest.plan.page.marks[mark] == @first.plan.page.marks[mark]
-      or @first.scores[mark].survived < score.survived == @seeds.size
+      or (score.survived == @seeds.size
+        and (@may_change_sturdy or @first.scores[mark].survived < @seeds.size))
   }
 
-pub fn Drafts.new(text: Str, seeds: [u64]) -> Drafts {
+pub fn Drafts.new(text: Str, seeds: [u64], may_change_sturdy: Bool = false) -> Drafts {
   claim result.first.text == text and result.seeds == seeds
+  claim result.may_change_sturdy == may_change_sturdy
 
   first = Draft.of(text, seeds)
   Drafts {
     seeds,
+    may_change_sturdy,
     first,
     latest: first,
     changes: Map(),
@@ -125,7 +130,8 @@ pub fn Drafts.adopt(edit self, proposed: [(Int, Change)]) -> List<Int> {
 
 fn Drafts.is_fair(self, next: Draft, mark: Int) -> Bool {
   is_same = next.plan.page.marks[mark] == @first.plan.page.marks[mark]
-  (is_same or (@is_weak(mark) and next.scores[mark].survived == @seeds.size))
+  may_change = @may_change_sturdy or @is_weak(mark)
+  (is_same or (may_change and next.scores[mark].survived == @seeds.size))
     and next.scores[mark].survived >= @latest.scores[mark].survived
     and next.drawing[mark].is_true_to(@first.drawing[mark])
 }

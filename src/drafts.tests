@@ -27,6 +27,14 @@ test "a change is refused if it fails, harms, hides damage or is to a sturdy mar
   expect drafts.latest.text == card and drafts.changes.is_empty()
 }
 
+test "where a sturdy mark may change, it still has to survive and do no harm" {
+  var drafts = Drafts(card, [1, 2], may_change_sturdy: true)
+  expect drafts.adopt([width(1, 0.05)]) == [1]
+  expect drafts.adopt([width(1, 1.8)]) == [0, 1]
+  expect drafts.adopt([width(1, 0.5)]) == []
+  expect drafts.latest.text == card.replace("width 0.6", "width 0.5")
+}
+
 test "a change that a description would refuse makes no mark" {
   drafts = Drafts(card.replace("\n", each("\n", "\r\n")), [1])
   expect drafts.changed(2, Change { weight: 0.0 }) is none

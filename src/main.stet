@@ -22,7 +22,8 @@ data Options {
   ppm: Bool,        // also save each generation as a PPM picture
   seed: u64 = 1,    // try another pattern of grain, and other positions of the sensors
   mend: TryCount?,  // try N seeds, and save the page with its weak marks mended as mended.txt
-}
+  even: Bool,       // with --mend, give marks that were drawn alike the same weight
+} where not even or mend is not none, "--even needs --mend"
 
 Options is cli.Cli { file as "FILE", folder as "FOLDER", mend as "--mend N" }
 
@@ -142,10 +143,10 @@ fn run(plan: description.Description, options: Options) {
   io.write_stdout(summary(marks, is_hidden, entries))
 }
 
-// Saves the mended page, and prints what was done for each weak mark.
+// Saves the mended page, and prints what was done for each mark that was weak or has changed.
 fn advise(text: Str, count: TryCount, options: Options) {
-  claim before mend(described, seeds) {
-    described == text and seeds == seeds_from(options.seed, count)
+  claim before mend(described, seeds, is_even) {
+    described == text and seeds == seeds_from(options.seed, count) and is_even == options.even
   }
 
   // It saves the mended description and nothing else, and prints the advice that came with it.
@@ -159,7 +160,7 @@ fn advise(text: Str, count: TryCount, options: Options) {
     last mend returned found and io.printed() == listing(found.advice, count).bytes
   }
 
-  mended = mend(text, seeds_from(options.seed, count))
+  mended = mend(text, seeds_from(options.seed, count), options.even)
   save(options, "mended.txt", mended.text)
   io.write_stdout(listing(mended.advice, count))
 }

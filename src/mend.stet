@@ -1,6 +1,8 @@
 // Searches for the least changes with which a page's weak marks survive. The marks take turns, from
-// the end of the file, and those that don't crowd each other share a turn.
+// the end of the file, and those that don't crowd each other share a turn. If asked, it then evens
+// the weights of marks that were drawn alike.
 import ./advice { Advice, Remedy }
+import ./alike { evenings, likeness_in }
 import ./change { Change, max_move_mm, moves, weights_near }
 import ./crowds { crowds }
 import ./description { Description }
@@ -10,7 +12,7 @@ import ./race { Choice, Runner, race }
 import ./tries { survivals, survives }
 import ./wording { weight_in }
 
-// The mended description, and a piece of advice for each weak mark, in file order.
+// The mended description, and a piece of advice for each weak or changed mark, in file order.
 pub data Mended { text: Text, advice: List<Advice> }
 
 spec fn always_survives(plan: Description, seeds: [u64], mark: Int) -> Bool {
@@ -21,36 +23,50 @@ spec fn always_survives(plan: Description, seeds: [u64], mark: Int) -> Bool {
 spec fn is_true(given: Advice, drawn: Description, mended: Description, seeds: [u64]) -> Bool {
   identical(drawn.page.marks.get(given.index), some(given.mark))
     and given.survived == survivals(drawn.page, drawn.machines, seeds, given.index)
-    and given.survived < seeds.size
     and (given.remedy is not :not_found) == always_survives(mended, seeds, given.index)
 }
 
-// The mark survives no fewer tries, and if it was changed, it failed one before and fails none now.
-spec fn is_unharmed(mark: Int, drawn: Description, mended: Description, seeds: [u64]) -> Bool {
+// The mark survives no fewer tries, and if it was changed, it fails none now. Unless weights are
+// evened, it also failed one before.
+spec fn is_unharmed(
+  mark: Int,
+  drawn: Description,
+  mended: Description,
+  seeds: [u64],
+  is_even: Bool,
+) -> Bool {
   (some(was), some(now)) =
     (drawn.page.marks.get(mark), mended.page.marks.get(mark)) else return false
   is_same = identical(now, was) or now == was
   survivals(mended.page, mended.machines, seeds, mark)
       >= survivals(drawn.page, drawn.machines, seeds, mark)
     and (is_same
-      or (always_survives(mended, seeds, mark) and not always_survives(drawn, seeds, mark)))
+      or (always_survives(mended, seeds, mark)
+        and (is_even or not always_survives(drawn, seeds, mark))))
 }
 
-pub fn mend(text: Str, seeds: [u64]) -> Mended {
+pub fn mend(text: Str, seeds: [u64], is_even: Bool = false) -> Mended {
   claim plan_in(text) is some(drawn)
     and plan_in(result.text) is some(mended)
     and mended.page.marks.size == drawn.page.marks.size
     and (every given in result.advice { is_true(given, drawn, mended, seeds) })
-    and (every mark, _ in drawn.page.marks { is_unharmed(mark, drawn, mended, seeds) })
+    and (every mark, _ in drawn.page.marks { is_unharmed(mark, drawn, mended, seeds, is_even) })
 
-  var drafts = Drafts(text, seeds)
+  // A mark that survived every try as drawn only has a row if it was evened.
+  claim every given in result.advice {
+    given.survived < seeds.size or (is_even and given.remedy is :changed(_))
+  }
+
+  var drafts = Drafts(text, seeds, may_change_sturdy: is_even)
   search(edit drafts)
+  if is_even { even_out(edit drafts) }
 
   var advice = List<Advice>()
   for index, mark in drafts.first.plan.page.marks {
     invariant every given in advice { is_true(given, drafts.first.plan, drafts.latest.plan, seeds) }
 
-    if not drafts.is_weak(index) { continue }
+    is_evened = is_even and drafts.changes.has(index)
+    if not drafts.is_weak(index) and not is_evened { continue }
     advice.push(Advice {
       index,
       mark,
@@ -190,6 +206,23 @@ fn settle(edit drafts: Drafts, crowding: [Set<Int>], edit runners: List<Runner>)
   for edit runner in runners {
     if refused.has(runner.index) { _ = runner.choices.remove(0) }
   }
+}
+
+// Gives marks that were drawn alike the same weight, apart from those with which the advice would
+// be false or do harm.
+fn even_out(edit drafts: Drafts) {
+  marks = List.filled_by(drafts.first.scores.size, mark => mark)
+  likenesses = marks.map(mark => likeness_in(drafts.line_of(mark), kind_of(drafts, mark)))
+  wanted = evenings(likenesses, drafts.changes)
+  if wanted.is_empty() { return }
+
+  // No edge moves farther than its mark's weight changes.
+  leeways = marks.map(mark => {
+    weight = wanted.get(mark)?.weight else return 0.0
+    (weight - drafts.latest.plan.page.marks[mark].shape.thickness()).abs()
+  })
+
+  _ = adopt_what_works(edit drafts, crowds(drafts.latest.plan, leeways), wanted)
 }
 
 // Withdraws changes until the rest can be adopted. Returns the marks that were found to blame,

@@ -222,7 +222,28 @@ fn even_out(edit drafts: Drafts) {
     (weight - drafts.latest.plan.page.marks[mark].shape.thickness()).abs()
   })
 
-  _ = adopt_what_works(edit drafts, crowds(drafts.latest.plan, leeways), wanted)
+  crowding = crowds(drafts.latest.plan, leeways)
+  _ = adopt_what_works(edit drafts, crowding, wanted)
+
+  // A mark may have been withdrawn for a neighbor's fault, so those that are left take turns.
+  from_last = wanted.map((mark, change) => (mark, change)).sorted_by(((mark, _)) => -mark)
+  var refused = Set<Int>()
+  loop {
+    var turn = Map<Int, Change>()
+    for (mark, change) in from_last {
+      if refused.has(mark) or drafts.changes.get(mark) == change { continue }
+      if not crowding[mark].any(other => turn.has(other)) { turn[mark] = change }
+    }
+
+    if turn.is_empty() { return }
+    refused.add_all(adopt_what_works(edit drafts, crowding, turn))
+
+    // A change may be what the marks around it needed. No mark is evened twice, so this ends.
+    for mark, change in turn {
+      if drafts.changes.get(mark) != change { continue }
+      for other in crowding[mark] { _ = refused.swap_remove(other) }
+    }
+  }
 }
 
 // Withdraws changes until the rest can be adopted. Returns the marks that were found to blame,

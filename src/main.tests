@@ -715,7 +715,7 @@ test "asking for mends changes nothing else that's printed or saved" (models: [M
   set_time_limit(120s)
   with_page(small_page + machine_lines(models), () => {
     plain = run_command("page.txt plain --ppm --seed {seed}")
-    asked = run_command("page.txt asked --ppm --seed {seed} --mend 2")
+    asked = run_command("page.txt asked --ppm --seed {seed} --mend 2{each("", " --even")}")
     expect plain.exit_code == 0 and asked.exit_code == 0
     expect asked.stdout.starts_with(plain.stdout + "\nMends\n")
     expect saved("plain/overview.svg") == saved("asked/overview.svg")

@@ -60,3 +60,23 @@ timeout 120 "$PROGRAM" specks.txt specks --mend 3 > specks.out
 [ "$(grep -c 'of 3, size 0.1 to ' specks.out)" -eq 1500 ]
 "$PROGRAM" specks/mended.txt again --mend 3 > again.out
 expect_line again.out '  nothing to mend'
+
+# Evening gives them all one size.
+timeout 120 "$PROGRAM" specks.txt even --mend 3 --even > even.out
+[ "$(grep -c '^dot .* size 0.4$' even/mended.txt)" -eq 1500 ]
+
+# These bars are like the hairline, and too close for all to take its width. They share their turns.
+awk 'BEGIN {
+  print "page 100 22"
+  print "line hair from 5 2 to 95 2 width 0.1"
+  for (n = 0; n < 675; n++) {
+    x = 5 + n % 225 * 0.4
+    y = 6 + int(n / 225) * 5
+    print "line b" n " from " x, y, "to", x, y + 3, "width 0.1"
+  }
+  print "fax standard skew 0 dpi 508x50 grain 0"
+}' > bars.txt
+timeout 120 "$PROGRAM" bars.txt bars --mend 3 --even > bars.out
+[ "$(grep -c 'survived 3 of 3, width 0.1 to ' bars.out)" -eq 339 ]
+"$PROGRAM" bars/mended.txt again --mend 3 > again.out
+expect_line again.out '  nothing to mend'

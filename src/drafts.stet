@@ -104,8 +104,20 @@ pub fn Drafts.may_move(self, mark: Int) -> Bool {
 
 pub fn Drafts.now_survives(self, mark: Int) -> Bool { @latest.scores[mark].survived == @seeds.size }
 
+// These are drafts of the same page, and no mark survives fewer tries than it did earlier.
+pub spec fn Drafts.follows(self, earlier: Drafts) -> Bool {
+  identical(@first, earlier.first)
+    and @seeds == earlier.seeds
+    and @may_change_sturdy == earlier.may_change_sturdy
+    and every mark, score in @latest.scores {
+      score.survived >= earlier.latest.scores[mark].survived
+    }
+}
+
 // Makes these changes as well, or else returns the marks that they would wrong.
 pub fn Drafts.adopt(edit self, proposed: [(Int, Change)]) -> List<Int> {
+  claim @follows(old self)
+
   var changes = copy @changes, lines = copy @lines
   for (mark, change) in proposed { changes[mark] = change }
   for mark, change in changes {

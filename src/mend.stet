@@ -57,6 +57,8 @@ pub fn mend(text: Str, seeds: [u64], is_even: Bool = false) -> Mended {
     given.survived < seeds.size or (is_even and given.remedy is :changed(_))
   }
 
+  claim if not is_even { even_out never called }
+
   var drafts = Drafts(text, seeds, may_change_sturdy: is_even)
   search(edit drafts)
   if is_even { even_out(edit drafts) }
@@ -211,6 +213,9 @@ fn settle(edit drafts: Drafts, crowding: [Set<Int>], edit runners: List<Runner>)
 // Gives marks that were drawn alike the same weight, apart from those with which the advice would
 // be false or do harm.
 fn even_out(edit drafts: Drafts) {
+  // The harm would be to lose a mend that had been found.
+  claim drafts.follows(old drafts)
+
   marks = List.filled_by(drafts.first.scores.size, mark => mark)
   likenesses = marks.map(mark => likeness_in(drafts.line_of(mark), kind_of(drafts, mark)))
   wanted = evenings(likenesses, drafts.changes)
@@ -229,6 +234,8 @@ fn even_out(edit drafts: Drafts) {
   from_last = wanted.map((mark, change) => (mark, change)).sorted_by(((mark, _)) => -mark)
   var refused = Set<Int>()
   loop {
+    invariant drafts.follows(old drafts)
+
     var turn = Map<Int, Change>()
     for (mark, change) in from_last {
       if refused.has(mark) or drafts.changes.get(mark) == change { continue }
@@ -253,8 +260,12 @@ fn adopt_what_works(
   crowding: [Set<Int>],
   changes: Map<Int, Change>,
 ) -> Set<Int> {
+  claim drafts.follows(old drafts)
+
   var proposed = copy changes, refused = Set<Int>()
   while not proposed.is_empty() {
+    invariant drafts.follows(old drafts)
+
     wronged = drafts.adopt(proposed.map((mark, change) => (mark, change)))
     if wronged.is_empty() { break }
 

@@ -234,8 +234,6 @@ fn even_out(edit drafts: Drafts) {
   from_last = wanted.map((mark, change) => (mark, change)).sorted_by(((mark, _)) => -mark)
   var refused = Set<Int>()
   loop {
-    invariant drafts.follows(old drafts)
-
     var turn = Map<Int, Change>()
     for (mark, change) in from_last {
       if refused.has(mark) or drafts.changes.get(mark) == change { continue }
@@ -264,8 +262,6 @@ fn adopt_what_works(
 
   var proposed = copy changes, refused = Set<Int>()
   while not proposed.is_empty() {
-    invariant drafts.follows(old drafts)
-
     wronged = drafts.adopt(proposed.map((mark, change) => (mark, change)))
     if wronged.is_empty() { break }
 

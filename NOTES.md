@@ -62,3 +62,4 @@
 - `--even` gives marks that were drawn alike the farthest of their new weights, the heavier on a tie, and keeps their moves. A mark that wasn't weak gets a row if it changes.
 - Alike means the same numbers, however they're written. A box of 3 by 4 isn't like one of 4 by 3, and marks of different kinds are never alike.
 - Rules 14 and 15 outrank evening. So a mark that's hidden, or would still fail a try, isn't evened. "Before" in rule 15 includes the mends as they were found, so evening never undoes one.
+- Where only some marks of a crowd can be evened, the later in the file have the first turn.

@@ -12,6 +12,7 @@ A run replaces files of the same names, and removes nothing. So pictures from an
 - `--ppm` also saves each generation as a PPM picture, with 256 shades where the SVG has 16.
 - `--seed 7` tries another pattern of grain, which shows whether a mark survived by luck. The same file and seed always give the same result.
 - `--mend 10` also tries ten seeds, and saves a page with its weak marks mended. See [Mends](#mends).
+- `--even`, which needs `--mend`, gives marks that you drew alike the same mended weight. See [Even weights](#even-weights).
 
 The exit code is 1 for a mistake in the description, 2 for a wrong option or a file that can't be read, and 3 for output that can't be written.
 
@@ -109,7 +110,7 @@ Two things may change:
 - **Weight.** A width or a dot's size may become a multiple of 0.05 mm within 0.5 mm of yours. A gray's tone may become a multiple of 5 within 20 of yours, if the gray by itself then averages 5% to 95% ink in every try's last generation.
 - **Place.** Of two marks that merged, the later in the file may move down, right, up or left, by a multiple of 0.05 mm up to 1 mm.
 
-Only a weak mark changes, and only if it then survives every try, and no other mark survives fewer. In the original, the same marks have to touch or be joined, the same ones be visible, and an open box stay open.
+Without `--even`, only a weak mark changes, and only if it then survives every try, and no other mark survives fewer. In the original, the same marks have to touch or be joined, the same ones be visible, and an open box stay open.
 
 A mark that stands alone gets the nearest weight that works, the heavier on a tie. A lone pair whose only damage is their merge gets the shortest move that works, with ties in the order above.
 
@@ -125,9 +126,26 @@ An unmended mark has another turn when one that crowds it has changed. The rule 
 - A mend that only works if two marks change together isn't found, and nor is one that needs a move with any other weight.
 - Each change is the least at its turn, but the page's total may not be.
 
+### Even weights
+
+Marks that you drew alike may be mended to different weights, which looks like a misprint. With `--even`, the mends are found as usual. Then each set of alike marks gets the new weight that's farthest from yours, the heavier on a tie. A set with no new weight stays as it is, and so do all moves. These are alike:
+- lines of the same width, whatever their length or direction
+- dots of the same size
+- boxes of the same width, and the same outer size both across and down
+
+A width that's left out is 0.25, and grays aren't evened. A mark that wasn't weak gets a row if it changes:
+
+    Mends
+      rule    survived 4 of 6, width 0.25 to 0.3
+      margin  survived 6 of 6, width 0.25 to 0.3
+
+**A set can still end up uneven.** An evened weight is tried like any other change. The mark has to survive every try with it, no other mark may survive fewer than with the mends alone, and the original has to keep its contacts and openings as above. A mark that can't take the weight, such as a line that would merge with its neighbor or one that's hidden, stays as the mends left it, and the rest of its set is still evened. Nothing else is printed about that, so compare the rows.
+
+If the weights don't all work together, the marks in the way take turns, from the end of the file. So in a row of bars that are too close for all to widen, every other one may.
+
 ### How long it takes
 
-Marks that don't crowd each other are tried together, so many take about as long as the hardest alone. With a few stock machines, that needs about 2 mm between weak marks, or 3.5 mm between two that may move, and more if the machines swell or blur them a lot. Closer ones take turns, and a dense pattern of them can take very long. On four cores, examples/form.txt takes about a minute with 10 tries, and examples/zine.txt about two with 5.
+Marks that don't crowd each other are tried together, so many take about as long as the hardest alone. With a few stock machines, that needs about 2 mm between weak marks, or 3.5 mm between two that may move, and more if the machines swell or blur them a lot. Closer ones take turns, and a dense pattern of them can take very long. On four cores, examples/form.txt takes about a minute with 10 tries, and examples/zine.txt about two with 5. `--even` adds one more round of tries, or several where marks can't all take their weight: 9,000 such bars added 18 seconds with 3 tries.
 
 ## What's proved and what's tested
 
@@ -140,12 +158,12 @@ Proved, for every run that doesn't crash, with where each proof stops:
 - **Adding a machine to the end** can't change an earlier generation, since each, with its findings, is made from just the page, the seed and the machines up to its own. Reading the description, and comparing the saved files of a short run and a longer one, are only tested.
 - **What's saved.** A run that exits with 0, other than for help, saves every generation once, in order, as the picture of its own sheet under its own number. That the files land in the right folder, and still hold those pictures when the run ends, is only tested.
 - **What's printed.** A generation's section has a line for each of its findings, and says "no new damage" only if it has none. The summary follows the sections, and is made from all the generations. A mark's row is made from just the verdicts that were found for it, each with its first generation. The wording of those lines and rows, and the table's layout, are only tested.
-- **Mends.** Each row gives the true count for the page as drawn, and calls its mark changed or mended just when it survives every try of the text that's saved as mended.txt. No mark survives fewer tries there, and one that differs failed a try before and fails none now. These hold because every try is run again on that text, on every call, and changes that break them are dropped. That no damage is hidden by drawing it is checked in the same way, but that check is only tested. So are that every weak mark has a row, that a mend is found and is the least, the limits on changes and on a gray's ink, that the rest of the text is kept, and the rows' wording.
+- **Mends.** Each row gives the true count for the page as drawn, and calls its mark changed or mended just when it survives every try of the text that's saved as mended.txt. No mark survives fewer tries there, and one that differs fails none now. Without `--even`, one that differs also failed a try before, and nothing is evened. Evening leaves no mark surviving fewer tries than the mends alone did. These hold because every try is run again on that text, on every call, and changes that break them are dropped. That no damage is hidden by drawing it is checked in the same way, but that check is only tested. So are that every weak mark has a row, that a mend is found and is the least, the limits on changes and on a gray's ink, which marks are alike and what weight they get, that mended.txt has just the listed changes and the rest of the text is kept, and the rows' wording.
 - **Asking for mends** can't change the page's own generations, findings or summary. Mends are sought after those are out, and save nothing but mended.txt.
 - **Nothing is saved** unless the description was read without a mistake. Spotting a mistake, and giving its line number, are only tested.
 
 Only tested: skew, blur, sampling, thresholds and toner spread; the overview; and that the measurements agree with the pictures. For that, generated tests count a picture's pieces with a counter of their own, for lone lines, sturdy rows, a hairline beside a rule, lines that cross, a line on a gray that turns to dots, pairs of rules with a gray between them or a third mark across them, marks that stop short of a table's side, and a gray's loose pieces. Others set a frail mark's fate beside copies of the page without it, on stock and adjusted machines. Within the limits above, they accept either answer. Others check that marks of different thickness fare the same in either order, that a copy which changes nothing breaks nothing, that no gray breaks when its black only grows, that a box's corners fill in without a merge, and that a gray clogs however it's been turned.
 
-Generated tests also set the mends beside plain runs: of each weight for a lone line, dot or box, of each move for a pair of dots, and of the mended page for a crowd. slow/mend.sh, which is run by hand, mends the sign-up card and the largest page.
+Generated tests also set the mends beside plain runs: of each weight for a lone line, dot or box, of each move for a pair of dots, and of the mended page for a crowd. Another sets `--even` beside a plain model of it, checks that a mark is left uneven only if it can't take the weight, and rebuilds mended.txt from the printed list. slow/mend.sh, which is run by hand, mends the sign-up card and the largest page.
 
 Indexes and arithmetic are checked at run time.

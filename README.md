@@ -149,20 +149,39 @@ Marks that don't crowd each other are tried together, so many take about as long
 
 ## What's proved and what's tested
 
-Proved, for every run that doesn't crash, with where each proof stops:
-- **Breaks, fades, clogs and disappearances.** Each is found just when a mark's measurements change that way: a break only if its count of pieces rose to two or more, and for a gray its count of loose pieces rose too. A break gives the counts of pieces before and after. The measurements are only tested: which pixels are a mark's, how many pieces they form, which of those are loose, and whether it's visible or clogged.
-- **Merges.** A merge is found only if a path of black pixels on that generation's sheet joins a pixel of one mark to a pixel of the other, and the two weren't found in contact in the generation before. Every new contact that's found is a merge. That the path crosses the gap between them and doesn't just run along a third mark or through a table's corner, that no contact is missed, and the place that's given, are only tested.
-- **A mark that has disappeared** is never counted as visible again, and is in no other finding in that generation or a later one. That it stays out of the pictures is only tested.
-- **A blank sheet** stays blank, through any machine with any settings. That ink too faint to see isn't copied is only tested.
-- **Every pixel of a fax's generation** is pure black or pure white, and a PPM ends with just the sheet's pixels. Its header is only tested. The SVG's shades agree with the findings on what's black and what's visible, but that its outlines show the same pixels is only tested.
-- **Adding a machine to the end** can't change an earlier generation, since each, with its findings, is made from just the page, the seed and the machines up to its own. Reading the description, and comparing the saved files of a short run and a longer one, are only tested.
-- **What's saved.** A run that exits with 0, other than for help, saves every generation once, in order, as the picture of its own sheet under its own number. That the files land in the right folder, and still hold those pictures when the run ends, is only tested.
-- **What's printed.** A generation's section has a line for each of its findings, and says "no new damage" only if it has none. The summary follows the sections, and is made from all the generations. A mark's row is made from just the verdicts that were found for it, each with its first generation. The wording of those lines and rows, and the table's layout, are only tested.
-- **Mends.** Each row gives the true count for the page as drawn, and calls its mark changed or mended just when it survives every try of the text that's saved as mended.txt. No mark survives fewer tries there, and one that differs fails none now. Without `--even`, one that differs also failed a try before, and nothing is evened. Evening leaves no mark surviving fewer tries than the mends alone did. These hold because every try is run again on that text, on every call, and changes that break them are dropped. That no damage is hidden by drawing it is checked in the same way, but that check is only tested. So are that every weak mark has a row, that a mend is found and is the least, the limits on changes and on a gray's ink, which marks are alike and what weight they get, that mended.txt has just the listed changes and the rest of the text is kept, and the rows' wording.
-- **Asking for mends** can't change the page's own generations, findings or summary. Mends are sought after those are out, and save nothing but mended.txt.
-- **Nothing is saved** unless the description was read without a mistake. Spotting a mistake, and giving its line number, are only tested.
+These are proved, for every run that doesn't crash. They all rely on four jobs that are only tested:
+- **Reading** the options and the description, which includes spotting a mistake and giving its line number.
+- **Measuring** a mark: which pixels are its own, how many pieces they form, which of those are loose, whether it's visible or clogged, and which marks it's in contact with. So it isn't proved that the list agrees with the pictures, and REVIEWS.md has cases where it doesn't.
+- **Wording** what's printed, which includes naming the right verdict, and saying "survived" only of a mark with no findings.
+- **Drawing** a generation as SVG, both its outlines and its shades.
 
-Only tested: skew, blur, sampling, thresholds and toner spread; the overview; and that the measurements agree with the pictures. For that, generated tests count a picture's pieces with a counter of their own, for lone lines, sturdy rows, a hairline beside a rule, lines that cross, a line on a gray that turns to dots, pairs of rules with a gray between them or a third mark across them, marks that stop short of a table's side, and a gray's loose pieces. Others set a frail mark's fate beside copies of the page without it, on stock and adjusted machines. Within the limits above, they accept either answer. Others check that marks of different thickness fare the same in either order, that a copy which changes nothing breaks nothing, that no gray breaks when its black only grows, that a box's corners fill in without a merge, and that a gray clogs however it's been turned.
+The rules:
+- **Breaks, fades, clogs and disappearances.** Each is found just when a mark's measurements change that way. A break needs its count of pieces to rise, to two or more, and a gray's count of loose pieces to rise too. It gives the counts of pieces before and after.
+- **Merges.** Two marks merge just when they're found in contact, and weren't in the generation before. A path of black pixels then joins one to the other. That the path crosses their gap, and doesn't just run along a third mark or through a table's corner, is only tested. So is the place that's given.
+- **A mark that has disappeared** is never counted as visible again, and has no other finding, then or later. That it stays out of the pictures is only tested.
+- **A blank sheet** stays blank, through any machine with any settings. That ink too faint to see isn't copied is only tested.
+- **Every pixel of a fax's generation** is pure black or pure white.
+- **Adding a machine to the end** can't change an earlier generation or its findings. They're made from just the page, the seed and the machines up to that one.
+- **What's saved.** A run that exits with 0, other than for help, saves every generation in order, each under its own number. A PPM has exactly that generation's pixels. Its header is only tested, and so is that the files land in the right folder and are still there at the end.
+- **Nothing is saved** if a mistake was found in the description.
+- **What's printed.** A generation has a line for each of its findings, and says "no new damage" only if it has none. The summary comes after them. Each mark's row is made from all of its own verdicts, with the first generation of each.
+- **Asking for mends** can't change the page's own generations, findings or summary. Mends are sought after those are out, and save nothing but mended.txt.
+
+Mends are checked on every call, by running all the tries again on the mended text, and dropping changes that fail. It's proved that this check keeps the rules below. **To survive a try is just to be visible in the original and have no findings,** so a line that shortens to one speck survives.
+- Each row gives the true count for the page as drawn.
+- A row calls its mark changed or mended just when that mark survives every try of mended.txt.
+- Every mark that was changed survives every try, and no mark survives fewer than it did as drawn.
+- Without `--even`, nothing is evened, and only a mark that failed a try is changed.
+- Evening leaves no mark surviving fewer tries than it did before the evening.
+
+The rest of what's said of mends is only tested:
+- that no damage is hidden by drawing it
+- that every weak mark has a row, and that a mend is found and is the least
+- the limits on changes, and on a gray's ink
+- that `--even` starts from the same mends, which marks are alike, and what weight they get
+- that mended.txt has just the changes that the rows give, and keeps the rest of your text and your machines
+
+Also only tested: skew, blur, sampling, thresholds and toner spread; the overview; and that the measurements agree with the pictures. For that, generated tests count a picture's pieces with a counter of their own, for lone lines, sturdy rows, a hairline beside a rule, lines that cross, a line on a gray that turns to dots, pairs of rules with a gray between them or a third mark across them, marks that stop short of a table's side, and a gray's loose pieces. Others set a frail mark's fate beside copies of the page without it, on stock and adjusted machines. Within the limits above, they accept either answer. Others check that marks of different thickness fare the same in either order, that a copy which changes nothing breaks nothing, that no gray breaks when its black only grows, that a box's corners fill in without a merge, and that a gray clogs however it's been turned.
 
 Generated tests also set the mends beside plain runs: of each weight for a lone line, dot or box, of each move for a pair of dots, and of the mended page for a crowd. Another sets `--even` beside a plain model of it, checks that a mark is left uneven only if it can't take the weight, and rebuilds mended.txt from the printed list. slow/mend.sh, which is run by hand, mends the sign-up card and the largest page.
 

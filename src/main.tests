@@ -1264,3 +1264,39 @@ test "grays aren't evened" with scenarios {
       == page.replace("6 tone 55", "6 tone 70").replace("1 tone 55", "1 tone 60").bytes
   })
 }
+
+const banner = "gray banner at 5 5 size 60 20 tone 100\n"
+
+test "a drop shadow that turns solid black has clogged, and merged with its banner" with scenarios {
+  expect printed("page 70 30\ngray shadow at 6 6 size 60 20 tone 70\n{banner}fax standard") == """
+    Generation 0: the original
+    Generation 1: fax standard
+      shadow clogged to solid black
+      shadow merged with banner, near (65.0, 6.0)
+
+    Summary
+      shadow  clogged in 1, merged in 1
+      banner  merged in 1
+
+    """
+}
+
+test "a drop shadow that's still gray has survived, and needs no mend" with scenarios {
+  with_page("page 70 30\ngray shadow at 6 6 size 60 20 tone 50\n{banner}copier office", () => {
+    expect run_command("page.txt out --mend 3") == CommandResult {
+      stdout: """
+        Generation 0: the original
+        Generation 1: copier office
+          no new damage
+
+        Summary
+          shadow  survived
+          banner  survived
+
+        Mends
+          nothing to mend
+
+        """,
+    }
+  })
+}

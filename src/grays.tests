@@ -1,0 +1,104 @@
+// Sets what's said of a gray beside the part of it that can be seen. That part is read from the
+// original's picture, one pixel at a time.
+import ./copies { generations, machine_lines }
+import ./findings { Event }
+import ./generation { Generation }
+import ./machine { Model }
+import ./shape { pixel_at, pixel_center }
+import ./sheet { Sheet, ink_of }
+import ./turn { Turn }
+
+type Cover = nothing | banner | panel | frame | rules | blot
+
+// A gray that runs from x = 0.2 to `right`, and the darker marks on it. `size` is from 0 to 1.
+fn covered_gray(cover: Cover, tone: Int, right: F64, size: F64) -> Text {
+  hidden = right - 1.3 - size
+  marks = match cover {
+    :nothing => ""
+    :banner => "gray a at 0 0 size {hidden} 4.2 tone 100\n"
+    :panel => "gray a at 0 0 size {hidden} 3.5 tone {tone + 15}\n"
+    :frame => "box a at 0.2 0.2 size {right - 0.2} 3.8 width {0.2 + size / 2.0}\n"
+    :rules => "line a from 0 0.5 to {right} 1 width 0.5\nline b from 1 0 to {1.0 + size} 4.2\n"
+    :blot => "dot a at 1.5 1.5 size {0.5 + 2.0 * size}\n"
+  }
+
+  "page {right + 0.2} 4.2\ngray tint at 0.2 0.2 size {right - 0.2} 3.8 tone {tone}\n{marks}"
+}
+
+// Says whether the picture has just this ink within `rim` pixels of a place.
+fn is_even_around(sheet: Sheet, x: Int, y: Int, ink: u8, rim: Int) -> Bool {
+  for dy in -rim..=rim {
+    for dx in -rim..=rim {
+      if dx * dx + dy * dy <= rim * rim and sheet.at(x + dx, y + dy) != ink { return false }
+    }
+  }
+
+  true
+}
+
+// Returns the original's pixels that show this tone, less a rim of so many pixels.
+fn pixels_of(original: Sheet, tone: Int, rim: Int) -> List<(Int, Int)> {
+  ink = ink_of(F64(tone) / 100.0)
+  List
+    .filled_by(original.ink.size, at => (at % original.width, at / original.width))
+    .filter(((x, y)) => original.at(x, y) == ink and is_even_around(original, x, y, ink, rim))
+}
+
+// Returns the last copy's ink at each of those pixels that has stayed `rim` pixels inside the
+// sheet.
+fn inks_at(pixels: [(Int, Int)], made: [Generation], rim: Int) -> List<Int> {
+  sheet = made[made.size - 1].sheet
+  turns = made.map(copied => Turn(sheet.width, sheet.height, copied.skew))
+  pixels.filter_map(((from_x, from_y)) => {
+    var ink = 0
+    for turn in turns {
+      point = turn.apply(pixel_center(from_x, from_y))
+      (x, y) = (pixel_at(point.x), pixel_at(point.y))
+      if not (rim <= x < sheet.width - rim and rim <= y < sheet.height - rim) { return none }
+      ink = sheet.at(x, y)
+    }
+
+    ink
+  })
+}
+
+// The gray's share of ink is between these, if its rim is within a pixel of 0.35 mm.
+data Share { least: F64, most: F64 }
+
+fn shares(made: [Generation], tone: Int) -> List<Share> {
+  (outer, inner) = (pixels_of(made[0].sheet, tone, 6), pixels_of(made[0].sheet, tone, 8))
+  List.filled_by(made.size, number => {
+    (all, sure) = (inks_at(outer, made[..=number], 6), inks_at(inner, made[..=number], 8))
+    (least, most) = (F64(255 * sure.size), F64(255 * all.size))
+    Share {
+      least: max(F64(sure.sum()) / most, 1.0 - (most - F64(all.sum())) / least),
+      most: min(F64(all.sum()) / least, 1.0 - (least - F64(sure.sum())) / most),
+    }
+  })
+}
+
+fn Generation.said_of_gray(self) -> List<Event> {
+  @findings.filter(finding => finding.mark == 0).map(finding => finding.event)
+}
+
+test "a gray clogs just when the part that shows turns solid, however much of it is covered" (
+  weight: u8,
+  size: u8,
+  models: [Model; 2],
+  seed: u8,
+) {
+  set_time_limit(120s)
+  tone = 45 + weight % 40
+  for cover in Cover.all {
+    right = if cover is :banner | :panel { 30.0 } else { 4.5 }
+    page = covered_gray(cover, tone, right, F64(size % 16) / 16.0)
+    made = generations(page + machine_lines(models), seed)
+    seen = shares(made, tone)
+    for number in 1..made.size {
+      (was, now) = (seen[number - 1], seen[number])
+      is_listed = made[number].said_of_gray().has(:clogged)
+      if was.most < 0.98 and now.least >= 0.98 { expect is_listed }
+      if was.least >= 0.98 or now.most < 0.98 { expect not is_listed }
+    }
+  }
+}

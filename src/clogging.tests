@@ -42,3 +42,14 @@ test "a gray that has survived as a faint trace isn't shaded" {
   last = generations("page 8 6\ngray pale at 1 1 size 6 4 tone 20\ncopier office times 2")[2]
   expect last.survey.conditions[0].is_visible and not last.is_shaded(0)
 }
+
+test "a strip that's too narrow for the whole rim still clogs" {
+  made = generations("""
+    page 8 4
+    gray strip at 1 1 size 6 1.1 tone 70
+    line upper from 1 1 to 7 1 width 0.6
+    line lower from 1 2.1 to 7 2.1 width 0.6
+    fax standard
+    """)
+  expect made[1].findings.has(Finding { mark: 0, event: :clogged })
+}

@@ -1,9 +1,10 @@
 // What's known of each mark from the original, and is needed to judge its copies.
 import parallel
+import ./faces { Face }
 import ./owners { Owners }
 import ./page { Mark, Page }
 import ./shape { Point, Rect, Shape, pixel_at, pixel_mm }
-import ./sheet { Sheet }
+import ./sheet { Sheet, ink_of }
 
 // Ink this close to a heavier mark may be just that mark's ragged edge.
 pub const fringe_mm = 0.35
@@ -23,7 +24,11 @@ pub type Placed {
 const tile_pixels = 80
 
 // `tiles` cuts the page into squares, and lists the marks that may be nearby in each one.
-pub type Layout { pub readonly marks: List<Placed>, tiles: Map<(Int, Int), List<Int>> }
+pub type Layout {
+  pub readonly marks: List<Placed>,
+  pub readonly faces: Map<Int, Face> = Map(),  // each gray's, if the page has been printed
+  tiles: Map<(Int, Int), List<Int>>,
+}
 
 pub fn Layout.new(page: Page, sheet: Sheet, owners: Owners) -> Layout {
   var ink = List.filled(page.marks.size, 0)
@@ -33,7 +38,14 @@ pub fn Layout.new(page: Page, sheet: Sheet, owners: Owners) -> Layout {
     }
   }
 
-  Layout.of(page.marks, ink)
+  var layout = Layout.of(page.marks, ink)
+  for index, mark in page.marks {
+    if mark.kind == :gray {
+      layout.faces[index] = Face(mark.shape.bounds(), ink_of(mark.tone), sheet)
+    }
+  }
+
+  layout
 }
 
 // `ink` is how much of it each mark has in the original.

@@ -3,11 +3,12 @@ import ./cells { Cells }
 import ./layout { Layout, Placed, fringe_mm, nearby_mm, solid_share }
 import ./owners { Owners }
 import ./pieces { PieceCounter, Pixel, are_black, are_joined }
-import ./shape { Point, Rect, pixel_at, pixel_center, pixel_mm }
+import ./shape { Point, pixel_at, pixel_center }
 import ./sheet { Sheet, black, ink_of, is_black, neighbors }
+import ./spans { Span, area_of, spans_in }
 import ./tables { Tables }
 import ./traces { Traces }
-import ./turn { Turn }
+import ./turn { Course, Turn }
 import ./wear { Wear }
 
 pub data Condition {
@@ -108,18 +109,18 @@ pub fn survey(
     seeds_by_mark.push(seeds)
   }
 
-  turns = wear.skews.map(skew => Turn(sheet.width, sheet.height, skew))
+  course = Course(sheet.width, sheet.height, wear.skews)
   var conditions = List<Condition>()
   for index, pixels in pixels_by_mark {
     invariant conditions.size == index
 
-    (placed, is_visible) = (layout.marks[index], traces.is_shown[index])
+    is_visible = traces.is_shown[index]
     (pieces, loose_pieces) = scene.count_pieces(index, pixels, seeds_by_mark, edit counter)
     conditions.push(Condition {
       pieces,
       loose_pieces,
       is_visible,
-      is_clogged: is_visible and scene.is_clogged(placed, turns),
+      is_clogged: is_visible and scene.is_clogged(index, course),
     })
   }
 
@@ -364,14 +365,13 @@ fn Scene.is_on_third_mark(
   @layout.has_mark_within(depth, point, third => thirds.has(third) and counts(third))
 }
 
-// `turns` are those of every copy so far.
-fn Scene.is_clogged(self, placed: Placed, turns: [Turn]) -> Bool {
-  (top, spans) = @judged_rows(placed, turns) else return false
+fn Scene.is_clogged(self, index: Int, course: Course) -> Bool {
+  spans = @judged_spans(index, course) else return false
 
   // This is how much ink may be missing. Most openings use it up in their first few rows.
   var allowance = (1.0 - solid_share) * 255.0 * F64(area_of(spans))
-  for row, (start, end) in spans {
-    for x in start..end { allowance -= F64(black - @ink_from(x, top + row)) }
+  for span in spans {
+    for x in span.start..span.end { allowance -= F64(black - @ink_from(x, span.y)) }
     if allowance < 0.0 { return false }
   }
 
@@ -388,11 +388,10 @@ pub fn ink_share(
   mark: Int,
 ) -> F64? {
   scene = Scene { layout, sheet, owners, turn }
-  turns = wear.skews.map(skew => Turn(sheet.width, sheet.height, skew))
-  (top, spans) = try scene.judged_rows(layout.marks[mark], turns)
+  spans = try scene.judged_spans(mark, Course(sheet.width, sheet.height, wear.skews))
   var ink = 0
-  for row, (start, end) in spans {
-    for x in start..end { ink += scene.ink_from(x, top + row) }
+  for span in spans {
+    for x in span.start..span.end { ink += scene.ink_from(x, span.y) }
   }
 
   F64(ink) / F64(255 * area_of(spans))
@@ -404,39 +403,9 @@ fn Scene.ink_from(self, x: Int, y: Int) -> u8 {
   @sheet.at(pixel_at(point.x), pixel_at(point.y))
 }
 
-fn area_of(spans: [(Int, Int)]) -> Int { spans.sum(((start, end)) => end - start) }
-
-// Returns the original's pixels in the mark's opening, if there are any: their top row, and the
-// start and end of each row.
-fn Scene.judged_rows(self, placed: Placed, turns: [Turn]) -> (Int, List<(Int, Int)>)? {
-  opening = try placed.opening()
-  (left, right) =
-    (pixel_at(opening.left + pixel_mm / 2.0), pixel_at(opening.right - pixel_mm / 2.0))
-  (top, bottom) =
-    (pixel_at(opening.top + pixel_mm / 2.0), pixel_at(opening.bottom - pixel_mm / 2.0))
-  if left > right or top > bottom { return none }
-
-  // A gray is judged by what has stayed on the sheet, less the same rim along the cut.
-  rim = opening.left - placed.mark.shape.bounds().left
-  spans = List.filled_by(bottom - top + 1, row => {
-    if placed.mark.kind != :gray { return (left, right + 1) }
-    @kept_span(left, right + 1, top + row, turns, rim)
-  })
-
-  if area_of(spans) == 0 { none } else { (top, spans) }
-}
-
-// Trims a span of one of the original's rows to the pixels that stayed `margin` millimeters inside
-// the sheet at every turn. The sheet is convex, so they have no gaps between them.
-fn Scene.kept_span(self, from: Int, to: Int, y: Int, turns: [Turn], margin: F64) -> (Int, Int) {
-  (right, bottom) = (F64(@sheet.width) * pixel_mm, F64(@sheet.height) * pixel_mm)
-  inside = Rect { left: 0.0, top: 0.0, right, bottom }.grown(-margin)
-  var start = from, end = to
-  while start < end and is_lost(pixel_center(start, y), turns, inside) { start += 1 }
-  while start < end and is_lost(pixel_center(end - 1, y), turns, inside) { end -= 1 }
-  (start, end)
-}
-
-fn is_lost(point: Point, turns: [Turn], inside: Rect) -> Bool {
-  turns.any(turn => inside.distance(turn.apply(point)) > 0.0)
+// Returns the original's pixels that say whether the mark has clogged, if there are any.
+fn Scene.judged_spans(self, index: Int, course: Course) -> List<Span>? {
+  opening = try @layout.marks[index].opening()
+  spans = if @layout.faces.get(index) is some(face) { face.kept(course) } else { spans_in(opening) }
+  if area_of(spans) == 0 { none } else { spans }
 }

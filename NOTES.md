@@ -58,6 +58,7 @@
 - A mark may move if it merged with an earlier one in any try of the page as drawn. A merge that only a new weight would cause doesn't let it move.
 - A new tone's average ink is measured on copies of the gray alone, over the part that clogging is judged by: what has stayed on the sheet, less a rim of up to 0.35 mm.
 - A mend also leaves each mark in a table missing the same sides of it, and never takes a gray that touches two or more marks across 50%, since its black would join them.
+- A mend never covers a gray so far that its rim has to be narrowed, or narrowed further, if that gray clogs or would seem to be helped by it.
 - An open box stays open if a pixel of its inside is still less than half covered by its sides, and it isn't clogged in the original.
 - A moved coordinate is written with up to 12 decimal places.
 - A gray whose black fades may be mended by a tone under 50%, where it has no black to lose, since it still has to be shading.

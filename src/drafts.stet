@@ -146,4 +146,13 @@ fn Drafts.is_fair(self, next: Draft, mark: Int) -> Bool {
   (is_same or (may_change and next.scores[mark].survived == @seeds.size))
     and next.scores[mark].survived >= @latest.scores[mark].survived
     and next.drawing[mark].is_true_to(@first.drawing[mark])
+    and not @covers_up(next, mark)
+}
+
+// Ragged edges can mask what becomes of a narrow gray. So it isn't mended by being narrowed, and
+// nor are the marks that it merged with by clogging.
+fn Drafts.covers_up(self, next: Draft, mark: Int) -> Bool {
+  was = @latest.scores[mark]
+  next.drawing[mark].is_narrower_than(@latest.drawing[mark])
+    and (was.has_clogged or next.scores[mark].survived > was.survived)
 }

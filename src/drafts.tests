@@ -40,3 +40,17 @@ test "a change that a description would refuse makes no mark" {
   expect drafts.changed(2, Change { weight: 0.0 }) is none
   expect drafts.changed(2, Change { weight: 0.05 })?.shape.thickness() == 0.05
 }
+
+test "a gray may be narrowed if that hides nothing" {
+  var drafts = Drafts(
+    """
+      page 8 4
+      gray strip at 1 1 size 6 0.9 tone 40
+      line hair from 1 1 to 7 1 width 0.05
+      copier office
+      """,
+    [1],
+  )
+  expect drafts.adopt([width(1, 0.6)]) == []
+  expect drafts.latest.drawing[0].is_narrower_than(drafts.first.drawing[0])
+}

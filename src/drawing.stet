@@ -10,8 +10,8 @@ type Tie =
   | gap(table_box: Int, inner: Int, side: Int)  // It's one of these two, and they have this gap.
   | bridges                                     // It's a gray whose black joins the marks on it.
 
-// One mark in the original. `opening` is the part that can still clog.
-pub type Drawn { pub readonly is_visible: Bool, ties: Set<Tie>, opening: Rect? }
+// One mark in the original. `opening` is the part that can still clog, and `rim` is a gray's.
+pub type Drawn { pub readonly is_visible: Bool, ties: Set<Tie>, opening: Rect?, rim: Int? }
 
 pub fn drawing_of(original: Generation) -> List<Drawn> {
   var drawing = List.filled_by(original.layout.marks.size, index => {
@@ -19,7 +19,8 @@ pub fn drawing_of(original: Generation) -> List<Drawn> {
     var ties = Set.of(placed.touching.map(other => Tie.touches(other)))
     if placed.mark.kind == :gray and condition.pieces > 0 and ties.size > 1 { ties.add(:bridges) }
     opening = if condition.is_clogged { none } else { true_opening(placed) }
-    Drawn { is_visible: condition.is_visible, ties, opening }
+    rim = original.layout.faces.get(index)?.rim
+    Drawn { is_visible: condition.is_visible, ties, opening, rim }
   })
 
   for contact in original.survey.contacts {
@@ -55,4 +56,9 @@ fn Drawn.is_as_open_as(self, before: Drawn) -> Bool {
   }
 
   opening.distance(pixel_center(pixel_at(middle.x), pixel_at(middle.y))) < -rounding_mm
+}
+
+// Says whether so little of a gray shows now that it's judged closer to its edges than before.
+pub fn Drawn.is_narrower_than(self, before: Drawn) -> Bool {
+  @rim is some(now) and before.rim is some(was) and now < was
 }

@@ -14,7 +14,7 @@ const enough_pixels = pixels_per_mm * pixels_per_mm
 const least_part = 10
 
 // `rim` is in pixels.
-pub type Face { bounds: Rect, rim: Int, spans: List<Span> }
+pub type Face { bounds: Rect, pub readonly rim: Int, spans: List<Span> }
 
 // `ink` is the gray's own, so any more on the original is a darker mark's.
 pub fn Face.new(bounds: Rect, ink: u8, original: Sheet) -> Face {

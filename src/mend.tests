@@ -233,3 +233,13 @@ test "a mark isn't left out for its neighbor's fault, and has another turn when 
     """)
     == [0.2, 0.6, 1.1, 0.2, 0.2, 0.6]
 }
+
+test "a shadow isn't mended by covering it until too little shows to judge" {
+  expect rows("""
+    page 8 6
+    gray shadow at 1 2 size 6 3 tone 70
+    gray banner at 1 1 size 6 3 tone 100
+    fax standard
+    """)
+    == ["shadow survived 0 of 2, no mend found", "banner survived 0 of 2, no mend found"]
+}

@@ -41,7 +41,12 @@ pub spec fn survivals(page: Page, machines: [Machine], seeds: [u64], mark: Int) 
 }
 
 // How one mark fared over all the tries. Its own damage is any but a merge.
-pub data Score { survived: Int = 0, has_own_damage: Bool = false, merged_with: Set<Int> = Set() }
+pub data Score {
+  survived: Int = 0,
+  has_own_damage: Bool = false,
+  has_clogged: Bool = false,
+  merged_with: Set<Int> = Set(),
+}
 
 pub fn scores(page: Page, machines: [Machine], seeds: [u64]) -> List<Score> {
   claim result.size == page.marks.size
@@ -121,6 +126,7 @@ fn Try.add_to(self, edit scored: [Score]) {
       scored[finding.mark].merged_with.add(other)
     } else {
       scored[finding.mark].has_own_damage = true
+      if finding.event is :clogged { scored[finding.mark].has_clogged = true }
     }
   }
 }

@@ -1300,3 +1300,33 @@ test "a drop shadow that's still gray has survived, and needs no mend" with scen
     }
   })
 }
+
+test "a box that fills at the sheet's edge has clogged, and one that's sliding off hasn't"
+    with scenarios {
+  expect printed("""
+    page 160 14
+    box tick at 6 1.8 size 2 2 width 0.65
+    box open at 152 10.5 size 3 3 width 0.3
+    copier dark times 6
+    """)
+    == """
+      Generation 0: the original
+      Generation 1: copier dark
+        no new damage
+      Generation 2: copier dark
+        no new damage
+      Generation 3: copier dark
+        no new damage
+      Generation 4: copier dark
+        no new damage
+      Generation 5: copier dark
+        tick clogged shut
+      Generation 6: copier dark
+        no new damage
+
+      Summary
+        tick  clogged in 5
+        open  survived
+
+      """
+}

@@ -2,6 +2,7 @@
 
 ## Open questions about the spec
 1. What should `--even` do when a mark can't take the evened weight without breaking rule 14 or 15? The ticket doesn't say. Today that mark stays as the mends left it, with nothing printed about that, and the others that are alike still get the weight. So such a set stays uneven. The alternatives are to leave the whole set as it was found, or to look for another weight that suits them all.
+2. Should a box's inside have a rim along the sheet's edge, as a gray does? The ticket gives none, so today every pixel that has stayed on the sheet counts. But a lens blurs the last 0.1 mm with the white beyond it, and that can keep a tiny box under 98% when it has otherwise filled.
 
 ## Rules that must always hold
 1. A mark is reported as broken only when its own surviving black forms more separate pieces than in the previous generation. A neighbor's swollen edge is never a piece of it, even if the two once touched.

@@ -83,7 +83,7 @@ Each compares a generation with the one before. A pixel is black if it's at leas
 
 - **broke:** its own surviving black forms more separate pieces, and at least two. A neighbor's swollen edge isn't a piece. A box with one gap, or a line that only shortens, isn't broken. A gray also has to have more loose pieces, which touch no other mark's black. So a gray that splits into parts which all stay stuck to other marks isn't listed.
 - **merged:** black now joins it to another mark, so the gap between them has clogged. Being joined along a third mark that both were drawn touching isn't a merge, though such marks may be listed early, once their gap is under 0.15 mm. A mark that touches a box and reaches inside it, like a row in a table, merges with the box when black joins it to a side that it wasn't drawn touching. That's one merge however many sides join, and it has the same limit. A corner that fills in isn't a merge. A hairline that leaves only bumps on the side may be listed as faded or disappeared instead.
-- **clogged:** the inside of a box, or a gray area, is now at least 98% solid.
+- **clogged:** the inside of a box, or a gray area, is now at least 98% solid. A box is judged by the part of its inside that has stayed on the sheet, and isn't listed if that's less than half of it. A machine may print the sheet's very edge paler, so a small box that's cut there may be listed later than it would be mid-page, or not at all.
 - **faded:** it can still be seen, but none of it is black any more.
 - **disappeared:** nothing is left in its place but other marks' edges, whether swollen black or gray blur.
 

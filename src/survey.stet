@@ -3,9 +3,9 @@ import ./cells { Cells }
 import ./layout { Layout, Placed, fringe_mm, nearby_mm, solid_share }
 import ./owners { Owners }
 import ./pieces { PieceCounter, Pixel, are_black, are_joined }
-import ./shape { Point, pixel_at, pixel_center }
+import ./shape { Point, Rect, pixel_at, pixel_center }
 import ./sheet { Sheet, black, ink_of, is_black, neighbors }
-import ./spans { Span, area_of, spans_in }
+import ./spans { Span, area_of, kept_spans, spans_in }
 import ./tables { Tables }
 import ./traces { Traces }
 import ./turn { Course, Turn }
@@ -406,6 +406,19 @@ fn Scene.ink_from(self, x: Int, y: Int) -> u8 {
 // Returns the original's pixels that say whether the mark has clogged, if there are any.
 fn Scene.judged_spans(self, index: Int, course: Course) -> List<Span>? {
   opening = try @layout.marks[index].opening()
-  spans = if @layout.faces.get(index) is some(face) { face.kept(course) } else { spans_in(opening) }
+  spans = if @layout.faces.get(index) is some(face) {
+    face.kept(course)
+  } else {
+    kept_inside(opening, course)
+  }
+
   if area_of(spans) == 0 { none } else { spans }
+}
+
+// Returns the part of a box's inside that has stayed on the sheet, if that's at least half of it.
+// With less, what's left of an open box may be just its swollen side.
+fn kept_inside(opening: Rect, course: Course) -> List<Span> {
+  inside = spans_in(opening)
+  kept = kept_spans(inside, course, 0.0)
+  if 2 * area_of(kept) >= area_of(inside) { kept } else { [] }
 }

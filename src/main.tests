@@ -1330,3 +1330,72 @@ test "a box that fills at the sheet's edge has clogged, and one that's sliding o
 
       """
 }
+
+test "a tint that's almost bare paper has faded, and is weak" with scenarios {
+  with_page("page 40 14\ngray band at 3 3 size 34 8 tone 20\ncopier worn\n", () => {
+    expect run_command("page.txt out --mend 3") == CommandResult {
+      stdout: """
+        Generation 0: the original
+        Generation 1: copier worn
+          band faded to almost nothing
+
+        Summary
+          band  faded in 1
+
+        Mends
+          band  survived 0 of 3, no mend found
+
+        """,
+    }
+  })
+}
+
+test "a tint that fades to almost nothing gets a darker tone" with scenarios {
+  with_page("page 24 12\ngray band at 3 3 size 18 6 tone 25\ncopier office times 4\n", () => {
+    expect run_command("page.txt out --mend 2") == CommandResult {
+      stdout: """
+        Generation 0: the original
+        Generation 1: copier office
+          no new damage
+        Generation 2: copier office
+          no new damage
+        Generation 3: copier office
+          no new damage
+        Generation 4: copier office
+          band faded to almost nothing
+
+        Summary
+          band  faded in 4
+
+        Mends
+          band  survived 0 of 2, tone 25 to 30
+
+        """,
+    }
+  })
+}
+
+test "a tint fades though its box is black, and one that breaks has only broken" with scenarios {
+  expect printed("""
+    page 56 14
+    box field at 3 3 size 24 8 width 0.5
+    gray tint at 3 3 size 24 8 tone 25
+    gray band at 31 3 size 22 8 tone 30
+    copier office
+    copier worn
+    """)
+    == """
+      Generation 0: the original
+      Generation 1: copier office
+        no new damage
+      Generation 2: copier worn
+        tint faded to almost nothing
+        band broke into 8 pieces
+
+      Summary
+        field  survived
+        tint   faded in 2
+        band   broke in 2
+
+      """
+}

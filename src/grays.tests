@@ -102,3 +102,29 @@ test "a gray clogs just when the part that shows turns solid, however much of it
     }
   }
 }
+
+test "a gray is listed once when the part that shows falls under 2% ink, whatever is on it" (
+  weight: u8,
+  size: u8,
+  model: Model,
+  seed: u8,
+) {
+  set_time_limit(120s)
+  tone = 15 + weight % 20
+  for cover in Cover.all {
+    page = covered_gray(cover, tone, 6.0, F64(size % 16) / 16.0)
+    made = generations(page + machine_lines([:office, model, :office, :office]), seed)
+    seen = shares(made, tone)
+    for number in 1..made.size {
+      (was, now) = (seen[number - 1], seen[number])
+      said = made[number].said_of_gray().filter(event => event is not :clogged | :merged(_, _))
+      if not made[number - 1].survey.conditions[0].is_visible {
+        expect said == []
+      } else if was.least >= 0.02 and now.most < 0.02 {
+        expect said.size == 1
+      } else if was.most < 0.02 or now.least >= 0.02 {
+        expect said.all(event => event is :broke(_, _) | :faded | :disappeared)
+      }
+    }
+  }
+}

@@ -23,12 +23,13 @@
 16. Asking for mends never changes the pictures, findings or summary of the page as drawn.
 17. `--even` is all that evens weights: without it, the mends are printed and saved just as they were found.
 18. mended.txt has just the changes that the Mends list gives, and keeps the description's comments and spacing.
-19. Whether a gray has clogged agrees with the part of it that can be seen. README.md gives the limit.
+19. Whether a gray has clogged or faded to almost nothing agrees with the part of it that can be seen. README.md gives the limit.
 
 ## Other rules
 - Names have to differ. A line's ends, a dot's center and the whole of a box or a gray area have to be on the page. A dot is at least 0.1 mm across, and a gray at least 5%.
 - Where marks overlap, the darker one shows and owns the pixel, or the thicker if they're equally dark, or else the first. A mark that's left with no pixels is listed as not visible, and isn't followed.
 - Where two grays of the same tone overlap, the ink there counts toward the share of both.
+- A gray of any tone can fade to almost nothing, even a black bar. It's listed each time that it falls under 2%.
 - On a copy, a pixel keeps its mark while it has ink, and new ink goes to the nearest mark that it's joined to. Ink under 3.5% doesn't count, and no machine copies it, whatever its threshold and softness.
 - Black that lies on one mark's ink and touches another mark's black is that neighbor's swollen edge, unless it shows the mark itself. It does so if it lies on the mark's last black, or its drawn shape, farther from the neighbor than the machine can move ink. It also does so if, within 0.35 mm of some place, it covers more of the mark's last black than the mark's other pieces do, and either covers half of that black or sticks out from the neighbor. Where the mark had no black, it has to cover half of the drawn shape.
 - So a mark with no black left but a neighbor's edge hasn't merged.

@@ -85,9 +85,10 @@ Each compares a generation with the one before. A pixel is black if it's at leas
 - **merged:** black now joins it to another mark, so the gap between them has clogged. Being joined along a third mark that both were drawn touching isn't a merge, though such marks may be listed early, once their gap is under 0.15 mm. A mark that touches a box and reaches inside it, like a row in a table, merges with the box when black joins it to a side that it wasn't drawn touching. That's one merge however many sides join, and it has the same limit. A corner that fills in isn't a merge. A hairline that leaves only bumps on the side may be listed as faded or disappeared instead.
 - **clogged:** the inside of a box, or a gray area, is now at least 98% solid. A box is judged by the part of its inside that has stayed on the sheet, and isn't listed if that's less than half of it. A machine may print the sheet's very edge paler, so a small box that's cut there may be listed later than it would be mid-page, or not at all.
 - **faded:** it can still be seen, but none of it is black any more.
+- **faded to almost nothing:** a gray averages under 2% ink, and had at least 2% in the generation before. The summary calls that `faded` too. It's left out if that generation lists the gray as broken, faded or disappeared. The gray is still followed, and may break or disappear later.
 - **disappeared:** nothing is left in its place but other marks' edges, whether swollen black or gray blur.
 
-A gray's share of ink is judged by the part that shows in the original and has stayed on the sheet. What lies under a darker mark doesn't count, and nor does a rim of 0.35 mm along such a mark or the gray's own edge. Along the edge of a narrow gray, the rim is a quarter of its width. **Where too little shows, the rim is narrowed** until it leaves 1 mm², or a tenth of what shows if that's less. Ragged edges then count, so a strip that shows less than about 0.5 mm wide may turn black without being listed as clogged.
+A gray's share of ink is judged by the part that shows in the original and has stayed on the sheet. What lies under a darker mark doesn't count, and nor does a rim of 0.35 mm along such a mark or the gray's own edge. Along the edge of a narrow gray, the rim is a quarter of its width. **Where too little shows, the rim is narrowed** until it leaves 1 mm², or a tenth of what shows if that's less. The limit is a gray that shows less than about 0.5 mm wide, since a fax can shift an edge by half of that. It's never listed as faded to almost nothing, and it may turn black without being listed as clogged.
 
 Where a picture can't settle whose a speck is, it goes whole to one mark: the one that it's stuck to, or if it's loose, the one whose ink lay under the largest part of it. A gray area and a mark on it each keep their own pixels instead, which has three effects. A gray's loose dot that overlaps a line's outermost pixels is a speck of that line. The dots that are stuck to a line are a piece of the gray only while they reach more than 0.35 mm out, so its count can change by one for each mark on it, though that alone is never listed as a break. And a line of about 0.1 mm on a gray that's close to a fax's threshold can drift onto the gray's pixels, and be listed as faded or disappeared while some of it shows.
 

@@ -1,7 +1,7 @@
 // A gray's face is the part of it that shows in the original, less a rim along its own edge and
 // along darker marks, where copies are ragged and blurred. It's what the gray is judged by.
 import ./layout { fringe_mm }
-import ./shape { Rect, pixel_at, pixel_mm }
+import ./shape { Rect, pixel_at, pixel_mm, rounding_mm }
 import ./sheet { Sheet, pixels_per_mm }
 import ./spans { Span, area_of, kept_spans, spans_in }
 import ./turn { Course }
@@ -12,6 +12,8 @@ const full_rim = pixel_at(fringe_mm)
 // leaves a square millimeter, or one part in this many of all that shows.
 const enough_pixels = pixels_per_mm * pixels_per_mm
 const least_part = 10
+
+const sliver_mm = 0.5
 
 // `rim` is in pixels.
 pub type Face { bounds: Rect, pub readonly rim: Int, spans: List<Span> }
@@ -33,6 +35,13 @@ pub fn Face.new(bounds: Rect, ink: u8, original: Sheet) -> Face {
 // Returns what has stayed on the sheet. The cut is an edge of the gray, and has the same rim.
 pub fn Face.kept(self, course: Course) -> List<Span> {
   kept_spans(@spans, course, edge_rim_mm(@bounds, @rim))
+}
+
+// Says whether what shows is so narrow that a few faxes can shift its ink clear off the face.
+pub fn Face.is_sliver(self) -> Bool {
+  // A rim is only narrowed if one more pixel on each side would leave too little.
+  width = min(@bounds.shorter_side(), F64(2 * (@rim + 1)) * pixel_mm)
+  width < sliver_mm - rounding_mm
 }
 
 // Along its own edge, a narrow gray's rim is just a quarter of its width.

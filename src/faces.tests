@@ -1,10 +1,14 @@
 import ./description
 import ./sheet { ink_of }
 
+fn face_of(marks: Str) -> Face {
+  page = description.parse("page 12 8\n{marks}").page
+  Face(page.marks[0].shape.bounds(), ink_of(page.marks[0].tone), page.print())
+}
+
 // Returns the rim of the first mark's face, and its area in square millimeters.
 fn measured(marks: Str) -> (Int, F64) {
-  page = description.parse("page 12 8\n{marks}").page
-  face = Face(page.marks[0].shape.bounds(), ink_of(page.marks[0].tone), page.print())
+  face = face_of(marks)
   (face.rim, F64(area_of(face.spans)) / 400.0)
 }
 
@@ -38,4 +42,15 @@ test "the rim is narrowed only as far as leaves a square millimeter, or a tenth 
 
 test "a gray that's wholly covered has no face" {
   expect measured(tint + "gray banner at 0 0 size 12 8 tone 100").1 == 0.0
+}
+
+test "a face is a sliver if it shows less than about 0.5 mm wide" {
+  for (marks, is_sliver) in [
+    ("gray strip at 1 1.1 size 10 0.5 tone 40", false),
+    ("gray strip at 1 1.1 size 10 0.45 tone 40", true),
+    (tint + "gray banner at 0 0 size 12 6.2 tone 100", false),
+    (tint + "gray banner at 0 0 size 12 6.3 tone 100", true),
+  ] {
+    expect face_of(marks).is_sliver() == is_sliver
+  }
 }

@@ -2,9 +2,13 @@
 import ./shape { Point }
 import ./survey { Condition, Contact, Survey, in_contact }
 
+// A gray with a smaller share of ink than this is almost bare paper.
+const least_ink = 0.02
+
 pub type Event =
   | broke(was: Int, now: Int)  // These count its pieces.
   | faded                      // It's still visible, but none of it is black any more.
+  | paled                      // It's a gray, and has faded to almost nothing.
   | disappeared
   | clogged
   | merged(other: Int, place: Point)
@@ -23,9 +27,16 @@ spec fn has_come_apart(was: Condition, now: Condition) -> Bool {
     and if was.loose_pieces is some(had) and now.loose_pieces is some(has) { has > had }
 }
 
+// A gray that's wide enough to judge has gone from at least 2% ink to less.
+spec fn has_paled(was: Condition, now: Condition) -> Bool {
+  was.ink is some(had) and now.ink is some(has) and has < 0.02 <= had and not now.is_sliver
+}
+
+spec fn has_faded(was: Condition, now: Condition) -> Bool { was.pieces > 0 and now.pieces == 0 }
+
 // A break is reported only if the mark has come apart, and it gives the true counts. A mark isn't
-// said to have disappeared while it can be seen, or a second time. A merge is a contact that wasn't
-// there before.
+// said to have disappeared while it can be seen, or a second time. A gray that has paled is only
+// said to if it has no other such damage. A merge is a contact that wasn't there before.
 pub spec fn is_fair(finding: Finding, before: Survey, after: Survey) -> Bool {
   if finding.event is :merged(other, place) {
     is_found = any contact in after.contacts {
@@ -41,7 +52,12 @@ pub spec fn is_fair(finding: Finding, before: Survey, after: Survey) -> Bool {
     :broke(from, to) =>
       now.is_visible and has_come_apart(was, now) and from == was.pieces and to == now.pieces
     :disappeared => was.is_visible and not now.is_visible
-    :faded => was.pieces > 0 and now.pieces == 0 and now.is_visible
+    :faded => has_faded(was, now) and now.is_visible
+    :paled => has_paled(was, now)
+      and was.is_visible
+      and now.is_visible
+      and not has_faded(was, now)
+      and not has_come_apart(was, now)
     :clogged => now.is_clogged and not was.is_clogged
     :merged(_, _) => false
   }
@@ -54,9 +70,12 @@ pub spec fn is_told(findings: [Finding], mark: Int, was: Condition, now: Conditi
   if has_clogged and not findings.has(Finding { mark, event: :clogged }) { return false }
   if not was.is_visible { return true }
   if not now.is_visible { return findings.has(Finding { mark, event: :disappeared }) }
-  if was.pieces > 0 and now.pieces == 0 { return findings.has(Finding { mark, event: :faded }) }
-  if not has_come_apart(was, now) { return true }
-  findings.has(Finding { mark, event: :broke(was.pieces, now.pieces) })
+  if has_faded(was, now) { return findings.has(Finding { mark, event: :faded }) }
+  if has_come_apart(was, now) {
+    return findings.has(Finding { mark, event: :broke(was.pieces, now.pieces) })
+  }
+
+  not has_paled(was, now) or findings.has(Finding { mark, event: :paled })
 }
 
 pub spec fn tells_merge(findings: [Finding], first: Int, second: Int) -> Bool {
@@ -82,16 +101,19 @@ fn damage(before: Condition, after: Condition) -> Event? {
   if not before.is_visible { return none }
   if not after.is_visible { return :disappeared }
   if before.pieces > 0 and after.pieces == 0 { return :faded }
+  if is_break(before, after) { return :broke(before.pieces, after.pieces) }
 
+  (some(had), some(has)) = (before.ink, after.ink) else return none
+  if had >= least_ink and has < least_ink and not after.is_sliver { :paled } else { none }
+}
+
+fn is_break(before: Condition, after: Condition) -> Bool {
   // A gray that turns black goes from no pieces to one, and that isn't a break.
-  if after.pieces <= before.pieces or after.pieces <= 1 { return none }
+  if after.pieces <= before.pieces or after.pieces <= 1 { return false }
 
   // A gray also gains a piece when the black that's stuck to another mark only grows.
-  if (before.loose_pieces, after.loose_pieces) is (some(had), some(has)) and has <= had {
-    return none
-  }
-
-  :broke(before.pieces, after.pieces)
+  (some(had), some(has)) = (before.loose_pieces, after.loose_pieces) else return true
+  has > had
 }
 
 pub fn compare(before: Survey, after: Survey) -> List<Finding> {

@@ -22,6 +22,20 @@ expect damage(gray_in(3, 3), gray_in(4, 3)) is none
 expect damage(gray_in(4, 3), gray_in(4, 4)) is none
 expect damage(gray_in(1, 0), gray_in(2, 0)) is none
 
+fn inked(share: F64, pieces: Int = 0) -> Condition {
+  Condition { ..gray_in(pieces, pieces), ink: share }
+}
+
+expect damage(inked(0.02), inked(0.0199)) == :paled
+expect damage(inked(0.2, 9), inked(0.01, 3)) == :paled
+expect damage(inked(0.2), inked(0.02)) is none
+expect damage(inked(0.0199), inked(0.001)) is none
+expect damage(inked(0.2), gray_in(0, 0)) is none
+expect damage(inked(0.2), inked(0.01, 2)) == :broke(0, 2)
+expect damage(inked(0.2, 9), inked(0.01)) == :faded
+expect damage(inked(0.01), inked(0.01, 2)) == :broke(0, 2)
+expect damage(inked(0.01), gone) == :disappeared
+
 test "only what's new since the last generation is found" {
   place = Point { x: 1.0, y: 2.0 }
   before = Survey {

@@ -8,7 +8,7 @@ import ./machine { Machine }
 import ./owners { Owners }
 import ./page { Page }
 import ./sheet { Sheet, is_blank, is_pure }
-import ./survey { Survey, black_joins, ink_share, survey }
+import ./survey { Survey, black_joins, survey }
 import ./tables { Tables }
 import ./turn { Turn }
 import ./wear { Wear }
@@ -95,10 +95,12 @@ pub fn Generation.through(self, machine: Machine, seed: u64) -> Generation {
 }
 
 // Says whether a gray averages 5% to 95% ink. A few specks aren't shading, and nor is black with a
-// few holes. Other marks' ink in its place counts too, so ask this of a page without them.
+// few holes. Nor is a gray that was drawn solid. Other marks' ink in its place counts too, so ask
+// this of a page without them.
 pub fn Generation.is_shaded(self, gray: Int) -> Bool {
-  turn = Turn(@sheet.width, @sheet.height, @skew)
-  ink_share(@layout, @sheet, @owners, turn, @wear, gray) is some(share) and 0.05 <= share <= 0.95
+  @layout.marks[gray].opening() is not none
+    and @survey.conditions[gray].ink is some(share)
+    and 0.05 <= share <= 0.95
 }
 
 // Says whose each pixel is on the machine's copy. `turn` is all the skew since the original.

@@ -200,7 +200,7 @@ test "a line that swells over the edge of a pale gray doesn't merge with it" {
     copier dark times 3
     """)
   expect made.all(copied => black_pieces(copied.sheet) == 1)
-  expect made.flat_map(copied => copied.events()).all(event => event is :disappeared)
+  expect made.flat_map(copied => copied.events()) == [:paled]
 }
 
 // Returns what happened to the page's last mark, as in "1 faded, 2 disappeared".
@@ -216,6 +216,23 @@ fn history(text: Str) -> Text {
   }
 
   told.join(", ")
+}
+
+test "a thin bar that two faxes have shifted hasn't faded to almost nothing" {
+  made = generations("page 11 5\ngray a at 1.65 1.21 size 1 0.15 tone 100\nfax standard times 2")
+  expect made[2].survey.conditions[0].ink == 0.0
+    and made[2].sheet.ink.count(ink => is_black(ink)) == 50
+  expect made[2].findings == []
+}
+
+test "a tint that has faded to almost nothing is still followed" {
+  expect history("page 24 12\ngray band at 3 3 size 18 6 tone 25\ncopier office times 5")
+    == "4 faded, 5 disappeared"
+}
+
+test "a tint is judged without the part that skew has taken off the sheet" {
+  machine = "copier office skew 45 blur 0 threshold 50 softness 100 grain 0 spread 0"
+  expect history("page 16 3\ngray pale at 0 0 size 16 3 tone 5\n{machine}") == ""
 }
 
 const field = "page 7 5\nbox field at 1 1 size 5 3 width 0.35\n"

@@ -1,11 +1,12 @@
 // Measures what's left of each mark on one generation's sheet.
+import parallel
 import ./cells { Cells }
 import ./layout { Layout, Placed, fringe_mm, nearby_mm, solid_share }
 import ./owners { Owners }
 import ./pieces { PieceCounter, Pixel, are_black, are_joined }
-import ./shape { Point, Rect, pixel_at, pixel_center }
+import ./shape { Point, pixel_at, pixel_center }
 import ./sheet { Sheet, black, ink_of, is_black, neighbors }
-import ./spans { Span, area_of, kept_spans, spans_in }
+import ./spans { area_of, kept_spans, spans_in }
 import ./tables { Tables }
 import ./traces { Traces }
 import ./turn { Course, Turn }
@@ -14,6 +15,8 @@ import ./wear { Wear }
 pub data Condition {
   pieces: Int,                // how many separate pieces its surviving black pixels form
   loose_pieces: Int? = none,  // for a gray, how many pieces touch no other mark's black
+  ink: F64? = none,           // for a gray that can be seen, the share on what's left of its face
+  is_sliver: Bool = false,    // it's a gray whose ink may show, and yet miss its face
   is_visible: Bool,
   is_clogged: Bool,
 }
@@ -116,11 +119,14 @@ pub fn survey(
 
     is_visible = traces.is_shown[index]
     (pieces, loose_pieces) = scene.count_pieces(index, pixels, seeds_by_mark, edit counter)
+    ink = if is_visible { scene.ink_on_face(index, course) } else { none }
     conditions.push(Condition {
       pieces,
       loose_pieces,
+      ink,
+      is_sliver: layout.faces.get(index) is some(face) and face.is_sliver(),
       is_visible,
-      is_clogged: is_visible and scene.is_clogged(index, course),
+      is_clogged: is_visible and scene.is_clogged(layout.marks[index], ink, course),
     })
   }
 
@@ -365,12 +371,34 @@ fn Scene.is_on_third_mark(
   @layout.has_mark_within(depth, point, third => thirds.has(third) and counts(third))
 }
 
-fn Scene.is_clogged(self, index: Int, course: Course) -> Bool {
-  spans = @judged_spans(index, course) else return false
+// Returns a gray's share of ink, if any of its face has stayed on the sheet.
+fn Scene.ink_on_face(self, index: Int, course: Course) -> F64? {
+  spans = (try @layout.faces.get(index)).kept(course)
+  area = area_of(spans)
+  if area == 0 { return none }
+
+  inks = parallel.map(spans, span => {
+    var ink = 0
+    for x in span.start..span.end { ink += @ink_from(x, span.y) }
+    ink
+  })
+
+  F64(inks.sum()) / F64(255 * area)
+}
+
+// `ink` is a gray's share of it.
+fn Scene.is_clogged(self, placed: Placed, ink: F64?, course: Course) -> Bool {
+  opening = placed.opening() else return false
+  if placed.mark.kind == :gray { return ink is some(share) and share >= solid_share }
+
+  // With less than half of its inside, what's left of an open box may be just its swollen side.
+  inside = spans_in(opening)
+  kept = kept_spans(inside, course, 0.0)
+  if inside.is_empty() or 2 * area_of(kept) < area_of(inside) { return false }
 
   // This is how much ink may be missing. Most openings use it up in their first few rows.
-  var allowance = (1.0 - solid_share) * 255.0 * F64(area_of(spans))
-  for span in spans {
+  var allowance = (1.0 - solid_share) * 255.0 * F64(area_of(kept))
+  for span in kept {
     for x in span.start..span.end { allowance -= F64(black - @ink_from(x, span.y)) }
     if allowance < 0.0 { return false }
   }
@@ -378,47 +406,8 @@ fn Scene.is_clogged(self, index: Int, course: Course) -> Bool {
   true
 }
 
-// Returns the share of ink on the part of a mark that can clog, if it has one.
-pub fn ink_share(
-  layout: Layout,
-  sheet: Sheet,
-  owners: Owners,
-  turn: Turn,
-  wear: Wear,
-  mark: Int,
-) -> F64? {
-  scene = Scene { layout, sheet, owners, turn }
-  spans = try scene.judged_spans(mark, Course(sheet.width, sheet.height, wear.skews))
-  var ink = 0
-  for span in spans {
-    for x in span.start..span.end { ink += scene.ink_from(x, span.y) }
-  }
-
-  F64(ink) / F64(255 * area_of(spans))
-}
-
 // Returns the ink at the place that a pixel of the original has been turned to.
 fn Scene.ink_from(self, x: Int, y: Int) -> u8 {
   point = @turn.apply(pixel_center(x, y))
   @sheet.at(pixel_at(point.x), pixel_at(point.y))
-}
-
-// Returns the original's pixels that say whether the mark has clogged, if there are any.
-fn Scene.judged_spans(self, index: Int, course: Course) -> List<Span>? {
-  opening = try @layout.marks[index].opening()
-  spans = if @layout.faces.get(index) is some(face) {
-    face.kept(course)
-  } else {
-    kept_inside(opening, course)
-  }
-
-  if area_of(spans) == 0 { none } else { spans }
-}
-
-// Returns the part of a box's inside that has stayed on the sheet, if that's at least half of it.
-// With less, what's left of an open box may be just its swollen side.
-fn kept_inside(opening: Rect, course: Course) -> List<Span> {
-  inside = spans_in(opening)
-  kept = kept_spans(inside, course, 0.0)
-  if 2 * area_of(kept) >= area_of(inside) { kept } else { [] }
 }

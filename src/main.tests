@@ -1399,3 +1399,46 @@ test "a tint fades though its box is black, and one that breaks has only broken"
 
       """
 }
+
+test "a line isn't mended to a width that leaves only a speck" with scenarios {
+  with_page("page 24 8\nline a from 2 3 to 22 3 width 0.2\nfax standard\n", () => {
+    expect run_command("page.txt out --mend 1") == CommandResult {
+      stdout: """
+        Generation 0: the original
+        Generation 1: fax standard
+          a broke into 2 pieces (it had 1)
+
+        Summary
+          a  broke in 1
+
+        Mends
+          a  survived 0 of 1, width 0.2 to 0.3
+
+        """,
+    }
+  })
+}
+
+test "a box isn't mended to a width that leaves only a speck" with scenarios {
+  page = "page 24 8\nbox a at 3 2 size 2 2 width 0.12\ncopier office\nfax standard\ncopier light\n"
+  with_page(page, () => {
+    expect run_command("page.txt out --mend 1") == CommandResult {
+      stdout: """
+        Generation 0: the original
+        Generation 1: copier office
+          no new damage
+        Generation 2: fax standard
+          a broke into 4 pieces (it had 1)
+        Generation 3: copier light
+          no new damage
+
+        Summary
+          a  broke in 2
+
+        Mends
+          a  survived 0 of 1, width 0.12 to 0.25
+
+        """,
+    }
+  })
+}

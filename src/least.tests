@@ -3,6 +3,7 @@ import ./advice { listing }
 import ./copies { generations, machine_lines }
 import ./description
 import ./drawing { drawing_of }
+import ./lengths { keeps_four_fifths }
 import ./machine { Model }
 import ./mend { mend }
 import ./report { Entry, summary }
@@ -25,6 +26,10 @@ fn survivals(text: Str) -> List<Int> {
 }
 
 fn all_survive(text: Str) -> Bool { survivals(text).all(count => count == seeds.size) }
+
+fn keeps_enough(text: Str, mark: Int) -> Bool {
+  seeds.all(seed => keeps_four_fifths(text, mark, seed))
+}
 
 fn mm(hundredths: Int) -> F64 { F64(hundredths) / 100.0 }
 
@@ -50,7 +55,8 @@ test "a lone mark gets the nearest weight that works, the heavier on a tie" (
     own - step / 2
   }) {
     is_allowed = near == own or (near % 5 == 0 and lone.least <= near <= lone.most)
-    if is_allowed and all_survive(page.replace("?", "{mm(near)}")) {
+    tried = page.replace("?", "{mm(near)}")
+    if is_allowed and all_survive(tried) and (near == own or keeps_enough(tried, 0)) {
       best = near
       break
     }
@@ -115,6 +121,7 @@ test "in a crowd, the advice is true and does no harm" (sketches: [Sketch; 3], m
       expect is_visible and advice.survived == before[mark] and before[mark] < seeds.size
       expect (advice.remedy == :not_found) == (after[mark] < seeds.size)
       expect (advice.remedy is :changed(_)) == is_changed
+      if is_changed { expect keeps_enough(mended.text, mark) }
     } else {
       expect (not is_visible or before[mark] == seeds.size) and not is_changed
     }
@@ -197,7 +204,8 @@ fn plainly_evened(drawn: [Stamp], found: [Stamp]) -> List<Stamp> {
   })
 }
 
-// Every changed mark survives, none survives fewer tries than `least`, and no damage is drawn.
+// Every changed mark survives with enough of itself, none survives fewer tries than `least`, and no
+// damage is drawn.
 fn keeps_the_rules(stamps: [Stamp], drawn: [Stamp], machines: Str, least: [Int]) -> Bool {
   counts = survivals(page_of(stamps, machines))
   before = drawing_of(generations(page_of(drawn, ""))[0])
@@ -205,6 +213,7 @@ fn keeps_the_rules(stamps: [Stamp], drawn: [Stamp], machines: Str, least: [Int])
   List.filled_by(stamps.size, mark => mark).all(mark => {
     counts[mark] >= (if stamps[mark] == drawn[mark] { least[mark] } else { seeds.size })
       and after[mark].is_true_to(before[mark])
+      and (stamps[mark] == drawn[mark] or keeps_enough(page_of(stamps, machines), mark))
   })
 }
 
@@ -243,4 +252,32 @@ test "every mark is evened that can be, and the page has just the changes that a
     .filter(mark => evened[mark] != drawn[mark] or plain.advice.any(given => given.index == mark))
   expect even.advice.map(given => (given.index, given.survived))
     == listed.map(mark => (mark, before[mark]))
+}
+
+// With one try, a frail mark often gets through as a single speck.
+test "every line or box that's changed keeps four fifths of itself when it's copied alone" (
+  weight: u8,
+  is_even: Bool,
+  model: Model,
+  seed: u8,
+) {
+  set_time_limit(120s)
+  width = mm(10 + weight % 12)
+  page = """
+    page 6 5
+    line level from 0.2 0.1 to 4 0.1 width {width}
+    line near from 0.2 0.45 to 2 0.45 width {width}
+    line slant from 4.5 0.5 to 5.8 2 width {width}
+    line dash from 0.5 2 to 1.1 2 width {width}
+    box tick at 2.5 1.5 size 1.2 1.2 width {width}
+    gray ground at 0.2 3.2 size 3 1.6 tone 40
+    line propped from 0.5 4 to 2.9 4 width {width}
+    box twin at 4.8 3.8 size 1.2 1.2 width {width}
+
+    """
+    + machine_lines([model, :standard])
+  mended = mend(page, [u64(seed)], is_even)
+  for advice in mended.advice {
+    if advice.remedy is :changed(_) { expect keeps_four_fifths(mended.text, advice.index, seed) }
+  }
 }

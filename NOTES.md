@@ -1,8 +1,7 @@
 # Notes
 
 ## Open questions about the spec
-1. What should `--even` do when a mark can't take the evened weight without breaking rule 14 or 15? The ticket doesn't say. Today that mark stays as the mends left it, with nothing printed about that, and the others that are alike still get the weight. So such a set stays uneven. The alternatives are to leave the whole set as it was found, or to look for another weight that suits them all.
-2. Should a box's inside have a rim along the sheet's edge, as a gray does? The ticket gives none, so today every pixel that has stayed on the sheet counts. But a lens blurs the last 0.1 mm with the white beyond it, and that can keep a tiny box under 98% when it has otherwise filled.
+1. Should a box's inside have a rim along the sheet's edge, as a gray does? The ticket gives none, so today every pixel that has stayed on the sheet counts. But a lens blurs the last 0.1 mm with the white beyond it, and that can keep a tiny box under 98% when it has otherwise filled.
 
 ## Rules that must always hold
 1. A mark is reported as broken only when its own surviving black forms more separate pieces than in the previous generation. A neighbor's swollen edge is never a piece of it, even if the two once touched.
@@ -24,6 +23,7 @@
 17. `--even` is all that evens weights: without it, the mends are printed and saved just as they were found.
 18. mended.txt has just the changes that the Mends list gives, and keeps the description's comments and spacing.
 19. Whether a gray has clogged or faded to almost nothing agrees with the part of it that can be seen. README.md gives the limit.
+20. A line or a box that a mend changes keeps four fifths of itself in every try, when it's copied alone.
 
 ## Other rules
 - Names have to differ. A line's ends, a dot's center and the whole of a box or a gray area have to be on the page. A dot is at least 0.1 mm across, and a gray at least 5%.
@@ -59,6 +59,7 @@
 - The seeds of the tries go on from 0 after the largest seed.
 - A mark may move if it merged with an earlier one in any try of the page as drawn. A merge that only a new weight would cause doesn't let it move.
 - A new tone's average ink is measured on copies of the gray alone, over the part that clogging is judged by: what has stayed on the sheet, less a rim of up to 0.35 mm.
+- A line's length and a box's outline are measured along the middle of the stroke, and a place has left the sheet once its middle has. It has black if there's any straight across from it, as far out as the machines can move an edge. A box's side doesn't count black past the box's center.
 - A mend also leaves each mark in a table missing the same sides of it, and never takes a gray that touches two or more marks across 50%, since its black would join them.
 - A mend never covers a gray so far that its rim has to be narrowed, or narrowed further, if that gray clogs or would seem to be helped by it.
 - An open box stays open if a pixel of its inside is still less than half covered by its sides, and it isn't clogged in the original.
@@ -66,5 +67,5 @@
 - A gray whose black fades may be mended by a tone under 50%, where it has no black to lose, since it still has to be shading.
 - `--even` gives marks that were drawn alike the farthest of their new weights, the heavier on a tie, and keeps their moves. A mark that wasn't weak gets a row if it changes.
 - Alike means the same numbers, however they're written. A box of 3 by 4 isn't like one of 4 by 3, and marks of different kinds are never alike.
-- Rules 14 and 15 outrank evening. So a mark that's hidden, or would still fail a try, isn't evened. "Before" in rule 15 includes the mends as they were found, so evening never undoes one.
+- Rules 14, 15 and 20 outrank evening. So a mark that's hidden, would still fail a try or would keep too little isn't evened, and the rest of its set still is. "Before" in rule 15 includes the mends as they were found, so evening never undoes one.
 - Where only some marks of a crowd can be evened, the later in the file have the first turn.

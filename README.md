@@ -115,6 +115,8 @@ Two things may change:
 
 Without `--even`, only a weak mark changes, and only if it then survives every try, and no other mark survives fewer. In the original, the same marks have to touch or be joined, the same ones be visible, and an open box stay open.
 
+A line or a box that's changed also has to keep four fifths of itself, since one speck is enough to survive. It's copied by itself, and every try's last generation has to have black along at least four fifths of its length or outline. What skew takes off the sheet isn't counted. This doesn't make a mark weak, so a line that only shortens is left as you drew it.
+
 A mark that stands alone gets the nearest weight that works, the heavier on a tie. A lone pair whose only damage is their merge gets the shortest move that works, with ties in the order above.
 
 ### Marks that crowd each other
@@ -142,7 +144,7 @@ A width that's left out is 0.25, and grays aren't evened. A mark that wasn't wea
       rule    survived 4 of 6, width 0.25 to 0.3
       margin  survived 6 of 6, width 0.25 to 0.3
 
-**A set can still end up uneven.** An evened weight is tried like any other change. The mark has to survive every try with it, no other mark may survive fewer than with the mends alone, and the original has to keep its contacts and openings as above. A mark that can't take the weight, such as a line that would merge with its neighbor or one that's hidden, stays as the mends left it, and the rest of its set is still evened. Nothing else is printed about that, so compare the rows.
+**A set can still end up uneven.** An evened weight is tried like any other change. The mark has to survive every try with it, a line or a box has to keep four fifths of itself, no other mark may survive fewer than with the mends alone, and the original has to keep its contacts and openings as above. A mark that can't take the weight, such as a line that would merge with its neighbor or one that's hidden, stays as the mends left it, and the rest of its set is still evened. Nothing else is printed about that, so compare the rows.
 
 If the weights don't all work together, the marks in the way take turns, from the end of the file. So in a row of bars that are too close for all to widen, every other one may.
 

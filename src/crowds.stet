@@ -2,17 +2,12 @@
 import ./description { Description }
 import ./layout { Layout }
 import ./page { Mark }
-import ./wear { Wear }
+import ./wear { greatest_reach }
 
 // Returns the marks that crowd each mark. `leeways` says how far a change can take each mark's
 // edges, in millimeters.
 pub fn crowds(plan: Description, leeways: [F64]) -> List<Set<Int>> {
-  var wear = Wear {}, reach = 0.0
-  for machine in plan.machines {
-    wear = wear.after(machine)
-    reach = max(reach, wear.reach())
-  }
-
+  reach = greatest_reach(plan.machines)
   grown = List.filled_by(leeways.size, index => {
     mark = plan.page.marks[index]
     Mark { ..mark, shape: mark.shape.grown(reach + leeways[index]) }

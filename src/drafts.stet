@@ -5,6 +5,7 @@ import ./description { Description }
 import ./drawing { Drawn, drawing_of }
 import ./generation { Generation }
 import ./page { Mark }
+import ./remains { worn_in_any_try }
 import ./tries { Score, scores, survivals }
 import ./wording { reworded }
 
@@ -130,6 +131,11 @@ pub fn Drafts.adopt(edit self, proposed: [(Int, Change)]) -> List<Int> {
   var wronged = List<Int>()
   for mark in 0..next.scores.size {
     if not @is_fair(next, mark) { wronged.push(mark) }
+  }
+
+  // What's left of a mark that's copied by itself doesn't depend on the others' changes.
+  if wronged.is_empty() {
+    wronged = worn_in_any_try(next.plan, proposed.map(((mark, _)) => mark), @seeds)
   }
 
   if wronged.is_empty() {

@@ -54,3 +54,10 @@ test "a gray may be narrowed if that hides nothing" {
   expect drafts.adopt([width(1, 0.6)]) == []
   expect drafts.latest.drawing[0].is_narrower_than(drafts.first.drawing[0])
 }
+
+test "a change is refused if its line survives only as a speck" {
+  page = "page 24 8\nline a from 2 3 to 22 3 width 0.2\nfax standard"
+  var drafts = Drafts(page, [1])
+  expect Drafts(page.replace("0.2", "0.15"), [1]).now_survives(0)
+  expect drafts.adopt([width(0, 0.15)]) == [0] and drafts.adopt([width(0, 0.3)]) == []
+}

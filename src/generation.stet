@@ -128,6 +128,16 @@ pub spec fn made_by(page: Page, machines: [Machine], seed: u64) -> Generation? {
   known_copy(try made_by(page, machines[..machines.size - 1], seed), last, seed)
 }
 
+// Returns just that generation's picture, which is quicker than following its marks.
+pub fn last_sheet(page: Page, machines: [Machine], seed: u64) -> Sheet {
+  var sheet = page.print()
+  for done, machine in machines {
+    sheet = machine.reproduce(sheet, random.stream(seed, done + 1))
+  }
+
+  sheet
+}
+
 fn known_original(page: Page) -> Generation? { Generation.original(page) }
 
 fn known_copy(before: Generation, machine: Machine, seed: u64) -> Generation? {

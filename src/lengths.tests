@@ -27,7 +27,10 @@ fn places_along(shape: Shape) -> List<(Point, Point)> {
     count = (length * 20.0).round().to_int_clamped(1, 100_000)
     List.filled_by(count, at => {
       share = (F64(at) + 0.5) / F64(count)
-      (Point { x: from.x + share * dx, y: from.y + share * dy }, Point { x: dx / length, y: dy / length })
+      (
+        Point { x: from.x + share * dx, y: from.y + share * dy },
+        Point { x: dx / length, y: dy / length },
+      )
     })
   })
 }
@@ -69,7 +72,8 @@ pub fn keeps_four_fifths(text: Str, mark: Int, seed: u64) -> Bool {
     across = Point { x: along.y, y: along.x }
     pixel.any(point => ahead(point, place, along) <= 1e-9)
       and pixel.any(point => ahead(point, place, along) >= -1e-9)
-      and (shape is :stroke(_, _, _) or ahead(pixel[0], heart, across) * ahead(place, heart, across) >= 0.0)
+      and (shape is :stroke(_, _, _)
+        or ahead(pixel[0], heart, across) * ahead(place, heart, across) >= 0.0)
   }))
 
   5 * covered >= 4 * places.size

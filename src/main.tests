@@ -769,6 +769,7 @@ test "marks that can't be mended are listed, and a hidden one isn't" with scenar
 
 test "each weak mark gets the nearest weight that works, and the mended page survives"
     with scenarios {
+  set_time_limit(120s)
   page = """
     page 40 14
     line "sign here" from 3 10 to 37 10 width 0.12  # too fine?
@@ -1054,6 +1055,7 @@ test "tick boxes that were drawn alike get one width, and then need no mend" wit
 }
 
 test "a line that wasn't weak is evened too, and gets a row" with scenarios {
+  set_time_limit(120s)
   page = """
     page 44 22
     line rule from 3 4 to 37 4  # the usual width

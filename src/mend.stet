@@ -7,7 +7,7 @@ import ./change { Change, max_move_mm, moves, weights_near }
 import ./crowds { crowds }
 import ./description { Description }
 import ./drafts { Drafts, plan_in }
-import ./page { Kind, Page }
+import ./page { Kind }
 import ./race { Choice, Runner, race }
 import ./tries { survivals, survives }
 import ./wording { weight_in }
@@ -184,7 +184,7 @@ fn weights_alone(drafts: Drafts, marks: [Int]) -> Map<Int, Change> {
   if marks.is_empty() { return Map() }
 
   plan = drafts.first.plan
-  page = Page { ..plan.page, marks: marks.map(mark => plan.page.marks[mark]) }
+  page = plan.page.with_only(marks)
   var runners = List.filled_by(marks.size, index => {
     changes = [Change {}] + weight_changes(drafts, marks[index])
     Runner { ..runner_for(drafts, marks[index], changes), index }

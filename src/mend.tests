@@ -243,3 +243,13 @@ test "a shadow isn't mended by covering it until too little shows to judge" {
     """)
     == ["shadow survived 0 of 2, no mend found", "banner survived 0 of 2, no mend found"]
 }
+
+test "a line that would survive the evened weight only as a speck is left as drawn" {
+  expect evened_after([0.15], """
+    page 24 8
+    line upright from 1 5 to 1 7 width 0.3
+    line level from 2 3 to 22 3 width 0.3
+    fax standard
+    """)
+    == [0.15, 0.3]
+}

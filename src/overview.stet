@@ -101,11 +101,11 @@ fn Panel.on_picture(self, point: Point) -> Point {
 fn Panel.outline(self, finding: Finding) -> [Point; 4] {
   gap = halo / @scale
   if finding.event is :merged(_, place) {
-    return corners_of(Rect.around(place, place).grown(3.0 * gap))
+    return Rect.around(place, place).grown(3.0 * gap).corners()
   }
 
   shape = @page.marks[finding.mark].shape
-  :stroke(from, to, width) = shape else return corners_of(shape.bounds().grown(gap))
+  :stroke(from, to, width) = shape else return shape.bounds().grown(gap).corners()
   stretch = (width / 2.0 + gap) / from.distance(to)
   (dx, dy) = ((to.x - from.x) * stretch, (to.y - from.y) * stretch)
   [
@@ -113,15 +113,6 @@ fn Panel.outline(self, finding: Finding) -> [Point; 4] {
     Point { x: to.x + dx + dy, y: to.y + dy - dx },
     Point { x: to.x + dx - dy, y: to.y + dy + dx },
     Point { x: from.x - dx - dy, y: from.y - dy + dx },
-  ]
-}
-
-fn corners_of(rect: Rect) -> [Point; 4] {
-  [
-    Point { x: rect.left, y: rect.top },
-    Point { x: rect.right, y: rect.top },
-    Point { x: rect.right, y: rect.bottom },
-    Point { x: rect.left, y: rect.bottom },
   ]
 }
 

@@ -13,6 +13,11 @@ pub fn Mark.weight(self) -> (F64, F64) { (@tone, @shape.thickness()) }
 // The width and height are in pixels.
 pub data Page { width: Side, height: Side, marks: List<Mark> }
 
+// Returns the page with just the marks that have these indexes.
+pub fn Page.with_only(self, kept: [Int]) -> Page {
+  Page { width: @width, height: @height, marks: kept.map(index => @marks[index]) }
+}
+
 // Prints the original. Where marks overlap, the darker one shows.
 pub fn Page.print(self) -> Sheet {
   var sheet = Sheet.blank(@width, @height)

@@ -7,7 +7,8 @@ import ./change { Change }
 import ./description { Description }
 import ./drawing { Drawn, drawing_of }
 import ./generation { Generation }
-import ./page { Mark, Page }
+import ./page { Mark }
+import ./remains { worn_in_try }
 
 // A change, and the mark that it makes.
 pub data Choice { change: Change, mark: Mark }
@@ -44,7 +45,8 @@ pub fn race(plan: Description, seeds: [u64], edit runners: List<Runner>) {
   runners.retain(runner => not runner.choices.is_empty())
 }
 
-// Puts these marks in the page, and returns those that hide no damage and survive one try.
+// Puts these marks in the page, and returns those that hide no damage and survive one try with
+// enough of themselves left.
 fn passers(plan: Description, drawing: [Drawn], entered: Map<Int, Mark>, seed: u64) -> Set<Int> {
   var page = plan.page
   for index, mark in entered { page.marks[index] = mark }
@@ -61,11 +63,15 @@ fn passers(plan: Description, drawing: [Drawn], entered: Map<Int, Mark>, seed: u
     }
   }
 
+  for index in worn_in_try(page, plan.machines, passed.keys(), seed) {
+    _ = passed.swap_remove(index)
+  }
+
   retoned = passed.keys().filter(index => page.marks[index].tone != plan.page.marks[index].tone)
   if retoned.is_empty() { return passed }
 
   // These are copied again by themselves, so that no other mark's ink can pass for shading.
-  latest = Generation.original(Page { ..page, marks: retoned.map(index => page.marks[index]) })
+  latest = Generation.original(page.with_only(retoned))
   for machine in plan.machines { latest = latest.through(machine, seed) }
   for at, index in retoned {
     if not latest.is_shaded(at) { _ = passed.swap_remove(index) }

@@ -41,6 +41,16 @@ pub fn Rect.grown(self, margin: F64) -> Rect {
   }
 }
 
+// Returns them clockwise, from the top left.
+pub fn Rect.corners(self) -> [Point; 4] {
+  [
+    Point { x: @left, y: @top },
+    Point { x: @right, y: @top },
+    Point { x: @right, y: @bottom },
+    Point { x: @left, y: @bottom },
+  ]
+}
+
 pub fn Rect.shorter_side(self) -> F64 { min(@right - @left, @bottom - @top) }
 
 pub fn Rect.distance(self, point: Point) -> F64 {

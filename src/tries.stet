@@ -48,12 +48,16 @@ pub data Score {
   merged_with: Set<Int> = Set(),
 }
 
+// Tries run side by side, but together they take no more memory than the largest page does.
+pub fn tries_at_once(page: Page) -> Int {
+  (max_side_mm * pixels_per_mm).pow(2) / (page.width * page.height)
+}
+
 pub fn scores(page: Page, machines: [Machine], seeds: [u64]) -> List<Score> {
   claim result.size == page.marks.size
   claim every mark, score in result { score.survived == survivals(page, machines, seeds, mark) }
 
-  // Tries run side by side, but together they take no more memory than the largest page does.
-  at_once = (max_side_mm * pixels_per_mm).pow(2) / (page.width * page.height)
+  at_once = tries_at_once(page)
   var scored = List.filled(page.marks.size, Score {}), done = 0
   while done < seeds.size {
     invariant every mark, score in scored {

@@ -33,6 +33,17 @@ pub fn Wear.blur_pixels(self) -> Int { pixel_at(1.8 * @blur + pixel_mm) }
 // How far from where it was drawn an edge's ink can lie, ragged and blurred, in millimeters.
 pub fn Wear.reach(self) -> F64 { @swell + fringe_mm + F64(@blur_pixels()) * pixel_mm }
 
+// The most that an edge reaches on any of these machines' copies.
+pub fn greatest_reach(machines: [Machine]) -> F64 {
+  var wear = Wear {}, reach = 0.0
+  for machine in machines {
+    wear = wear.after(machine)
+    reach = max(reach, wear.reach())
+  }
+
+  reach
+}
+
 // Says whether the edge alone would leave this share of its ink, so many pixels out. `swollen` of
 // them hold at least half of its ink, and `blurred` hold less.
 pub fn Wear.accounts_for(self, swollen: Int, blurred: Int, share: F64) -> Bool {

@@ -130,8 +130,14 @@ pub spec fn made_by(page: Page, machines: [Machine], seed: u64) -> Generation? {
 
 // Returns just that generation's picture, which is quicker than following its marks.
 pub fn last_sheet(page: Page, machines: [Machine], seed: u64) -> Sheet {
+  claim if made_by(page, machines, seed) is some(made) { result == made.sheet }
+
   var sheet = page.print()
   for done, machine in machines {
+    invariant if made_by(page, machines[..done], seed) is some(made) {
+      made.number == done and identical(made.sheet, sheet)
+    }
+
     sheet = machine.reproduce(sheet, random.stream(seed, done + 1))
   }
 

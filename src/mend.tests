@@ -253,3 +253,10 @@ test "a line that would survive the evened weight only as a speck is left as dra
     """)
     == [0.15, 0.3]
 }
+
+test "a line gets the width that it needs alone, though the tint under it props up a thinner one" {
+  page = "page 12 4\nline hair from 2 2 to 10 2 width 0.05\nfax standard\n"
+  tinted = page + "gray ground at 1 1 size 10 2 tone 35"
+  expect Drafts(tinted.replace("0.05", "0.15"), [1, 2]).now_survives(0)
+  expect rows(each(page, tinted))[0] == "hair survived 0 of 2, width 0.05 to 0.25"
+}

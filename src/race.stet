@@ -8,7 +8,7 @@ import ./description { Description }
 import ./drawing { Drawn, drawing_of }
 import ./generation { Generation }
 import ./page { Mark }
-import ./remains { worn_in_try }
+import ./remains { worn_on }
 
 // A change, and the mark that it makes.
 pub data Choice { change: Change, mark: Mark }
@@ -17,7 +17,7 @@ pub data Choice { change: Change, mark: Mark }
 pub data Runner { index: Int, choices: List<Choice> }
 
 // Drops each runner's choices up to the first that works, and drops the runners that have none.
-// It doesn't look at what a choice does to other marks.
+// It doesn't look at what a choice does to other marks, or at how far they prop it up.
 pub fn race(plan: Description, seeds: [u64], edit runners: List<Runner>) {
   drawing = drawing_of(Generation.original(plan.page))
   var streaks = List.filled(runners.size, 0), turn = 0
@@ -63,9 +63,9 @@ fn passers(plan: Description, drawing: [Drawn], entered: Map<Int, Mark>, seed: u
     }
   }
 
-  for index in worn_in_try(page, plan.machines, passed.keys(), seed) {
-    _ = passed.swap_remove(index)
-  }
+  // Other marks only add black, so a mark that has worn away here would also do so by itself.
+  changed = Description { page, machines: plan.machines }
+  for index in worn_on(latest.sheet, changed, passed.keys()) { _ = passed.swap_remove(index) }
 
   retoned = passed.keys().filter(index => page.marks[index].tone != plan.page.marks[index].tone)
   if retoned.is_empty() { return passed }

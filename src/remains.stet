@@ -4,8 +4,7 @@ import parallel
 import ./crowds { crowds }
 import ./description { Description }
 import ./generation { last_sheet }
-import ./machine { Machine }
-import ./page { Mark, Page }
+import ./page { Mark }
 import ./scanner { mix }
 import ./shape { Point, Shape, pixel_at, pixel_center, pixel_mm, rounding_mm }
 import ./sheet { Sheet, is_black }
@@ -26,10 +25,11 @@ pub fn worn_in_any_try(plan: Description, marks: [Int], seeds: [u64]) -> List<In
   var worn = Set<Int>()
   for group in groups_apart(crowding) {
     apart = group.map(at => drawn[at])
-    for batch in seeds.chunks(tries_at_once(plan.page)) {
-      for found in parallel.map(batch, seed => worn_in_try(plan.page, plan.machines, apart, seed)) {
-        worn.extend(found)
-      }
+    page = plan.page.with_only(apart)
+    for batch in seeds.chunks(tries_at_once(page)) {
+      found =
+        parallel.map(batch, seed => worn_on(last_sheet(page, plan.machines, seed), plan, apart))
+      for in_try in found { worn.extend(in_try) }
     }
   }
 
@@ -50,22 +50,21 @@ fn groups_apart(crowding: [Set<Int>]) -> List<List<Int>> {
   groups.map(group => group.keys())
 }
 
-// The same for one try, and for marks that don't crowd each other.
-pub fn worn_in_try(page: Page, machines: [Machine], marks: [Int], seed: u64) -> List<Int> {
-  drawn = marks.filter(mark => has_length(page.marks[mark]))
-  if drawn.is_empty() { return [] }
-
+// Returns those of the lines and boxes among `marks` that have too little black on the page's last
+// `sheet`. Other marks' black counts too, if it's close.
+pub fn worn_on(sheet: Sheet, plan: Description, marks: [Int]) -> List<Int> {
   var wear = Wear {}
-  for machine in machines { wear = wear.after(machine) }
-  sheet = last_sheet(page.with_only(drawn), machines, seed)
+  for machine in plan.machines { wear = wear.after(machine) }
   copied = Copied {
     sheet,
-    turn: Turn(page.width, page.height, wear.skews.last() else 0.0),
-    course: Course(page.width, page.height, wear.skews),
-    reach: greatest_reach(machines),
+    turn: Turn(sheet.width, sheet.height, wear.skews.last() else 0.0),
+    course: Course(sheet.width, sheet.height, wear.skews),
+    reach: greatest_reach(plan.machines),
   }
 
-  drawn.filter(mark => copied.has_worn(page.marks[mark].shape))
+  marks.filter(
+    mark => has_length(plan.page.marks[mark]) and copied.has_worn(plan.page.marks[mark].shape)
+  )
 }
 
 fn has_length(mark: Mark) -> Bool { mark.kind is :line | :box }

@@ -66,3 +66,10 @@ test "marks that share a copy wear just as each would alone" (
   expect worn(text, seeds)
     == [0, 1, 2, 3].filter(mark => not seeds.all(tried => keeps_four_fifths(text, mark, tried)))
 }
+
+test "a neighbor that props a line up on the page doesn't when it's copied by itself" {
+  text = "page 24 8\nline a from 2 3 to 22 3 width 0.15\nline b from 2 3.8 to 22 3.8 width 0.9\nfax standard"
+  plan = description.parse(text)
+  expect worn_on(last_sheet(plan.page, plan.machines, 1), plan, [0, 1]) == []
+  expect worn(text, [1]) == [0]
+}

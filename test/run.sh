@@ -80,3 +80,26 @@ timeout 120 "$PROGRAM" bars.txt bars --mend 3 --even > bars.out
 [ "$(grep -c 'survived 3 of 3, width 0.1 to ' bars.out)" -eq 339 ]
 "$PROGRAM" bars/mended.txt again --mend 3 > again.out
 expect_line again.out '  nothing to mend'
+
+# A tint that covers the page has a face of many parts between these rules, and fades in all of them.
+awk 'BEGIN {
+  print "page a4"
+  print "gray tint at 0 0 size 210 297 tone 20"
+  for (n = 1; n < 42; n++) print "line c" n " from " n * 5, 0, "to", n * 5, 297, "width 0.6"
+  print "copier worn"
+}' > ruled.txt
+timeout 60 "$PROGRAM" ruled.txt ruled > ruled.out
+expect_line ruled.out '  tint faded to almost nothing'
+
+# Mended lines share the copies on which they're measured alone, or this would take minutes.
+awk 'BEGIN {
+  print "page a6"
+  for (n = 0; n < 1000; n++) {
+    x = 5 + n % 20 * 4.8
+    y = 5 + int(n / 20) * 2.7
+    print "line l" n " from " x, y, "to", x + 2, y, "width 0.1"
+  }
+  print "fax standard"
+}' > dashes.txt
+timeout 120 "$PROGRAM" dashes.txt dashes --mend 3 > dashes.out
+[ "$(grep -c 'of 3, width 0.1 to ' dashes.out)" -eq 1000 ]

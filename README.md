@@ -113,7 +113,7 @@ Two things may change:
 - **Weight.** A width or a dot's size may become a multiple of 0.05 mm within 0.5 mm of yours. A gray's tone may become a multiple of 5 within 20 of yours, if the gray by itself then averages 5% to 95% ink in every try's last generation.
 - **Place.** Of two marks that merged, the later in the file may move down, right, up or left, by a multiple of 0.05 mm up to 1 mm.
 
-Without `--even`, only a weak mark changes, and only if it then survives every try, and no other mark survives fewer. In the original, the same marks have to touch or be joined, the same ones be visible, and an open box stay open.
+Without `--even`, only a weak mark changes, and only if it then survives every try, and no other mark survives fewer. In the original, the same marks have to touch or be joined, the same ones be visible, and an open box stay open. Nor may a gray's damage be hidden by covering it.
 
 A line or a box that's changed also has to keep four fifths of itself, since one speck is enough to survive. It's copied by itself, and every try's last generation has to have black along at least four fifths of its length or outline. What skew takes off the sheet isn't counted. This doesn't make a mark weak, so a line that only shortens is left as you drew it.
 
@@ -150,18 +150,18 @@ If the weights don't all work together, the marks in the way take turns, from th
 
 ### How long it takes
 
-Marks that don't crowd each other are tried together, so many take about as long as the hardest alone. With a few stock machines, that needs about 2 mm between weak marks, or 3.5 mm between two that may move, and more if the machines swell or blur them a lot. Closer ones take turns, and a dense pattern of them can take very long. On four cores, examples/form.txt takes about a minute with 10 tries, and examples/zine.txt about two with 5. `--even` adds one more round of tries, or several where marks can't all take their weight: 9,000 such bars added 18 seconds with 3 tries.
+Marks that don't crowd each other are tried together, so many take about as long as the hardest alone. With a few stock machines, that needs about 2 mm between weak marks, or 3.5 mm between two that may move, and more if the machines swell or blur them a lot. Closer ones take turns, and a dense pattern of them can take very long. On four cores, examples/form.txt takes about 80 seconds with 10 tries, and examples/zine.txt about 140 with 5. `--even` adds one more round of tries, or several where marks can't all take their weight: 9,000 such bars added 18 seconds with 3 tries.
 
 ## What's proved and what's tested
 
 These are proved, for every run that doesn't crash. They all rely on four jobs that are only tested:
 - **Reading** the options and the description, which includes spotting a mistake and giving its line number.
-- **Measuring** a mark: which pixels are its own, how many pieces they form, which of those are loose, whether it's visible or clogged, and which marks it's in contact with. So it isn't proved that the list agrees with the pictures, and REVIEWS.md has cases where it doesn't.
+- **Measuring** a mark: which pixels are its own, how many pieces they form, which of those are loose, whether it's visible or clogged, a gray's share of ink and whether it's wide enough to judge, and which marks it's in contact with. So it isn't proved that the list agrees with the pictures, and REVIEWS.md has cases where it doesn't.
 - **Wording** what's printed, which includes naming the right verdict, and saying "survived" only of a mark with no findings.
 - **Drawing** a generation as SVG, both its outlines and its shades.
 
 The rules:
-- **Breaks, fades, clogs and disappearances.** Each is found just when a mark's measurements change that way. A break needs its count of pieces to rise, to two or more, and a gray's count of loose pieces to rise too. It gives the counts of pieces before and after.
+- **Breaks, fades, clogs and disappearances.** Each is found just when a mark's measurements change that way. A break needs its count of pieces to rise, to two or more, and a gray's count of loose pieces to rise too. It gives the counts of pieces before and after. A gray that's wide enough fades to almost nothing just when its share of ink falls from 2% or more to less, and it hasn't also broken, faded or disappeared.
 - **Merges.** Two marks merge just when they're found in contact, and weren't in the generation before. A path of black pixels then joins one to the other. That the path crosses their gap, and doesn't just run along a third mark or through a table's corner, is only tested. So is the place that's given.
 - **A mark that has disappeared** is never counted as visible again, and has no other finding, then or later. That it stays out of the pictures is only tested.
 - **A blank sheet** stays blank, through any machine with any settings. That ink too faint to see isn't copied is only tested.
@@ -172,7 +172,7 @@ The rules:
 - **What's printed.** A generation has a line for each of its findings, and says "no new damage" only if it has none. The summary comes after them. Each mark's row is made from all of its own verdicts, with the first generation of each.
 - **Asking for mends** can't change the page's own generations, findings or summary. Mends are sought after those are out, and save nothing but mended.txt.
 
-Mends are checked on every call, by running all the tries again on the mended text, and dropping changes that fail. It's proved that this check keeps the rules below. **To survive a try is just to be visible in the original and have no findings,** so a line that shortens to one speck survives.
+Mends are checked on every call, by running all the tries again on the mended text, and dropping changes that fail. It's proved that this check keeps the rules below. **To survive a try is just to be visible in the original and have no findings,** so a line that shortens to one speck survives. That a changed line or box keeps four fifths of itself is checked on every call too, but that check is only tested. All that's proved of it is that it looks at the picture which a plain run of those marks would make.
 - Each row gives the true count for the page as drawn.
 - A row calls its mark changed or mended just when that mark survives every try of mended.txt.
 - Every mark that was changed survives every try, and no mark survives fewer than it did as drawn.
@@ -180,14 +180,14 @@ Mends are checked on every call, by running all the tries again on the mended te
 - Evening leaves no mark surviving fewer tries than it did before the evening.
 
 The rest of what's said of mends is only tested:
-- that no damage is hidden by drawing it
+- that no damage is hidden by drawing it, or by covering a gray until too little shows
 - that every weak mark has a row, and that a mend is found and is the least
 - the limits on changes, and on a gray's ink
 - that `--even` starts from the same mends, which marks are alike, and what weight they get
 - that mended.txt has just the changes that the rows give, and keeps the rest of your text and your machines
 
-Also only tested: skew, blur, sampling, thresholds and toner spread; the overview; and that the measurements agree with the pictures. For that, generated tests count a picture's pieces with a counter of their own, for lone lines, sturdy rows, a hairline beside a rule, lines that cross, a line on a gray that turns to dots, pairs of rules with a gray between them or a third mark across them, marks that stop short of a table's side, and a gray's loose pieces. Others set a frail mark's fate beside copies of the page without it, on stock and adjusted machines. Within the limits above, they accept either answer. Others check that marks of different thickness fare the same in either order, that a copy which changes nothing breaks nothing, that no gray breaks when its black only grows, that a box's corners fill in without a merge, and that a gray clogs however it's been turned.
+Also only tested: skew, blur, sampling, thresholds and toner spread; the overview; and that the measurements agree with the pictures. For that, generated tests count a picture's pieces with a counter of their own, for lone lines, sturdy rows, a hairline beside a rule, lines that cross, a line on a gray that turns to dots, pairs of rules with a gray between them or a third mark across them, marks that stop short of a table's side, and a gray's loose pieces. Others set a frail mark's fate beside copies of the page without it, on stock and adjusted machines. Within the limits above, they accept either answer. Others check that marks of different thickness fare the same in either order, that a copy which changes nothing breaks nothing, that no gray breaks when its black only grows, that a box's corners fill in without a merge, and that a gray clogs however it's been turned. Others read from the pictures the ink on a gray that's partly covered, and inside a box at the sheet's edge, and check each clog or fade against that.
 
-Generated tests also set the mends beside plain runs: of each weight for a lone line, dot or box, of each move for a pair of dots, and of the mended page for a crowd. Another sets `--even` beside a plain model of it, checks that a mark is left uneven only if it can't take the weight, and rebuilds mended.txt from the printed list. slow/mend.sh, which is run by hand, mends the sign-up card and the largest page.
+Generated tests also set the mends beside plain runs: of each weight for a lone line, dot or box, of each move for a pair of dots, and of the mended page for a crowd. They copy each changed line or box on a page of its own, and measure what's left. Another sets `--even` beside a plain model of it, checks that a mark is left uneven only if it can't take the weight, and rebuilds mended.txt from the printed list. slow/mend.sh, which is run by hand, mends the sign-up card and the largest page.
 
 Indexes and arithmetic are checked at run time.

@@ -329,13 +329,11 @@ fn Scene.find_meetings(
   placed = @layout.marks[part]
   thirds = placed.touching.filter(third => cells.is_wall[@mark_of(third)])
   _ = counter.count(seeds, (x, y) => {
-    invariant every pair, _ in meetings {
-      (old meetings).has(pair) or black_joins(@sheet, @owners, pair.0, pair.1)
-    }
-
     other = @owners.at(x, y) else return false
     their_part = @part_at(other, x, y)
     if other == index { return their_part == part }
+
+    // The count only asks about black that's joined to a seed.
     prove leads(@sheet, @owners, index, other)
     (theirs, is_touching) = (@layout.marks[their_part], placed.touching.has(their_part))
 

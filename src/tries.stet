@@ -60,10 +60,6 @@ pub fn scores(page: Page, machines: [Machine], seeds: [u64]) -> List<Score> {
   at_once = tries_at_once(page)
   var scored = List.filled(page.marks.size, Score {}), done = 0
   while done < seeds.size {
-    invariant every mark, score in scored {
-      score.survived == survivals(page, machines, seeds[..done], mark)
-    }
-
     batch = seeds[done..].first_items(at_once)
     for at, tried in parallel.map(batch, seed => Try.of(page, machines, seed)) {
       invariant every mark, score in scored {

@@ -1444,3 +1444,200 @@ test "a box isn't mended to a width that leaves only a speck" with scenarios {
     }
   })
 }
+
+test "a mistake after a machine is refused too" with scenarios {
+  page = """
+    # A card
+    page 40 20
+
+    line rule from 2 4 to 38 4
+    fax fine
+    box tick at 38 10 size 3 3
+    """
+  with_page(page, () => {
+    expect run_command("page.txt out") == CommandResult {
+      exit_code: 1,
+      stderr: "copy-of-a-copy: line 6: the mark runs off the page\n",
+    }
+
+    expect read_file_bytes("out/generation-00.svg") is none
+  })
+}
+
+test "the description can't be the output folder" with scenarios {
+  with_page("page 20 10\ndot stop at 5 5 size 1\nfax fine\n", () => {
+    ran = run_command("page.txt page.txt")
+    expect ran.exit_code == 3 and ran.stdout == "" and ran.stderr.contains("folder")
+  })
+}
+
+test "a page with no machines has nothing to mend" with scenarios {
+  page = """
+    page a6
+    box frame at 5 5 size 95 138 width 0.5
+    gray bar at 10 10 size 85 8 tone 100
+    line under from 12 14 to 90 14
+    line "owner's name" from 10 30 to 95 30 width 0.05  # hairline
+    """
+  with_page(page, () => {
+    expect run_command("page.txt out --mend 2") == CommandResult {
+      stdout: """
+        Generation 0: the original
+
+        Summary
+          frame         survived
+          bar           survived
+          under         not visible in the original
+          owner's name  survived
+
+        Mends
+          nothing to mend
+
+        """,
+    }
+  })
+}
+
+test "a dot that's skewed off the sheet stays gone when the page is turned back" with scenarios {
+  page = """
+    page 20 20
+    dot corner at 1 1 size 1
+    dot middle at 10 10 size 2
+    copier office skew 30
+    copier office skew -30
+    """
+  with_page(page, () => {
+    expect run_command("page.txt out --ppm") == CommandResult {
+      stdout: """
+        Generation 0: the original
+        Generation 1: copier office
+          corner disappeared
+        Generation 2: copier office
+          no new damage
+
+        Summary
+          corner  disappeared in 1
+          middle  survived
+
+        """,
+    }
+  })
+}
+
+test "lines that merge, part and join again are listed each time" with scenarios {
+  page = """
+    page 12 12
+    line left from 2.325 2 to 2.325 10 width 0.61
+    line right from 3.2 2 to 3.2 10 width 0.6
+    fax photo threshold 25
+    fax photo
+    copier dark threshold 80
+    copier dark times 2
+    """
+  expect printed(page) == """
+    Generation 0: the original
+    Generation 1: fax photo
+      no new damage
+    Generation 2: fax photo
+      left merged with right, near (2.8, 2.2)
+    Generation 3: copier dark
+      no new damage
+    Generation 4: copier dark
+      left merged with right, near (2.7, 2.5)
+    Generation 5: copier dark
+      no new damage
+
+    Summary
+      left   merged in 2
+      right  merged in 2
+
+    """
+}
+
+test "a tint fades to almost nothing, and then disappears" with scenarios {
+  page = """
+    page 30 12
+    gray band at 3 3 size 24 6 tone 25
+    copier office times 6
+    """
+  expect printed(page) == """
+    Generation 0: the original
+    Generation 1: copier office
+      no new damage
+    Generation 2: copier office
+      no new damage
+    Generation 3: copier office
+      no new damage
+    Generation 4: copier office
+      band faded to almost nothing
+    Generation 5: copier office
+      band disappeared
+    Generation 6: copier office
+      no new damage
+
+    Summary
+      band  faded in 4, disappeared in 5
+
+    """
+}
+
+test "a hairline that breaks and merges is widened and moved" with scenarios {
+  page = """
+    page 16 6
+    line rule from 2 2 to 14 2 width 0.8
+    line hair from 2 2.8 to 14 2.8 width 0.12
+    fax fine
+    copier dark spread 0.15
+    """
+  with_page(page, () => {
+    expect run_command("page.txt out --mend 3") == CommandResult {
+      stdout: """
+        Generation 0: the original
+        Generation 1: fax fine
+          hair broke into 3 pieces (it had 1)
+        Generation 2: copier dark
+          rule merged with hair, near (2.1, 2.6)
+
+        Summary
+          rule  merged in 2
+          hair  broke in 1, merged in 2
+
+        Mends
+          rule  survived 0 of 3, mended by other changes
+          hair  survived 0 of 3, width 0.12 to 0.15, moved down 0.2
+
+        """,
+    }
+  })
+}
+
+test "a line that would merge if it were evened is left as drawn" with scenarios {
+  page = """
+    page 14 8
+    line hair from 1 1 to 12 1 width 0.1
+    line far from 10 3 to 10 7 width 0.1
+    line near from 3 3 to 3 7 width 0.1
+    dot bead at 3.75 5 size 1
+    fax standard skew 0
+    """
+  with_page(page, () => {
+    expect run_command("page.txt out --mend 2 --even") == CommandResult {
+      stdout: """
+        Generation 0: the original
+        Generation 1: fax standard
+          hair disappeared
+
+        Summary
+          hair  disappeared in 1
+          far   survived
+          near  survived
+          bead  survived
+
+        Mends
+          hair  survived 0 of 2, width 0.1 to 0.3
+          far   survived 1 of 2, width 0.1 to 0.3
+
+        """,
+    }
+  })
+}

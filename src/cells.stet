@@ -1,25 +1,24 @@
 // A cell is a space that's walled in by black marks, as they were drawn. It's shut once it's all
 // black.
+import ./course { Course }
 import ./layout { Layout }
 import ./pieces { Pixel }
-import ./shape { pixel_center }
 import ./sheet { Sheet, is_black, neighbors }
-import ./turn { Turn }
 
 // What's known of a black pixel's cell. Only those that are asked about are worked out.
 type State = unknown | wall | open | shut
 
-// `turn` is all the skew since the original, and `is_wall` says which marks count.
+// `is_wall` says which marks count.
 pub type Cells {
   layout: read Layout,
   sheet: read Sheet,
-  turn: Turn,
+  course: read Course,
   pub readonly is_wall: List<Bool>,
   states: List<State>,
 }
 
-pub fn Cells.new(layout: Layout, sheet: Sheet, turn: Turn, take is_wall: List<Bool>) -> Cells {
-  Cells { layout, sheet, turn, is_wall, states: List.filled(sheet.ink.size, State.unknown) }
+pub fn Cells.new(layout: Layout, sheet: Sheet, course: Course, take is_wall: List<Bool>) -> Cells {
+  Cells { layout, sheet, course, is_wall, states: List.filled(sheet.ink.size, State.unknown) }
 }
 
 // Says whether the pixel is in a cell that's shut, or on the face of one of its walls.
@@ -66,7 +65,7 @@ fn Cells.look_up(edit self, x: Int, y: Int) -> State {
   if not is_black(@sheet.at(x, y)) { return :open }
   at = @index(x, y)
   if @states[at] == :unknown
-      and @layout.has_mark_within(0.0, @turn.undo(pixel_center(x, y)), mark => @is_wall[mark]) {
+      and @layout.has_mark_within(0.0, @course.on_original(x, y), mark => @is_wall[mark]) {
     @states[at] = :wall
   }
 

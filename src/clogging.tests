@@ -65,7 +65,7 @@ fn inks_left(made: [Generation], left: Int, top: Int, side: Int) -> List<Int> {
     .filter_map(center => {
       var ink = 0
       for copied in made {
-        point = Turn(sheet.width, sheet.height, copied.skew).apply(center)
+        point = Turn(sheet.width, sheet.height, copied.course.skew).apply(center)
         (x, y) = (pixel_at(point.x), pixel_at(point.y))
         if not (0 <= x < sheet.width and 0 <= y < sheet.height) { return none }
         ink = sheet.at(x, y)

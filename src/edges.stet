@@ -1,10 +1,11 @@
 // Finds the black that lies where one mark's ink was, but is only a neighbor's swollen edge.
 // It's judged by the patch, which is a piece of black whose pixels all have the same owner, or are
 // all strays. Strays that touch a mark's black are always given up.
+import ./course { Course }
 import ./layout { Layout, fringe_mm, solid_share }
 import ./owners { Owners, source_of }
 import ./pieces { Pixel }
-import ./shape { pixel_at, pixel_center, pixel_mm }
+import ./shape { pixel_at, pixel_mm }
 import ./sheet { Sheet, is_black, neighbors }
 import ./turn { Turn }
 
@@ -12,15 +13,15 @@ import ./turn { Turn }
 const around = pixel_at(fringe_mm)
 
 // The sheet that was fed to a machine, its owners, and how the machine turned it.
-pub data Source { sheet: read Sheet, owners: read Owners, turn: Turn }
+pub data Source { sheet: read Sheet, owners: read Owners, feed: Turn }
 
-// `turn` is all the skew since the original. `reach` is how many millimeters an edge can swell.
-pub data Copied {
+// A copy that has just been made from `source`. `reach` is how many millimeters an edge can swell.
+pub data FreshCopy {
   layout: read Layout,
   source: Source,
   sheet: read Sheet,
   owners: read Owners,
-  turn: Turn,
+  course: read Course,
   reach: F64,
 }
 
@@ -33,7 +34,7 @@ data Tally { total: Int = 0, here: Int = 0, elsewhere: Int = 0 }
 fn Tally.is_half_covered(self) -> Bool { 2 * @here >= @total }
 
 // Returns the patches that touch another mark's black, and show nothing of their own mark.
-pub fn Copied.swollen_edges(self) -> List<List<Pixel>> {
+pub fn FreshCopy.swollen_edges(self) -> List<List<Pixel>> {
   is_joint = @find_joints()
   var visits = List.filled(is_joint.size, Visit.unseen), edges = List<List<Pixel>>()
   for at in 0..is_joint.size {
@@ -53,7 +54,7 @@ pub fn Copied.swollen_edges(self) -> List<List<Pixel>> {
 }
 
 // Says of each pixel whether it's black, and touches black that has another owner.
-fn Copied.find_joints(self) -> List<Bool> {
+fn FreshCopy.find_joints(self) -> List<Bool> {
   var is_joint = List.filled(@sheet.ink.size, false)
   is_joint.parallel_chunks(@sheet.width, (start, edit row) => {
     y = start / @sheet.width
@@ -66,7 +67,7 @@ fn Copied.find_joints(self) -> List<Bool> {
 }
 
 // A gray area is no neighbor of what was drawn on it. The survey tells their ink apart.
-fn Copied.touches_neighbor(self, owner: Int?, x: Int, y: Int) -> Bool {
+fn FreshCopy.touches_neighbor(self, owner: Int?, x: Int, y: Int) -> Bool {
   neighbors.any(((dx, dy)) => {
     neighbor = @owners.at(x + dx, y + dy)
     if neighbor == owner or not is_black(@sheet.at(x + dx, y + dy)) { return false }
@@ -77,7 +78,7 @@ fn Copied.touches_neighbor(self, owner: Int?, x: Int, y: Int) -> Bool {
 }
 
 // Returns the pixels of a patch that are within `steps` of `starts`, and gives them this visit.
-fn Copied.flood(
+fn FreshCopy.flood(
   self,
   owner: Int?,
   starts: [Pixel],
@@ -111,7 +112,7 @@ fn Copied.flood(
 
 // Decides whether the patch is the mark itself at this pixel. The gray that blur leaves around a
 // mark never counts, since it lies in the gap, where either side's edge may come to cover it.
-fn Copied.shows_mark(self, mark: Int, x: Int, y: Int, visits: [Visit]) -> Bool {
+fn FreshCopy.shows_mark(self, mark: Int, x: Int, y: Int, visits: [Visit]) -> Bool {
   was_black = @former_owner(x, y) == mark
   if not was_black and not @was_drawn(mark, x, y) { return false }
   if visits[@index(x, y)] == :deep { return true }
@@ -128,7 +129,7 @@ fn Copied.shows_mark(self, mark: Int, x: Int, y: Int, visits: [Visit]) -> Bool {
   black.is_half_covered() or (was_black and @sticks_out(mark, x, y))
 }
 
-fn Copied.tally(
+fn FreshCopy.tally(
   self,
   mark: Int,
   x: Int,
@@ -153,13 +154,13 @@ fn Copied.tally(
 }
 
 // A stub that can be seen has paper on two opposite sides. An edge has the neighbor behind it.
-fn Copied.sticks_out(self, mark: Int, x: Int, y: Int) -> Bool {
+fn FreshCopy.sticks_out(self, mark: Int, x: Int, y: Int) -> Bool {
   [(1, 0), (0, 1)].any(((dx, dy)) => {
     @meets_paper(mark, x, y, dx, dy) and @meets_paper(mark, x, y, -dx, -dy)
   })
 }
 
-fn Copied.meets_paper(self, mark: Int, x: Int, y: Int, dx: Int, dy: Int) -> Bool {
+fn FreshCopy.meets_paper(self, mark: Int, x: Int, y: Int, dx: Int, dy: Int) -> Bool {
   for step in 1..=around {
     (next_x, next_y) = (x + step * dx, y + step * dy)
     if not is_black(@sheet.at(next_x, next_y)) { return true }
@@ -170,13 +171,13 @@ fn Copied.meets_paper(self, mark: Int, x: Int, y: Int, dx: Int, dy: Int) -> Bool
 }
 
 // Returns the mark whose black was here on the source.
-fn Copied.former_owner(self, x: Int, y: Int) -> Int? {
-  (from_x, from_y) = source_of(x, y, @source.turn)
+fn FreshCopy.former_owner(self, x: Int, y: Int) -> Int? {
+  (from_x, from_y) = source_of(x, y, @source.feed)
   if is_black(@source.sheet.at(from_x, from_y)) { @source.owners.at(from_x, from_y) } else { none }
 }
 
-fn Copied.was_drawn(self, mark: Int, x: Int, y: Int) -> Bool {
-  @layout.marks[mark].mark.shape.distance(@turn.undo(pixel_center(x, y))) < pixel_mm / 2.0
+fn FreshCopy.was_drawn(self, mark: Int, x: Int, y: Int) -> Bool {
+  @layout.marks[mark].mark.shape.distance(@course.on_original(x, y)) < pixel_mm / 2.0
 }
 
-fn Copied.index(self, x: Int, y: Int) -> Int { y * @sheet.width + x }
+fn FreshCopy.index(self, x: Int, y: Int) -> Int { y * @sheet.width + x }

@@ -1,10 +1,10 @@
 // A gray's face is the part of it that shows in the original, less a rim along its own edge and
 // along darker marks, where copies are ragged and blurred. It's what the gray is judged by.
+import ./course { Course }
 import ./layout { fringe_mm }
 import ./shape { Rect, pixel_at, pixel_mm, rounding_mm }
 import ./sheet { Sheet, pixels_per_mm }
 import ./spans { Span, area_of, kept_spans, spans_in }
-import ./turn { Course }
 
 const full_rim = pixel_at(fringe_mm)
 

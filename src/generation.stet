@@ -1,7 +1,8 @@
 // The page after some number of copies. Each generation is made from the one before and one
 // machine.
 import random
-import ./edges { Copied, Source }
+import ./course { Course }
+import ./edges { FreshCopy, Source }
 import ./findings { Finding, compare, is_account }
 import ./layout { Layout }
 import ./machine { Machine }
@@ -16,7 +17,7 @@ import ./wear { Wear }
 pub type Generation {
   pub readonly number: Int,  // The original is 0.
   pub readonly sheet: Sheet,
-  pub readonly skew: F64,  // in degrees, since the original
+  pub readonly course: Course,
   pub readonly survey: Survey,
   pub readonly findings: List<Finding>,  // what this generation's machine did
   pub readonly layout: Frozen<Layout>,
@@ -33,11 +34,12 @@ pub fn Generation.original(page: Page) -> Generation {
   owners = Owners.original(page, sheet)
   layout = Frozen.of(Layout(page, sheet, owners))
   tables = Frozen.of(Tables.find(layout))
-  measured = survey(layout, tables, sheet, owners, Turn(sheet.width, sheet.height, 0.0), Wear {})
+  course = Course(sheet.width, sheet.height)
+  measured = survey(layout, tables, sheet, owners, course, Wear {}, is_original: true)
   Generation {
     number: 0,
     sheet,
-    skew: 0.0,
+    course,
     survey: measured,
     findings: [],
     layout,
@@ -75,16 +77,15 @@ pub fn Generation.through(self, machine: Machine, seed: u64) -> Generation {
 
   number = @number + 1
   sheet = machine.reproduce(@sheet, random.stream(seed, number))
-  skew = @skew + machine.skew
-  turn = Turn(sheet.width, sheet.height, skew)
-  owners = @owners_on(sheet, machine, turn)
+  course = @course.after(machine)
+  owners = @owners_on(sheet, machine, course)
   wear = @wear.after(machine)
-  measured = survey(@layout, @tables, sheet, owners, turn, wear)
+  measured = survey(@layout, @tables, sheet, owners, course, wear)
   findings = compare(@survey, measured)
   Generation {
     number,
     sheet,
-    skew,
+    course,
     survey: measured,
     findings,
     layout: @layout,
@@ -103,8 +104,8 @@ pub fn Generation.is_shaded(self, gray: Int) -> Bool {
     and 0.05 <= share <= 0.95
 }
 
-// Says whose each pixel is on the machine's copy. `turn` is all the skew since the original.
-fn Generation.owners_on(self, sheet: Sheet, machine: Machine, turn: Turn) -> Owners {
+// Says whose each pixel is on the machine's copy.
+fn Generation.owners_on(self, sheet: Sheet, machine: Machine, course: Course) -> Owners {
   (feed, reach) = (Turn(sheet.width, sheet.height, machine.skew), machine.reach())
   is_gone = @survey.conditions.map(condition => not condition.is_visible)
   var owners = if @findings.any(finding => finding.event is :disappeared) {
@@ -115,8 +116,8 @@ fn Generation.owners_on(self, sheet: Sheet, machine: Machine, turn: Turn) -> Own
     @owners.follow(sheet, feed, reach, is_gone)
   }
 
-  source = Source { sheet: @sheet, owners: @owners, turn: feed }
-  edges = Copied { layout: @layout, source, sheet, owners, turn, reach }.swollen_edges()
+  source = Source { sheet: @sheet, owners: @owners, feed }
+  edges = FreshCopy { layout: @layout, source, sheet, owners, course, reach }.swollen_edges()
   owners.hand_over(sheet, edges)
   owners
 }

@@ -95,7 +95,7 @@ fn pair(along: F64, across: F64, runs_down: Bool) -> Text {
 
 // Counts the picture's pieces that hold these places of the original.
 fn Generation.pieces_at(self, places: [Point]) -> Int {
-  turn = Turn(@sheet.width, @sheet.height, @skew)
+  turn = Turn(@sheet.width, @sheet.height, @course.skew)
   seeds = places.map(place => {
     point = turn.apply(place)
     (pixel_at(point.x), pixel_at(point.y))
@@ -456,7 +456,7 @@ fn sights(setting: Setting, weight: u8, machines: Str, seed: u64) -> List<Sight>
       edges: without[number].sheet,
       own: alone[number].sheet,
       widest,
-      place: scanner.skew(clear_part, made[number].skew),
+      place: scanner.skew(clear_part, made[number].course.skew),
       drawn: ink_apart(alone[0].sheet, without[0].sheet, 0),
       is_told,
     })
@@ -555,10 +555,11 @@ fn after_copies(marks: Str, copies: [Text]) -> (List<Int>, List<(Int, Int)>) {
   var latest = Generation.original(description.parse("page 6 4\n{marks}").page)
   for text in copies {
     sheet = description.parse("page 6 4\n{text}").page.print()
-    turn = Turn(sheet.width, sheet.height, 0.0)
-    owners = latest.owners_on(sheet, machine, turn)
-    measured = survey(latest.layout, latest.tables, sheet, owners, turn, latest.wear.after(machine))
-    latest = Generation { ..latest, sheet, survey: measured, owners }
+    course = latest.course.after(machine)
+    owners = latest.owners_on(sheet, machine, course)
+    measured =
+      survey(latest.layout, latest.tables, sheet, owners, course, latest.wear.after(machine))
+    latest = Generation { ..latest, sheet, course, survey: measured, owners }
   }
 
   (

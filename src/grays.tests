@@ -48,7 +48,7 @@ fn pixels_of(original: Sheet, tone: Int, rim: Int) -> List<(Int, Int)> {
 // sheet.
 fn inks_at(pixels: [(Int, Int)], made: [Generation], rim: Int) -> List<Int> {
   sheet = made[made.size - 1].sheet
-  turns = made.map(copied => Turn(sheet.width, sheet.height, copied.skew))
+  turns = made.map(copied => Turn(sheet.width, sheet.height, copied.course.skew))
   pixels.filter_map(((from_x, from_y)) => {
     var ink = 0
     for turn in turns {

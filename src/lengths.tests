@@ -49,7 +49,7 @@ pub fn keeps_four_fifths(text: Str, mark: Int, seed: u64) -> Bool {
   var places = places_along(shape), turn = Turn(page.width, page.height, 0.0)
   for machine in plan.machines {
     latest = latest.through(machine, seed)
-    turn = Turn(page.width, page.height, latest.skew)
+    turn = Turn(page.width, page.height, latest.course.skew)
     places.retain(((place, _)) => {
       point = turn.apply(place)
       0.0 <= point.x * 20.0 <= F64(page.width) and 0.0 <= point.y * 20.0 <= F64(page.height)

@@ -14,7 +14,7 @@ type Distances { width: Int, mm: List<F64> }
 
 fn Distances.new(copied: Generation, shape: Shape) -> Distances {
   (width, height) = (copied.sheet.width, copied.sheet.height)
-  turn = Turn(width, height, copied.skew)
+  turn = Turn(width, height, copied.course.skew)
   mm = List.filled_by(width * height, at => {
     shape.distance(turn.undo(pixel_center(at % width, at / width)))
   })

@@ -65,7 +65,9 @@ fn passers(plan: Description, drawing: [Drawn], entered: Map<Int, Mark>, seed: u
 
   // Other marks only add black, so a mark that has worn away here would also do so by itself.
   changed = Description { page, machines: plan.machines }
-  for index in worn_on(latest.sheet, changed, passed.keys()) { _ = passed.swap_remove(index) }
+  for index in worn_on(latest.sheet, latest.course, changed, passed.keys()) {
+    _ = passed.swap_remove(index)
+  }
 
   retoned = passed.keys().filter(index => page.marks[index].tone != plan.page.marks[index].tone)
   if retoned.is_empty() { return passed }

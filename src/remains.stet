@@ -1,6 +1,7 @@
 // Measures how much of a line or a box is left when it's copied by itself. One speck is still one
 // piece, so to have survived isn't enough for a mend.
 import parallel
+import ./course { Course }
 import ./crowds { crowds }
 import ./description { Description }
 import ./generation { last_sheet }
@@ -9,8 +10,7 @@ import ./scanner { mix }
 import ./shape { Point, Shape, pixel_at, pixel_center, pixel_mm, rounding_mm }
 import ./sheet { Sheet, is_black }
 import ./tries { tries_at_once }
-import ./turn { Course, Turn }
-import ./wear { Wear, greatest_reach }
+import ./wear { greatest_reach }
 
 // Returns the lines and boxes among `marks` that keep less than four fifths of themselves in some
 // try. Marks share a copy if no machine could carry one's ink to another.
@@ -22,13 +22,18 @@ pub fn worn_in_any_try(plan: Description, marks: [Int], seeds: [u64]) -> List<In
     List.filled(drawn.size, carry),
   )
 
+  var course = Course(plan.page.width, plan.page.height)
+  for machine in plan.machines { course = course.after(machine) }
+
   var worn = Set<Int>()
   for group in groups_apart(crowding) {
     apart = group.map(at => drawn[at])
     page = plan.page.with_only(apart)
     for batch in seeds.chunks(tries_at_once(page)) {
-      found =
-        parallel.map(batch, seed => worn_on(last_sheet(page, plan.machines, seed), plan, apart))
+      found = parallel.map(batch, seed => {
+        worn_on(last_sheet(page, plan.machines, seed), course, plan, apart)
+      })
+
       for in_try in found { worn.extend(in_try) }
     }
   }
@@ -52,18 +57,10 @@ fn groups_apart(crowding: [Set<Int>]) -> List<List<Int>> {
 
 // Returns those of the lines and boxes among `marks` that have too little black on the page's last
 // `sheet`. Other marks' black counts too, if it's close.
-pub fn worn_on(sheet: Sheet, plan: Description, marks: [Int]) -> List<Int> {
-  var wear = Wear {}
-  for machine in plan.machines { wear = wear.after(machine) }
-  copied = Copied {
-    sheet,
-    turn: Turn(sheet.width, sheet.height, wear.skews.last() else 0.0),
-    course: Course(sheet.width, sheet.height, wear.skews),
-    reach: greatest_reach(plan.machines),
-  }
-
+pub fn worn_on(sheet: Sheet, course: Course, plan: Description, marks: [Int]) -> List<Int> {
+  last = LastCopy { sheet, course, reach: greatest_reach(plan.machines) }
   marks.filter(
-    mark => has_length(plan.page.marks[mark]) and copied.has_worn(plan.page.marks[mark].shape)
+    mark => has_length(plan.page.marks[mark]) and last.has_worn(plan.page.marks[mark].shape)
   )
 }
 
@@ -84,18 +81,18 @@ fn stretches_of(shape: Shape) -> List<Stretch> {
   })
 }
 
-// `turn` is all the skew since the original, and `reach` is how far an edge may have moved.
-type Copied { sheet: read Sheet, turn: Turn, course: Course, reach: F64 }
+// `reach` is how far an edge may have moved.
+type LastCopy { sheet: read Sheet, course: read Course, reach: F64 }
 
-fn Copied.has_worn(self, shape: Shape) -> Bool {
+fn LastCopy.has_worn(self, shape: Shape) -> Bool {
   places = stretches_of(shape).flat_map(stretch => @black_along(stretch, shape.thickness()))
   5 * places.count(has_black => has_black) < 4 * places.size
 }
 
 // Cuts the stretch into steps of about a pixel, and says of each that has stayed on the sheet
 // whether there's black across from it.
-fn Copied.black_along(self, stretch: Stretch, width: F64) -> List<Bool> {
-  (from, to) = (@turn.apply(stretch.from), @turn.apply(stretch.to))
+fn LastCopy.black_along(self, stretch: Stretch, width: F64) -> List<Bool> {
+  (from, to) = (@course.on_copy(stretch.from), @course.on_copy(stretch.to))
   length = from.distance(to)
   (dx, dy) = ((to.x - from.x) / length, (to.y - from.y) / length)
   steps = max(pixel_at(length + pixel_mm / 2.0), 1)

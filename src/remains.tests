@@ -1,14 +1,14 @@
 import ./copies { machine_lines }
 import ./description
 import ./lengths { keeps_four_fifths }
-import ./machine { Model }
+import ./machine { Machine, Model }
 
 // Says whether the mark has worn, on a made-up copy that looks like `copied`.
 fn has_worn(mark: Str, copied: Str) -> Bool {
   page = description.parse("page 12 6\n{mark}").page
   sheet = description.parse("page 12 6\n{copied}").page.print()
-  (turn, course) = (Turn(page.width, page.height, 0.0), Course(page.width, page.height, [0.0]))
-  Copied { sheet, turn, course, reach: 0.4 }.has_worn(page.marks[0].shape)
+  course = Course(page.width, page.height).after(Machine { ..Model.office.machine(), skew: 0.0 })
+  LastCopy { sheet, course, reach: 0.4 }.has_worn(page.marks[0].shape)
 }
 
 test "a line needs black along four fifths of its length, though that may have shifted" {
@@ -70,6 +70,7 @@ test "marks that share a copy wear just as each would alone" (
 test "a neighbor that props a line up on the page doesn't when it's copied by itself" {
   text = "page 24 8\nline a from 2 3 to 22 3 width 0.15\nline b from 2 3.8 to 22 3.8 width 0.9\nfax standard"
   plan = description.parse(text)
-  expect worn_on(last_sheet(plan.page, plan.machines, 1), plan, [0, 1]) == []
+  course = Course(plan.page.width, plan.page.height).after(plan.machines[0])
+  expect worn_on(last_sheet(plan.page, plan.machines, 1), course, plan, [0, 1]) == []
   expect worn(text, [1]) == [0]
 }

@@ -35,7 +35,7 @@ pub fn sentence(finding: Finding, marks: [Mark]) -> Text {
 pub data Entry { number: Int, machine: Machine?, skew: F64, findings: List<Finding> }
 
 pub fn Entry.of(copied: Generation, machine: Machine?) -> Entry {
-  Entry { number: copied.number, machine, skew: copied.skew, findings: copied.findings }
+  Entry { number: copied.number, machine, skew: copied.course.skew, findings: copied.findings }
 }
 
 // The name of the generation's pictures. It doesn't depend on how many there are.

@@ -1,6 +1,6 @@
 // Parts of the original, as runs of pixels along its rows.
+import ./course { Course }
 import ./shape { Rect, pixel_at, pixel_center, pixel_mm }
-import ./turn { Course }
 
 // The pixels of row `y`, from `start` up to `end`.
 pub data Span { y: Int, start: Int, end: Int }

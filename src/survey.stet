@@ -1,6 +1,7 @@
 // Measures what's left of each mark on one generation's sheet.
 import parallel
 import ./cells { Cells }
+import ./course { Course }
 import ./layout { Layout, Placed, fringe_mm, nearby_mm, solid_share }
 import ./owners { Owners }
 import ./pieces { PieceCounter, Pixel, are_black, are_joined }
@@ -9,7 +10,6 @@ import ./sheet { Sheet, black, ink_of, is_black, neighbors }
 import ./spans { area_of, kept_spans, spans_in }
 import ./tables { Tables }
 import ./traces { Traces }
-import ./turn { Course, Turn }
 import ./wear { Wear }
 
 pub data Condition {
@@ -60,13 +60,13 @@ spec fn is_owned(owners: Owners, pixel: Pixel, mark: Int) -> Bool {
   owners.at(pixel.x, pixel.y) is some(owner) and owner == mark
 }
 
-// `turn` is all the skew since the original. A scene that has `tables` is only for finding the gaps
+// A scene that has `tables` is only for finding the gaps
 // in them that have closed, and its layout has their parts. Otherwise a part is a whole mark.
 type Scene {
   layout: read Layout,
   sheet: read Sheet,
   owners: read Owners,
-  turn: Turn,
+  course: read Course,
   tables: read Tables? = none,
 }
 
@@ -75,8 +75,9 @@ pub fn survey(
   tables: Tables?,
   sheet: Sheet,
   owners: Owners,
-  turn: Turn,
+  course: Course,
   wear: Wear,
+  is_original: Bool = false,
 ) -> Survey {
   claim result.is_consistent()
   claim every contact in result.contacts {
@@ -91,9 +92,9 @@ pub fn survey(
     (condition.loose_pieces is not none) == (layout.marks[mark].mark.kind == :gray)
   }
 
-  scene = Scene { layout, sheet, owners, turn }
+  scene = Scene { layout, sheet, owners, course }
   pixels_by_mark = scene.pixels_by_mark()
-  traces = Traces(layout, sheet, owners, turn, wear, pixels_by_mark)
+  traces = Traces(layout, sheet, owners, course, wear, pixels_by_mark, is_original)
   var counter = PieceCounter(sheet), seeds_by_mark = List<List<Pixel>>()
   for index, pixels in pixels_by_mark {
     invariant seeds_by_mark.size == index
@@ -112,21 +113,20 @@ pub fn survey(
     seeds_by_mark.push(seeds)
   }
 
-  course = Course(sheet.width, sheet.height, wear.skews)
   var conditions = List<Condition>()
   for index, pixels in pixels_by_mark {
     invariant conditions.size == index
 
     is_visible = traces.is_shown[index]
     (pieces, loose_pieces) = scene.count_pieces(index, pixels, seeds_by_mark, edit counter)
-    ink = if is_visible { scene.ink_on_face(index, course) } else { none }
+    ink = if is_visible { scene.ink_on_face(index) } else { none }
     conditions.push(Condition {
       pieces,
       loose_pieces,
       ink,
       is_sliver: layout.faces.get(index) is some(face) and face.is_sliver(),
       is_visible,
-      is_clogged: is_visible and scene.is_clogged(layout.marks[index], ink, course),
+      is_clogged: is_visible and scene.is_clogged(layout.marks[index], ink),
     })
   }
 
@@ -134,7 +134,7 @@ pub fn survey(
     conditions[mark].pieces > 0 and is_black(ink_of(layout.marks[mark].mark.tone))
   })
 
-  var cells = Cells(layout, sheet, turn, is_wall), meetings = Map<(Int, Int), Point>()
+  var cells = Cells(layout, sheet, course, is_wall), meetings = Map<(Int, Int), Point>()
   for index, seeds in seeds_by_mark {
     invariant every pair, _ in meetings {
       pair.0 < pair.1 and black_joins(sheet, owners, pair.0, pair.1)
@@ -142,7 +142,7 @@ pub fn survey(
 
     scene.find_meetings(index, index, seeds, conditions, edit cells, edit counter, edit meetings)
     if tables is some(found) {
-      lined = Scene { layout: found.lined, sheet, owners, turn, tables: found }
+      lined = Scene { layout: found.lined, sheet, owners, course, tables: found }
       for part in found.parts_with_gaps(index) {
         own = seeds.filter(seed => lined.part_at(index, seed.x, seed.y) == part)
         lined.find_meetings(index, part, own, conditions, edit cells, edit counter, edit meetings)
@@ -178,14 +178,12 @@ fn Scene.pixels_by_mark(self) -> List<List<Pixel>> {
   pixels
 }
 
-fn Scene.on_original(self, x: Int, y: Int) -> Point { @turn.undo(pixel_center(x, y)) }
-
 fn Scene.is_nearby(self, placed: Placed, x: Int, y: Int) -> Bool {
-  placed.mark.shape.distance(@on_original(x, y)) <= nearby_mm
+  placed.mark.shape.distance(@course.on_original(x, y)) <= nearby_mm
 }
 
 fn Scene.is_in_fringe(self, placed: Placed, pixel: Pixel) -> Bool {
-  @layout.is_in_fringe(placed, @on_original(pixel.x, pixel.y))
+  @layout.is_in_fringe(placed, @course.on_original(pixel.x, pixel.y))
 }
 
 fn Scene.surviving_black(
@@ -269,7 +267,7 @@ fn Scene.drop_edges(self, index: Int, edit blacks: List<Pixel>, edit counter: Pi
   counter.remove_joined(
     edit blacks,
     joints,
-    (x, y) => @owners.at(x, y) == index and @layout.is_in_fringe(placed, @on_original(x, y)),
+    (x, y) => @owners.at(x, y) == index and @layout.is_in_fringe(placed, @course.on_original(x, y)),
   )
 }
 
@@ -282,7 +280,7 @@ fn Scene.is_joint(self, index: Int, pixel: Pixel) -> Bool {
 }
 
 fn Scene.part_at(self, mark: Int, x: Int, y: Int) -> Int {
-  if @tables is some(tables) { tables.part_at(mark, @on_original(x, y)) } else { mark }
+  if @tables is some(tables) { tables.part_at(mark, @course.on_original(x, y)) } else { mark }
 }
 
 fn Scene.mark_of(self, part: Int) -> Int {
@@ -343,7 +341,7 @@ fn Scene.find_meetings(
         and (is_touching
           or not @is_on_third_mark(placed, thirds, x, y, third => theirs.touching.has(third))
           or cells.is_shut_at(x, y)) {
-      _ = meetings.get_or_insert((min(index, other), max(index, other)), @on_original(x, y))
+      _ = meetings.get_or_insert((min(index, other), max(index, other)), @course.on_original(x, y))
     }
 
     ((theirs.mark.kind == :gray and is_touching) or conditions[other].pieces == 0)
@@ -364,14 +362,14 @@ fn Scene.is_on_third_mark(
   if thirds.is_empty() { return false }
 
   // However far the edges have swollen, black that's nearer to the third mark is that mark's.
-  point = @on_original(x, y)
+  point = @course.on_original(x, y)
   depth = placed.mark.shape.distance(point).clamp(fringe_mm, nearby_mm)
   @layout.has_mark_within(depth, point, third => thirds.has(third) and counts(third))
 }
 
 // Returns a gray's share of ink, if any of its face has stayed on the sheet.
-fn Scene.ink_on_face(self, index: Int, course: Course) -> F64? {
-  spans = (try @layout.faces.get(index)).kept(course)
+fn Scene.ink_on_face(self, index: Int) -> F64? {
+  spans = (try @layout.faces.get(index)).kept(@course)
   area = area_of(spans)
   if area == 0 { return none }
 
@@ -385,13 +383,13 @@ fn Scene.ink_on_face(self, index: Int, course: Course) -> F64? {
 }
 
 // `ink` is a gray's share of it.
-fn Scene.is_clogged(self, placed: Placed, ink: F64?, course: Course) -> Bool {
+fn Scene.is_clogged(self, placed: Placed, ink: F64?) -> Bool {
   opening = placed.opening() else return false
   if placed.mark.kind == :gray { return ink is some(share) and share >= solid_share }
 
   // With less than half of its inside, what's left of an open box may be just its swollen side.
   inside = spans_in(opening)
-  kept = kept_spans(inside, course, 0.0)
+  kept = kept_spans(inside, @course, 0.0)
   if inside.is_empty() or 2 * area_of(kept) < area_of(inside) { return false }
 
   // This is how much ink may be missing. Most openings use it up in their first few rows.
@@ -406,6 +404,6 @@ fn Scene.is_clogged(self, placed: Placed, ink: F64?, course: Course) -> Bool {
 
 // Returns the ink at the place that a pixel of the original has been turned to.
 fn Scene.ink_from(self, x: Int, y: Int) -> u8 {
-  point = @turn.apply(pixel_center(x, y))
+  point = @course.on_copy(pixel_center(x, y))
   @sheet.at(pixel_at(point.x), pixel_at(point.y))
 }

@@ -1,5 +1,6 @@
 import ./description
-import ./machine { Model }
+import ./machine { Machine, Model }
+import ./turn { Turn }
 
 // Surveys a made-up copy of `marks`, which looks like `copied` printed on a fresh page.
 fn surveyed(marks: Str, copied: Str) -> Survey {
@@ -8,14 +9,15 @@ fn surveyed(marks: Str, copied: Str) -> Survey {
   owners = Owners.original(page, original)
   sheet = description.parse("page 8 6\n{copied}").page.print()
   turn = Turn(sheet.width, sheet.height, 0.0)
+  machine = Machine { ..Model.office.machine(), skew: 0.0 }
   layout = Layout(page, original, owners)
   survey(
     layout,
     Tables.find(layout),
     sheet,
     owners.follow(sheet, turn, 0.2, page.marks.map(_ => false)),
-    turn,
-    Wear {}.after(Model.office.machine()),
+    Course(sheet.width, sheet.height).after(machine),
+    Wear {}.after(machine),
   )
 }
 

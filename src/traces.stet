@@ -1,12 +1,12 @@
 // Tells what's left of a mark from other marks' edges that have come to lie in its place. An edge
 // is stuck to its mark, and only gets paler on the way out from it.
+import ./course { Course }
 import ./layout { Layout, fringe_mm }
 import ./owners { Owners }
 import ./pieces { Pixel }
-import ./shape { Point, pixel_at, pixel_center, pixel_mm }
+import ./shape { pixel_at, pixel_mm }
 import ./sheet { Sheet, ink_of, is_black, is_visible, neighbors }
 import ./svg { ink_per_shade }
-import ./turn { Turn }
 import ./wear { Wear }
 
 // Ink that's too pale to print still lengthens the blur that it lies under, by this many pixels.
@@ -19,12 +19,12 @@ const least_part = 200
 // What one of a mark's pixels shows. A stub is too close to an edge to tell by itself.
 type Trace = edge | stub | own
 
-// `turn` is all the skew since the original. Only a mark that `is_shown` has edges.
+// Only a mark that `is_shown` has edges.
 pub type Traces {
   layout: read Layout,
   sheet: read Sheet,
   owners: read Owners,
-  turn: Turn,
+  course: read Course,
   wear: read Wear,
   pub readonly is_shown: List<Bool>,
 }
@@ -37,14 +37,16 @@ fn Ray.at(self, step: Int) -> (Int, Int) {
   (@x + step * @dx / length, @y + step * @dy / length)
 }
 
-// Finds which marks the sheet still shows.
+// Finds which marks the sheet still shows. On the original no edge has moved, so that's every mark
+// that has a pixel.
 pub fn Traces.new(
   layout: Layout,
   sheet: Sheet,
   owners: Owners,
-  turn: Turn,
+  course: Course,
   wear: Wear,
   pixels_by_mark: [List<Pixel>],
+  is_original: Bool,
 ) -> Traces {
   claim result.is_shown.size == pixels_by_mark.size
   claim every mark, pixels in pixels_by_mark {
@@ -52,8 +54,8 @@ pub fn Traces.new(
   }
 
   is_shown = pixels_by_mark.map(pixels => not pixels.is_empty())
-  var traces = Traces { layout, sheet, owners, turn, wear, is_shown }
-  if wear.skews.is_empty() { return traces }
+  var traces = Traces { layout, sheet, owners, course, wear, is_shown }
+  if is_original { return traces }
 
   // Where two marks could each pass for the other's edge, this order keeps the heavier one.
   lightest_first = List
@@ -106,7 +108,7 @@ fn Traces.shows(self, mark: Int, pixels: [Pixel]) -> Bool {
 fn Traces.may_have_strayed(self, mark: Int, x: Int, y: Int) -> Bool {
   placed = @layout.marks[mark]
   if placed.mark.kind != :gray { return false }
-  if not @layout.is_in_fringe_of(placed, @on_original(x, y), other => @is_shown[other]) {
+  if not @layout.is_in_fringe_of(placed, @course.on_original(x, y), other => @is_shown[other]) {
     return false
   }
 
@@ -249,9 +251,7 @@ fn Traces.ink(self, ray: Ray, step: Int) -> u8 {
 // How far a step of the ray is from the mark as it was drawn.
 fn Traces.distance(self, mark: Int, ray: Ray, step: Int) -> F64 {
   (x, y) = ray.at(step)
-  @layout.marks[mark].mark.shape.distance(@on_original(x, y))
+  @layout.marks[mark].mark.shape.distance(@course.on_original(x, y))
 }
-
-fn Traces.on_original(self, x: Int, y: Int) -> Point { @turn.undo(pixel_center(x, y)) }
 
 fn Traces.tone(self, mark: Int) -> u8 { ink_of(@layout.marks[mark].mark.tone) }

@@ -1,5 +1,5 @@
 // What the machines so far would have done to a lone edge, and to an even gray. It says how far an
-// edge can reach into another mark's place, and how the page has been turned on its way.
+// edge can reach into another mark's place.
 import ./layout { fringe_mm }
 import ./machine { Machine }
 import ./shape { pixel_at, pixel_mm }
@@ -7,7 +7,6 @@ import ./sheet { is_visible }
 
 // Lengths are in millimeters. The defaults describe the original.
 pub data Wear {
-  skews: List<F64> = [],  // the degrees since the original, on each copy
   swell: F64 = 0.0,  // how far the edge has moved out, on average
   last_swell: F64 = 0.0,  // the last machine's part of that
   blur: F64 = 0.0,  // a standard deviation
@@ -18,7 +17,6 @@ pub fn Wear.after(self, machine: Machine) -> Wear {
   // A fringe allows for ragged steps, but those of a very coarse sensor are longer.
   overshoot = max(machine.cell() - fringe_mm, 0.0)
   Wear {
-    skews: (copy @skews) + [(@skews.last() else 0.0) + machine.skew],
     swell: max(@swell + machine.swell(), 0.0) + overshoot,
     last_swell: machine.swell(),
     blur: machine.blur_after(@blur),

@@ -13,5 +13,5 @@ pub fn crowds(plan: Description, leeways: [F64]) -> List<Set<Int>> {
     Mark { ..mark, shape: mark.shape.grown(reach + leeways[index]) }
   })
 
-  Layout.of(grown, List.filled(grown.size, 0)).marks.map(placed => placed.touching)
+  Layout(grown).marks.map(placed => placed.touching)
 }

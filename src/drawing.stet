@@ -19,7 +19,7 @@ pub fn drawing_of(original: Generation) -> List<Drawn> {
     var ties = Set.of(placed.touching.map(other => Tie.touches(other)))
     if placed.mark.kind == :gray and condition.pieces > 0 and ties.size > 1 { ties.add(:bridges) }
     opening = if condition.is_clogged { none } else { true_opening(placed) }
-    rim = original.layout.faces.get(index)?.rim
+    rim = original.baseline.faces.get(index)?.rim
     Drawn { is_visible: condition.is_visible, ties, opening, rim }
   })
 

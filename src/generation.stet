@@ -1,6 +1,7 @@
 // The page after some number of copies. Each generation is made from the one before and one
 // machine.
 import random
+import ./baseline { Baseline }
 import ./course { Course }
 import ./edges { FreshCopy, Source }
 import ./findings { Finding, compare, is_account }
@@ -21,6 +22,7 @@ pub type Generation {
   pub readonly survey: Survey,
   pub readonly findings: List<Finding>,  // what this generation's machine did
   pub readonly layout: Frozen<Layout>,
+  pub readonly baseline: Frozen<Baseline>,
   tables: Frozen<Tables?>,
   owners: Owners,
   wear: Wear,
@@ -32,10 +34,11 @@ pub fn Generation.original(page: Page) -> Generation {
 
   sheet = page.print()
   owners = Owners.original(page, sheet)
-  layout = Frozen.of(Layout(page, sheet, owners))
+  layout = Frozen.of(Layout(page.marks))
+  baseline = Frozen.of(Baseline(page, sheet, owners))
   tables = Frozen.of(Tables.find(layout))
   course = Course(sheet.width, sheet.height)
-  measured = survey(layout, tables, sheet, owners, course, Wear {}, is_original: true)
+  measured = survey(layout, baseline, tables, sheet, owners, course, Wear {}, is_original: true)
   Generation {
     number: 0,
     sheet,
@@ -43,6 +46,7 @@ pub fn Generation.original(page: Page) -> Generation {
     survey: measured,
     findings: [],
     layout,
+    baseline,
     tables,
     owners,
     wear: Wear {},
@@ -80,7 +84,7 @@ pub fn Generation.through(self, machine: Machine, seed: u64) -> Generation {
   course = @course.after(machine)
   owners = @owners_on(sheet, machine, course)
   wear = @wear.after(machine)
-  measured = survey(@layout, @tables, sheet, owners, course, wear)
+  measured = survey(@layout, @baseline, @tables, sheet, owners, course, wear)
   findings = compare(@survey, measured)
   Generation {
     number,
@@ -89,6 +93,7 @@ pub fn Generation.through(self, machine: Machine, seed: u64) -> Generation {
     survey: measured,
     findings,
     layout: @layout,
+    baseline: @baseline,
     tables: @tables,
     owners,
     wear,

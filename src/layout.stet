@@ -1,10 +1,7 @@
-// What's known of each mark from the original, and is needed to judge its copies.
+// Where the marks were drawn: which of them touch, and which are near a point.
 import parallel
-import ./faces { Face }
-import ./owners { Owners }
-import ./page { Mark, Page }
+import ./page { Mark }
 import ./shape { Point, Rect, Shape, pixel_at, pixel_mm }
-import ./sheet { Sheet, ink_of }
 
 // Ink this close to a heavier mark may be just that mark's ragged edge.
 pub const fringe_mm = 0.35
@@ -18,38 +15,14 @@ pub const solid_share = 0.98
 pub type Placed {
   pub readonly mark: Mark,
   pub readonly touching: Set<Int>,  // the marks that it was drawn touching
-  pub readonly original_ink: Int,
 }
 
 const tile_pixels = 80
 
 // `tiles` cuts the page into squares, and lists the marks that may be nearby in each one.
-pub type Layout {
-  pub readonly marks: List<Placed>,
-  pub readonly faces: Map<Int, Face> = Map(),  // each gray's, if the page has been printed
-  tiles: Map<(Int, Int), List<Int>>,
-}
+pub type Layout { pub readonly marks: List<Placed>, tiles: Map<(Int, Int), List<Int>> }
 
-pub fn Layout.new(page: Page, sheet: Sheet, owners: Owners) -> Layout {
-  var ink = List.filled(page.marks.size, 0)
-  for y in 0..sheet.height {
-    for x, pixel in sheet.row(y) {
-      if owners.at(x, y) is some(owner) { ink[owner] += pixel }
-    }
-  }
-
-  var layout = Layout.of(page.marks, ink)
-  for index, mark in page.marks {
-    if mark.kind == :gray {
-      layout.faces[index] = Face(mark.shape.bounds(), ink_of(mark.tone), sheet)
-    }
-  }
-
-  layout
-}
-
-// `ink` is how much of it each mark has in the original.
-pub fn Layout.of(drawn: [Mark], ink: [Int]) -> Layout {
+pub fn Layout.new(drawn: [Mark]) -> Layout {
   var tiles = Map<(Int, Int), List<Int>>()
   for index, mark in drawn {
     for tile in tiles_near(mark.shape) { tiles.get_or_insert(tile, []).push(index) }
@@ -65,7 +38,7 @@ pub fn Layout.of(drawn: [Mark], ink: [Int]) -> Layout {
     }
 
     touching = nearby.filter(other => other != index and mark.shape.touches(drawn[other].shape))
-    Placed { mark, touching, original_ink: ink[index] }
+    Placed { mark, touching }
   })
 
   Layout { marks, tiles }

@@ -1,10 +1,6 @@
 import ./description
 
-fn laid_out(marks: Str) -> Layout {
-  page = description.parse("page 10 10\n{marks}").page
-  sheet = page.print()
-  Layout(page, sheet, Owners.original(page, sheet))
-}
+fn laid_out(marks: Str) -> Layout { Layout(description.parse("page 10 10\n{marks}").page.marks) }
 
 test "marks touch when they cross or abut, but not when one is inside a box" {
   layout = laid_out("""
@@ -41,7 +37,6 @@ test "a mark that's solid as drawn has nothing to clog" {
     """)
   expect layout.marks.map(placed => placed.opening())
     == [Rect { left: 1.5, top: 1.5, right: 2.5, bottom: 2.5 }, none, none]
-  expect layout.marks[2].original_ink == 40 * 40 * 255
 }
 
 test "the tiles miss no part of a fringe" (x: u8, y: u8) {

@@ -1,5 +1,6 @@
 // Measures what's left of each mark on one generation's sheet.
 import parallel
+import ./baseline { Baseline }
 import ./cells { Cells }
 import ./course { Course }
 import ./layout { Layout, Placed, fringe_mm, nearby_mm, solid_share }
@@ -64,6 +65,7 @@ spec fn is_owned(owners: Owners, pixel: Pixel, mark: Int) -> Bool {
 // in them that have closed, and its layout has their parts. Otherwise a part is a whole mark.
 type Scene {
   layout: read Layout,
+  baseline: read Baseline,
   sheet: read Sheet,
   owners: read Owners,
   course: read Course,
@@ -72,6 +74,7 @@ type Scene {
 
 pub fn survey(
   layout: Layout,
+  baseline: Baseline,
   tables: Tables?,
   sheet: Sheet,
   owners: Owners,
@@ -92,9 +95,9 @@ pub fn survey(
     (condition.loose_pieces is not none) == (layout.marks[mark].mark.kind == :gray)
   }
 
-  scene = Scene { layout, sheet, owners, course }
+  scene = Scene { layout, baseline, sheet, owners, course }
   pixels_by_mark = scene.pixels_by_mark()
-  traces = Traces(layout, sheet, owners, course, wear, pixels_by_mark, is_original)
+  traces = Traces(layout, baseline, sheet, owners, course, wear, pixels_by_mark, is_original)
   var counter = PieceCounter(sheet), seeds_by_mark = List<List<Pixel>>()
   for index, pixels in pixels_by_mark {
     invariant seeds_by_mark.size == index
@@ -124,7 +127,7 @@ pub fn survey(
       pieces,
       loose_pieces,
       ink,
-      is_sliver: layout.faces.get(index) is some(face) and face.is_sliver(),
+      is_sliver: baseline.faces.get(index) is some(face) and face.is_sliver(),
       is_visible,
       is_clogged: is_visible and scene.is_clogged(layout.marks[index], ink),
     })
@@ -142,7 +145,7 @@ pub fn survey(
 
     scene.find_meetings(index, index, seeds, conditions, edit cells, edit counter, edit meetings)
     if tables is some(found) {
-      lined = Scene { layout: found.lined, sheet, owners, course, tables: found }
+      lined = Scene { layout: found.lined, baseline, sheet, owners, course, tables: found }
       for part in found.parts_with_gaps(index) {
         own = seeds.filter(seed => lined.part_at(index, seed.x, seed.y) == part)
         lined.find_meetings(index, part, own, conditions, edit cells, edit counter, edit meetings)
@@ -211,7 +214,7 @@ fn Scene.surviving_black(
   }
 
   // Stubs on heavier marks aren't pieces, unless they hold half of the mark's original ink.
-  has_pieces = 2 * blacks.sum(pixel => Int(@sheet.at(pixel.x, pixel.y))) >= placed.original_ink
+  has_pieces = 2 * blacks.sum(pixel => Int(@sheet.at(pixel.x, pixel.y))) >= @baseline.ink[index]
     or blacks.any(pixel => not @is_in_fringe(placed, pixel) or traces.is_clear(index, pixel))
   if has_pieces { blacks } else { [] }
 }
@@ -369,7 +372,7 @@ fn Scene.is_on_third_mark(
 
 // Returns a gray's share of ink, if any of its face has stayed on the sheet.
 fn Scene.ink_on_face(self, index: Int) -> F64? {
-  spans = (try @layout.faces.get(index)).kept(@course)
+  spans = (try @baseline.faces.get(index)).kept(@course)
   area = area_of(spans)
   if area == 0 { return none }
 

@@ -10,9 +10,10 @@ fn surveyed(marks: Str, copied: Str) -> Survey {
   sheet = description.parse("page 8 6\n{copied}").page.print()
   turn = Turn(sheet.width, sheet.height, 0.0)
   machine = Machine { ..Model.office.machine(), skew: 0.0 }
-  layout = Layout(page, original, owners)
+  layout = Layout(page.marks)
   survey(
     layout,
+    Baseline(page, original, owners),
     Tables.find(layout),
     sheet,
     owners.follow(sheet, turn, 0.2, page.marks.map(_ => false)),

@@ -38,8 +38,7 @@ pub fn Tables.find(layout: Layout) -> Tables? {
     }
   }
 
-  ink = marks.map(mark => layout.marks[mark].original_ink)
-  Tables { lined: Layout.of(lined, ink), marks, parts, gaps, inner_marks, missed_sides }
+  Tables { lined: Layout(lined), marks, parts, gaps, inner_marks, missed_sides }
 }
 
 // Returns each mark that touches a box and reaches inside it, with the index of each side it

@@ -1,5 +1,6 @@
 // Tells what's left of a mark from other marks' edges that have come to lie in its place. An edge
 // is stuck to its mark, and only gets paler on the way out from it.
+import ./baseline { Baseline }
 import ./course { Course }
 import ./layout { Layout, fringe_mm }
 import ./owners { Owners }
@@ -22,6 +23,7 @@ type Trace = edge | stub | own
 // Only a mark that `is_shown` has edges.
 pub type Traces {
   layout: read Layout,
+  baseline: read Baseline,
   sheet: read Sheet,
   owners: read Owners,
   course: read Course,
@@ -41,6 +43,7 @@ fn Ray.at(self, step: Int) -> (Int, Int) {
 // that has a pixel.
 pub fn Traces.new(
   layout: Layout,
+  baseline: Baseline,
   sheet: Sheet,
   owners: Owners,
   course: Course,
@@ -54,7 +57,7 @@ pub fn Traces.new(
   }
 
   is_shown = pixels_by_mark.map(pixels => not pixels.is_empty())
-  var traces = Traces { layout, sheet, owners, course, wear, is_shown }
+  var traces = Traces { layout, baseline, sheet, owners, course, wear, is_shown }
   if is_original { return traces }
 
   // Where two marks could each pass for the other's edge, this order keeps the heavier one.
@@ -81,7 +84,7 @@ pub fn Traces.may_be_edge(self, mark: Int, pixel: Pixel) -> Bool {
 }
 
 fn Traces.shows(self, mark: Int, pixels: [Pixel]) -> Bool {
-  placed = @layout.marks[mark]
+  (placed, original_ink) = (@layout.marks[mark], @baseline.ink[mark])
   if placed.mark.kind == :gray and @wear.has_washed_out(@tone(mark)) { return false }
 
   var all_ink = 0, stub_ink = 0, doubtful_ink = 0
@@ -96,8 +99,8 @@ fn Traces.shows(self, mark: Int, pixels: [Pixel]) -> Bool {
     }
 
     // A mark that was drawn very close to another is all stubs and edge, even while it's whole.
-    if min(2 * all_ink, 3 * stub_ink) >= placed.original_ink { return true }
-    if least_part * doubtful_ink >= placed.original_ink { return true }
+    if min(2 * all_ink, 3 * stub_ink) >= original_ink { return true }
+    if least_part * doubtful_ink >= original_ink { return true }
   }
 
   false

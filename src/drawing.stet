@@ -1,6 +1,7 @@
 // What a mend has to leave as it was in the original, so that it can't hide damage by drawing it.
+import ./faces { Face }
 import ./generation { Generation }
-import ./layout { Placed }
+import ./page { Mark }
 import ./shape { Point, Rect, pixel_at, pixel_center, rounding_mm }
 import ./tables { gaps_in }
 
@@ -18,9 +19,9 @@ pub fn drawing_of(original: Generation) -> List<Drawn> {
     (placed, condition) = (original.layout.marks[index], original.survey.conditions[index])
     var ties = Set.of(placed.touching.map(other => Tie.touches(other)))
     if placed.mark.kind == :gray and condition.pieces > 0 and ties.size > 1 { ties.add(:bridges) }
-    opening = if condition.is_clogged { none } else { true_opening(placed) }
-    rim = original.baseline.faces.get(index)?.rim
-    Drawn { is_visible: condition.is_visible, ties, opening, rim }
+    face = original.baseline.faces.get(index)
+    opening = if condition.is_clogged { none } else { open_part(placed.mark, face) }
+    Drawn { is_visible: condition.is_visible, ties, opening, rim: face?.rim }
   })
 
   for contact in original.survey.contacts {
@@ -37,8 +38,13 @@ pub fn drawing_of(original: Generation) -> List<Drawn> {
   drawing
 }
 
-fn true_opening(placed: Placed) -> Rect? {
-  opening = try placed.opening()
+// Returns a box's inside, or the core of a gray that wasn't drawn solid.
+fn open_part(mark: Mark, face: read Face?) -> Rect? {
+  if face is some(gray) {
+    return if mark.has_solid_tone() { none } else { gray.core() }
+  }
+
+  opening = try mark.shape.opening()
   if opening.shorter_side() > rounding_mm { opening } else { none }
 }
 

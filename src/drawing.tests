@@ -44,6 +44,13 @@ test "an open box stays open, and a solid one may open" {
   expect altered("box a at 3 3 size 0.62 2 width ?", 0.3, 0.3) == []
 }
 
+test "a gray can't be drawn solid, or be moved to where its core holds no pixel" {
+  expect altered("gray a at 1 1 size 4 4 tone ?", 90.0, 95.0) == []
+  expect altered("gray a at 1 1 size 4 4 tone ?", 90.0, each(98.0, 100.0)) == [0]
+  expect altered("gray a at 1 ? size 4 0.15 tone 60", 1.0, 1.05) == []
+  expect altered("gray a at 1 ? size 4 0.1 tone 60", 1.0, 1.05) == [0]
+}
+
 test "a gray can't turn black between two marks" {
   marks = "gray a at 1 1 size 4 4 tone ?\ndot b at 2 2 size 0.5"
   expect altered(marks, 40.0, 55.0) == []

@@ -2,7 +2,7 @@
 // It's judged by the patch, which is a piece of black whose pixels all have the same owner, or are
 // all strays. Strays that touch a mark's black are always given up.
 import ./course { Course }
-import ./layout { Layout, fringe_mm, solid_share }
+import ./layout { Layout, fringe_mm }
 import ./owners { Owners, source_of }
 import ./pieces { Pixel }
 import ./shape { pixel_at, pixel_mm }
@@ -73,7 +73,7 @@ fn FreshCopy.touches_neighbor(self, owner: Int?, x: Int, y: Int) -> Bool {
     if neighbor == owner or not is_black(@sheet.at(x + dx, y + dy)) { return false }
     (some(mark), some(other)) = (owner, neighbor) else return true
     (own, theirs) = (@layout.marks[mark], @layout.marks[other])
-    min(own.mark.tone, theirs.mark.tone) >= solid_share or not own.touching.has(other)
+    (own.mark.has_solid_tone() and theirs.mark.has_solid_tone()) or not own.touching.has(other)
   })
 }
 

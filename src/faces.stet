@@ -44,6 +44,9 @@ pub fn Face.is_sliver(self) -> Bool {
   width < sliver_mm - rounding_mm
 }
 
+// Returns all of the gray but its full rim, whatever covers it.
+pub fn Face.core(self) -> Rect { @bounds.grown(-edge_rim_mm(@bounds, full_rim)) }
+
 // Along its own edge, a narrow gray's rim is just a quarter of its width.
 fn edge_rim_mm(bounds: Rect, rim: Int) -> F64 {
   min(F64(rim) / F64(pixels_per_mm), bounds.shorter_side() / 4.0)

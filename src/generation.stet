@@ -104,7 +104,7 @@ pub fn Generation.through(self, machine: Machine, seed: u64) -> Generation {
 // few holes. Nor is a gray that was drawn solid. Other marks' ink in its place counts too, so ask
 // this of a page without them.
 pub fn Generation.is_shaded(self, gray: Int) -> Bool {
-  @layout.marks[gray].opening() is not none
+  not @layout.marks[gray].mark.has_solid_tone()
     and @survey.conditions[gray].ink is some(share)
     and 0.05 <= share <= 0.95
 }

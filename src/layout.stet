@@ -1,16 +1,13 @@
 // Where the marks were drawn: which of them touch, and which are near a point.
 import parallel
 import ./page { Mark }
-import ./shape { Point, Rect, Shape, pixel_at, pixel_mm }
+import ./shape { Point, Shape, pixel_at, pixel_mm }
 
 // Ink this close to a heavier mark may be just that mark's ragged edge.
 pub const fringe_mm = 0.35
 
 // Other marks' ink can hold a mark together, as at a crossing, if it's this close to the mark.
 pub const nearby_mm = 1.0
-
-// The share of ink at which a box or a gray area counts as solid.
-pub const solid_share = 0.98
 
 pub type Placed {
   pub readonly mark: Mark,
@@ -79,14 +76,4 @@ pub fn Layout.has_mark_within(self, mm: F64, point: Point, counts: fn(Int) -> Bo
 
   nearby = @tiles.get((tile_at(point.x), tile_at(point.y))) else return false
   nearby.any(index => @marks[index].mark.shape.distance(point) <= mm and counts(index))
-}
-
-// Returns the part of the mark that can clog: the inside of a box, or a gray area less its rim.
-pub fn Placed.opening(self) -> Rect? {
-  match @mark.shape {
-    :frame(outside, width) if outside.shorter_side() > 2.0 * width => outside.grown(-width)
-    :area(rect) if @mark.tone < solid_share =>
-      rect.grown(-min(fringe_mm, rect.shorter_side() / 4.0))
-    :frame(_, _) | :area(_) | :stroke(_, _, _) | :disc(_, _) => none
-  }
 }

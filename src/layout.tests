@@ -1,4 +1,5 @@
 import ./description
+import ./shape { Rect }
 
 fn laid_out(marks: Str) -> Layout { Layout(description.parse("page 10 10\n{marks}").page.marks) }
 
@@ -35,8 +36,9 @@ test "a mark that's solid as drawn has nothing to clog" {
     box solid at 4 1 size 1 2 width 0.5
     gray bar at 1 5 size 2 2 tone 100
     """)
-  expect layout.marks.map(placed => placed.opening())
+  expect layout.marks.map(placed => placed.mark.shape.opening())
     == [Rect { left: 1.5, top: 1.5, right: 2.5, bottom: 2.5 }, none, none]
+  expect layout.marks[2].mark.has_solid_tone()
 }
 
 test "the tiles miss no part of a fringe" (x: u8, y: u8) {

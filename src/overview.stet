@@ -4,7 +4,7 @@ import markup
 import ./findings { Finding }
 import ./page { Page }
 import ./report { Entry, Verdict, sentence, verdict_of }
-import ./shape { Point, Rect, Shape, pixel_mm }
+import ./shape { Point, Rect, pixel_mm }
 import ./turn { Turn }
 
 // These lengths are in the overview's own pixels.

@@ -2,10 +2,16 @@
 import ./shape { Shape }
 import ./sheet { Sheet, Side, ink_of }
 
+// The share of ink at which a box or a gray area counts as solid.
+pub const solid_share = 0.98
+
 pub type Kind = line | box | dot | gray
 
 // `tone` is how dark the mark is, from 0 to 1. It's 1 for everything but a gray area.
 pub data Mark { name: Text, kind: Kind, shape: Shape, tone: F64 = 1.0 }
+
+// A gray with such a tone is a black bar, which has nothing to clog.
+pub fn Mark.has_solid_tone(self) -> Bool { @tone >= solid_share }
 
 // One mark is heavier than another if it's darker, or as dark and thicker.
 pub fn Mark.weight(self) -> (F64, F64) { (@tone, @shape.thickness()) }

@@ -88,6 +88,12 @@ pub fn Shape.thickness(self) -> F64 {
   }
 }
 
+// Returns the inside of a frame, unless its sides fill it. Other shapes have none.
+pub fn Shape.opening(self) -> Rect? {
+  :frame(outside, width) = self else return none
+  if outside.shorter_side() > 2.0 * width { outside.grown(-width) } else { none }
+}
+
 // Returns a frame's four sides, which overlap at its corners. Other shapes have none.
 pub fn Shape.sides(self) -> List<Shape> {
   :frame(outside, width) = self else return []

@@ -3,8 +3,9 @@ import parallel
 import ./baseline { Baseline }
 import ./cells { Cells }
 import ./course { Course }
-import ./layout { Layout, Placed, fringe_mm, nearby_mm, solid_share }
+import ./layout { Layout, Placed, fringe_mm, nearby_mm }
 import ./owners { Owners }
+import ./page { solid_share }
 import ./pieces { PieceCounter, Pixel, are_black, are_joined }
 import ./shape { Point, pixel_at, pixel_center }
 import ./sheet { Sheet, black, ink_of, is_black, neighbors }
@@ -387,8 +388,11 @@ fn Scene.ink_on_face(self, index: Int) -> F64? {
 
 // `ink` is a gray's share of it.
 fn Scene.is_clogged(self, placed: Placed, ink: F64?) -> Bool {
-  opening = placed.opening() else return false
-  if placed.mark.kind == :gray { return ink is some(share) and share >= solid_share }
+  if placed.mark.kind == :gray {
+    return not placed.mark.has_solid_tone() and ink is some(share) and share >= solid_share
+  }
+
+  opening = placed.mark.shape.opening() else return false
 
   // With less than half of its inside, what's left of an open box may be just its swollen side.
   inside = spans_in(opening)

@@ -44,8 +44,7 @@ pub fn Tables.find(layout: Layout) -> Tables? {
 // Returns each mark that touches a box and reaches inside it, with the index of each side it
 // misses.
 pub fn gaps_in(box: Placed, layout: Layout) -> List<(Int, Int)> {
-  if box.mark.kind != :box { return [] }
-  opening = box.opening() else return []
+  opening = box.mark.shape.opening() else return []
 
   // Without the margin, a mark that's only flush with the opening would count.
   inside = Shape.area(opening.grown(-pixel_mm / 2.0))

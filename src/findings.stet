@@ -1,6 +1,7 @@
 // Decides what happened to the marks, by comparing a generation's survey with the one before.
+import ./contacts { Contact }
 import ./shape { Point }
-import ./survey { Condition, Contact, Survey, in_contact }
+import ./survey { Condition, Survey, in_contact }
 
 // A gray with a smaller share of ink than this is almost bare paper.
 const least_ink = 0.02

@@ -1,5 +1,3 @@
-import ./survey { Contact }
-
 fn in_pieces(pieces: Int) -> Condition { Condition { pieces, is_visible: true, is_clogged: false } }
 
 const gone = Condition { pieces: 0, is_visible: false, is_clogged: false }

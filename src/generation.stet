@@ -2,6 +2,7 @@
 // machine.
 import random
 import ./baseline { Baseline }
+import ./contacts { black_joins }
 import ./course { Course }
 import ./edges { FreshCopy, Source }
 import ./findings { Finding, compare, is_account }
@@ -9,8 +10,9 @@ import ./layout { Layout }
 import ./machine { Machine }
 import ./owners { Owners }
 import ./page { Page }
+import ./scene { Scene }
 import ./sheet { Sheet, is_blank, is_pure }
-import ./survey { Survey, black_joins, survey }
+import ./survey { Survey, survey }
 import ./tables { Tables }
 import ./turn { Turn }
 import ./wear { Wear }
@@ -38,7 +40,8 @@ pub fn Generation.original(page: Page) -> Generation {
   baseline = Frozen.of(Baseline(page, sheet, owners))
   tables = Frozen.of(Tables.find(layout))
   course = Course(sheet.width, sheet.height)
-  measured = survey(layout, baseline, tables, sheet, owners, course, Wear {}, is_original: true)
+  scene = Scene { layout, baseline, sheet, owners, course }
+  measured = survey(scene, tables, Wear {}, is_original: true)
   Generation {
     number: 0,
     sheet,
@@ -84,7 +87,8 @@ pub fn Generation.through(self, machine: Machine, seed: u64) -> Generation {
   course = @course.after(machine)
   owners = @owners_on(sheet, machine, course)
   wear = @wear.after(machine)
-  measured = survey(@layout, @baseline, @tables, sheet, owners, course, wear)
+  scene = Scene { layout: @layout, baseline: @baseline, sheet, owners, course }
+  measured = survey(scene, @tables, wear)
   findings = compare(@survey, measured)
   Generation {
     number,

@@ -557,15 +557,8 @@ fn after_copies(marks: Str, copies: [Text]) -> (List<Int>, List<(Int, Int)>) {
     sheet = description.parse("page 6 4\n{text}").page.print()
     course = latest.course.after(machine)
     owners = latest.owners_on(sheet, machine, course)
-    measured = survey(
-      latest.layout,
-      latest.baseline,
-      latest.tables,
-      sheet,
-      owners,
-      course,
-      latest.wear.after(machine),
-    )
+    scene = Scene { layout: latest.layout, baseline: latest.baseline, sheet, owners, course }
+    measured = survey(scene, latest.tables, latest.wear.after(machine))
     latest = Generation { ..latest, sheet, course, survey: measured, owners }
   }
 

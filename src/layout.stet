@@ -14,6 +14,8 @@ pub type Placed {
   pub readonly touching: Set<Int>,  // the marks that it was drawn touching
 }
 
+pub fn Placed.is_near(self, point: Point) -> Bool { @mark.shape.distance(point) <= nearby_mm }
+
 const tile_pixels = 80
 
 // `tiles` cuts the page into squares, and lists the marks that may be nearby in each one.

@@ -1,5 +1,10 @@
+import ./baseline { Baseline }
+import ./course { Course }
 import ./description
+import ./layout { Layout }
 import ./machine { Machine, Model }
+import ./owners { Owners }
+import ./shape { Point }
 import ./turn { Turn }
 
 // Surveys a made-up copy of `marks`, which looks like `copied` printed on a fresh page.
@@ -8,18 +13,13 @@ fn surveyed(marks: Str, copied: Str) -> Survey {
   original = page.print()
   owners = Owners.original(page, original)
   sheet = description.parse("page 8 6\n{copied}").page.print()
-  turn = Turn(sheet.width, sheet.height, 0.0)
   machine = Machine { ..Model.office.machine(), skew: 0.0 }
-  layout = Layout(page.marks)
-  survey(
-    layout,
-    Baseline(page, original, owners),
-    Tables.find(layout),
-    sheet,
-    owners.follow(sheet, turn, 0.2, page.marks.map(_ => false)),
-    Course(sheet.width, sheet.height).after(machine),
-    Wear {}.after(machine),
-  )
+  (layout, baseline) = (Layout(page.marks), Baseline(page, original, owners))
+  followed =
+    owners.follow(sheet, Turn(page.width, page.height, 0.0), 0.2, page.marks.map(_ => false))
+  course = Course(page.width, page.height).after(machine)
+  scene = Scene { layout, baseline, sheet, owners: followed, course }
+  survey(scene, Tables.find(layout), Wear {}.after(machine))
 }
 
 fn Survey.pieces(self) -> List<Int> { @conditions.map(condition => condition.pieces) }

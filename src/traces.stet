@@ -1,12 +1,10 @@
 // Tells what's left of a mark from other marks' edges that have come to lie in its place. An edge
 // is stuck to its mark, and only gets paler on the way out from it.
-import ./baseline { Baseline }
-import ./course { Course }
-import ./layout { Layout, fringe_mm }
-import ./owners { Owners }
+import ./layout { fringe_mm }
 import ./pieces { Pixel }
+import ./scene { Scene }
 import ./shape { pixel_at, pixel_mm }
-import ./sheet { Sheet, ink_of, is_black, is_visible, neighbors }
+import ./sheet { ink_of, is_black, is_visible, neighbors }
 import ./svg { ink_per_shade }
 import ./wear { Wear }
 
@@ -21,15 +19,7 @@ const least_part = 200
 type Trace = edge | stub | own
 
 // Only a mark that `is_shown` has edges.
-pub type Traces {
-  layout: read Layout,
-  baseline: read Baseline,
-  sheet: read Sheet,
-  owners: read Owners,
-  course: read Course,
-  wear: read Wear,
-  pub readonly is_shown: List<Bool>,
-}
+pub type Traces { scene: Scene, wear: read Wear, pub readonly is_shown: List<Bool> }
 
 // The pixels on a line from (x, y), which is step 0, toward (x + dx, y + dy).
 data Ray { x: Int, y: Int, dx: Int, dy: Int }
@@ -42,11 +32,7 @@ fn Ray.at(self, step: Int) -> (Int, Int) {
 // Finds which marks the sheet still shows. On the original no edge has moved, so that's every mark
 // that has a pixel.
 pub fn Traces.new(
-  layout: Layout,
-  baseline: Baseline,
-  sheet: Sheet,
-  owners: Owners,
-  course: Course,
+  scene: Scene,
   wear: Wear,
   pixels_by_mark: [List<Pixel>],
   is_original: Bool,
@@ -57,13 +43,13 @@ pub fn Traces.new(
   }
 
   is_shown = pixels_by_mark.map(pixels => not pixels.is_empty())
-  var traces = Traces { layout, baseline, sheet, owners, course, wear, is_shown }
+  var traces = Traces { scene, wear, is_shown }
   if is_original { return traces }
 
   // Where two marks could each pass for the other's edge, this order keeps the heavier one.
   lightest_first = List
-    .filled_by(layout.marks.size, mark => mark)
-    .sorted_by(mark => (traces.tone(mark), layout.marks[mark].mark.shape.thickness()))
+    .filled_by(scene.layout.marks.size, mark => mark)
+    .sorted_by(mark => (traces.tone(mark), scene.layout.marks[mark].mark.shape.thickness()))
   for mark in lightest_first {
     if traces.is_shown[mark] {
       traces.is_shown[mark] = traces.shows(mark, pixels_by_mark[mark])
@@ -84,12 +70,12 @@ pub fn Traces.may_be_edge(self, mark: Int, pixel: Pixel) -> Bool {
 }
 
 fn Traces.shows(self, mark: Int, pixels: [Pixel]) -> Bool {
-  (placed, original_ink) = (@layout.marks[mark], @baseline.ink[mark])
+  (placed, original_ink) = (@scene.layout.marks[mark], @scene.baseline.ink[mark])
   if placed.mark.kind == :gray and @wear.has_washed_out(@tone(mark)) { return false }
 
   var all_ink = 0, stub_ink = 0, doubtful_ink = 0
   for pixel in pixels {
-    ink = @sheet.at(pixel.x, pixel.y)
+    ink = @scene.sheet.at(pixel.x, pixel.y)
     all_ink += ink
     match @trace(mark, pixel.x, pixel.y) {
       :edge => {}
@@ -109,13 +95,17 @@ fn Traces.shows(self, mark: Int, pixels: [Pixel]) -> Bool {
 // Ink that strays from a heavier mark onto a gray area is labeled as the gray's. Such ink is black,
 // or still joined to its mark.
 fn Traces.may_have_strayed(self, mark: Int, x: Int, y: Int) -> Bool {
-  placed = @layout.marks[mark]
+  placed = @scene.layout.marks[mark]
   if placed.mark.kind != :gray { return false }
-  if not @layout.is_in_fringe_of(placed, @course.on_original(x, y), other => @is_shown[other]) {
+  if not @scene.layout.is_in_fringe_of(
+    placed,
+    @scene.course.on_original(x, y),
+    other => @is_shown[other],
+  ) {
     return false
   }
 
-  is_black(@sheet.at(x, y))
+  is_black(@scene.sheet.at(x, y))
     or neighbors.any(((dx, dy)) => @find_neighbor(mark, Ray { x, y, dx, dy }) is not none)
 }
 
@@ -141,7 +131,7 @@ fn Traces.aim_at_nearest(self, mark: Int, x: Int, y: Int) -> Ray? {
     for across in -radius..=radius {
       for (dx, dy) in [(across, -radius), (across, radius), (-radius, across), (radius, across)] {
         if @neighbor_at(mark, x + dx, y + dy) is not none { return Ray { x, y, dx, dy } }
-        if is_visible(@sheet.at(x + dx, y + dy)) { has_ink = true }
+        if is_visible(@scene.sheet.at(x + dx, y + dy)) { has_ink = true }
       }
     }
 
@@ -155,7 +145,7 @@ fn Traces.aim_at_nearest(self, mark: Int, x: Int, y: Int) -> Ray? {
 fn Traces.find_neighbor(self, mark: Int, ray: Ray) -> (Int, Int)? {
   for step in 1..=@reach() {
     (x, y) = ray.at(step)
-    if not is_visible(@sheet.at(x, y)) { break }
+    if not is_visible(@scene.sheet.at(x, y)) { break }
     if @neighbor_at(mark, x, y) is some(other) { return (other, step) }
   }
 
@@ -163,7 +153,7 @@ fn Traces.find_neighbor(self, mark: Int, ray: Ray) -> (Int, Int)? {
 }
 
 fn Traces.neighbor_at(self, mark: Int, x: Int, y: Int) -> Int? {
-  other = try @owners.at(x, y)
+  other = try @scene.owners.at(x, y)
   if other != mark and @is_shown[other] { other } else { none }
 }
 
@@ -211,15 +201,15 @@ fn is_darker(ink: u8, than: u8) -> Bool { Int(ink) > Int(than) + ink_per_shade }
 // Says whether a gray area ends here at another mark's black. Any paper beyond that isn't its own.
 fn Traces.is_far_wall(self, mark: Int, ray: Ray, step: Int) -> Bool {
   (x, y) = ray.at(step)
-  @layout.marks[mark].mark.kind == :gray
-    and is_black(@sheet.at(x, y))
+  @scene.layout.marks[mark].mark.kind == :gray
+    and is_black(@scene.sheet.at(x, y))
     and @neighbor_at(mark, x, y) is not none
 }
 
 // Judges a ray's start that lies between `other` and the paper, close enough to be its edge. A
 // black mark may still stick out there, or have merged with it.
 fn Traces.trace_on_rim(self, mark: Int, other: Int, ray: Ray) -> Trace {
-  placed = @layout.marks[mark]
+  placed = @scene.layout.marks[mark]
   if not is_black(@tone(mark)) { return :edge }
   if placed.mark.kind != :gray and @is_flanked(mark, ray.x, ray.y) { return :edge }
 
@@ -248,13 +238,13 @@ fn Traces.reach(self) -> Int { @ragged_pixels() + @wear.blur_pixels() }
 
 fn Traces.ink(self, ray: Ray, step: Int) -> u8 {
   (x, y) = ray.at(step)
-  @sheet.at(x, y)
+  @scene.sheet.at(x, y)
 }
 
 // How far a step of the ray is from the mark as it was drawn.
 fn Traces.distance(self, mark: Int, ray: Ray, step: Int) -> F64 {
   (x, y) = ray.at(step)
-  @layout.marks[mark].mark.shape.distance(@course.on_original(x, y))
+  @scene.layout.marks[mark].mark.shape.distance(@scene.course.on_original(x, y))
 }
 
-fn Traces.tone(self, mark: Int) -> u8 { ink_of(@layout.marks[mark].mark.tone) }
+fn Traces.tone(self, mark: Int) -> u8 { ink_of(@scene.layout.marks[mark].mark.tone) }

@@ -4,10 +4,10 @@ import ./change { Change }
 import ./description { Description }
 import ./drawing { Drawn, drawing_of }
 import ./generation { Generation }
-import ./page { Mark }
+import ./page { Kind, Mark }
 import ./remains { worn_in_any_try }
 import ./tries { Score, scores, survivals }
-import ./wording { reworded }
+import ./wording { reworded, weight_in }
 
 // What a run reads from this text. It's none if the text has a mistake.
 pub spec fn plan_in(text: Str) -> Description? { known_plan(text) }
@@ -85,13 +85,18 @@ pub fn Drafts.new(text: Str, seeds: [u64], may_change_sturdy: Bool = false) -> D
 // Returns the line that describes a mark, as it was drawn.
 pub fn Drafts.line_of(self, mark: Int) -> Str { @lines[@first.plan.mark_lines[mark]] }
 
+pub fn Drafts.kind_of(self, mark: Int) -> Kind { @first.plan.page.marks[mark].kind }
+
+// Returns a mark's weight, as it was drawn.
+pub fn Drafts.weight_of(self, mark: Int) -> F64 { weight_in(@line_of(mark), @kind_of(mark)) }
+
 // Returns the mark that a change makes, unless a description would refuse it.
 pub fn Drafts.changed(self, mark: Int, change: Change) -> Mark? {
   description.parse_mark(@changed_line(mark, change), @first.plan.page)
 }
 
 fn Drafts.changed_line(self, mark: Int, change: Change) -> Text {
-  reworded(@line_of(mark), @first.plan.page.marks[mark].kind, change)
+  reworded(@line_of(mark), @kind_of(mark), change)
 }
 
 pub fn Drafts.is_weak(self, mark: Int) -> Bool {

@@ -67,20 +67,23 @@ pub type Drafts {
         and (@may_change_sturdy or @first.scores[mark].survived < @seeds.size))
   }
 
-pub fn Drafts.new(text: Str, seeds: [u64], may_change_sturdy: Bool = false) -> Drafts {
+pub fn Drafts.new(text: Str, seeds: [u64]) -> Drafts {
   claim result.first.text == text and result.seeds == seeds
-  claim result.may_change_sturdy == may_change_sturdy
+  claim not result.may_change_sturdy
 
   first = Draft.of(text, seeds)
   Drafts {
     seeds,
-    may_change_sturdy,
+    may_change_sturdy: false,
     first,
     latest: first,
     changes: Map(),
     lines: text.split('\n').map(line => copy line),
   }
 }
+
+// Until this is called, only a weak mark may change.
+pub fn Drafts.allow_sturdy_changes(edit self) { @may_change_sturdy = true }
 
 // Returns the line that describes a mark, as it was drawn.
 pub fn Drafts.line_of(self, mark: Int) -> Str { @lines[@first.plan.mark_lines[mark]] }

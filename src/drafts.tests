@@ -28,7 +28,8 @@ test "a change is refused if it fails, harms, hides damage or is to a sturdy mar
 }
 
 test "where a sturdy mark may change, it still has to survive and do no harm" {
-  var drafts = Drafts(card, [1, 2], may_change_sturdy: true)
+  var drafts = Drafts(card, [1, 2])
+  drafts.allow_sturdy_changes()
   expect drafts.adopt([width(1, 0.05)]) == [1]
   expect drafts.adopt([width(1, 1.8)]) == [0, 1]
   expect drafts.adopt([width(1, 0.5)]) == []

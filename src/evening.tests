@@ -49,7 +49,8 @@ test "where there's room to even only one of two lines, it's the later" {
 
 // Gives the first marks these weights, as a search might, and returns every weight after evening.
 fn evened_after(weights: [F64], text: Str) -> List<F64> {
-  var drafts = Drafts(text, [1], may_change_sturdy: true)
+  var drafts = Drafts(text, [1])
+  drafts.allow_sturdy_changes()
   found = List.filled_by(weights.size, mark => (mark, Change { weight: weights[mark] }))
   if not drafts.adopt(found).is_empty() { panic("those weights work") }
   even_out(edit drafts)

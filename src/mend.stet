@@ -53,9 +53,12 @@ pub fn mend(text: Str, seeds: [u64], is_even: Bool = false) -> Mended {
 
   claim if not is_even { even_out never called }
 
-  var drafts = Drafts(text, seeds, may_change_sturdy: is_even)
+  var drafts = Drafts(text, seeds)
   search(edit drafts)
-  if is_even { even_out(edit drafts) }
+  if is_even {
+    drafts.allow_sturdy_changes()  // A mark that's like a weak one needn't be weak itself.
+    even_out(edit drafts)
+  }
 
   var advice = List<Advice>()
   for index, mark in drafts.first.plan.page.marks {

@@ -1,7 +1,7 @@
 // Finds the marks that were drawn alike, and the one weight that they should share.
 import ./change { Change, billionths }
 import ./page { Kind }
-import ./wording { box_size_in, weight_in }
+import ./rewrite { box_size_in, weight_in }
 
 // Marks are alike if these are equal. The numbers are in billionths of a millimeter.
 pub type Likeness = line(width: Int) | dot(size: Int) | box(width: Int, across: Int, down: Int)

@@ -31,7 +31,7 @@ pub fn surviving_black(
     drop_edges(scene, index, edit blacks, edit counter)
   }
 
-  // Stubs on heavier marks aren't pieces, unless they hold half of the mark's original ink.
+  // Stubs on bolder marks aren't pieces, unless they hold half of the mark's original ink.
   ink = blacks.sum(pixel => Int(scene.sheet.at(pixel.x, pixel.y)))
   has_pieces = 2 * ink >= scene.baseline.ink[index]
     or blacks.any(pixel => not is_in_fringe(scene, placed, pixel) or traces.is_clear(index, pixel))

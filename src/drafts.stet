@@ -2,12 +2,12 @@
 // try has been run on the description that has it, so a search can propose anything.
 import ./change { Change }
 import ./description { Description }
-import ./drawing { Drawn, drawing_of }
 import ./generation { Generation }
 import ./page { Kind, Mark }
 import ./remains { worn_in_any_try }
+import ./rewrite { rewritten, weight_in }
+import ./traits { Traits, traits_of }
 import ./tries { Score, scores, survivals }
-import ./wording { reworded, weight_in }
 
 // What a run reads from this text. It's none if the text has a mistake.
 pub spec fn plan_in(text: Str) -> Description? { known_plan(text) }
@@ -20,7 +20,7 @@ fn known_plan(text: Str) -> Description? {
 pub type Draft {
   pub readonly text: Text,
   pub readonly plan: Description,
-  pub readonly drawing: List<Drawn>,
+  pub readonly traits: List<Traits>,
   pub readonly scores: List<Score>,
 }
 
@@ -39,7 +39,7 @@ fn Draft.of(text: Str, seeds: [u64]) -> Draft {
   Draft {
     text,
     plan,
-    drawing: drawing_of(Generation.original(plan.page)),
+    traits: traits_of(Generation.original(plan.page)),
     scores: scores(plan.page, plan.machines, seeds),
   }
 }
@@ -99,11 +99,11 @@ pub fn Drafts.changed(self, mark: Int, change: Change) -> Mark? {
 }
 
 fn Drafts.changed_line(self, mark: Int, change: Change) -> Text {
-  reworded(@line_of(mark), @kind_of(mark), change)
+  rewritten(@line_of(mark), @kind_of(mark), change)
 }
 
 pub fn Drafts.is_weak(self, mark: Int) -> Bool {
-  @first.drawing[mark].is_visible and @first.scores[mark].survived < @seeds.size
+  @first.traits[mark].is_visible and @first.scores[mark].survived < @seeds.size
 }
 
 // Of two marks that merged as they were drawn, the later may move.
@@ -159,7 +159,7 @@ fn Drafts.is_fair(self, next: Draft, mark: Int) -> Bool {
   may_change = @may_change_sturdy or @is_weak(mark)
   (is_same or (may_change and next.scores[mark].survived == @seeds.size))
     and next.scores[mark].survived >= @latest.scores[mark].survived
-    and next.drawing[mark].is_true_to(@first.drawing[mark])
+    and next.traits[mark].is_true_to(@first.traits[mark])
     and not @covers_up(next, mark)
 }
 
@@ -167,6 +167,6 @@ fn Drafts.is_fair(self, next: Draft, mark: Int) -> Bool {
 // nor are the marks that it merged with by clogging.
 fn Drafts.covers_up(self, next: Draft, mark: Int) -> Bool {
   was = @latest.scores[mark]
-  next.drawing[mark].is_narrower_than(@latest.drawing[mark])
+  next.traits[mark].is_narrower_than(@latest.traits[mark])
     and (was.has_clogged or next.scores[mark].survived > was.survived)
 }

@@ -53,7 +53,7 @@ test "a gray may be narrowed if that hides nothing" {
     [1],
   )
   expect drafts.adopt([width(1, 0.6)]) == []
-  expect drafts.latest.drawing[0].is_narrower_than(drafts.first.drawing[0])
+  expect drafts.latest.traits[0].is_narrower_than(drafts.first.traits[0])
 }
 
 test "a change is refused if its line survives only as a speck" {

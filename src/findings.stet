@@ -9,7 +9,7 @@ const least_ink = 0.02
 pub type Event =
   | broke(was: Int, now: Int)  // These count its pieces.
   | faded                      // It's still visible, but none of it is black any more.
-  | paled                      // It's a gray, and has faded to almost nothing.
+  | faded_to_almost_nothing    // It's a gray, and its share of ink has fallen under `least_ink`.
   | disappeared
   | clogged
   | merged(other: Int, place: Point)
@@ -29,15 +29,16 @@ spec fn has_come_apart(was: Condition, now: Condition) -> Bool {
 }
 
 // A gray that's wide enough to judge has gone from at least 2% ink to less.
-spec fn has_paled(was: Condition, now: Condition) -> Bool {
+spec fn has_faded_to_almost_nothing(was: Condition, now: Condition) -> Bool {
   was.ink is some(had) and now.ink is some(has) and has < 0.02 <= had and not now.is_sliver
 }
 
 spec fn has_faded(was: Condition, now: Condition) -> Bool { was.pieces > 0 and now.pieces == 0 }
 
 // A break is reported only if the mark has come apart, and it gives the true counts. A mark isn't
-// said to have disappeared while it can be seen, or a second time. A gray that has paled is only
-// said to if it has no other such damage. A merge is a contact that wasn't there before.
+// said to have disappeared while it can be seen, or a second time. A gray is only said to have
+// faded to almost nothing if it has no other such damage. A merge is a contact that wasn't there
+// before.
 pub spec fn is_fair(finding: Finding, before: Survey, after: Survey) -> Bool {
   if finding.event is :merged(other, place) {
     is_found = any contact in after.contacts {
@@ -54,7 +55,7 @@ pub spec fn is_fair(finding: Finding, before: Survey, after: Survey) -> Bool {
       now.is_visible and has_come_apart(was, now) and from == was.pieces and to == now.pieces
     :disappeared => was.is_visible and not now.is_visible
     :faded => has_faded(was, now) and now.is_visible
-    :paled => has_paled(was, now)
+    :faded_to_almost_nothing => has_faded_to_almost_nothing(was, now)
       and was.is_visible
       and now.is_visible
       and not has_faded(was, now)
@@ -76,7 +77,8 @@ pub spec fn is_told(findings: [Finding], mark: Int, was: Condition, now: Conditi
     return findings.has(Finding { mark, event: :broke(was.pieces, now.pieces) })
   }
 
-  not has_paled(was, now) or findings.has(Finding { mark, event: :paled })
+  not has_faded_to_almost_nothing(was, now)
+    or findings.has(Finding { mark, event: :faded_to_almost_nothing })
 }
 
 pub spec fn tells_merge(findings: [Finding], first: Int, second: Int) -> Bool {
@@ -105,7 +107,11 @@ fn damage(before: Condition, after: Condition) -> Event? {
   if is_break(before, after) { return :broke(before.pieces, after.pieces) }
 
   (some(had), some(has)) = (before.ink, after.ink) else return none
-  if had >= least_ink and has < least_ink and not after.is_sliver { :paled } else { none }
+  if had >= least_ink and has < least_ink and not after.is_sliver {
+    :faded_to_almost_nothing
+  } else {
+    none
+  }
 }
 
 fn is_break(before: Condition, after: Condition) -> Bool {

@@ -24,8 +24,8 @@ fn inked(share: F64, pieces: Int = 0) -> Condition {
   Condition { ..gray_in(pieces, pieces), ink: share }
 }
 
-expect damage(inked(0.02), inked(0.0199)) == :paled
-expect damage(inked(0.2, 9), inked(0.01, 3)) == :paled
+expect damage(inked(0.02), inked(0.0199)) == :faded_to_almost_nothing
+expect damage(inked(0.2, 9), inked(0.01, 3)) == :faded_to_almost_nothing
 expect damage(inked(0.2), inked(0.02)) is none
 expect damage(inked(0.0199), inked(0.001)) is none
 expect damage(inked(0.2), gray_in(0, 0)) is none

@@ -200,7 +200,7 @@ test "a line that swells over the edge of a pale gray doesn't merge with it" {
     copier dark times 3
     """)
   expect made.all(copied => black_pieces(copied.sheet) == 1)
-  expect made.flat_map(copied => copied.events()) == [:paled]
+  expect made.flat_map(copied => copied.events()) == [:faded_to_almost_nothing]
 }
 
 // Returns what happened to the page's last mark, as in "1 faded, 2 disappeared".

@@ -3,7 +3,7 @@ import parallel
 import ./page { Mark }
 import ./shape { Point, Shape, pixel_at, pixel_mm }
 
-// Ink this close to a heavier mark may be just that mark's ragged edge.
+// Ink this close to a bolder mark may be just that mark's ragged edge.
 pub const fringe_mm = 0.35
 
 // Other marks' ink can hold a mark together, as at a crossing, if it's this close to the mark.
@@ -65,10 +65,10 @@ pub fn Layout.is_in_fringe(self, placed: Placed, point: Point) -> Bool {
   @is_in_fringe_of(placed, point, other => placed.touching.has(other))
 }
 
-// Says whether the point is in the fringe of any heavier mark that `counts`.
+// Says whether the point is in the fringe of any bolder mark that `counts`.
 pub fn Layout.is_in_fringe_of(self, placed: Placed, point: Point, counts: fn(Int) -> Bool) -> Bool {
   @has_mark_within(fringe_mm, point, index => {
-    @marks[index].mark.weight() > placed.mark.weight() and counts(index)
+    @marks[index].mark.boldness() > placed.mark.boldness() and counts(index)
   })
 }
 

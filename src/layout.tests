@@ -23,7 +23,7 @@ test "two dots touch just when their radii span the distance" (x: u8, y: u8, siz
   if gap > 0.021 { expect not touches }
 }
 
-test "only the heavier of two marks has a fringe" {
+test "only the bolder of two marks has a fringe" {
   layout = laid_out("line heavy from 1 1 to 1 9 width 0.6\nline thin from 1 5 to 9 5 width 0.1")
   expect layout.is_in_fringe(layout.marks[1], Point { x: 1.6, y: 5.0 })
   expect not layout.is_in_fringe(layout.marks[1], Point { x: 1.7, y: 5.0 })

@@ -2,11 +2,11 @@
 import ./advice { listing }
 import ./copies { generations, machine_lines }
 import ./description
-import ./drawing { drawing_of }
 import ./lengths { keeps_four_fifths }
 import ./machine { Model }
 import ./mend { mend }
 import ./report { Entry, summary }
+import ./traits { traits_of }
 
 const seeds: List<u64> = [7, 8]
 
@@ -208,8 +208,8 @@ fn plainly_evened(drawn: [Stamp], found: [Stamp]) -> List<Stamp> {
 // damage is drawn.
 fn keeps_the_rules(stamps: [Stamp], drawn: [Stamp], machines: Str, least: [Int]) -> Bool {
   counts = survivals(page_of(stamps, machines))
-  before = drawing_of(generations(page_of(drawn, ""))[0])
-  after = drawing_of(generations(page_of(stamps, ""))[0])
+  before = traits_of(generations(page_of(drawn, ""))[0])
+  after = traits_of(generations(page_of(stamps, ""))[0])
   List.filled_by(stamps.size, mark => mark).all(mark => {
     counts[mark] >= (if stamps[mark] == drawn[mark] { least[mark] } else { seeds.size })
       and after[mark].is_true_to(before[mark])

@@ -17,14 +17,14 @@ pub spec fn Owners.has_none_of(self, mark: Int) -> Bool {
 }
 
 // Each pixel of the original belongs to the mark that puts the most ink there. A tie goes to the
-// heavier mark, or the first of equals, so that a line has no pixels where a bar hides it.
+// bolder mark, or the first of equals, so that a line has no pixels where a bar hides it.
 pub fn Owners.original(page: Page, sheet: Sheet) -> Owners {
   var labels = List.filled(sheet.ink.size, unlabeled)
-  heaviest_first = List
+  boldest_first = List
     .filled_by(page.marks.size, index => index)
-    .sorted_by(index => (page.marks[index].weight(), -index))
+    .sorted_by(index => (page.marks[index].boldness(), -index))
     .reversed()
-  for index in heaviest_first {
+  for index in boldest_first {
     mark = page.marks[index]
     mark.shape.each_pixel((x, y, share) => {
       ink = sheet.at(x, y)

@@ -13,8 +13,8 @@ pub data Mark { name: Text, kind: Kind, shape: Shape, tone: F64 = 1.0 }
 // A gray with such a tone is a black bar, which has nothing to clog.
 pub fn Mark.has_solid_tone(self) -> Bool { @tone >= solid_share }
 
-// One mark is heavier than another if it's darker, or as dark and thicker.
-pub fn Mark.weight(self) -> (F64, F64) { (@tone, @shape.thickness()) }
+// One mark is bolder than another if it's darker, or as dark and thicker.
+pub fn Mark.boldness(self) -> (F64, F64) { (@tone, @shape.thickness()) }
 
 // The width and height are in pixels.
 pub data Page { width: Side, height: Side, marks: List<Mark> }

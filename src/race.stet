@@ -5,10 +5,10 @@
 // the slowest.
 import ./change { Change }
 import ./description { Description }
-import ./drawing { Drawn, drawing_of }
 import ./generation { Generation }
 import ./page { Mark }
 import ./remains { worn_on }
+import ./traits { Traits, traits_of }
 
 // A change, and the mark that it makes.
 pub data Choice { change: Change, mark: Mark }
@@ -19,7 +19,7 @@ pub data Runner { index: Int, choices: List<Choice> }
 // Drops each runner's choices up to the first that works, and drops the runners that have none.
 // It doesn't look at what a choice does to other marks, or at how far they prop it up.
 pub fn race(plan: Description, seeds: [u64], edit runners: List<Runner>) {
-  drawing = drawing_of(Generation.original(plan.page))
+  traits = traits_of(Generation.original(plan.page))
   var streaks = List.filled(runners.size, 0), turn = 0
   loop {
     var entered = Map<Int, Mark>()
@@ -30,7 +30,7 @@ pub fn race(plan: Description, seeds: [u64], edit runners: List<Runner>) {
     }
 
     if entered.is_empty() { break }
-    passed = passers(plan, drawing, entered, seeds[turn % seeds.size])
+    passed = passers(plan, traits, entered, seeds[turn % seeds.size])
     turn += 1
     for at, edit runner in runners {
       if passed.has(runner.index) {
@@ -47,13 +47,13 @@ pub fn race(plan: Description, seeds: [u64], edit runners: List<Runner>) {
 
 // Puts these marks in the page, and returns those that hide no damage and survive one try with
 // enough of themselves left.
-fn passers(plan: Description, drawing: [Drawn], entered: Map<Int, Mark>, seed: u64) -> Set<Int> {
+fn passers(plan: Description, traits: [Traits], entered: Map<Int, Mark>, seed: u64) -> Set<Int> {
   var page = plan.page
   for index, mark in entered { page.marks[index] = mark }
 
   var latest = Generation.original(page)
-  redrawn = drawing_of(latest)
-  var passed = Set.of(entered.keys().filter(index => redrawn[index].is_true_to(drawing[index])))
+  redrawn = traits_of(latest)
+  var passed = Set.of(entered.keys().filter(index => redrawn[index].is_true_to(traits[index])))
   for machine in plan.machines {
     if passed.is_empty() { break }
     latest = latest.through(machine, seed)

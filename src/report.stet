@@ -12,7 +12,7 @@ pub fn verdict_of(event: Event) -> Verdict {
     :broke(_, _) => :broke
     :merged(_, _) => :merged
     :clogged => :clogged
-    :faded | :paled => :faded
+    :faded | :faded_to_almost_nothing => :faded
     :disappeared => :disappeared
   }
 }
@@ -23,7 +23,7 @@ pub fn sentence(finding: Finding, marks: [Mark]) -> Text {
     :broke(0, now) => "{mark.name} broke into {now} pieces"
     :broke(was, now) => "{mark.name} broke into {now} pieces (it had {was})"
     :faded => "{mark.name} faded, and has no black left"
-    :paled => "{mark.name} faded to almost nothing"
+    :faded_to_almost_nothing => "{mark.name} faded to almost nothing"
     :disappeared => "{mark.name} disappeared"
     :clogged if mark.kind == :gray => "{mark.name} clogged to solid black"
     :clogged => "{mark.name} clogged shut"

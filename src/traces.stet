@@ -11,8 +11,8 @@ import ./wear { Wear }
 // Ink that's too pale to print still lengthens the blur that it lies under, by this many pixels.
 const tail_pixels = 2
 
-// Beside a heavier mark, a gray's traces have to cover one part in this many of it. Fewer may be
-// specks that the heavier mark has shed, or blur that has gathered in its corners.
+// Beside a bolder mark, a gray's traces have to cover one part in this many of it. Fewer may be
+// specks that the bolder mark has shed, or blur that has gathered in its corners.
 const least_part = 200
 
 // What one of a mark's pixels shows. A stub is too close to an edge to tell by itself.
@@ -46,11 +46,11 @@ pub fn Traces.new(
   var traces = Traces { scene, wear, is_shown }
   if is_original { return traces }
 
-  // Where two marks could each pass for the other's edge, this order keeps the heavier one.
-  lightest_first = List
+  // Where two marks could each pass for the other's edge, this order keeps the bolder one.
+  boldest_last = List
     .filled_by(scene.layout.marks.size, mark => mark)
     .sorted_by(mark => (traces.tone(mark), scene.layout.marks[mark].mark.shape.thickness()))
-  for mark in lightest_first {
+  for mark in boldest_last {
     if traces.is_shown[mark] {
       traces.is_shown[mark] = traces.shows(mark, pixels_by_mark[mark])
     }
@@ -92,7 +92,7 @@ fn Traces.shows(self, mark: Int, pixels: [Pixel]) -> Bool {
   false
 }
 
-// Ink that strays from a heavier mark onto a gray area is labeled as the gray's. Such ink is black,
+// Ink that strays from a bolder mark onto a gray area is labeled as the gray's. Such ink is black,
 // or still joined to its mark.
 fn Traces.may_have_strayed(self, mark: Int, x: Int, y: Int) -> Bool {
   placed = @scene.layout.marks[mark]

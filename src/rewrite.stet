@@ -47,7 +47,7 @@ pub fn box_size_in(line: Str) -> (F64, F64) {
   (words[6].number(), words[7].number())
 }
 
-pub fn reworded(line: Str, kind: Kind, change: Change) -> Text {
+pub fn rewritten(line: Str, kind: Kind, change: Change) -> Text {
   words = words_of(line)
   var numbers = List<(Int, F64)>()
   if change.move is some(move) {

@@ -5,16 +5,16 @@ import ./page { Mark }
 fn moved(direction: Direction, mm: F64) -> Change { Change { move: Move { direction, mm } } }
 
 test "only the numbers that change are written again" {
-  expect reworded(
+  expect rewritten(
     "line a  from 1.0 2.50\tto 3 4.75 width 0.120  # 0.12?\r",
     :line,
     moved(:down, 0.25),
   ) == "line a  from 1.0 2.75\tto 3 5 width 0.120  # 0.12?\r"
-  expect reworded(" box a at 0.3 2 size 3 4 width 0.120", :box, moved(:left, 0.3))
+  expect rewritten(" box a at 0.3 2 size 3 4 width 0.120", :box, moved(:left, 0.3))
     == " box a at 0 2 size 3 4 width 0.120"
-  expect reworded("dot a at 1 2 size '.2'", :dot, Change { ..moved(:right, 0.05), weight: 0.3 })
+  expect rewritten("dot a at 1 2 size '.2'", :dot, Change { ..moved(:right, 0.05), weight: 0.3 })
     == "dot a at 1.05 2 size 0.3"
-  expect reworded("gray a at 1 2 size 3 4 tone 10", :gray, Change {
+  expect rewritten("gray a at 1 2 size 3 4 tone 10", :gray, Change {
     ..moved(:up, 1.0),
     weight: 20.0,
   }) == "gray a at 1 1 size 3 4 tone 20"
@@ -24,14 +24,14 @@ test "a width that was left out is added only if it changes" {
   end = each("", "\r", "  # the usual width", " #it's")
   line = "line a from 1 2 to 3 4{end}"
   expect weight_in(line, :line) == 0.25
-  expect reworded(line, :line, Change { weight: 0.3 }) == "line a from 1 2 to 3 4 width 0.3{end}"
-  expect reworded(line, :line, moved(:up, 0.1)) == "line a from 1 1.9 to 3 3.9{end}"
+  expect rewritten(line, :line, Change { weight: 0.3 }) == "line a from 1 2 to 3 4 width 0.3{end}"
+  expect rewritten(line, :line, moved(:up, 0.1)) == "line a from 1 1.9 to 3 3.9{end}"
 }
 
 test "a name is never taken for a number or a comment" {
   name = each(`"at 1 # 2"`, `it\'s\ 5`, `'a "b'" c' "d`, "no#1", "width", "é", `$'a\' b'`, `a\\`)
   expect weight_in("dot {name} at 1 2 size 0.2", :dot) == 0.2
-  expect reworded("dot {name} at 1 2 size 0.2", :dot, Change { ..moved(:down, 0.5), weight: 0.3 })
+  expect rewritten("dot {name} at 1 2 size 0.2", :dot, Change { ..moved(:down, 0.5), weight: 0.3 })
     == "dot {name} at 1 2.5 size 0.3"
 }
 
@@ -46,7 +46,7 @@ test "a mark that's moved keeps its size, and is just that far away" (number: u8
   )
   (move, mark) = (moves()[number % 80], mark_in(line))
   was = mark.shape.bounds()
-  now = mark_in(reworded(line, mark.kind, Change { move })).shape.bounds()
+  now = mark_in(rewritten(line, mark.kind, Change { move })).shape.bounds()
   (dx, dy) = (F64(move.direction.dx) * move.mm, F64(move.direction.dy) * move.mm)
   expect [now.left - was.left - dx, now.right - was.right - dx].all(error => error.abs() < 1e-9)
   expect [now.top - was.top - dy, now.bottom - was.bottom - dy].all(error => error.abs() < 1e-9)

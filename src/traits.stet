@@ -12,30 +12,30 @@ type Tie =
   | bridges                                     // It's a gray whose black joins the marks on it.
 
 // One mark in the original. `opening` is the part that can still clog, and `rim` is a gray's.
-pub type Drawn { pub readonly is_visible: Bool, ties: Set<Tie>, opening: Rect?, rim: Int? }
+pub type Traits { pub readonly is_visible: Bool, ties: Set<Tie>, opening: Rect?, rim: Int? }
 
-pub fn drawing_of(original: Generation) -> List<Drawn> {
-  var drawing = List.filled_by(original.layout.marks.size, index => {
+pub fn traits_of(original: Generation) -> List<Traits> {
+  var traits = List.filled_by(original.layout.marks.size, index => {
     (placed, condition) = (original.layout.marks[index], original.survey.conditions[index])
     var ties = Set.of(placed.touching.map(other => Tie.touches(other)))
     if placed.mark.kind == :gray and condition.pieces > 0 and ties.size > 1 { ties.add(:bridges) }
     face = original.baseline.faces.get(index)
     opening = if condition.is_clogged { none } else { open_part(placed.mark, face) }
-    Drawn { is_visible: condition.is_visible, ties, opening, rim: face?.rim }
+    Traits { is_visible: condition.is_visible, ties, opening, rim: face?.rim }
   })
 
   for contact in original.survey.contacts {
-    drawing[contact.first].ties.add(:joined(contact.second))
-    drawing[contact.second].ties.add(:joined(contact.first))
+    traits[contact.first].ties.add(:joined(contact.second))
+    traits[contact.second].ties.add(:joined(contact.first))
   }
 
   for index, placed in original.layout.marks {
     for (inner, side) in gaps_in(placed, original.layout) {
-      for mark in [index, inner] { drawing[mark].ties.add(:gap(index, inner, side)) }
+      for mark in [index, inner] { traits[mark].ties.add(:gap(index, inner, side)) }
     }
   }
 
-  drawing
+  traits
 }
 
 // Returns a box's inside, or the core of a gray that wasn't drawn solid.
@@ -48,12 +48,12 @@ fn open_part(mark: Mark, face: read Face?) -> Rect? {
   if opening.shorter_side() > rounding_mm { opening } else { none }
 }
 
-pub fn Drawn.is_true_to(self, before: Drawn) -> Bool {
+pub fn Traits.is_true_to(self, before: Traits) -> Bool {
   @is_visible == before.is_visible and @ties == before.ties and @is_as_open_as(before)
 }
 
 // An opening that's narrower than a pixel can print solid, and would then never be said to clog.
-fn Drawn.is_as_open_as(self, before: Drawn) -> Bool {
+fn Traits.is_as_open_as(self, before: Traits) -> Bool {
   if before.opening is none or @opening == before.opening { return true }
   opening = @opening else return false
   middle = Point {
@@ -65,6 +65,6 @@ fn Drawn.is_as_open_as(self, before: Drawn) -> Bool {
 }
 
 // Says whether so little of a gray shows now that it's judged closer to its edges than before.
-pub fn Drawn.is_narrower_than(self, before: Drawn) -> Bool {
+pub fn Traits.is_narrower_than(self, before: Traits) -> Bool {
   @rim is some(now) and before.rim is some(was) and now < was
 }

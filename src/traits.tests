@@ -1,12 +1,12 @@
 import ./description
 
-fn drawn(marks: Str) -> List<Drawn> {
-  drawing_of(Generation.original(description.parse("page 6 6\n{marks}").page))
+fn traits_in(marks: Str) -> List<Traits> {
+  traits_of(Generation.original(description.parse("page 6 6\n{marks}").page))
 }
 
 // Returns the marks that aren't true to the original when its `?` is one number and then another.
 fn altered(marks: Str, from: F64, to: F64) -> List<Int> {
-  (before, after) = (drawn(marks.replace("?", "{from}")), drawn(marks.replace("?", "{to}")))
+  (before, after) = (traits_in(marks.replace("?", "{from}")), traits_in(marks.replace("?", "{to}")))
   List.filled_by(before.size, mark => mark).filter(mark => not after[mark].is_true_to(before[mark]))
 }
 
@@ -19,7 +19,7 @@ test "marks can't be drawn together, or apart" {
 
 test "marks can't be drawn so close that their pixels join" {
   rules = "line a from 1 2 to 5 2 width 0.5\nline b from 1 2.6 to 5 2.6 width ?"
-  expect not drawn(rules.replace("?", "0.65"))[0].ties.has(:touches(1))
+  expect not traits_in(rules.replace("?", "0.65"))[0].ties.has(:touches(1))
   expect altered(rules, 0.2, 0.65) == [0, 1]
 }
 

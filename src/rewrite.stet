@@ -1,17 +1,30 @@
-// Changes a mark's numbers in a description, and keeps every other byte as it was.
+// Reads and changes the numbers on a mark's line of a description, and keeps every other byte.
 import shlex
 import ./change { Change, number_text }
 import ./description { default_stroke_mm }
 import ./page { Kind }
 
-// Which words of a mark's line hold the x of each of its points. Each is followed by its y.
-fn x_words(kind: Kind) -> List<Int> {
-  if kind == :line { [3, 6] } else { [3] }
+// The words of a mark's line. A line or a box may leave out its width.
+table pattern_of(kind: Kind) -> Str {
+  :line => "line NAME from X Y to X Y width WEIGHT"
+  :box  => "box NAME at X Y size ACROSS DOWN width WEIGHT"
+  :dot  => "dot NAME at X Y size WEIGHT"
+  :gray => "gray NAME at X Y size ACROSS DOWN tone WEIGHT"
 }
 
-// Which word holds its weight. It's the last, and a line or a box may leave it out.
-fn weight_word(kind: Kind) -> Int {
-  if kind == :dot { 6 } else { 9 }
+// Returns the positions of the words that fill this slot of the pattern.
+fn positions_of(slot: Str, kind: Kind) -> List<Int> {
+  var positions = List<Int>()
+  for at, word in pattern_of(kind).words().list() {
+    if word == slot { positions.push(at) }
+  }
+
+  positions
+}
+
+fn position_of(slot: Str, kind: Kind) -> Int {
+  [only] = positions_of(slot, kind) else panic("the pattern has this slot once")
+  only
 }
 
 // A word's `text` is without its quotes. It's written in the bytes from `start` up to `end`.
@@ -38,27 +51,29 @@ fn words_of(line: Str) -> List<Word> {
 
 // Returns the weight of the mark that this line describes.
 pub fn weight_in(line: Str, kind: Kind) -> F64 {
-  words_of(line).get(weight_word(kind))?.number() else default_stroke_mm
+  words_of(line).get(position_of("WEIGHT", kind))?.number() else default_stroke_mm
 }
 
 // Returns the outer size, across and down, of the box that this line describes.
 pub fn box_size_in(line: Str) -> (F64, F64) {
   words = words_of(line)
-  (words[6].number(), words[7].number())
+  (words[position_of("ACROSS", :box)].number(), words[position_of("DOWN", :box)].number())
 }
 
 pub fn rewritten(line: Str, kind: Kind, change: Change) -> Text {
   words = words_of(line)
   var numbers = List<(Int, F64)>()
   if change.move is some(move) {
-    for x in x_words(kind) {
-      for (at, sign) in [(x, move.direction.dx), (x + 1, move.direction.dy)] {
-        if sign != 0 { numbers.push((at, words[at].number() + F64(sign) * move.mm)) }
+    // A move is along one axis, so these come in the order that they're written.
+    for (slot, sign) in [("X", move.direction.dx), ("Y", move.direction.dy)] {
+      if sign == 0 { continue }
+      for at in positions_of(slot, kind) {
+        numbers.push((at, words[at].number() + F64(sign) * move.mm))
       }
     }
   }
 
-  if change.weight is some(weight) { numbers.push((weight_word(kind), weight)) }
+  if change.weight is some(weight) { numbers.push((position_of("WEIGHT", kind), weight)) }
 
   var text = "", done = 0
   for (at, number) in numbers {

@@ -51,3 +51,13 @@ test "a mark that's moved keeps its size, and is just that far away" (number: u8
   expect [now.left - was.left - dx, now.right - was.right - dx].all(error => error.abs() < 1e-9)
   expect [now.top - was.top - dy, now.bottom - was.bottom - dy].all(error => error.abs() < 1e-9)
 }
+
+test "each kind's pattern is a line that a description takes, with its numbers in those slots" {
+  kind = each(Kind.all)
+  var line = pattern_of(kind).replace("X Y to X Y", "1 2 to 3 4").replace("X Y", "1 2")
+  line = line.replace("ACROSS DOWN", "3 4").replace("WEIGHT", "6")
+  mark = mark_in(line)
+  expect mark.kind == kind and weight_in(line, kind) == 6.0
+  expect if kind == :gray { mark.tone == 0.06 } else { mark.shape.thickness() == 6.0 }
+  if kind == :box { expect box_size_in(line) == (3.0, 4.0) }
+}

@@ -1,5 +1,5 @@
 // The claims on clogging trust the survey. These tests try it where skew cuts part of a mark off.
-import ./copies { generations }
+import ./copies { faithful, generations }
 import ./findings { Finding }
 import ./generation { Generation }
 import ./shape { pixel_at, pixel_center }
@@ -8,11 +8,6 @@ import ./turn { Turn }
 test "a band along the top of the page clogs though skew has cut its corner off" {
   made = generations("page 30 6\ngray band at 0 0 size 30 3 tone 70\nfax standard skew 3")
   expect made[1].findings == [Finding { mark: 0, event: :clogged }]
-}
-
-// This only turns the page.
-fn faithful(skew: Int) -> Text {
-  "copier office skew {skew} blur 0 threshold 50 softness 100 grain 0 spread 0\n"
 }
 
 test "a gray clogs just when a machine turns it black, wherever it lies and however it's turned" (
@@ -32,18 +27,6 @@ test "a gray clogs just when a machine turns it black, wherever it lies and howe
     expect made.map(copied => copied.findings)
       == [[], [], [], [Finding { mark: 0, event: :clogged }]]
   }
-}
-
-test "a gray is shaded from 5% to 95% ink, by the part that has stayed on the sheet" {
-  copier = faithful(each(0, 30))
-  expect [5.5, 50.0, 94.5, 95.5, 100.0].map(tone => {
-    generations("page 6 5\ngray band at 0 0 size 6 2.5 tone {tone}\n{copier}")[1].is_shaded(0)
-  }) == [true, true, true, false, false]
-}
-
-test "a gray that has survived as a faint trace isn't shaded" {
-  last = generations("page 8 6\ngray pale at 1 1 size 6 4 tone 20\ncopier office times 2")[2]
-  expect last.survey.conditions[0].is_visible and not last.is_shaded(0)
 }
 
 test "a strip that's too narrow for the whole rim still clogs" {

@@ -13,3 +13,8 @@ pub fn generations(text: Str, seed: u64 = 1) -> List<Generation> {
 pub fn machine_lines(models: [Model]) -> Text {
   models.map(model => "{model.device} {model}\n").join("")
 }
+
+// This only turns the page.
+pub fn faithful(skew: Int) -> Text {
+  "copier office skew {skew} blur 0 threshold 50 softness 100 grain 0 spread 0\n"
+}

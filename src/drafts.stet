@@ -1,10 +1,11 @@
 // The page as it was drawn and as it has been mended so far. A change is only adopted after every
-// try has been run on the description that has it, so a search can propose anything.
+// try has been run on the description that has it. acceptance.stet says which rules are checked
+// then.
+import ./acceptance { wronged_by }
 import ./change { Change }
 import ./description { Description }
 import ./generation { Generation }
 import ./page { Kind, Mark }
-import ./remains { worn_in_any_try }
 import ./rewrite { rewritten, weight_in }
 import ./traits { Traits, traits_of }
 import ./tries { Score, scores, survivals }
@@ -136,37 +137,11 @@ pub fn Drafts.adopt(edit self, proposed: [(Int, Change)]) -> List<Int> {
   next = Draft.of(lines.join("\n"), @seeds)
   if next.scores.size != @first.scores.size { panic("only numbers were changed") }
 
-  var wronged = List<Int>()
-  for mark in 0..next.scores.size {
-    if not @is_fair(next, mark) { wronged.push(mark) }
-  }
-
-  // What's left of a mark that's copied by itself doesn't depend on the others' changes.
-  if wronged.is_empty() {
-    wronged = worn_in_any_try(next.plan, proposed.map(((mark, _)) => mark), @seeds)
-  }
-
+  wronged = wronged_by(self, next, proposed.map(((mark, _)) => mark))
   if wronged.is_empty() {
     @latest = next
     @changes = changes
   }
 
   wronged
-}
-
-fn Drafts.is_fair(self, next: Draft, mark: Int) -> Bool {
-  is_same = next.plan.page.marks[mark] == @first.plan.page.marks[mark]
-  may_change = @may_change_sturdy or @is_weak(mark)
-  (is_same or (may_change and next.scores[mark].survived == @seeds.size))
-    and next.scores[mark].survived >= @latest.scores[mark].survived
-    and next.traits[mark].is_true_to(@first.traits[mark])
-    and not @covers_up(next, mark)
-}
-
-// Ragged edges can mask what becomes of a narrow gray. So it isn't mended by being narrowed, and
-// nor are the marks that it merged with by clogging.
-fn Drafts.covers_up(self, next: Draft, mark: Int) -> Bool {
-  was = @latest.scores[mark]
-  next.traits[mark].is_narrower_than(@latest.traits[mark])
-    and (was.has_clogged or next.scores[mark].survived > was.survived)
 }

@@ -104,15 +104,6 @@ pub fn Generation.through(self, machine: Machine, seed: u64) -> Generation {
   }
 }
 
-// Says whether a gray averages 5% to 95% ink. A few specks aren't shading, and nor is black with a
-// few holes. Nor is a gray that was drawn solid. Other marks' ink in its place counts too, so ask
-// this of a page without them.
-pub fn Generation.is_shaded(self, gray: Int) -> Bool {
-  not @layout.marks[gray].mark.has_solid_tone()
-    and @survey.conditions[gray].ink is some(share)
-    and 0.05 <= share <= 0.95
-}
-
 // Says whose each pixel is on the machine's copy.
 fn Generation.owners_on(self, sheet: Sheet, machine: Machine, course: Course) -> Owners {
   (feed, reach) = (Turn(sheet.width, sheet.height, machine.skew), machine.reach())

@@ -3,12 +3,12 @@
 // Marks that stand apart share each copy of the page. The seeds come round in turn, and a mark goes
 // on to its next choice as soon as one fails. So none waits for another, and many take as long as
 // the slowest.
+import ./acceptance { passers }
 import ./change { Change }
 import ./description { Description }
 import ./generation { Generation }
 import ./page { Mark }
-import ./remains { worn_on }
-import ./traits { Traits, traits_of }
+import ./traits { traits_of }
 
 // A change, and the mark that it makes.
 pub data Choice { change: Change, mark: Mark }
@@ -17,7 +17,7 @@ pub data Choice { change: Change, mark: Mark }
 pub data Runner { index: Int, choices: List<Choice> }
 
 // Drops each runner's choices up to the first that works, and drops the runners that have none.
-// It doesn't look at what a choice does to other marks, or at how far they prop it up.
+// A choice that works here may still be refused on adoption, as acceptance.stet explains.
 pub fn race(plan: Description, seeds: [u64], edit runners: List<Runner>) {
   traits = traits_of(Generation.original(plan.page))
   var streaks = List.filled(runners.size, 0), turn = 0
@@ -43,41 +43,4 @@ pub fn race(plan: Description, seeds: [u64], edit runners: List<Runner>) {
   }
 
   runners.retain(runner => not runner.choices.is_empty())
-}
-
-// Puts these marks in the page, and returns those that hide no damage and survive one try with
-// enough of themselves left.
-fn passers(plan: Description, traits: [Traits], entered: Map<Int, Mark>, seed: u64) -> Set<Int> {
-  var page = plan.page
-  for index, mark in entered { page.marks[index] = mark }
-
-  var latest = Generation.original(page)
-  redrawn = traits_of(latest)
-  var passed = Set.of(entered.keys().filter(index => redrawn[index].is_true_to(traits[index])))
-  for machine in plan.machines {
-    if passed.is_empty() { break }
-    latest = latest.through(machine, seed)
-    for finding in latest.findings {
-      _ = passed.swap_remove(finding.mark)
-      if finding.event is :merged(other, _) { _ = passed.swap_remove(other) }
-    }
-  }
-
-  // Other marks only add black, so a mark that has worn away here would also do so by itself.
-  changed = Description { page, machines: plan.machines }
-  for index in worn_on(latest.sheet, latest.course, changed, passed.keys()) {
-    _ = passed.swap_remove(index)
-  }
-
-  retoned = passed.keys().filter(index => page.marks[index].tone != plan.page.marks[index].tone)
-  if retoned.is_empty() { return passed }
-
-  // These are copied again by themselves, so that no other mark's ink can pass for shading.
-  latest = Generation.original(page.with_only(retoned))
-  for machine in plan.machines { latest = latest.through(machine, seed) }
-  for at, index in retoned {
-    if not latest.is_shaded(at) { _ = passed.swap_remove(index) }
-  }
-
-  passed
 }

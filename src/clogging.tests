@@ -1,9 +1,7 @@
 // The claims on clogging trust the survey. These tests try it where skew cuts part of a mark off.
 import ./copies { faithful, generations }
 import ./findings { Finding }
-import ./generation { Generation }
-import ./shape { pixel_at, pixel_center }
-import ./turn { Turn }
+import ./pictures { inks_at }
 
 test "a band along the top of the page clogs though skew has cut its corner off" {
   made = generations("page 30 6\ngray band at 0 0 size 30 3 tone 70\nfax standard skew 3")
@@ -40,24 +38,6 @@ test "a strip that's too narrow for the whole rim still clogs" {
   expect made[1].findings.has(Finding { mark: 0, event: :clogged })
 }
 
-// Reads the last picture at the pixels of a square of the original that no turn has taken off it.
-fn inks_left(made: [Generation], left: Int, top: Int, side: Int) -> List<Int> {
-  sheet = made[made.size - 1].sheet
-  List
-    .filled_by(side * side, at => pixel_center(left + at % side, top + at / side))
-    .filter_map(center => {
-      var ink = 0
-      for copied in made {
-        point = Turn(sheet.width, sheet.height, copied.course.skew).apply(center)
-        (x, y) = (pixel_at(point.x), pixel_at(point.y))
-        if not (0 <= x < sheet.width and 0 <= y < sheet.height) { return none }
-        ink = sheet.at(x, y)
-      }
-
-      ink
-    })
-}
-
 test "a box clogs just when half of its inside is left and that's solid, at any edge of the sheet" (
   skews: [i8; 3],
   spread: u8,
@@ -70,8 +50,9 @@ test "a box clogs just when half of its inside is left and that's solid, at any 
     made = generations(
       "page 6 5\nbox a at {F64(x) / 20.0} {F64(y) / 20.0} size 1.2 1.2 width 0.2\n{machines.join("")}"
     )
+    inside = List.filled_by(16 * 16, at => (x + 4 + at % 16, y + 4 + at / 16))
     is_solid = List.filled_by(made.size, number => {
-      inks = inks_left(made[..=number], x + 4, y + 4, 16)
+      inks = inks_at(inside, made[..=number], 0)
       inks.size >= 128 and 100 * inks.sum() >= 98 * 255 * inks.size
     })
 

@@ -2,6 +2,7 @@
 import ./description
 import ./generation { Generation }
 import ./machine { Model }
+import ./report { Entry, summary }
 
 pub fn generations(text: Str, seed: u64 = 1) -> List<Generation> {
   plan = description.parse(text)
@@ -14,7 +15,22 @@ pub fn machine_lines(models: [Model]) -> Text {
   models.map(model => "{model.device} {model}\n").join("")
 }
 
-// This only turns the page.
-pub fn faithful(skew: Int) -> Text {
-  "copier office skew {skew} blur 0 threshold 50 softness 100 grain 0 spread 0\n"
+// The line for a copier that changes no pixel that can be seen, apart from its skew and its spread.
+pub fn faithful(skew: Int = 0, spread: F64 = 0.0) -> Text {
+  "copier office skew {skew} blur 0 threshold 50 softness 100 grain 0 spread {spread}\n"
+}
+
+// Counts the seeds whose summary says that each mark survived.
+pub fn times_survived(text: Str, seeds: [u64]) -> List<Int> {
+  marks = description.parse(text).page.marks
+  summaries = seeds.map(seed => {
+    made = generations(text, seed)
+    is_hidden = made[0].survey.conditions.map(condition => not condition.is_visible)
+    summary(marks, is_hidden, made.map(copied => Entry.of(copied, none)))
+  })
+
+  List.filled_by(
+    marks.size,
+    mark => summaries.count(told => told.lines()[2 + mark].ends_with(" survived")),
+  )
 }

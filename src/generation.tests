@@ -1,5 +1,5 @@
 // These tests set the findings beside the pictures, which they read without the owners' help.
-import ./copies { generations, machine_lines }
+import ./copies { faithful, generations, machine_lines }
 import ./description
 import ./findings { Event }
 import ./machine { Model }
@@ -231,8 +231,7 @@ test "a tint that has faded to almost nothing is still followed" {
 }
 
 test "a tint is judged without the part that skew has taken off the sheet" {
-  machine = "copier office skew 45 blur 0 threshold 50 softness 100 grain 0 spread 0"
-  expect history("page 16 3\ngray pale at 0 0 size 16 3 tone 5\n{machine}") == ""
+  expect history("page 16 3\ngray pale at 0 0 size 16 3 tone 5\n{faithful(skew: 45)}") == ""
 }
 
 const field = "page 7 5\nbox field at 1 1 size 5 3 width 0.35\n"

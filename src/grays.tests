@@ -4,9 +4,8 @@ import ./copies { generations, machine_lines }
 import ./findings { Event }
 import ./generation { Generation }
 import ./machine { Model }
-import ./shape { pixel_at, pixel_center }
+import ./pictures { inks_at }
 import ./sheet { Sheet, ink_of }
-import ./turn { Turn }
 
 type Cover = nothing | banner | panel | frame | rules | blot
 
@@ -42,24 +41,6 @@ fn pixels_of(original: Sheet, tone: Int, rim: Int) -> List<(Int, Int)> {
   List
     .filled_by(original.ink.size, at => (at % original.width, at / original.width))
     .filter(((x, y)) => original.at(x, y) == ink and is_even_around(original, x, y, ink, rim))
-}
-
-// Returns the last copy's ink at each of those pixels that has stayed `rim` pixels inside the
-// sheet.
-fn inks_at(pixels: [(Int, Int)], made: [Generation], rim: Int) -> List<Int> {
-  sheet = made[made.size - 1].sheet
-  turns = made.map(copied => Turn(sheet.width, sheet.height, copied.course.skew))
-  pixels.filter_map(((from_x, from_y)) => {
-    var ink = 0
-    for turn in turns {
-      point = turn.apply(pixel_center(from_x, from_y))
-      (x, y) = (pixel_at(point.x), pixel_at(point.y))
-      if not (rim <= x < sheet.width - rim and rim <= y < sheet.height - rim) { return none }
-      ink = sheet.at(x, y)
-    }
-
-    ink
-  })
 }
 
 // The gray's share of ink is between these, if its rim is within a pixel of 0.35 mm.

@@ -1,31 +1,16 @@
 // Sets the mends of generated pages beside plain runs, which try one description and one seed.
 import ./advice { listing }
-import ./copies { generations, machine_lines }
-import ./description
+import ./copies { generations, machine_lines, times_survived }
 import ./lengths { keeps_four_fifths }
 import ./machine { Model }
 import ./mend { mend }
-import ./report { Entry, summary }
 import ./traits { traits_of }
 
 const seeds: List<u64> = [7, 8]
 
-// Counts the seeds whose summary says that each mark survived.
-fn survivals(text: Str) -> List<Int> {
-  marks = description.parse(text).page.marks
-  summaries = seeds.map(seed => {
-    made = generations(text, seed)
-    is_hidden = made[0].survey.conditions.map(condition => not condition.is_visible)
-    summary(marks, is_hidden, made.map(copied => Entry.of(copied, none)))
-  })
-
-  List.filled_by(
-    marks.size,
-    mark => summaries.count(told => told.lines()[2 + mark].ends_with(" survived")),
-  )
+fn all_survive(text: Str) -> Bool {
+  times_survived(text, seeds).all(count => count == seeds.size)
 }
-
-fn all_survive(text: Str) -> Bool { survivals(text).all(count => count == seeds.size) }
 
 fn keeps_enough(text: Str, mark: Int) -> Bool {
   seeds.all(seed => keeps_four_fifths(text, mark, seed))
@@ -108,7 +93,7 @@ test "in a crowd, the advice is true and does no harm" (sketches: [Sketch; 3], m
   lines = List.filled_by(3, mark => sketches[mark].line("m{mark}"))
   page = "page 3 3\n{lines.join("")}{machine_lines(models)}"
   mended = mend(page, seeds)
-  (before, after) = (survivals(page), survivals(mended.text))
+  (before, after) = (times_survived(page, seeds), times_survived(mended.text, seeds))
   (drawn, redrawn) = (generations(page)[0], generations(mended.text)[0])
   for mark in 0..3 {
     is_visible = drawn.survey.conditions[mark].is_visible
@@ -207,7 +192,7 @@ fn plainly_evened(drawn: [Stamp], found: [Stamp]) -> List<Stamp> {
 // Every changed mark survives with enough of itself, none survives fewer tries than `least`, and no
 // damage is drawn.
 fn keeps_the_rules(stamps: [Stamp], drawn: [Stamp], machines: Str, least: [Int]) -> Bool {
-  counts = survivals(page_of(stamps, machines))
+  counts = times_survived(page_of(stamps, machines), seeds)
   before = traits_of(generations(page_of(drawn, ""))[0])
   after = traits_of(generations(page_of(stamps, ""))[0])
   List.filled_by(stamps.size, mark => mark).all(mark => {
@@ -236,7 +221,11 @@ test "every mark is evened that can be, and the page has just the changes that a
   evened = as_listed(drawn, listing(even.advice, seeds.size))
   expect plain.text == page_of(found, machines) and even.text == page_of(evened, machines)
 
-  (before, least, after) = (survivals(page), survivals(plain.text), survivals(even.text))
+  (before, least, after) = (
+    times_survived(page, seeds),
+    times_survived(plain.text, seeds),
+    times_survived(even.text, seeds),
+  )
   wanted = plainly_evened(drawn, found)
   expect keeps_the_rules(evened, drawn, machines, least)
   expect evened == wanted or not keeps_the_rules(wanted, drawn, machines, least)

@@ -1,6 +1,6 @@
 // The claims on breaks trust each mark's count of pieces. These tests tie that count to the picture
 // where marks have neighbors, and read the picture without the owners' help.
-import ./copies { generations, machine_lines }
+import ./copies { faithful, generations, machine_lines }
 import ./description
 import ./findings { Finding }
 import ./generation { Generation }
@@ -147,7 +147,7 @@ test "a gray never breaks on a copy that only makes its black grow" (
   seed: u8,
 ) {
   set_time_limit(120s)
-  swelling = "copier office skew 0 blur 0 threshold 50 softness 100 grain 0 spread 0.05 times 3"
+  swelling = faithful(spread: 0.05).repeat(3)
   for mark in sturdy_marks {
     for gray in ["0.3 0.3 size 5.4 3.4", "0.3 1.25 size 5.4 1.5"] {
       page = "page 6 4\ngray tint at {gray} tone {10 + tone % 36}\n{mark}\n"

@@ -1,6 +1,9 @@
-// Reads a picture's pieces for tests. It shares no code with the program's counter, which floods:
-// this joins each black pixel to those above it and to its left.
+// Reads a picture's pieces and its ink, for tests. It shares no code with the program's counter,
+// which floods: this joins each black pixel to those above it and to its left.
+import ./generation { Generation }
+import ./shape { pixel_at, pixel_center }
 import ./sheet { Sheet }
+import ./turn { Turn }
 
 // For each pixel, a number that it shares with the rest of its piece, or none if it isn't black.
 pub type Pieces { width: Int, numbers: List<Int?> }
@@ -53,3 +56,21 @@ pub fn Pieces.count_where(self, is_wanted: fn(Int, Int) -> Bool) -> Int {
 }
 
 pub fn Pieces.count(self) -> Int { @count_where((_, _) => true) }
+
+// Returns the last copy's ink at each of these pixels of the original that has stayed `rim` pixels
+// inside the sheet.
+pub fn inks_at(pixels: [(Int, Int)], made: [Generation], rim: Int) -> List<Int> {
+  sheet = made[made.size - 1].sheet
+  turns = made.map(copied => Turn(sheet.width, sheet.height, copied.course.skew))
+  pixels.filter_map(((from_x, from_y)) => {
+    var ink = 0
+    for turn in turns {
+      point = turn.apply(pixel_center(from_x, from_y))
+      (x, y) = (pixel_at(point.x), pixel_at(point.y))
+      if not (rim <= x < sheet.width - rim and rim <= y < sheet.height - rim) { return none }
+      ink = sheet.at(x, y)
+    }
+
+    ink
+  })
+}

@@ -1,11 +1,8 @@
 // A mark that has disappeared can leave specks behind, which mustn't become another mark's pieces.
-import ./copies { generations, machine_lines }
+import ./copies { faithful, generations, machine_lines }
 import ./description
 import ./findings { Finding }
 import ./machine { Model }
-
-// This machine changes no pixel that can be seen.
-const perfect = "copier office skew 0 blur 0 threshold 50 softness 100 grain 0 spread 0\n"
 
 test "the last specks of a gray that has disappeared don't break the rule beside them" {
   made = generations("""
@@ -14,7 +11,7 @@ test "the last specks of a gray that has disappeared don't break the rule beside
     line b from 1 2 to 7 2 width 0.5
     gray strip at 1 1 size 6 1.3 tone 20
     fax photo spread -0.05 grain 0
-    {each(perfect, "copier office")}
+    {each(faithful(), "copier office")}
     """)
   expect made[1].findings == [Finding { mark: 2, event: :disappeared }]
   expect made[2].findings == []
@@ -22,7 +19,7 @@ test "the last specks of a gray that has disappeared don't break the rule beside
 
 test "a copy that changes nothing breaks nothing" (models: [Model; 2], weight: u8, seed: u8) {
   set_time_limit(120s)
-  machine = description.parse("page 1 1\n{perfect}").machines[0]
+  machine = description.parse("page 1 1\n{faithful()}").machines[0]
   rules = "page 4 2.5\nline a from 0.3 0.6 to 3.7 0.6 width 0.5\nline b from 0.3 1.6 to 3.7 1.6 width 0.5\n"
   for frail in [
     "gray strip at 0.3 0.6 size 3.4 1 tone {15 + weight % 16}\n",

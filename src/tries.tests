@@ -1,7 +1,6 @@
-import ./copies { generations, machine_lines }
+import ./copies { generations, machine_lines, times_survived }
 import ./description
 import ./machine { Model }
-import ./report { Entry, summary }
 
 expect seeds_from(11, 3) == [11, 12, 13]
 expect seeds_from(u64.max_value(), 2) == [u64.max_value(), 0]
@@ -17,13 +16,8 @@ test "a mark survives a try just when that seed's summary says so" (models: [Mod
     """
     + machine_lines(models)
   (plan, seeds) = (description.parse(text), seeds_from(seed, 3))
-  summaries = seeds.map(each_seed => {
-    entries = generations(text, each_seed).map(copied => Entry.of(copied, none))
-    summary(plan.page.marks, [false, false, true, false], entries)
-  })
-
-  expect scores(plan.page, plan.machines, seeds).map(score => score.survived) == List.filled_by(
-    4,
-    mark => summaries.count(told => told.lines()[2 + mark].ends_with("survived")),
-  )
+  expect generations(text)[0].survey.conditions.map(condition => condition.is_visible)
+    == [true, true, false, true]
+  expect scores(plan.page, plan.machines, seeds).map(score => score.survived)
+    == times_survived(text, seeds)
 }

@@ -1,11 +1,34 @@
-// These tests run the real main on a simulated machine.
+// These tests run the real main on a simulated machine. They try its options, its refusals and the
+// files that it saves. Those in command/ try what it says of a page, and share the helpers here.
 import server/scenarios { CommandResult, read_file_bytes, run_command, write_file }
 import ./copies { generations, machine_lines }
 import ./machine { Model }
 
-fn with_page(text: Str, scene: fn()) {
+pub fn with_page(text: Str, scene: fn()) {
   scenarios.run(main, autostart: false, files: [("page.txt", text)], scene)
 }
+
+// Returns what a plain run of the page prints.
+pub fn printed(page: Str) -> Text {
+  var stdout = ""
+  with_page(page, () => {
+    ran = run_command("page.txt out")
+    expect ran.exit_code == 0
+    stdout = ran.stdout
+  })
+
+  stdout
+}
+
+pub fn saved(path: Str) -> List<u8> { read_file_bytes(path) else panic("{path} wasn't saved") }
+
+pub const small_page = """
+  page 3 2
+  line a from 0.2 0.5 to 2.8 0.5 width 0.15
+  line b from 0.2 0.8 to 2.8 0.8
+  gray c at 0.5 1.2 size 2 0.6 tone 45
+
+  """
 
 test "saves the original" with scenarios {
   with_page("page 1 1\ngray all at 0 0 size 1 1 tone 20", () => {
@@ -39,16 +62,6 @@ test "a file that can't be read or written has its own exit code" with scenarios
     expect run_command("page.txt page.txt").exit_code == 3
   })
 }
-
-const small_page = """
-  page 3 2
-  line a from 0.2 0.5 to 2.8 0.5 width 0.15
-  line b from 0.2 0.8 to 2.8 0.8
-  gray c at 0.5 1.2 size 2 0.6 tone 45
-
-  """
-
-fn saved(path: Str) -> List<u8> { read_file_bytes(path) else panic("{path} wasn't saved") }
 
 test "adding a machine never changes the earlier generations" (models: [Model; 3], seed: u8)
     with scenarios {
@@ -111,486 +124,6 @@ test "prints what each machine did" with scenarios {
 
       """
   })
-}
-
-fn printed(page: Str) -> Text {
-  var stdout = ""
-  with_page(page, () => {
-    ran = run_command("page.txt out")
-    expect ran.exit_code == 0
-    stdout = ran.stdout
-  })
-
-  stdout
-}
-
-const two_boxes = """
-  page 20 12
-  box day at 3 3 size 6 6 width 0.75
-  box month at 9.25 3 size 6 6 width 0.75
-
-  """
-
-test "boxes that swell toward each other, but don't touch, survive" with scenarios {
-  expect printed(two_boxes + "copier worn\ncopier dark") == """
-    Generation 0: the original
-    Generation 1: copier worn
-      no new damage
-    Generation 2: copier dark
-      no new damage
-
-    Summary
-      day    survived
-      month  survived
-
-    """
-}
-
-test "boxes merge in the generation that first shows them joined" with scenarios {
-  expect printed(two_boxes + "copier worn\ncopier dark\nfax standard") == """
-    Generation 0: the original
-    Generation 1: copier worn
-      no new damage
-    Generation 2: copier dark
-      no new damage
-    Generation 3: fax standard
-      day merged with month, near (9.1, 3.6)
-
-    Summary
-      day    merged in 3
-      month  merged in 3
-
-    """
-}
-
-test "rules that swell toward each other survive" with scenarios {
-  page = """
-    page 60 10
-    line upper from 5 4 to 55 4 width 1
-    line lower from 5 5.25 to 55 5.25 width 1
-    copier worn
-    copier office
-    copier office
-    """
-  expect printed(page) == """
-    Generation 0: the original
-    Generation 1: copier worn
-      no new damage
-    Generation 2: copier office
-      no new damage
-    Generation 3: copier office
-      no new damage
-
-    Summary
-      upper  survived
-      lower  survived
-
-    """
-}
-
-test "the bars of a bar code survive" with scenarios {
-  page = """
-    page 12 12
-    line one from 3 2 to 3 10 width 0.5
-    line two from 3.75 2 to 3.75 10 width 0.5
-    line three from 4.65 2 to 4.65 10 width 0.75
-    line four from 5.55 2 to 5.55 10 width 0.5
-    copier light
-    copier worn
-    copier dark
-    """
-  expect printed(page) == """
-    Generation 0: the original
-    Generation 1: copier light
-      no new damage
-    Generation 2: copier worn
-      no new damage
-    Generation 3: copier dark
-      no new damage
-
-    Summary
-      one    survived
-      two    survived
-      three  survived
-      four   survived
-
-    """
-}
-
-test "a bullet that swells toward a rule survives" with scenarios {
-  page = """
-    page 20 10
-    line rule from 2 6 to 18 6 width 1
-    dot bullet at 10 4.15 size 2
-    fax photo
-    copier dark
-    copier worn
-    """
-  expect printed(page) == """
-    Generation 0: the original
-    Generation 1: fax photo
-      no new damage
-    Generation 2: copier dark
-      no new damage
-    Generation 3: copier worn
-      no new damage
-
-    Summary
-      rule    survived
-      bullet  survived
-
-    """
-}
-
-test "boxes whose edges a fax has shifted survive" with scenarios {
-  expect printed(two_boxes + "fax fine\ncopier office\nfax standard") == """
-    Generation 0: the original
-    Generation 1: fax fine
-      no new damage
-    Generation 2: copier office
-      no new damage
-    Generation 3: fax standard
-      no new damage
-
-    Summary
-      day    survived
-      month  survived
-
-    """
-}
-
-test "hairlines that grow together end to end merge" with scenarios {
-  page = """
-    page 10 6
-    line left from 1 3.075 to 5.05 3.075 width 0.05
-    line right from 5.15 3.075 to 9 3.075 width 0.05
-    copier office skew 0 blur 0 grain 0 softness 0 spread 0.05
-    """
-  expect printed(page) == """
-    Generation 0: the original
-    Generation 1: copier office
-      left merged with right, near (5.1, 3.1)
-
-    Summary
-      left   merged in 1
-      right  merged in 1
-
-    """
-}
-
-test "a hairline breaks beside a heavy line" with scenarios {
-  page = """
-    page 30 10
-    line heavy from 3 4 to 27 4 width 1
-    line hair from 3 5.1 to 27 5.1 width 0.1
-    fax fine
-    """
-  expect printed(page) == """
-    Generation 0: the original
-    Generation 1: fax fine
-      hair broke into 4 pieces (it had 1)
-
-    Summary
-      heavy  survived
-      hair   broke in 1
-
-    """
-}
-
-test "a tint that washes out of its box has disappeared" with scenarios {
-  page = """
-    page 48 14
-    box field at 4 4 size 40 6 width 0.35
-    gray tint at 4 4 size 40 6 tone 5
-    copier dark
-    fax standard
-    """
-  expect printed(page) == """
-    Generation 0: the original
-    Generation 1: copier dark
-      tint disappeared
-    Generation 2: fax standard
-      no new damage
-
-    Summary
-      field  survived
-      tint   disappeared in 1
-
-    """
-}
-
-test "a tint disappears from a small box in the generation that first shows it empty"
-    with scenarios {
-  page = """
-    page 13 13
-    box field at 4 4 size 5 5 width 0.35
-    gray tint at 4 4 size 5 5 tone 15
-    copier office
-    copier dark
-    """
-  expect printed(page) == """
-    Generation 0: the original
-    Generation 1: copier office
-      no new damage
-    Generation 2: copier dark
-      tint disappeared
-
-    Summary
-      field  survived
-      tint   disappeared in 2
-
-    """
-}
-
-test "a patchy tint lasts until a fax leaves only the box's thick edge" with scenarios {
-  page = """
-    page 13 13
-    box field at 4 4 size 5 5 width 0.35
-    gray tint at 4 4 size 5 5 tone 20
-    copier dark
-    fax standard
-    """
-  expect printed(page) == """
-    Generation 0: the original
-    Generation 1: copier dark
-      no new damage
-    Generation 2: fax standard
-      tint disappeared
-
-    Summary
-      field  survived
-      tint   disappeared in 2
-
-    """
-}
-
-test "a tint that washes out between two rules has disappeared" with scenarios {
-  page = """
-    page 48 14
-    line top from 4 4 to 44 4 width 0.5
-    line bottom from 4 10 to 44 10 width 0.5
-    gray tint at 4 4 size 40 6 tone 5
-    copier dark
-    """
-  expect printed(page) == """
-    Generation 0: the original
-    Generation 1: copier dark
-      tint disappeared
-
-    Summary
-      top     survived
-      bottom  survived
-      tint    disappeared in 1
-
-    """
-}
-
-test "a tint that washes out under a rule that it doesn't touch has disappeared" with scenarios {
-  page = """
-    page 30 14
-    line rule from 4 4 to 26 4 width 0.5
-    gray tint at 4 4.35 size 22 6 tone 10
-    copier dark
-    copier light
-    """
-  expect printed(page) == """
-    Generation 0: the original
-    Generation 1: copier dark
-      tint disappeared
-    Generation 2: copier light
-      no new damage
-
-    Summary
-      rule  survived
-      tint  disappeared in 1
-
-    """
-}
-
-test "a faded hairline disappears when only the rule beside it is left" with scenarios {
-  page = """
-    page 30 8
-    line rule from 4 4 to 26 4 width 0.5
-    line hair from 4 4.44 to 26 4.44 width 0.08
-    copier light
-    copier worn
-    """
-  expect printed(page) == """
-    Generation 0: the original
-    Generation 1: copier light
-      hair faded, and has no black left
-    Generation 2: copier worn
-      hair disappeared
-
-    Summary
-      rule  survived
-      hair  faded in 1, disappeared in 2
-
-    """
-}
-
-test "a tint that still shows in its box has survived" with scenarios {
-  page = """
-    page 48 14
-    box field at 4 4 size 40 6 width 0.35
-    gray tint at 4 4 size 40 6 tone 30
-    copier office
-    copier office
-    """
-  expect printed(page) == """
-    Generation 0: the original
-    Generation 1: copier office
-      no new damage
-    Generation 2: copier office
-      no new damage
-
-    Summary
-      field  survived
-      tint   survived
-
-    """
-}
-
-test "a narrow strip between two rules has survived" with scenarios {
-  page = """
-    page 30 10
-    line top from 4 4 to 26 4 width 0.5
-    line bottom from 4 5.1 to 26 5.1 width 0.5
-    gray tint at 4 4 size 22 1.1 tone 35
-    copier office
-    """
-  expect printed(page) == """
-    Generation 0: the original
-    Generation 1: copier office
-      no new damage
-
-    Summary
-      top     survived
-      bottom  survived
-      tint    survived
-
-    """
-}
-
-test "a row that fuses with the top of its table has merged with it" with scenarios {
-  page = """
-    page 26 14
-    box table at 3 3 size 20 8 width 0.5
-    line row from 3 3.875 to 23 3.875 width 0.35
-    copier dark times 2
-    """
-  expect printed(page) == """
-    Generation 0: the original
-    Generation 1: copier dark
-      table merged with row, near (12.6, 3.6)
-    Generation 2: copier dark
-      no new damage
-
-    Summary
-      table  merged in 1
-      row    merged in 1
-
-    """
-}
-
-test "a row merges with its table, and the column that crosses their gap doesn't" with scenarios {
-  page = """
-    page 20 14
-    box table at 3 3 size 14 8 width 0.35
-    line row from 3 3.85 to 17 3.85 width 0.5
-    line column from 7 3 to 7 11 width 0.35
-    fax fine
-    fax standard
-    """
-  expect printed(page) == """
-    Generation 0: the original
-    Generation 1: fax fine
-      no new damage
-    Generation 2: fax standard
-      table merged with row, near (10.5, 3.5)
-
-    Summary
-      table   merged in 2
-      row     merged in 2
-      column  survived
-
-    """
-}
-
-test "a stub that grows to the far side of its box has merged with it" with scenarios {
-  page = """
-    page 12 8
-    box table at 1 1 size 8.65 6 width 0.5
-    line stub from 1 3.125 to 9.05 3.125 width 0.05
-    copier office skew 0 blur 0 grain 0 softness 0 spread 0.05
-    """
-  expect printed(page) == """
-    Generation 0: the original
-    Generation 1: copier office
-      table merged with stub, near (9.1, 3.1)
-
-    Summary
-      table  merged in 1
-      stub   merged in 1
-
-    """
-}
-
-test "a table whose corners only fill in has survived" with scenarios {
-  page = """
-    page 30 14
-    box table at 3 3 size 24 8 width 0.5
-    line row from 3 7 to 27 7 width 0.35
-    line column from 12 3 to 12 11 width 0.35
-    copier dark times 8
-    """
-  expect printed(page) == """
-    Generation 0: the original
-    Generation 1: copier dark
-      no new damage
-    Generation 2: copier dark
-      no new damage
-    Generation 3: copier dark
-      no new damage
-    Generation 4: copier dark
-      no new damage
-    Generation 5: copier dark
-      no new damage
-    Generation 6: copier dark
-      no new damage
-    Generation 7: copier dark
-      no new damage
-    Generation 8: copier dark
-      no new damage
-
-    Summary
-      table   survived
-      row     survived
-      column  survived
-
-    """
-}
-
-test "a row that keeps clear of the top of its table has survived" with scenarios {
-  page = """
-    page 30 14
-    box table at 3 3 size 24 8 width 0.5
-    line row from 3 4 to 27 4 width 0.5
-    copier office
-    fax fine
-    """
-  expect printed(page) == """
-    Generation 0: the original
-    Generation 1: copier office
-      no new damage
-    Generation 2: fax fine
-      no new damage
-
-    Summary
-      table  survived
-      row    survived
-
-    """
 }
 
 test "a gray hasn't broken when only the black along a rule has grown" with scenarios {
@@ -1496,62 +1029,6 @@ test "a page with no machines has nothing to mend" with scenarios {
         """,
     }
   })
-}
-
-test "a dot that's skewed off the sheet stays gone when the page is turned back" with scenarios {
-  page = """
-    page 20 20
-    dot corner at 1 1 size 1
-    dot middle at 10 10 size 2
-    copier office skew 30
-    copier office skew -30
-    """
-  with_page(page, () => {
-    expect run_command("page.txt out --ppm") == CommandResult {
-      stdout: """
-        Generation 0: the original
-        Generation 1: copier office
-          corner disappeared
-        Generation 2: copier office
-          no new damage
-
-        Summary
-          corner  disappeared in 1
-          middle  survived
-
-        """,
-    }
-  })
-}
-
-test "lines that merge, part and join again are listed each time" with scenarios {
-  page = """
-    page 12 12
-    line left from 2.325 2 to 2.325 10 width 0.61
-    line right from 3.2 2 to 3.2 10 width 0.6
-    fax photo threshold 25
-    fax photo
-    copier dark threshold 80
-    copier dark times 2
-    """
-  expect printed(page) == """
-    Generation 0: the original
-    Generation 1: fax photo
-      no new damage
-    Generation 2: fax photo
-      left merged with right, near (2.8, 2.2)
-    Generation 3: copier dark
-      no new damage
-    Generation 4: copier dark
-      left merged with right, near (2.7, 2.5)
-    Generation 5: copier dark
-      no new damage
-
-    Summary
-      left   merged in 2
-      right  merged in 2
-
-    """
 }
 
 test "a tint fades to almost nothing, and then disappears" with scenarios {

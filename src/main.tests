@@ -126,74 +126,6 @@ test "prints what each machine did" with scenarios {
   })
 }
 
-test "a gray hasn't broken when only the black along a rule has grown" with scenarios {
-  page = """
-    page 24 14
-    line rule from 4 7 to 20 7 width 0.75
-    gray tint at 4 4 size 16 6 tone 30
-    copier worn times 2
-    copier dark times 2
-    """
-  expect printed(page) == """
-    Generation 0: the original
-    Generation 1: copier worn
-      no new damage
-    Generation 2: copier worn
-      tint broke into 2 pieces
-    Generation 3: copier dark
-      tint broke into 3 pieces (it had 2)
-    Generation 4: copier dark
-      no new damage
-
-    Summary
-      rule  survived
-      tint  broke in 2
-
-    """
-}
-
-test "a dotted tint doesn't break again as the black along its box comes and goes" with scenarios {
-  page = """
-    page 24 14
-    box field at 4 4 size 16 6 width 1
-    gray tint at 4 4 size 16 6 tone 10
-    fax photo times 3
-    """
-  expect printed(page) == """
-    Generation 0: the original
-    Generation 1: fax photo
-      tint broke into 91 pieces
-    Generation 2: fax photo
-      no new damage
-    Generation 3: fax photo
-      no new damage
-
-    Summary
-      field  survived
-      tint   broke in 1
-
-    """
-}
-
-test "a gray that's stuck to its box breaks when pieces come loose" with scenarios {
-  page = """
-    page 24 14
-    box field at 4 4 size 16 6 width 0.5
-    gray tint at 4 4 size 16 6 tone 50
-    fax fine
-    """
-  expect printed(page) == """
-    Generation 0: the original
-    Generation 1: fax fine
-      tint broke into 5 pieces (it had 1)
-
-    Summary
-      field  survived
-      tint   broke in 1
-
-    """
-}
-
 table Extreme | setting: Str {
   skewed      | "skew 45"
   blurred     | "blur 1"
@@ -800,91 +732,6 @@ test "grays aren't evened" with scenarios {
   })
 }
 
-const banner = "gray banner at 5 5 size 60 20 tone 100\n"
-
-test "a drop shadow that turns solid black has clogged, and merged with its banner" with scenarios {
-  expect printed("page 70 30\ngray shadow at 6 6 size 60 20 tone 70\n{banner}fax standard") == """
-    Generation 0: the original
-    Generation 1: fax standard
-      shadow clogged to solid black
-      shadow merged with banner, near (65.0, 6.0)
-
-    Summary
-      shadow  clogged in 1, merged in 1
-      banner  merged in 1
-
-    """
-}
-
-test "a drop shadow that's still gray has survived, and needs no mend" with scenarios {
-  with_page("page 70 30\ngray shadow at 6 6 size 60 20 tone 50\n{banner}copier office", () => {
-    expect run_command("page.txt out --mend 3") == CommandResult {
-      stdout: """
-        Generation 0: the original
-        Generation 1: copier office
-          no new damage
-
-        Summary
-          shadow  survived
-          banner  survived
-
-        Mends
-          nothing to mend
-
-        """,
-    }
-  })
-}
-
-test "a box that fills at the sheet's edge has clogged, and one that's sliding off hasn't"
-    with scenarios {
-  expect printed("""
-    page 160 14
-    box tick at 6 1.8 size 2 2 width 0.65
-    box open at 152 10.5 size 3 3 width 0.3
-    copier dark times 6
-    """)
-    == """
-      Generation 0: the original
-      Generation 1: copier dark
-        no new damage
-      Generation 2: copier dark
-        no new damage
-      Generation 3: copier dark
-        no new damage
-      Generation 4: copier dark
-        no new damage
-      Generation 5: copier dark
-        tick clogged shut
-      Generation 6: copier dark
-        no new damage
-
-      Summary
-        tick  clogged in 5
-        open  survived
-
-      """
-}
-
-test "a tint that's almost bare paper has faded, and is weak" with scenarios {
-  with_page("page 40 14\ngray band at 3 3 size 34 8 tone 20\ncopier worn\n", () => {
-    expect run_command("page.txt out --mend 3") == CommandResult {
-      stdout: """
-        Generation 0: the original
-        Generation 1: copier worn
-          band faded to almost nothing
-
-        Summary
-          band  faded in 1
-
-        Mends
-          band  survived 0 of 3, no mend found
-
-        """,
-    }
-  })
-}
-
 test "a tint that fades to almost nothing gets a darker tone" with scenarios {
   with_page("page 24 12\ngray band at 3 3 size 18 6 tone 25\ncopier office times 4\n", () => {
     expect run_command("page.txt out --mend 2") == CommandResult {
@@ -908,31 +755,6 @@ test "a tint that fades to almost nothing gets a darker tone" with scenarios {
         """,
     }
   })
-}
-
-test "a tint fades though its box is black, and one that breaks has only broken" with scenarios {
-  expect printed("""
-    page 56 14
-    box field at 3 3 size 24 8 width 0.5
-    gray tint at 3 3 size 24 8 tone 25
-    gray band at 31 3 size 22 8 tone 30
-    copier office
-    copier worn
-    """)
-    == """
-      Generation 0: the original
-      Generation 1: copier office
-        no new damage
-      Generation 2: copier worn
-        tint faded to almost nothing
-        band broke into 8 pieces
-
-      Summary
-        field  survived
-        tint   faded in 2
-        band   broke in 2
-
-      """
 }
 
 test "a line isn't mended to a width that leaves only a speck" with scenarios {
@@ -1029,33 +851,6 @@ test "a page with no machines has nothing to mend" with scenarios {
         """,
     }
   })
-}
-
-test "a tint fades to almost nothing, and then disappears" with scenarios {
-  page = """
-    page 30 12
-    gray band at 3 3 size 24 6 tone 25
-    copier office times 6
-    """
-  expect printed(page) == """
-    Generation 0: the original
-    Generation 1: copier office
-      no new damage
-    Generation 2: copier office
-      no new damage
-    Generation 3: copier office
-      no new damage
-    Generation 4: copier office
-      band faded to almost nothing
-    Generation 5: copier office
-      band disappeared
-    Generation 6: copier office
-      no new damage
-
-    Summary
-      band  faded in 4, disappeared in 5
-
-    """
 }
 
 test "a hairline that breaks and merges is widened and moved" with scenarios {

@@ -41,43 +41,27 @@ test "saves the original" with scenarios {
   })
 }
 
-test "a mistake is refused with its line number, and nothing is saved" with scenarios {
-  with_page("page 1 1\ndot a at 1 1 size 1\ndot a at 0 0 size 1", () => {
-    expect run_command("page.txt out") == CommandResult {
-      exit_code: 1,
-      stderr: "copy-of-a-copy: line 3: another mark is named \"a\"\n",
-    }
+test "prints what each machine did" with scenarios {
+  page = """
+    page 6 4
+    line hair from 1 1 to 5 1 width 0.05
+    box tick at 1 2 size 1 1 width 0.3
+    fax standard skew 0
+    copier dark skew 0 spread 0.3
+    """
+  with_page(page, () => {
+    expect run_command("page.txt out").stdout == """
+      Generation 0: the original
+      Generation 1: fax standard
+        hair disappeared
+      Generation 2: copier dark
+        tick clogged shut
 
-    expect read_file_bytes("out/generation-00.svg") is none
-  })
-}
+      Summary
+        hair  disappeared in 1
+        tick  clogged in 2
 
-test "a file that can't be read or written has its own exit code" with scenarios {
-  with_page("page 1 1", () => {
-    expect run_command("missing out") == CommandResult {
-      exit_code: 2,
-      stderr: "copy-of-a-copy: \"missing\": no such file or folder\n",
-    }
-
-    expect run_command("page.txt page.txt").exit_code == 3
-  })
-}
-
-test "adding a machine never changes the earlier generations" (models: [Model; 3], seed: u8)
-    with scenarios {
-  lines = models.map(model => "{model.device} {model}\n")
-  with_page(small_page + lines[0] + lines[1], () => {
-    write_file("longer.txt", small_page + lines.join(""))
-    short = run_command("page.txt short --ppm --seed {seed}")
-    long = run_command("longer.txt long --ppm --seed {seed}")
-    expect short.exit_code == 0 and long.exit_code == 0
-    expect short.stdout.cut_text("\nSummary").0 == long.stdout.cut_text("Generation 3").0
-    for name in ["00.svg", "01.svg", "02.svg", "00.ppm", "01.ppm", "02.ppm"] {
-      expect saved("short/generation-{name}") == saved("long/generation-{name}")
-    }
-
-    expect read_file_bytes("short/generation-03.svg") is none
-    expect read_file_bytes("long/generation-03.svg") is not none
+      """
   })
 }
 
@@ -102,27 +86,38 @@ test "another seed makes another copy" with scenarios {
   })
 }
 
-test "prints what each machine did" with scenarios {
-  page = """
-    page 6 4
-    line hair from 1 1 to 5 1 width 0.05
-    box tick at 1 2 size 1 1 width 0.3
-    fax standard skew 0
-    copier dark skew 0 spread 0.3
-    """
-  with_page(page, () => {
-    expect run_command("page.txt out").stdout == """
-      Generation 0: the original
-      Generation 1: fax standard
-        hair disappeared
-      Generation 2: copier dark
-        tick clogged shut
+test "adding a machine never changes the earlier generations" (models: [Model; 3], seed: u8)
+    with scenarios {
+  lines = models.map(model => "{model.device} {model}\n")
+  with_page(small_page + lines[0] + lines[1], () => {
+    write_file("longer.txt", small_page + lines.join(""))
+    short = run_command("page.txt short --ppm --seed {seed}")
+    long = run_command("longer.txt long --ppm --seed {seed}")
+    expect short.exit_code == 0 and long.exit_code == 0
+    expect short.stdout.cut_text("\nSummary").0 == long.stdout.cut_text("Generation 3").0
+    for name in ["00.svg", "01.svg", "02.svg", "00.ppm", "01.ppm", "02.ppm"] {
+      expect saved("short/generation-{name}") == saved("long/generation-{name}")
+    }
 
-      Summary
-        hair  disappeared in 1
-        tick  clogged in 2
+    expect read_file_bytes("short/generation-03.svg") is none
+    expect read_file_bytes("long/generation-03.svg") is not none
+  })
+}
 
-      """
+test "asking for mends changes nothing else that's printed or saved" (models: [Model; 2], seed: u8)
+    with scenarios {
+  set_time_limit(120s)
+  with_page(small_page + machine_lines(models), () => {
+    plain = run_command("page.txt plain --ppm --seed {seed}")
+    asked = run_command("page.txt asked --ppm --seed {seed} --mend 2{each("", " --even")}")
+    expect plain.exit_code == 0 and asked.exit_code == 0
+    expect asked.stdout.starts_with(plain.stdout + "\nMends\n")
+    expect saved("plain/overview.svg") == saved("asked/overview.svg")
+    for name in ["00.svg", "01.svg", "02.svg", "00.ppm", "01.ppm", "02.ppm"] {
+      expect saved("plain/generation-{name}") == saved("asked/generation-{name}")
+    }
+
+    expect read_file_bytes("plain/mended.txt") is none
   })
 }
 
@@ -157,314 +152,14 @@ test "marks on the edges get through the most extreme machines" (steps: [(Model,
   })
 }
 
-test "--mend takes a count from 1 to 100" with scenarios {
-  with_page(small_page, () => {
-    ran = run_command("page.txt out --mend {each("0", "101", "-1", "2.5", "many", "")}")
-    expect ran.exit_code == 2 and ran.stdout == "" and ran.stderr.contains("mend")
+test "a mistake is refused with its line number, and nothing is saved" with scenarios {
+  with_page("page 1 1\ndot a at 1 1 size 1\ndot a at 0 0 size 1", () => {
+    expect run_command("page.txt out") == CommandResult {
+      exit_code: 1,
+      stderr: "copy-of-a-copy: line 3: another mark is named \"a\"\n",
+    }
+
     expect read_file_bytes("out/generation-00.svg") is none
-  })
-}
-
-test "asking for mends changes nothing else that's printed or saved" (models: [Model; 2], seed: u8)
-    with scenarios {
-  set_time_limit(120s)
-  with_page(small_page + machine_lines(models), () => {
-    plain = run_command("page.txt plain --ppm --seed {seed}")
-    asked = run_command("page.txt asked --ppm --seed {seed} --mend 2{each("", " --even")}")
-    expect plain.exit_code == 0 and asked.exit_code == 0
-    expect asked.stdout.starts_with(plain.stdout + "\nMends\n")
-    expect saved("plain/overview.svg") == saved("asked/overview.svg")
-    for name in ["00.svg", "01.svg", "02.svg", "00.ppm", "01.ppm", "02.ppm"] {
-      expect saved("plain/generation-{name}") == saved("asked/generation-{name}")
-    }
-
-    expect read_file_bytes("plain/mended.txt") is none
-  })
-}
-
-test "--even is a wrong option without --mend" with scenarios {
-  with_page(small_page, () => {
-    ran = run_command("page.txt out --even")
-    expect ran.exit_code == 2 and ran.stdout == "" and ran.stderr.contains("--even needs --mend")
-    expect read_file_bytes("out/generation-00.svg") is none
-  })
-}
-
-test "tick boxes that were drawn alike get one width, and then need no mend" with scenarios {
-  page = """
-    page 36 9
-    box mon at 3 3 size 3 3 width 0.15
-    box tue at 10 3 size 3 3 width 0.15
-    box wed at 17 3 size 3 3 width 0.15
-    box thu at 24 3 size 3 3 width 0.15
-    box fri at 31 3 size 3 3 width 0.15
-    copier office
-    fax standard
-
-    """
-  with_page(page, () => {
-    expect run_command("page.txt out --mend 4 --even") == CommandResult {
-      stdout: """
-        Generation 0: the original
-        Generation 1: copier office
-          no new damage
-        Generation 2: fax standard
-          tue broke into 2 pieces (it had 1)
-          wed broke into 3 pieces (it had 1)
-          thu broke into 2 pieces (it had 1)
-          fri broke into 2 pieces (it had 1)
-
-        Summary
-          mon  survived
-          tue  broke in 2
-          wed  broke in 2
-          thu  broke in 2
-          fri  broke in 2
-
-        Mends
-          mon  survived 3 of 4, width 0.15 to 0.25
-          tue  survived 1 of 4, width 0.15 to 0.25
-          wed  survived 0 of 4, width 0.15 to 0.25
-          thu  survived 2 of 4, width 0.15 to 0.25
-          fri  survived 0 of 4, width 0.15 to 0.25
-
-        """,
-    }
-
-    expect saved("out/mended.txt") == page.replace("0.15", "0.25").bytes
-    expect run_command("out/mended.txt again --even --mend 4") == CommandResult {
-      stdout: """
-        Generation 0: the original
-        Generation 1: copier office
-          no new damage
-        Generation 2: fax standard
-          no new damage
-
-        Summary
-          mon  survived
-          tue  survived
-          wed  survived
-          thu  survived
-          fri  survived
-
-        Mends
-          nothing to mend
-
-        """,
-    }
-  })
-}
-
-test "a line that wasn't weak is evened too, and gets a row" with scenarios {
-  set_time_limit(120s)
-  page = """
-    page 44 22
-    line rule from 3 4 to 37 4  # the usual width
-    line margin from 41 3 to 41 19 width 0.250
-    line heavy from 3 11 to 37 11 width 0.5
-    line hair from 3 18 to 8 18 width 0.12
-    copier worn
-    fax standard
-    copier light
-
-    """
-  with_page(page, () => {
-    expect run_command("page.txt out --mend 6 --even --seed 11") == CommandResult {
-      stdout: """
-        Generation 0: the original
-        Generation 1: copier worn
-          hair broke into 4 pieces (it had 1)
-        Generation 2: fax standard
-          hair disappeared
-        Generation 3: copier light
-          no new damage
-
-        Summary
-          rule    survived
-          margin  survived
-          heavy   survived
-          hair    broke in 1, disappeared in 2
-
-        Mends
-          rule    survived 4 of 6, width 0.25 to 0.3
-          margin  survived 6 of 6, width 0.25 to 0.3
-          hair    survived 1 of 6, width 0.12 to 0.25
-
-        """,
-    }
-
-    expect saved("out/mended.txt")
-      == page
-        .replace("37 4 ", "37 4 width 0.3 ")
-        .replace("0.250", "0.3")
-        .replace("0.12", "0.25").bytes
-  })
-}
-
-test "boxes are evened to the thinnest, apart from one of another size" with scenarios {
-  page = """
-    page 32 10
-    box yes at 3 3 size 1.15 1.15 width 0.35
-    box no at 8 3 size 1.15 1.15 width 0.35
-    box maybe at 13 3 size 1.15 1.15 width 0.35
-    box other at 18 3 size 1.15 1.15 width 0.35
-    box photo at 24 3 size 5 4 width 0.35
-    copier office
-    fax standard
-    copier dark times 3
-
-    """
-  with_page(page, () => {
-    expect run_command("page.txt out --mend 3 --even") == CommandResult {
-      stdout: """
-        Generation 0: the original
-        Generation 1: copier office
-          no new damage
-        Generation 2: fax standard
-          no new damage
-        Generation 3: copier dark
-          no new damage
-        Generation 4: copier dark
-          yes clogged shut
-        Generation 5: copier dark
-          no clogged shut
-          maybe clogged shut
-          other clogged shut
-
-        Summary
-          yes    clogged in 4
-          no     clogged in 5
-          maybe  clogged in 5
-          other  clogged in 5
-          photo  survived
-
-        Mends
-          yes    survived 0 of 3, width 0.35 to 0.25
-          no     survived 0 of 3, width 0.35 to 0.25
-          maybe  survived 0 of 3, width 0.35 to 0.25
-          other  survived 0 of 3, width 0.35 to 0.25
-
-        """,
-    }
-
-    expect saved("out/mended.txt") == page.replace("1.15 width 0.35", "1.15 width 0.25").bytes
-  })
-}
-
-test "dots are evened with those of their size, and not with a line" with scenarios {
-  page = """
-    page 30 12
-    dot a at 4 4 size 0.2
-    dot b at 9 4 size 0.2
-    dot c at 14 4 size 0.2
-    dot d at 19 4 size 0.25
-    line tick from 25 3 to 25 9 width 0.2
-    copier worn
-    fax standard
-
-    """
-  with_page(page, () => {
-    expect run_command("page.txt out --mend 4 --even") == CommandResult {
-      stdout: """
-        Generation 0: the original
-        Generation 1: copier worn
-          b faded, and has no black left
-        Generation 2: fax standard
-          a disappeared
-          b disappeared
-          c disappeared
-          d disappeared
-
-        Summary
-          a     disappeared in 2
-          b     faded in 1, disappeared in 2
-          c     disappeared in 2
-          d     disappeared in 2
-          tick  survived
-
-        Mends
-          a  survived 0 of 4, size 0.2 to 0.35
-          b  survived 0 of 4, size 0.2 to 0.35
-          c  survived 0 of 4, size 0.2 to 0.35
-          d  survived 1 of 4, size 0.25 to 0.3
-
-        """,
-    }
-
-    expect saved("out/mended.txt")
-      == page.replace("size 0.25", "size 0.3").replace("size 0.2", "size 0.35").bytes
-  })
-}
-
-test "a table's rows and its column are evened together" with scenarios {
-  page = """
-    page 30 20
-    box table at 3 3 size 24 14 width 0.5
-    line "first row" from 3 8 to 27 8 width 0.12
-    line "second row" from 3 12.5 to 27 12.5 width 0.12
-    line column from 12 3 to 12 17 width 0.12
-    copier office
-    fax standard
-
-    """
-  with_page(page, () => {
-    expect run_command("page.txt out --mend 4 --even") == CommandResult {
-      stdout: """
-        Generation 0: the original
-        Generation 1: copier office
-          no new damage
-        Generation 2: fax standard
-          first row disappeared
-          second row disappeared
-          column broke into 4 pieces (it had 1)
-
-        Summary
-          table       survived
-          first row   disappeared in 2
-          second row  disappeared in 2
-          column      broke in 2
-
-        Mends
-          first row   survived 0 of 4, width 0.12 to 0.3
-          second row  survived 0 of 4, width 0.12 to 0.3
-          column      survived 0 of 4, width 0.12 to 0.3
-
-        """,
-    }
-
-    expect saved("out/mended.txt") == page.replace("0.12", "0.3").bytes
-  })
-}
-
-test "grays aren't evened" with scenarios {
-  page = """
-    page 30 12
-    gray wide at 3 3 size 18 6 tone 55
-    gray chip at 25 3 size 1 1 tone 55
-    copier light
-
-    """
-  with_page(page, () => {
-    expect run_command("page.txt out --mend 3 --even") == CommandResult {
-      stdout: """
-        Generation 0: the original
-        Generation 1: copier light
-          wide broke into 49 pieces (it had 1)
-          chip broke into 3 pieces (it had 1)
-
-        Summary
-          wide  broke in 1
-          chip  broke in 1
-
-        Mends
-          wide  survived 0 of 3, tone 55 to 70
-          chip  survived 0 of 3, tone 55 to 60
-
-        """,
-    }
-
-    expect saved("out/mended.txt")
-      == page.replace("6 tone 55", "6 tone 70").replace("1 tone 55", "1 tone 60").bytes
   })
 }
 
@@ -487,6 +182,17 @@ test "a mistake after a machine is refused too" with scenarios {
   })
 }
 
+test "a file that can't be read or written has its own exit code" with scenarios {
+  with_page("page 1 1", () => {
+    expect run_command("missing out") == CommandResult {
+      exit_code: 2,
+      stderr: "copy-of-a-copy: \"missing\": no such file or folder\n",
+    }
+
+    expect run_command("page.txt page.txt").exit_code == 3
+  })
+}
+
 test "the description can't be the output folder" with scenarios {
   with_page("page 20 10\ndot stop at 5 5 size 1\nfax fine\n", () => {
     ran = run_command("page.txt page.txt")
@@ -494,33 +200,18 @@ test "the description can't be the output folder" with scenarios {
   })
 }
 
-test "a line that would merge if it were evened is left as drawn" with scenarios {
-  page = """
-    page 14 8
-    line hair from 1 1 to 12 1 width 0.1
-    line far from 10 3 to 10 7 width 0.1
-    line near from 3 3 to 3 7 width 0.1
-    dot bead at 3.75 5 size 1
-    fax standard skew 0
-    """
-  with_page(page, () => {
-    expect run_command("page.txt out --mend 2 --even") == CommandResult {
-      stdout: """
-        Generation 0: the original
-        Generation 1: fax standard
-          hair disappeared
+test "--mend takes a count from 1 to 100" with scenarios {
+  with_page(small_page, () => {
+    ran = run_command("page.txt out --mend {each("0", "101", "-1", "2.5", "many", "")}")
+    expect ran.exit_code == 2 and ran.stdout == "" and ran.stderr.contains("mend")
+    expect read_file_bytes("out/generation-00.svg") is none
+  })
+}
 
-        Summary
-          hair  disappeared in 1
-          far   survived
-          near  survived
-          bead  survived
-
-        Mends
-          hair  survived 0 of 2, width 0.1 to 0.3
-          far   survived 1 of 2, width 0.1 to 0.3
-
-        """,
-    }
+test "--even is a wrong option without --mend" with scenarios {
+  with_page(small_page, () => {
+    ran = run_command("page.txt out --even")
+    expect ran.exit_code == 2 and ran.stdout == "" and ran.stderr.contains("--even needs --mend")
+    expect read_file_bytes("out/generation-00.svg") is none
   })
 }

@@ -1,8 +1,9 @@
 // Takes a described page through its machines, for tests.
 import ./description
+import ./findings { Event }
 import ./generation { Generation }
 import ./machine { Model }
-import ./report { Entry, summary }
+import ./report { Entry, summary, verdict_of }
 
 pub fn generations(text: Str, seed: u64 = 1) -> List<Generation> {
   plan = description.parse(text)
@@ -33,4 +34,23 @@ pub fn times_survived(text: Str, seeds: [u64]) -> List<Int> {
     marks.size,
     mark => summaries.count(told => told.lines()[2 + mark].ends_with(" survived")),
   )
+}
+
+pub fn events_in(copied: Generation) -> List<Event> {
+  copied.findings.map(finding => finding.event)
+}
+
+// Returns what happened to the page's last mark, as in "1 faded, 2 disappeared".
+pub fn history(text: Str) -> Text {
+  var told = List<Text>()
+  for copied in generations(text) {
+    mark = copied.survey.conditions.size - 1
+    for finding in copied.findings {
+      if finding.mark == mark or (finding.event is :merged(other, _) and other == mark) {
+        told.push("{copied.number} {verdict_of(finding.event)}")
+      }
+    }
+  }
+
+  told.join(", ")
 }

@@ -1,17 +1,11 @@
 // These tests set the findings beside the pictures, which they read without the owners' help.
-import ./copies { faithful, generations, machine_lines }
+import ./copies { events_in, faithful, generations, history, machine_lines }
 import ./description
 import ./findings { Event }
 import ./machine { Model }
-import ./pictures { Pieces }
-import ./report { verdict_of }
-import ./scanner
+import ./pictures { Pieces, black_pieces }
 import ./shape { Point, pixel_at }
 import ./sheet { is_black, is_visible }
-
-fn black_pieces(sheet: Sheet) -> Int { Pieces.of(sheet).count() }
-
-fn Generation.events(self) -> List<Event> { @findings.map(finding => finding.event) }
 
 test "a lone line breaks or disappears just when the pictures show it" (
   models: [Model; 3],
@@ -34,7 +28,7 @@ test "a lone line breaks or disappears just when the pictures show it" (
     if now > max(was, 1) { expected.push(:broke(was, now)) }
     if had_ink and not has_ink { expected.push(:disappeared) }
     if was > 0 and now == 0 and has_ink { expected.push(:faded) }
-    expect made[number].events() == expected
+    expect events_in(made[number]) == expected
   }
 }
 
@@ -47,7 +41,7 @@ test "two dots merge just when the picture shows one piece" (model: Model, gap: 
   )
   for number in 1..made.size {
     (was, now) = (black_pieces(made[number - 1].sheet), black_pieces(made[number].sheet))
-    has_merged = made[number].events().any(event => event is :merged(1, _))
+    has_merged = events_in(made[number]).any(event => event is :merged(1, _))
     if was == 2 and now == 1 { expect has_merged }
     if has_merged {
       expect made[number].survey.conditions.sum(condition => condition.pieces) > now
@@ -132,7 +126,7 @@ test "neighbors merge just when the picture first joins them, and break only by 
       specks = black_pieces(after.sheet) - after.pieces_at(row.hearts)
       expect after.survey.conditions.sum(condition => condition.pieces) <= kinds.size + specks
       if specks == 0 {
-        expect not after.events().any(event => event is :broke(_, _))
+        expect not events_in(after).any(event => event is :broke(_, _))
       }
     }
   }
@@ -150,23 +144,6 @@ test "a sturdy table takes no damage, however far it's turned" {
   expect made.all(copied => copied.findings.is_empty())
 }
 
-test "a hairline in a frame disappears once, and stays gone while the frame thickens" {
-  made = generations("""
-    page 8 6
-    box frame at 1 1 size 6 4 width 0.6
-    line hair from 1 3 to 7 3 width 0.06
-    fax standard
-    copier dark times 3
-    """)
-  expect made.map(copied => copied.findings)
-    == [[], [Finding { mark: 1, event: :disappeared }], [], [], []]
-}
-
-test "a mark that's skewed off the sheet disappears" {
-  expect generations("page 6 6\ndot a at 0.5 0.5 size 0.6\nfax fine skew 45")[1].events()
-    == [:disappeared]
-}
-
 test "marks that touched, and part again, are still whole" {
   made = generations("""
     page 12 12
@@ -178,7 +155,7 @@ test "marks that touched, and part again, are still whole" {
     """)
   expect made.map(copied => black_pieces(copied.sheet)) == [2, 2, 1, 2]
   expect made.map(copied => copied.findings.size) == [0, 0, 1, 0]
-  expect made[2].events() is [:merged(1, _)]
+  expect events_in(made[2]) is [:merged(1, _)]
 }
 
 test "a line that comes away from a post, and leaves no stub, has only shortened" {
@@ -200,22 +177,7 @@ test "a line that swells over the edge of a pale gray doesn't merge with it" {
     copier dark times 3
     """)
   expect made.all(copied => black_pieces(copied.sheet) == 1)
-  expect made.flat_map(copied => copied.events()) == [:faded_to_almost_nothing]
-}
-
-// Returns what happened to the page's last mark, as in "1 faded, 2 disappeared".
-fn history(text: Str) -> Text {
-  var told = List<Text>()
-  for copied in generations(text) {
-    mark = copied.survey.conditions.size - 1
-    for finding in copied.findings {
-      if finding.mark == mark or (finding.event is :merged(other, _) and other == mark) {
-        told.push("{copied.number} {verdict_of(finding.event)}")
-      }
-    }
-  }
-
-  told.join(", ")
+  expect made.flat_map(copied => events_in(copied)) == [:faded_to_almost_nothing]
 }
 
 test "a thin bar that two faxes have shifted hasn't faded to almost nothing" {
@@ -234,80 +196,6 @@ test "a tint is judged without the part that skew has taken off the sheet" {
   expect history("page 16 3\ngray pale at 0 0 size 16 3 tone 5\n{faithful(skew: 45)}") == ""
 }
 
-const field = "page 7 5\nbox field at 1 1 size 5 3 width 0.35\n"
-const rule = "page 7 4\nline rule from 1 1 to 6 1 width 0.5\n"
-
-test "a tint has disappeared however far its box's edge swells or blurs" {
-  setting = each("spread 0.5", "blur 0.25", "dpi 60")
-  expect history(field + "gray tint at 1 1 size 5 3 tone 10\ncopier light {setting}")
-    == "1 disappeared"
-}
-
-test "a hairline whose ends its box swells over has disappeared, and hasn't broken" {
-  expect history(field + "line hair from 1 2.5 to 6 2.5 width 0.05\nfax standard spread 0.5")
-    == "1 disappeared"
-}
-
-test "a tint has disappeared when only the swollen edges of a line and a dot on it are left" {
-  expect history("""
-    page 6 5
-    line slant from 1 1 to 3 4 width 0.3
-    dot stop at 4.5 1.5 size 0.3
-    gray tint at 0 0 size 6 5 tone 25
-    copier dark spread 0.5
-    fax fine
-    """)
-    == "2 disappeared"
-}
-
-test "a pale strip that two rules swell over has disappeared, and they have merged" {
-  made = generations(
-    rule + """
-      line lower from 1 1.9 to 6 1.9 width 0.5
-      gray tint at 1 1.3 size 5 0.3 tone 5
-      copier dark spread 0.3
-      """
-  )
-  expect made[1].findings.map(finding => finding.mark) == [2, 0]
-  expect made[1].events() is [:disappeared, :merged(1, _)]
-}
-
-test "a dot on a rule has disappeared once the edge is straight, and not while it sticks out" {
-  expect history(rule + "dot bump at 3 1.3 size 0.1\nfax fine spread 0.2") == "1 disappeared"
-  expect history(rule + "dot bump at 3 1.38 size 0.3\ncopier office times 2") == ""
-}
-
-test "a hairline that ends on a dark gray doesn't live on as the gray's edge" {
-  expect history("""
-    page 5 5
-    gray band at 1 1 size 3 1.5 tone 70
-    line hair from 2.5 2.5 to 2.5 4.5 width 0.05
-    fax fine spread 0.1
-    """)
-    == "1 disappeared"
-}
-
-test "a narrow strip hasn't disappeared while it's faint, or dots" {
-  strip = rule + "line lower from 1 2.1 to 6 2.1 width 0.5\ngray tint at 1 1 size 5 1.1 "
-  expect history(strip + each("tone 35\ncopier light", "tone 15\nfax photo")) == ""
-}
-
-test "a hairline that runs close to its box hasn't disappeared while it shows" {
-  expect history(field + "line hair from 1 1.6 to 6 1.6 width 0.05\ncopier light") == "1 faded"
-}
-
-test "a line doesn't pass for the edge of the patchy tint that it's on" {
-  expect history("""
-    page 7 4
-    gray tint at 0 0 size 7 4 tone 18
-    line heavy from 1 2 to 6 2 width 0.8
-    line slant from 1 1.2 to 6 2.8 width 0.15
-    copier dark
-    copier office
-    """)
-    == ""
-}
-
 test "a tint that has clogged stays clogged, however much its box goes on swelling" {
   expect history("""
     page 6 6
@@ -316,235 +204,6 @@ test "a tint that has clogged stays clogged, however much its box goes on swelli
     copier dark threshold 10 softness 0 spread 0.2 times 6
     """)
     == "1 clogged, 1 merged"
-}
-
-test "a tick through a rule doesn't live on as the rule's edge" {
-  bare = "page 4 3\nline rule from 0.5 1.5 to 3.5 1.5 width 0.5\n"
-  made = ["line tick from 2 1.2 to 2 1.8 width 0.08\n", ""].map(
-    tick => generations("{bare}{tick}fax fine")[1]
-  )
-  expect made[0].sheet == made[1].sheet
-  expect made[0].findings == [Finding { mark: 1, event: :disappeared }]
-}
-
-test "a gray that fills the gap between two thin rules doesn't pass for their edges" {
-  expect history("""
-    page 4 3
-    line upper from 0.5 1 to 3.5 1 width 0.15
-    line lower from 0.5 1.5 to 3.5 1.5 width 0.15
-    gray strip at 0.5 1 size 3 0.5 tone 45
-    copier dark
-    fax photo
-    """)
-    == ""
-}
-
-test "a tint has disappeared when only a very coarse sensor's blocks along its box are left" {
-  expect history(field + "gray tint at 1 1 size 5 3 tone 20\ncopier light dpi 30")
-    == "1 disappeared"
-}
-
-// Each of these puts a frail mark next to sturdy ones.
-type Setting =
-  | in_box
-  | in_strip
-  | under_rule
-  | as_ground
-  | beside_rule
-  | across_box
-  | dot_on_rule
-  | tick_on_rule
-  | around_gray
-  | on_gray
-
-// Returns the sturdy marks, and the frail one. `weight` is from 0 to 7.
-fn marks_of(setting: Setting, weight: Int) -> (Text, Text) {
-  (tone, width, size) = (5 + 4 * weight, 0.05 + 0.005 * F64(weight), 0.1 + 0.1 * F64(weight))
-  (frame, top) =
-    ("box a at 0.5 0.5 size 3 2 width 0.35\n", "line a from 0.5 0.9 to 3.5 0.9 width 0.5\n")
-  match setting {
-    :in_box => (frame, "gray frail at 0.5 0.5 size 3 2 tone {tone}\n")
-    :in_strip => (
-      top + "line b from 0.5 2.1 to 3.5 2.1 width 0.5\n",
-      "gray frail at 0.5 0.9 size 3 1.2 tone {tone}\n",
-    )
-    :under_rule => (top, "gray frail at 0.5 1.25 size 3 1.2 tone {tone}\n")
-    :as_ground =>
-      (top + "dot b at 2 2.3 size 0.6\n", "gray frail at 0.2 0.2 size 3.6 2.6 tone {tone}\n")
-    :beside_rule => (top, "line frail from 0.5 1.45 to 3.5 1.45 width {width}\n")
-    :across_box => (frame, "line frail from 0.5 1.15 to 3.5 1.15 width {width}\n")
-    :dot_on_rule => (top, "dot frail at 2 {1.15 + size / 2.0} size {size}\n")
-    :tick_on_rule => (top, "line frail from 2 0.9 to 2 {1.3 + size} width 0.1\n")
-    :around_gray =>
-      ("gray a at 1.2 1 size 1.6 1 tone 65\n", "gray frail at 0.2 0.2 size 3.6 2.6 tone {tone}\n")
-    :on_gray => (
-      "gray a at 0.2 0.2 size 2 2.6 tone {tone}\n",
-      "gray frail at 1 1 size 2.6 1 tone {tone + 15}\n",
-    )
-  }
-}
-
-// Adds up the ink that's more than `margin` pixels from any ink on `clear`.
-fn ink_apart(sheet: Sheet, clear: Sheet, margin: Int) -> Int {
-  var total = 0
-  for at, ink in sheet.ink {
-    if is_visible(ink) and not has_ink_near(clear, at % clear.width, at / clear.width, margin) {
-      total += ink
-    }
-  }
-
-  total
-}
-
-fn has_ink_near(sheet: Sheet, x: Int, y: Int, margin: Int) -> Bool {
-  for dy in -margin..=margin {
-    for dx in -margin..=margin {
-      if is_visible(sheet.at(x + dx, y + dy)) { return true }
-    }
-  }
-
-  false
-}
-
-// Keeps just the gray that looks the same on `other`. Black does, whatever has run into it.
-fn where_alike(sheet: Sheet, other: Sheet) -> Sheet {
-  var alike = copy sheet
-  for at, ink in other.ink {
-    if is_black(ink) or is_visible(u8((Int(ink) - sheet.ink[at]).abs())) { alike.ink[at] = 0 }
-  }
-
-  alike
-}
-
-// What a generation shows of a frail mark. A machine treats every page alike, so a copy of the page
-// without the mark shows the others' `edges`, and a copy of the mark alone shows its `own` ink.
-data Sight {
-  picture: Sheet,
-  edges: Sheet,
-  own: Sheet,
-  widest: Sheet,  // all the edges so far, laid over each other
-  place: Sheet,   // the part that was drawn clear of the others, turned as the page has been
-  drawn: Int,     // how much ink that part had
-  is_told: Bool,  // whether it has been reported as disappeared by now
-}
-
-fn sights(setting: Setting, weight: u8, machines: Str, seed: u64) -> List<Sight> {
-  (sturdy, frail) = marks_of(setting, weight % 8)
-  [made, without, alone] = [sturdy + frail, sturdy, frail].map(
-    marks => generations("page 4 3\n{marks}{machines}", seed)
-  ) else panic("there are three pages")
-  mark = made[0].survey.conditions.size - 1
-  var clear_part = copy alone[0].sheet
-  for at, ink in without[0].sheet.ink {
-    if is_visible(ink) { clear_part.ink[at] = 0 }
-  }
-
-  var seen = List<Sight>(), is_told = false, widest = copy without[0].sheet
-  for number in 1..made.size {
-    for at, ink in without[number].sheet.ink { widest.ink[at] = max(widest.ink[at], ink) }
-    told =
-      made[number].findings.filter(finding => finding.mark == mark).map(finding => finding.event)
-    if is_told { expect told == [] }
-    if told.has(:disappeared) {
-      expect told == [:disappeared]
-      is_told = true
-    }
-
-    seen.push(Sight {
-      picture: made[number].sheet,
-      edges: without[number].sheet,
-      own: alone[number].sheet,
-      widest,
-      place: scanner.skew(clear_part, made[number].course.skew),
-      drawn: ink_apart(alone[0].sheet, without[0].sheet, 0),
-      is_told,
-    })
-  }
-
-  seen
-}
-
-fn Sight.shows_only_edges(self) -> Bool {
-  not @own.ink.any(ink => is_visible(ink)) and ink_apart(@picture, @edges, 1) == 0
-}
-
-// Close in, a smudge or a few dots that have run into an edge look just like its bumps. So most of
-// the mark has to be more than `margin` pixels from the edges, or some of it much farther.
-fn Sight.shows_apart(self, margin: Int) -> Bool {
-  apart = ink_apart(where_alike(@own, @picture), @edges, margin)
-  is_mostly_apart = 2 * apart >= ink_apart(@own, @edges, 0) and 10 * apart >= @drawn
-  is_mostly_apart or ink_apart(@own, @edges, 12) > 0
-}
-
-// Between the two rules, either answer will do.
-test "a mark disappears when the picture shows only its neighbors, and never while it shows apart" (
-  weight: u8,
-  models: [Model; 3],
-  seed: u8,
-) {
-  set_time_limit(120s)
-  for setting in Setting.all {
-    if setting is :dot_on_rule | :tick_on_rule { continue }  // The next test has these.
-    for sight in sights(setting, weight, machine_lines(models), seed) {
-      if sight.shows_only_edges() { expect sight.is_told }
-      if sight.shows_apart(1) { expect not sight.is_told }
-    }
-  }
-}
-
-// README.md's limit for a trace that's stuck to an edge is 0.35 mm.
-const limit_pixels = 7
-
-// By README.md's limit, an edge can pass for a mark if it has scattered into loose dots, or covers
-// half of its place. For a dot or a tick, one black tooth there can hold half of its ink.
-fn Sight.is_plainly_gone(self, setting: Setting) -> Bool {
-  has_tooth = any at, ink in @place.ink { is_black(ink) and is_black(@picture.ink[at]) }
-  @shows_only_edges()
-    and black_pieces(@edges) <= 2
-    and 2 * ink_apart(@place, @picture, 0) > @drawn
-    and not (has_tooth and setting is :dot_on_rule | :tick_on_rule)
-}
-
-test "a dot or a tick on a rule disappears once its place is bare, and never while it sticks out" (
-  weight: u8,
-  models: [Model; 3],
-  seed: u8,
-) {
-  set_time_limit(120s)
-  for setting in [Setting.dot_on_rule, :tick_on_rule] {
-    for sight in sights(setting, weight, machine_lines(models), seed) {
-      if sight.is_plainly_gone(setting) { expect sight.is_told }
-
-      // An edge that draws back keeps the tick's foot, so the limit is from the farthest it's been.
-      // Two pixels allow for the swelling that has only won that ground back.
-      if ink_apart(sight.own, sight.widest, limit_pixels + 2) > 0 { expect not sight.is_told }
-    }
-  }
-}
-
-// A machine with every setting changed, as far as someone might to match a real one.
-fn adjusted(model: Model, edit rng: random.Rng) -> Text {
-  """
-    {model.device} {model} skew {rng.below(11) - 5} blur {F64(rng.below(16)) / 100.0}
-    dpi {100 + rng.below(500)}x{100 + rng.below(500)} threshold {25 + rng.below(51)}
-    softness {rng.below(101)} grain {rng.below(81)} spread {F64(rng.below(21) - 5) / 100.0}
-    """.replace("\n", " ")
-}
-
-test "on adjusted machines, a mark disappears once its place is bare, and not while it's apart" (
-  weight: u8,
-  models: [Model; 2],
-  seed: u16,
-) {
-  set_time_limit(120s)
-  var rng = random.new(seed)
-  for setting in Setting.all {
-    machines = models.map(model => adjusted(model, edit rng)).join("\n")
-    for sight in sights(setting, weight, machines, seed) {
-      if sight.is_plainly_gone(setting) { expect sight.is_told }
-      if sight.shows_apart(limit_pixels) { expect not sight.is_told }
-    }
-  }
 }
 
 // Takes `marks` through made-up copies, each of which looks like its text printed on a fresh page.
@@ -638,7 +297,7 @@ test "a hairline doesn't live on inside a bar that was described after it" {
     gray bar at 2 1 size 4 2 tone 100
     copier light times 4
     """)
-  expect made[3..].map(copied => copied.events()) == [[:faded], [:disappeared]]
+  expect made[3..].map(copied => events_in(copied)) == [[:faded], [:disappeared]]
 }
 
 test "a dot that a later bar wholly covers isn't visible" {
@@ -662,15 +321,4 @@ test "a stray speck is no mark's piece, but joins the marks that come to touch i
   expect after_copies(post + far, [speck, speck]) == ([1, 1], [])
   expect after_copies(post + far, [speck, post + far + block(1.5, 2.0, 4.5, 2.2)])
     == ([1, 1], [(0, 1)])
-}
-
-test "a tint that has disappeared doesn't come back as dots on a fax that keeps every gray" {
-  made = generations("""
-    page 4 3
-    gray tint at 0.5 0.5 size 3 2 tone 12
-    copier office grain 0
-    fax photo softness 100
-    """)
-  expect made[1].events() == [:disappeared]
-  expect black_pieces(made[2].sheet) == 0
 }

@@ -57,6 +57,8 @@ pub fn Pieces.count_where(self, is_wanted: fn(Int, Int) -> Bool) -> Int {
 
 pub fn Pieces.count(self) -> Int { @count_where((_, _) => true) }
 
+pub fn black_pieces(sheet: Sheet) -> Int { Pieces.of(sheet).count() }
+
 // Returns the last copy's ink at each of these pixels of the original that has stayed `rim` pixels
 // inside the sheet.
 pub fn inks_at(pixels: [(Int, Int)], made: [Generation], rim: Int) -> List<Int> {

@@ -1,5 +1,5 @@
 // The claims on clogging trust the survey. These tests try it where skew cuts part of a mark off.
-import ./copies { faithful, generations }
+import ./copies { faithful, generations, history }
 import ./findings { Finding }
 import ./pictures { inks_at }
 
@@ -36,6 +36,16 @@ test "a strip that's too narrow for the whole rim still clogs" {
     fax standard
     """)
   expect made[1].findings.has(Finding { mark: 0, event: :clogged })
+}
+
+test "a tint that has clogged stays clogged, however much its box goes on swelling" {
+  expect history("""
+    page 6 6
+    box tick at 2.3 2.3 size 1.4 1.4 width 0.1
+    gray tint at 2.3 2.3 size 1.4 1.4 tone 45
+    copier dark threshold 10 softness 0 spread 0.2 times 6
+    """)
+    == "1 clogged, 1 merged"
 }
 
 test "a box clogs just when half of its inside is left and that's solid, at any edge of the sheet" (

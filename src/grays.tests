@@ -1,11 +1,11 @@
 // Sets what's said of a gray beside the part of it that can be seen. That part is read from the
 // original's picture, one pixel at a time.
-import ./copies { generations, machine_lines }
+import ./copies { faithful, generations, history, machine_lines }
 import ./findings { Event }
 import ./generation { Generation }
 import ./machine { Model }
 import ./pictures { inks_at }
-import ./sheet { Sheet, ink_of }
+import ./sheet { Sheet, ink_of, is_black }
 
 type Cover = nothing | banner | panel | frame | rules | blot
 
@@ -108,4 +108,20 @@ test "a gray is listed once when the part that shows falls under 2% ink, whateve
       }
     }
   }
+}
+
+test "a thin bar that two faxes have shifted hasn't faded to almost nothing" {
+  made = generations("page 11 5\ngray a at 1.65 1.21 size 1 0.15 tone 100\nfax standard times 2")
+  expect made[2].survey.conditions[0].ink == 0.0
+    and made[2].sheet.ink.count(ink => is_black(ink)) == 50
+  expect made[2].findings == []
+}
+
+test "a tint that has faded to almost nothing is still followed" {
+  expect history("page 24 12\ngray band at 3 3 size 18 6 tone 25\ncopier office times 5")
+    == "4 faded, 5 disappeared"
+}
+
+test "a tint is judged without the part that skew has taken off the sheet" {
+  expect history("page 16 3\ngray pale at 0 0 size 16 3 tone 5\n{faithful(skew: 45)}") == ""
 }

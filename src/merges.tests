@@ -169,6 +169,18 @@ test "a row merges with its table once, in the generation that first shows them 
   expect made[2].findings is [Finding { mark: 0, event: :merged(1, _) }]
 }
 
+test "a sturdy table takes no damage, however far it's turned" {
+  made = generations("""
+    page 12 12
+    box frame at 3 3 size 6 6 width 0.7
+    line row from 3 6 to 9 6 width 0.6
+    line column from 6 3 to 6 9 width 0.6
+    fax standard skew 7 times 3
+    copier office skew -30
+    """)
+  expect made.all(copied => copied.findings.is_empty())
+}
+
 // The tables below are described with a gap at their left side. A Facing turns or mirrors the page,
 // so that the gap is at this side instead.
 type Facing = left | right | top | bottom

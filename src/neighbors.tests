@@ -5,7 +5,7 @@ import ./description
 import ./findings { Finding }
 import ./generation { Generation }
 import ./machine { Model }
-import ./pictures { Pieces }
+import ./pictures { Pieces, black_pieces }
 import ./shape { Shape, pixel_center }
 import ./turn { Turn }
 
@@ -94,6 +94,17 @@ test "lines that cross each have the pieces along them, and never merge" (
       expect not copied.findings.any(finding => finding.event is :merged(_, _))
     }
   }
+}
+
+test "a line that comes away from a post, and leaves no stub, has only shortened" {
+  made = generations("""
+    page 5 4
+    line post from 1 0.5 to 1 3.5 width 0.6
+    line arm from 1 2 to 4.5 1.9 width 0.1
+    fax fine
+    """)
+  expect made.map(copied => black_pieces(copied.sheet)) == [1, 2]
+  expect made[1].findings == []
 }
 
 fn line_on_gray(tone: Int, width: F64) -> Text {

@@ -1,36 +1,27 @@
 # Copy of a Copy
 
-Passes a page that you describe through simulated faxes and photocopiers. It saves a picture of every generation, and lists the marks that broke, merged, clogged, faded or disappeared.
+Forms and zines get faxed and photocopied until they fall apart. This program lets their designers see that coming. You describe a page as named lines, boxes, dots and gray areas, and list the machines that it will pass through. The program saves a picture of each copy, which it calls a generation, and tells you which marks broke, merged, clogged, faded or disappeared. It can also suggest small changes that would help them last.
 
-    stet release -o out/copy-of-a-copy
-    out/copy-of-a-copy examples/form.txt tmp/form
+## Running it
 
-Then open tmp/form/overview.svg in a browser, to see all the generations side by side with the damage marked. Beside it are generation-00.svg (the original), generation-01.svg and so on, unmarked and at true size. examples/zine.txt is a rougher ride.
+The file examples/slip.txt describes a slip of paper with four marks on it. The slip is copied, faxed, and then copied twice more. Lengths are in millimeters.
 
-A run replaces files of the same names, and removes nothing. So pictures from an earlier run may remain in the folder: its later generations, or its PPM files. So may its mended.txt.
-
-- `--ppm` also saves each generation as a PPM picture, with 256 shades where the SVG has 16.
-- `--seed 7` tries another pattern of grain, which shows whether a mark survived by luck. The same file and seed always give the same result.
-- `--mend 10` also tries ten seeds, and saves a page with its weak marks mended. See [Mends](#mends).
-- `--even`, which needs `--mend`, gives marks that you drew alike the same mended weight. See [Even weights](#even-weights).
-
-The exit code is 1 for a mistake in the description, 2 for a wrong option or a file that can't be read, and 3 for output that can't be written.
-
-## Describing a page
-
-Lengths are millimeters, from the top left. `#` begins a comment, and a name with spaces or an apostrophe goes in double quotes.
-
-    page 60 40                                      # or a3, a4, a5, a6, letter
-    line "sign here" from 5 30 to 55 30 width 0.12  # the width is 0.25 if left out
-    box  tick  at 5 5  size 1.2 1.2 width 0.35      # its top left corner, and its outer size
-    dot  stop  at 12 6 size 0.2                     # its center and diameter
-    gray shade at 20 5 size 35 15 tone 20           # percent; 100 makes a black bar
+    page 60 40
+    line "sign here" from 5 30 to 55 30 width 0.12
+    box  tick  at 5 5  size 1.2 1.2 width 0.35
+    dot  stop  at 12 6 size 0.2
+    gray shade at 20 5 size 35 15 tone 20
 
     copier office
     fax standard skew 1
     copier dark times 2
 
-That prints:
+From the top of this project, build the program, and give it that file and a folder for the pictures:
+
+    stet build
+    tmp/main examples/slip.txt tmp/slip
+
+The second command prints what each machine did, and then what became of each mark:
 
     Generation 0: the original
     Generation 1: copier office
@@ -50,9 +41,61 @@ That prints:
       stop       disappeared in 2
       shade      disappeared in 2
 
-The page comes first, and may be up to 450 mm on a side. It's simulated at 20 pixels a millimeter, so the thinnest line is 0.05 mm. An A4 form takes about half a second a generation. The largest page, covered in gray, takes 10 to 15 seconds and 3 GB.
+Open tmp/slip/overview.svg in a browser to see all the generations side by side, with the damage marked. Beside it are generation-00.svg, which is the original, generation-01.svg and so on. Those are unmarked, and at true size.
+
+To ask how the damage could be avoided, add `--mend 5`. The program then tries five patterns of grain, saves a mended description as tmp/slip/mended.txt, and also prints this:
+
+    Mends
+      sign here  survived 0 of 5, width 0.12 to 0.3
+      stop       survived 1 of 5, size 0.2 to 0.3
+      shade      survived 0 of 5, no mend found
+
+There are two larger pages to try, examples/form.txt and examples/zine.txt.
+
+## What's proved and what's only tested
+
+The compiler proves these rules for every run that doesn't crash:
+- A mark is listed as broken only when its count of separate black pieces has risen. Every other finding also follows from what was measured of the marks, and none is left out.
+- Two marks are listed as merged only when a path of black pixels joins them.
+- A mark that has disappeared is never counted as visible again.
+- Every pixel of a fax is pure black or pure white, and a blank sheet stays blank.
+- Adding a machine to the end never changes the earlier generations, and asking for mends never changes the page's own results.
+- A run that succeeds saves every generation, and nothing is saved if a mistake was found in the description.
+
+Mends are checked on every call, by running all the tries again. It's proved that this check lets a change through only if its mark then survives every try, and no mark survives fewer.
+
+Those proofs rely on four jobs that are only tested: reading your description, measuring the marks in a picture, wording what's printed, and drawing the SVG files. **So it isn't proved that the list agrees with the pictures,** and [Limits](#limits) has cases where it doesn't. The simulation of the machines is only tested too, and so is the search for the least mend. [The last section](#the-proofs-and-tests-in-detail) says exactly what's covered.
+
+## Options
+
+- `--ppm` also saves each generation as a PPM picture, with 256 shades where the SVG has 16.
+- `--seed 7` tries another pattern of grain, which shows whether a mark survived by luck. The same file and seed always give the same result.
+- `--mend 10` also tries ten seeds, and saves a page with its weak marks mended. See [Mends](#mends).
+- `--even`, which needs `--mend`, gives marks that you drew alike the same mended weight. See [Even weights](#even-weights).
+
+The exit code is 1 for a mistake in the description, 2 for a wrong option or a file that can't be read, and 3 for output that can't be written.
+
+A run replaces files of the same names, and removes nothing. So an earlier run's later generations, PPM files or mended.txt may remain in the folder.
+
+## Describing a page
+
+The page comes first, and may be up to 450 mm on a side. Each mark and each machine then has a line of its own. Places are measured from the top left.
+
+| Line | What its numbers are |
+|-|-|
+| `page 60 40` | The size across and down. You can also write `a3`, `a4`, `a5`, `a6` or `letter`. |
+| `line NAME from 5 30 to 55 30 width 0.12` | Its two ends and its width. The width of a line or a box is 0.25 if it's left out. |
+| `box NAME at 5 5 size 1.2 1.2 width 0.35` | Its top left corner, its outer size and the width of its sides. |
+| `dot NAME at 12 6 size 0.2` | Its center and its diameter. |
+| `gray NAME at 20 5 size 35 15 tone 20` | Its top left corner, its size and its percentage of ink. A tone of 100 makes a black bar. |
+
+A name with spaces or an apostrophe goes in double quotes. `#` begins a comment only at the start of a word, so `no#1` is a name, and `size 1#note` is a mistake.
+
+The page is simulated at 20 pixels a millimeter, so the thinnest line is 0.05 mm.
 
 ## Machines
+
+Each machine skews, blurs, samples and thresholds the page, and spreads its toner, in its own way.
 
 | Machine | skew | blur | dpi | threshold | softness | grain | spread |
 |-|-:|-:|-:|-:|-:|-:|-:|
@@ -79,20 +122,16 @@ The fax resolutions are real ones. The other numbers were chosen by eye, so adju
 
 ## Findings
 
-Each compares a generation with the one before. A pixel is black if it's at least half covered, and pixels that touch at a corner are joined. NOTES.md has the finer points.
+Each finding compares a generation with the one before. A pixel is black if it's at least half covered, and pixels that touch at a corner are joined. NOTES.md has the finer points.
 
-- **broke:** its own surviving black forms more separate pieces, and at least two. A neighbor's swollen edge isn't a piece. A box with one gap, or a line that only shortens, isn't broken. A gray also has to have more loose pieces, which touch no other mark's black. So a gray that splits into parts which all stay stuck to other marks isn't listed.
-- **merged:** black now joins it to another mark, so the gap between them has clogged. Being joined along a third mark that both were drawn touching isn't a merge, though such marks may be listed early, once their gap is under 0.15 mm. A mark that touches a box and reaches inside it, like a row in a table, merges with the box when black joins it to a side that it wasn't drawn touching. That's one merge however many sides join, and it has the same limit. A corner that fills in isn't a merge. A hairline that leaves only bumps on the side may be listed as faded or disappeared instead.
-- **clogged:** the inside of a box, or a gray area, is now at least 98% solid. A box is judged by the part of its inside that has stayed on the sheet, and isn't listed if that's less than half of it. A machine may print the sheet's very edge paler, so a small box that's cut there may be listed later than it would be mid-page, or not at all.
-- **faded:** it can still be seen, but none of it is black any more.
-- **faded to almost nothing:** a gray averages under 2% ink, and had at least 2% in the generation before. The summary calls that `faded` too. It's left out if that generation lists the gray as broken, faded or disappeared. The gray is still followed, and may break or disappear later.
-- **disappeared:** nothing is left in its place but other marks' edges, whether swollen black or gray blur.
+- A mark **broke** if its own surviving black forms more separate pieces, and at least two. A neighbor's swollen edge isn't a piece. A box with one gap, or a line that only shortens, isn't broken. A gray also has to have more loose pieces, which touch no other mark's black. So a gray that splits into parts which all stay stuck to other marks isn't listed.
+- Two marks **merged** if black now joins them across their gap. Being joined along a third mark that both were drawn touching isn't a merge. A mark that touches a box and reaches inside it, like a row in a table, merges with the box when black joins it to a side that it wasn't drawn touching. That's one merge however many sides join, and a corner that fills in isn't one.
+- A gray, or the inside of a box, **clogged** if it's now at least 98% solid. A box is judged by the part of its inside that has stayed on the sheet, and isn't listed if that's less than half of it.
+- A mark **faded** if it can still be seen, but none of it is black any more.
+- A gray **faded to almost nothing** if it averages under 2% ink, and had at least 2% in the generation before. The summary calls that `faded` too. It's left out if that generation lists the gray as broken, faded or disappeared. The gray is still followed, and may break or disappear later.
+- A mark **disappeared** if nothing is left in its place but other marks' edges, whether swollen black or gray blur.
 
-A gray's share of ink is judged by the part that shows in the original and has stayed on the sheet. What lies under a darker mark doesn't count, and nor does a rim of 0.35 mm along such a mark or the gray's own edge. Along the edge of a narrow gray, the rim is a quarter of its width. **Where too little shows, the rim is narrowed** until it leaves 1 mm², or a tenth of what shows if that's less. The limit is a gray that shows less than about 0.5 mm wide, since a fax can shift an edge by half of that. It's never listed as faded to almost nothing, and it may turn black without being listed as clogged.
-
-Where a picture can't settle whose a speck is, it goes whole to one mark: the one that it's stuck to, or if it's loose, the one whose ink lay under the largest part of it. A gray area and a mark on it each keep their own pixels instead, which has three effects. A gray's loose dot that overlaps a line's outermost pixels is a speck of that line. The dots that are stuck to a line are a piece of the gray only while they reach more than 0.35 mm out, so its count can change by one for each mark on it, though that alone is never listed as a break. And a line of about 0.1 mm on a gray that's close to a fax's threshold can drift onto the gray's pixels, and be listed as faded or disappeared while some of it shows.
-
-Where a picture can't settle whether a trace beside an edge is the mark, it's the edge if it's stuck to it and only gets paler on the way out. The limit is 0.35 mm beyond where that edge was drawn or the machines have swollen it to, of which about 0.2 mm may be gray, or more after a machine that's blurrier or coarser than the stock ones. So a mark with just a bump, a smudge or a few specks left that close to another is listed as disappeared, as a strip up to 0.3 mm wide between two rules may be while it still tints the gap, or a tick while it sticks out by up to about half a millimeter. And a thin mark may be listed as merged, clogged or still there when a neighbor's edge covers half of its place or has scattered loose dots on it. So may a tiny dot or tick when one tooth of a ragged edge stands in its place. A light gray whose only black is that close to another mark may be listed as faded, even on a fax.
+A gray's share of ink is judged by the part that shows in the original and has stayed on the sheet. What lies under a darker mark doesn't count, and nor does a rim of 0.35 mm along such a mark or the gray's own edge. Along the edge of a narrow gray, the rim is a quarter of its width. Where too little shows, the rim is narrowed until it leaves 1 mm², or a tenth of what shows if that's less.
 
 ## Mends
 
@@ -138,7 +177,7 @@ Marks that you drew alike may be mended to different weights, which looks like a
 - dots of the same size
 - boxes of the same width, and the same outer size both across and down
 
-A width that's left out is 0.25, and grays aren't evened. A mark that wasn't weak gets a row if it changes:
+Marks of different kinds are never alike, and grays aren't evened. A mark that wasn't weak gets a row if it changes:
 
     Mends
       rule    survived 4 of 6, width 0.25 to 0.3
@@ -148,19 +187,50 @@ A width that's left out is 0.25, and grays aren't evened. A mark that wasn't wea
 
 If the weights don't all work together, the marks in the way take turns, from the end of the file. So in a row of bars that are too close for all to widen, every other one may.
 
-### How long it takes
+## Limits
 
-Marks that don't crowd each other are tried together, so many take about as long as the hardest alone. With a few stock machines, that needs about 2 mm between weak marks, or 3.5 mm between two that may move, and more if the machines swell or blur them a lot. Closer ones take turns, and a dense pattern of them can take very long. On four cores, examples/form.txt takes about 80 seconds with 10 tries, and examples/zine.txt about 140 with 5. `--even` adds one more round of tries, or several where marks can't all take their weight: 9,000 such bars added 18 seconds with 3 tries.
+### In the original
+- Lines that are drawn 0.05 mm apart may be joined from the start, and are then listed as having survived.
+- A 0.05 mm line on a gray of 50% or more may be left out.
+- Grays that meet off the 0.05 mm grid get a pale seam.
 
-## What's proved and what's tested
+### In merges and clogs
+- Two marks that both touch a third may be listed as merged early, once their gap is under 0.15 mm. So may a table and a mark inside it.
+- A hairline that leaves only bumps on its table's side may be listed as faded or disappeared, where a frame of four lines would give a merge.
+- Dividers in a box that has filled solid are listed as having survived.
+- A frame around a black panel may be listed as clogged while it's still clear of the panel.
+- A box has no rim along the sheet's edge, which a machine may print paler. So a small box that's cut there may be listed as clogged later than it would be mid-page, or not at all.
+- A gray that shows less than about 0.5 mm wide is never listed as faded to almost nothing, since a fax can shift an edge by half of that. It may also turn black without being listed as clogged.
 
-These are proved, for every run that doesn't crash. They all rely on four jobs that are only tested:
+### Whose a speck is
+Where a picture can't settle whose a speck is, it goes whole to one mark. That's the one that it's stuck to, or if it's loose, the one whose ink lay under the largest part of it. A gray area and a mark on it each keep their own pixels instead, which has three effects:
+- A gray's loose dot that overlaps a line's outermost pixels is a speck of that line.
+- The dots that are stuck to a line are a piece of the gray only while they reach more than 0.35 mm out. So its count can change by one for each mark on it, though that alone is never listed as a break.
+- A line of about 0.1 mm on a gray that's close to a fax's threshold can drift onto the gray's pixels, and be listed as faded or disappeared while some of it shows.
+
+### Traces beside an edge
+Where a picture can't settle whether a trace beside an edge is the mark, it's the edge if it's stuck to it and only gets paler on the way out. This reaches 0.35 mm beyond where that edge was drawn or the machines have swollen it to. About 0.2 mm of that may be gray, or more after a machine that's blurrier or coarser than the stock ones.
+- A mark with just a bump, a smudge or a few specks left that close to another is listed as disappeared. So may be a strip up to 0.3 mm wide between two rules while it still tints the gap, or a tick while it sticks out by up to about half a millimeter.
+- A thin mark may be listed as merged, clogged or still there when a neighbor's edge covers half of its place or has scattered loose dots on it. So may a tiny dot or tick when one tooth of a ragged edge stands in its place.
+- A light gray whose only black is that close to another mark may be listed as faded, even on a fax.
+
+### In mends
+A mend doesn't know what a design means. It may move a dot out of its box, or give two swatches one tone.
+
+### Time and size
+An A4 form takes about half a second a generation, but graph paper is slow, and a grid of 1 mm can take about 20 seconds. The largest page, covered in gray, takes 10 to 15 seconds and 3 GB. A dotted A4 tint can give an SVG of over 200 MB, which a browser may struggle to open.
+
+With `--mend`, marks that don't crowd each other are tried together, so many take about as long as the hardest alone. With a few stock machines, that needs about 2 mm between weak marks, or 3.5 mm between two that may move, and more if the machines swell or blur them a lot. Closer ones take turns, and a dense pattern of them can take very long. On four cores, examples/form.txt takes about 80 seconds with 10 tries, and examples/zine.txt about 140 with 5. `--even` adds one more round of tries, or several where marks can't all take their weight: 9,000 such bars added 18 seconds with 3 tries.
+
+## The proofs and tests in detail
+
+The proofs cover every run that doesn't crash. They all rely on four jobs that are only tested:
 - **Reading** the options and the description, which includes spotting a mistake and giving its line number.
-- **Measuring** a mark: which pixels are its own, how many pieces they form, which of those are loose, whether it's visible or clogged, a gray's share of ink and whether it's wide enough to judge, and which marks it's in contact with. So it isn't proved that the list agrees with the pictures, and REVIEWS.md has cases where it doesn't.
+- **Measuring** a mark: which pixels are its own, how many pieces they form, which of those are loose, whether it's visible or clogged, a gray's share of ink and whether it's wide enough to judge, and which marks it's in contact with.
 - **Wording** what's printed, which includes naming the right verdict, and saying "survived" only of a mark with no findings.
 - **Drawing** a generation as SVG, both its outlines and its shades.
 
-The rules:
+These rules are proved:
 - **Breaks, fades, clogs and disappearances.** Each is found just when a mark's measurements change that way. A break needs its count of pieces to rise, to two or more, and a gray's count of loose pieces to rise too. It gives the counts of pieces before and after. A gray that's wide enough fades to almost nothing just when its share of ink falls from 2% or more to less, and it hasn't also broken, faded or disappeared.
 - **Merges.** Two marks merge just when they're found in contact, and weren't in the generation before. A path of black pixels then joins one to the other. That the path crosses their gap, and doesn't just run along a third mark or through a table's corner, is only tested. So is the place that's given.
 - **A mark that has disappeared** is never counted as visible again, and has no other finding, then or later. That it stays out of the pictures is only tested.
@@ -186,7 +256,11 @@ The rest of what's said of mends is only tested:
 - that `--even` starts from the same mends, which marks are alike, and what weight they get
 - that mended.txt has just the changes that the rows give, and keeps the rest of your text and your machines
 
-Also only tested: skew, blur, sampling, thresholds and toner spread; the overview; and that the measurements agree with the pictures. For that, generated tests count a picture's pieces with a counter of their own, for lone lines, sturdy rows, a hairline beside a rule, lines that cross, a line on a gray that turns to dots, pairs of rules with a gray between them or a third mark across them, marks that stop short of a table's side, and a gray's loose pieces. Others set a frail mark's fate beside copies of the page without it, on stock and adjusted machines. Within the limits above, they accept either answer. Others check that marks of different thickness fare the same in either order, that a copy which changes nothing breaks nothing, that no gray breaks when its black only grows, that a box's corners fill in without a merge, and that a gray clogs however it's been turned. Others read from the pictures the ink on a gray that's partly covered, and inside a box at the sheet's edge, and check each clog or fade against that.
+Skew, blur, sampling, thresholds, toner spread and the overview are only tested. So is that the measurements agree with the pictures. These generated tests check that, and accept either answer within the limits above:
+- Some count a picture's pieces with a counter of their own. They try lone lines, sturdy rows, a hairline beside a rule, lines that cross, a line on a gray that turns to dots, pairs of rules with a gray between them or a third mark across them, marks that stop short of a table's side, and a gray's loose pieces.
+- Some set a frail mark's fate beside copies of the page without it, on stock and adjusted machines.
+- Some read the ink on a gray that's partly covered, and inside a box at the sheet's edge, and check each clog or fade against that.
+- Others check that marks of different thickness fare the same in either order, that a copy which changes nothing breaks nothing, that no gray breaks when its black only grows, that a box's corners fill in without a merge, and that a gray clogs however it's been turned.
 
 Generated tests also set the mends beside plain runs: of each weight for a lone line, dot or box, of each move for a pair of dots, and of the mended page for a crowd. They copy each changed line or box on a page of its own, and measure what's left. Another sets `--even` beside a plain model of it, checks that a mark is left uneven only if it can't take the weight, and rebuilds mended.txt from the printed list. slow/mend.sh, which is run by hand, mends the sign-up card and the largest page.
 

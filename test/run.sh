@@ -10,6 +10,12 @@ expect_line() {
 
 "$PROGRAM" --help | grep -q usage
 
+# README.md shows this page, and all that's printed for it.
+"$PROGRAM" "$examples/slip.txt" slip --mend 5 > slip.out
+cat "$examples/slip.txt" slip.out | grep . | while IFS= read -r line; do
+  expect_line "$examples/../README.md" "    $line"
+done
+
 "$PROGRAM" "$examples/form.txt" form --ppm > form.out
 expect_line form.out '  hairline row broke into 20 pieces (it had 1)'
 expect_line form.out '  hairline row    broke in 2, disappeared in 4'

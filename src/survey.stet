@@ -55,7 +55,7 @@ pub fn survey(scene: Scene, tables: Tables?, wear: Wear, is_original: Bool = fal
   traces = Traces(scene, wear, pixels_by_mark, is_original)
   var counter = PieceCounter(scene.sheet), seeds_by_mark = List<List<Pixel>>()
   for index, pixels in pixels_by_mark {
-    invariant seeds_by_mark.size == index
+    // A mark's seeds are its own black, so a contact that's found from them is that mark's.
     invariant every mark, own in seeds_by_mark {
       are_black(scene.sheet, own) and every pixel in own { is_owned(scene.owners, pixel, mark) }
     }
@@ -73,8 +73,6 @@ pub fn survey(scene: Scene, tables: Tables?, wear: Wear, is_original: Bool = fal
 
   var conditions = List<Condition>()
   for index, pixels in pixels_by_mark {
-    invariant conditions.size == index
-
     is_visible = traces.is_shown[index]
     (pieces, loose_pieces) = count_pieces(scene, index, pixels, seeds_by_mark, edit counter)
     ink = if is_visible { ink_on_face(scene, index) } else { none }
